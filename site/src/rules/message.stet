@@ -1,0 +1,58 @@
+// A message once it has been parsed. Its choices are kept in one list, in the order that they
+// begin in the source, and everything else refers to them by position.
+import ./choosing { Key, Rule }
+
+// A range of the source's bytes.
+pub data Span { start: Size, end: Size }
+
+pub type Part =
+  | text(Text)
+  // `is_plain` is false if a format such as percent or date decides how the value looks.
+  | placeholder(name: Text, is_plain: Bool)
+  // A # that stands for the count of the plural at this position.
+  | count_sign(choice: Size)
+  // A # in a select inside a plural. It looks like a count, but ICU prints it as it is.
+  | stray_sign
+  | choice(Size)
+
+pub data BranchId { choice: Size, branch: Size }
+
+// `span` runs from the key to the closing brace, and `wording` is what's between the braces.
+pub data Branch { parts: List<Part>, span: Span, wording: Span }
+
+// Each of the rule's keys belongs to the branch at the same position.
+pub data Choice {
+  variable: Text,
+  rule: Rule,
+  branches: List<Branch>,
+  span: Span,
+  parent: BranchId?,
+}
+
+pub data Message { source: Text, parts: List<Part>, choices: List<Choice> }
+
+pub fn Choice.takes_number(self) -> Bool { @rule.kind != :select }
+
+pub fn Message.branch(self, id: BranchId) -> read Branch { @choices[id.choice].branches[id.branch] }
+
+pub fn Message.key(self, id: BranchId) -> Key { @choices[id.choice].rule.keys[id.branch] }
+
+pub fn Message.text_of(self, span: Span) -> Str { @source[span.start..span.end] }
+
+// The variables that choices depend on, in the order that they first appear.
+pub fn Message.variables(self) -> List<Text> {
+  var names = List<Text>()
+  for choice in @choices {
+    if not names.has(choice.variable) { names.push(choice.variable) }
+  }
+
+  names
+}
+
+pub fn Message.is_number(self, variable: Str) -> Bool {
+  @choices.any(choice => choice.variable == variable and choice.takes_number())
+}
+
+pub fn Message.rules_for(self, variable: Str) -> List<Rule> {
+  @choices.filter(choice => choice.variable == variable).map(choice => choice.rule)
+}

@@ -1,0 +1,97 @@
+import ./choosing { Key, other }
+
+fn keys_of(source: Str) -> List<Key> { parse(source).choices[0].rule.keys }
+
+// Returns the reason for refusing a message, and the part of it that's pointed at.
+fn refusal(source: Str) -> (Text, Text) {
+  _ = parse(source) catch mistake {
+    return (mistake.reason, source[mistake.span.start..mistake.span.end])
+  }
+
+  ("", "")
+}
+
+test "nested choices are listed in the order that they begin" {
+  message = parse(`{g, select, female {{n, plural, offset:1 =0 {لا} other {# {x}}}} other {-}}!`)
+  expect message.parts == [:choice(0), :text("!")]
+  expect message.variables() == ["g", "n"]
+  expect message.choices[1].rule == Rule { kind: :plural, offset: 1, keys: [:exact(0), other] }
+  expect message.choices[1].parent == BranchId { choice: 0, branch: 0 }
+
+  branch = message.choices[1].branches[1]
+  expect branch.parts == [:count_sign(1), :text(" "), :placeholder("x", true)]
+  expect message.text_of(branch.span) == `other {# {x}}`
+  expect message.text_of(branch.wording) == `# {x}`
+}
+
+test "apostrophes quote as they do in ICU" {
+  expect parse(`it's '{x}' and it''s '#'`).parts == [:text(`it's {x} and it's '#'`)]
+  expect parse(`'{a''b`).parts == [:text(`{a'b`)]
+  expect parse(`{n, plural, other {'#'#}}`).choices[0].branches[0].parts
+    == [:text("#"), :count_sign(0)]
+}
+
+test "# is only a count directly inside a plural" {
+  message = parse(`#{n, plural, other {{g, select, other {#}}}}`)
+  expect message.parts[0] == :text("#")
+  expect message.choices[1].branches[0].parts == [:stray_sign]
+}
+
+test "a format is plain only if it shows a whole number as it is" {
+  expect parse(`{a, number}{b, number, integer}{c, number, percent}{d, date, ::yMd}`).parts == [
+    :placeholder("a", true), :placeholder("b", true), :placeholder("c", false),
+    :placeholder("d", false),
+  ]
+}
+
+test "odd keys are kept for the findings to explain" {
+  expect keys_of(`{n, plural, fiew {} 1 {} =2.0 {} =1.5 {} =-1 {}}`)
+    == [:word("fiew"), :word("1"), :exact(2), :uncountable("1.5"), :uncountable("-1")]
+  expect keys_of(`{g, select, few {} أنثى {} other {}}`) == [:word("few"), :word("أنثى"), other]
+}
+
+test "direction marks between the pieces of syntax are skipped" {
+  expect keys_of("\{\u{200E}n\u{200F}, plural,\u{200F} other\u{200E}\{x}\u{200F}}") == [other]
+}
+
+test "each mistake is explained and pointed at" {
+  expect refusal(`{n، plural, other {x}}`)
+    == ("Expected a comma or } after “n”, but found an Arabic comma.", "،")
+  expect refusal(`{n, plural, =٣ {x}}`)
+    == ("Expected a number after “=”, but found a digit that isn't one of 0 to 9.", "٣")
+  expect refusal("\{n,\u{A0}plural, other \{x}}").0.ends_with("an invisible character, U+00A0.")
+  expect refusal(`{n, plurl, other {x}}`).1 == "plurl"
+  expect refusal(`{n, plural, other {x}`) == (`This { is never closed.`, `{`)
+  expect refusal(`{n, plural, other {x}}}`) == ("This } closes nothing.", "}")
+  expect refusal(`{n, plural, }`).0 == `Expected a branch such as few {…}, but found “}”.`
+  expect refusal(`{n, plural, one`).0 == `The message ends where it needs { after “one”.`
+  expect refusal(`{n, plural, other {}}{n, select, other {}}`).1 == `{n, select`
+}
+
+test "the page's limits are met exactly" {
+  expect keys_of(`{n, plural, offset:1000 =999999999999 {}}`) == [:exact(999_999_999_999)]
+  expect refusal(`{n, plural, offset:1001 other {}}`).1 == "offset:1001"
+  expect refusal(`{n, plural, =1000000000000 {}}`).1 == "1000000000000"
+  expect parse(`{g, select, other {`.repeat(30) + "}}".repeat(30)).choices.size == 30
+  expect refusal(`{g, select, other {`.repeat(31)).0 == "This page follows choices up to 30 deep."
+}
+
+type Scrap = open | close | plural | select | key | exact | quote | sign | arabic | space
+
+table spell(scrap: Scrap) -> Str {
+  :open   => `{`
+  :close  => `}`
+  :plural => `{n, plural,`
+  :select => `{g, select,`
+  :key    => `other {`
+  :exact  => "=1"
+  :quote  => "'"
+  :sign   => "#"
+  :arabic => "ع"
+  :space  => " "
+}
+
+test "any jumble is either read or refused at a place in it" (scraps: List<Scrap>) {
+  source = scraps.map(spell).join("")
+  expect source.contains(refusal(source).1)
+}
