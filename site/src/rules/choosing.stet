@@ -2,17 +2,14 @@
 // branch is taken comes from `Rule.route`.
 import ./plurals { Category, category_of }
 
-// A browser's numbers, and so a message's, are only exact up to about this many digits.
-pub const max_count = 999_999_999_999_999
+// The page tries numbers beyond the largest exact key, and every number up to the largest offset.
 pub const max_exact = 999_999_999_999
 pub const max_offset = 1000
 
-pub type Count = Int where 0 <= it <= max_count
-pub type Exact = Int where 0 <= it <= max_exact
 pub type Offset = Int where 0 <= it <= max_offset
 
 // What the app passes for a variable. `unlisted` is any word that the message never mentions.
-pub type Value = number(Count) | word(Text) | unlisted
+pub type Value = number(Int) | word(Text) | unlisted
 
 // What's written in front of a branch. `uncountable` is one such as =1.5 or =-1, which ICU allows
 // though no whole number equals it.
@@ -45,7 +42,7 @@ pub fn Key.label(self) -> Text {
 }
 
 // Arabic words its ordinals all alike, so a selectordinal has no category but `other`.
-pub fn Rule.category(self, count: Count) -> Category {
+pub fn Rule.category(self, count: Int) -> Category {
   if @kind == :plural { category_of(count - @offset) } else { :other }
 }
 
@@ -95,7 +92,7 @@ pub fn Route.is_missing(self) -> Bool { @landing is not :own(_) }
 
 // The harm to rule out is a reader who gets the wrong form of a noun while the page shows nothing
 // amiss. Whatever branch a number reaches unflagged was written for that number or its category.
-pub proof fn no_silent_fallback(rule: Rule, count: Count) {
+pub proof fn no_silent_fallback(rule: Rule, count: Int) {
   require rule.kind == :plural
 
   spec route = rule.route(:number(count))
