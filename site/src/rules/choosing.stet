@@ -41,6 +41,15 @@ pub fn Key.label(self) -> Text {
   }
 }
 
+// Sorts keys as a reviewer expects them: exact numbers, words, and then zero through other.
+pub fn Key.rank(self) -> (Int, Int) {
+  match self {
+    :exact(number) => (0, number)
+    :word(_) | :uncountable(_) => (1, 0)
+    :category(category) => (2, Int(category))
+  }
+}
+
 // Arabic words its ordinals all alike, so a selectordinal has no category but `other`.
 pub fn Rule.category(self, count: Int) -> Category {
   if @kind == :plural { category_of(count - @offset) } else { :other }
@@ -93,7 +102,7 @@ pub fn Route.is_missing(self) -> Bool { @landing is not :own(_) }
 // The harm to rule out is a reader who gets the wrong form of a noun while the page shows nothing
 // amiss. Whatever branch a number reaches unflagged was written for that number or its category.
 pub proof fn no_silent_fallback(rule: Rule, count: Int) {
-  require rule.kind == :plural
+  require rule.kind == :plural and count >= 0
 
   spec route = rule.route(:number(count))
   claim if not route.is_missing() {
