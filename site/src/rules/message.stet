@@ -56,3 +56,9 @@ pub fn Message.is_number(self, variable: Str) -> Bool {
 pub fn Message.rules_for(self, variable: Str) -> List<Rule> {
   @choices.filter(choice => choice.variable == variable).map(choice => choice.rule)
 }
+
+// The keys that enclose a branch, outermost first, and then its own.
+pub fn Message.keys_to(self, id: BranchId?) -> List<Key> {
+  branch = id else return []
+  @keys_to(@choices[branch.choice].parent) + [@key(branch)]
+}

@@ -78,6 +78,8 @@ pub fn sample_values(message: Message, variable: Str) -> List<Value> {
     if key is :word(word) and not values.has(:word(word)) { values.push(:word(word)) }
   }
 
+  // Arabic's masculine serves as `other`, but its feminine has to be written out.
+  if values.has(:word("male")) and not values.has(:word("female")) { values.push(:word("female")) }
   values.push(:unlisted)
   values
 }

@@ -115,3 +115,6 @@ pub fn path_of(steps: [Step]) -> Text {
 pub fn Sentence.path(self) -> Text { path_of(@reading.steps) }
 
 pub fn Limb.step(self) -> Step { @steps[@steps.size - 1] }
+
+// Every step that some value takes.
+pub fn Unfolding.steps(self) -> List<Step> { @limbs.map(limb => limb.step()) }

@@ -1,0 +1,69 @@
+// Compares the branches that a message has with those that its values ask for.
+import ./choosing { Key }
+import ./message { BranchId, Message }
+import ./reading { Step }
+import ./samples { sample_values }
+
+pub type Reason =
+  | duplicate
+  | not_a_category
+  | uncountable
+  | not_an_ordinal
+  | beaten_by_exact
+  | shut_out
+
+pub data DeadBranch { id: BranchId, reason: Reason }
+
+// The keys that some steps ask a choice for in vain. A category isn't among them if exact branches
+// take all of its numbers.
+pub fn missing_keys(steps: [Step], choice: Size) -> List<Key> {
+  claim every key: Key {
+    result.has(key) == steps.any(step => {
+      step.choice == choice and step.route.wanted == key and step.route.is_missing()
+    })
+  }
+
+  var keys = List<Key>()
+  for step in steps {
+    key = step.route.wanted
+    if step.choice == choice and step.route.is_missing() and not keys.has(key) { keys.push(key) }
+  }
+
+  keys
+}
+
+// The branches that no value reaches, apart from those inside another such branch.
+pub fn dead_branches(message: Message, steps: [Step]) -> List<DeadBranch> {
+  reached = Set.of(steps.filter_map(step => step.branch()))
+  var dead = List<DeadBranch>()
+  for position, choice in message.choices {
+    if choice.parent is some(parent) and not reached.has(parent) { continue }
+    for branch in 0..choice.branches.size {
+      id = BranchId { choice: position, branch }
+      if not reached.has(id) {
+        dead.push(DeadBranch { id, reason: reason_for(message, id) })
+      }
+    }
+  }
+
+  dead
+}
+
+fn reason_for(message: Message, id: BranchId) -> Reason {
+  choice = message.choices[id.choice]
+  key = message.key(id)
+  if choice.rule.keys.find(key) != id.branch { return :duplicate }
+  match key {
+    :uncountable(_) => :uncountable
+    :word(_) if choice.takes_number() => :not_a_category
+    :category(category) if choice.rule.kind == :ordinal and category != :other => :not_an_ordinal
+    else => if is_reached_alone(message, id) { :shut_out } else { :beaten_by_exact }
+  }
+}
+
+// Whether some value would take the branch if no other choice stood in the way.
+fn is_reached_alone(message: Message, id: BranchId) -> Bool {
+  choice = message.choices[id.choice]
+  sample_values(message, choice.variable)
+    .any(value => choice.rule.route(value).branch() == id.branch)
+}
