@@ -1,0 +1,237 @@
+// What a reviewer should know about a message, in her words and with the worst first.
+import ./choosing { Key, other }
+import ./coverage { DeadBranch }
+import ./message { BranchId, Choice, Message }
+import ./placeholders { Uneven }
+import ./reading { Step, Values }
+import ./unfolding { Sentence, Unfolding, path_of }
+
+pub type Severity = error | warning | note
+
+// Something to look at: the sentence that some values make, or wording that none reach.
+pub type Target = sentence(Values) | dead(BranchId)
+
+pub data Spot { label: Text, target: Target }
+
+pub data Finding {
+  severity: Severity,
+  title: Text,
+  detail: Text,
+  spots: List<Spot>,
+  // The tree shows `tag` beside the sentences that have these paths.
+  tag: Text = "",
+  paths: List<Text> = [],
+  // The choice that adding `lacks` to would settle this.
+  choice: Size? = none,
+  lacks: List<Key> = [],
+}
+
+pub fn findings_for(message: Message, unfolding: Unfolding, dead: [DeadBranch]) -> List<Finding> {
+  steps = unfolding.steps()
+  sentences = unfolding.sentences
+  var findings = List<Finding>()
+  for position in 0..message.choices.size {
+    keys = coverage.missing_keys(steps, position).sorted_by(key => key.rank())
+    findings.append(missing_forms(message, unfolding, position, keys))
+    findings.append(copied_forms(message, sentences, position))
+  }
+
+  findings.append(dead.map(branch => unreachable(message, branch)))
+  for uneven in placeholders.uneven_placeholders(message, sentences) {
+    findings.push(uneven_placeholder(sentences, uneven))
+  }
+
+  findings.append(stray_signs(sentences))
+  findings.sorted_by(finding => Int(finding.severity))
+}
+
+fn missing_forms(
+  message: Message,
+  unfolding: Unfolding,
+  position: Size,
+  keys: [Key],
+) -> List<Finding> {
+  choice = message.choices[position]
+  name = name_of(message, choice)
+  spots = keys.flat_map(key => {
+    limb = unfolding.limbs.first_where(
+      it => it.step().choice == position and it.step().route.wanted == key
+    )
+    [
+      Spot {
+        label: key.label(),
+        target: :sentence(limb?.example else panic("a limb asked for the key")),
+      },
+    ]
+  })
+
+  if not choice.rule.keys.has(other) {
+    return [
+      Finding {
+        severity: :error,
+        title: "{name} has no other branch",
+        detail: "ICU refuses the whole message without one, since there's nothing to fall back to.",
+        spots,
+      },
+    ]
+  }
+
+  if keys.is_empty() { return [] }
+  is_needed = choice.takes_number() or keys.has(:word("female"))
+  [
+    Finding {
+      severity: if is_needed { :warning } else { :note },
+      title: "{name} is missing {listed(keys.map(key => key.label()))}",
+      detail: "{if keys.size == 1 { "It falls" } else { "They fall" }} back to the wording of other.",
+      spots,
+      choice: position,
+      lacks: keys,
+    },
+  ]
+}
+
+// A form that was copied from `other` and never reworded hides a fallback.
+fn copied_forms(message: Message, sentences: [Sentence], position: Size) -> List<Finding> {
+  choice = message.choices[position]
+  original = choice.rule.keys.find(other) else return []
+  wording = message.text_of(choice.branches[original].wording)
+  var spots = List<Spot>(), paths = List<Text>(), labels = List<Text>()
+  for branch, key in choice.rule.keys {
+    if not (key is :category(_) or key == :word("female")) or key == other { continue }
+    if message.text_of(choice.branches[branch].wording) != wording { continue }
+    id = BranchId { choice: position, branch }
+    through = sentences.filter(it => it.reading.steps.any(step => step.branch() == id))
+    first = through.first() else continue
+    labels.push(key.label())
+    spots.push(Spot { label: key.label(), target: :sentence(first.example) })
+    paths.append(through.map(it => it.path()))
+  }
+
+  if spots.is_empty() { return [] }
+  needs_own_noun = labels.has("two") or labels.has("few")
+  [
+    Finding {
+      severity: if needs_own_noun { :warning } else { :note },
+      title: "{name_of(message, choice)} words {listed(labels)} just like other",
+      detail: if needs_own_noun {
+        "Two takes a dual noun and few a plural one, where other takes a singular."
+      } else {
+        "That can be right. Check that it isn't a copy that nobody reworded."
+      },
+      spots,
+      tag: "same as other",
+      paths,
+    },
+  ]
+}
+
+fn unreachable(message: Message, dead: DeadBranch) -> Finding {
+  key = message.key(dead.id)
+  is_required = key == other and dead.reason != :duplicate
+  trail = trail_of(message.keys_to(dead.id))
+  Finding {
+    severity: if is_required { :note } else { :warning },
+    title: "Nothing reaches {trail}",
+    detail: explain(message, dead)
+      + if is_required { " ICU requires an other all the same." } else { "" },
+    spots: [Spot { label: trail, target: :dead(dead.id) }],
+  }
+}
+
+pub fn explain(message: Message, dead: DeadBranch) -> Text {
+  label = message.key(dead.id).label()
+  match dead.reason {
+    :duplicate => "An earlier branch is also called {label}, and the first one wins."
+    :not_a_category if label.to_int() is not none =>
+      "An exact number needs an equals sign: ={label}."
+    :not_a_category => "“{label}” isn't zero, one, two, few, many or other."
+    :uncountable => "No whole number from 0 up matches {label}."
+    :not_an_ordinal => "Every Arabic ordinal is in the category other."
+    :beaten_by_exact => "Exact branches take every number that {label} would get."
+    :shut_out => "Its values have all gone another way before they get here."
+  }
+}
+
+fn uneven_placeholder(sentences: [Sentence], uneven: Uneven) -> Finding {
+  name = "\{{uneven.name}}"
+  share = "{uneven.odd.size} of {sentences.size} sentences"
+  (severity, title, detail, tag) = match uneven.oddity {
+    :vanishes =>
+      (Severity.warning, "{name} vanishes from {share}", "Other sentences show it.", "no {name}")
+    :rare => (
+      :warning,
+      "{name} is only in {share}",
+      "It may be misspelled, or lost from the rest.",
+      "rare {name}",
+    )
+    :spelled_out => (
+      :note,
+      "{name} is left out of {share}",
+      "Each is for just one number, which Arabic often spells out.",
+      "",
+    )
+  }
+
+  Finding {
+    severity,
+    title,
+    detail,
+    spots: spots_for(sentences, uneven.odd),
+    tag,
+    paths: uneven.odd.map(at => sentences[at].path()),
+  }
+}
+
+fn stray_signs(sentences: [Sentence]) -> List<Finding> {
+  var odd = List<Size>()
+  for at, sentence in sentences {
+    if sentence.reading.pieces.has(:stray_sign) { odd.push(at) }
+  }
+
+  if odd.is_empty() { return [] }
+  [
+    Finding {
+      severity: :warning,
+      title: "A # is printed as it is",
+      detail: "ICU only puts the count in place of a # that's directly in a plural. Inside a select, write the variable's name in braces.",
+      spots: spots_for(sentences, odd),
+      tag: "bare #",
+      paths: odd.map(at => sentences[at].path()),
+    },
+  ]
+}
+
+// Points at the highest places in the tree below which every sentence is one of the odd ones.
+fn spots_for(sentences: [Sentence], odd: [Size]) -> List<Spot> {
+  is_odd = Set.of(odd)
+  var mixed = Set<Text>()
+  for at, sentence in sentences {
+    if is_odd.has(at) { continue }
+    steps = sentence.reading.steps
+    for depth in 1..=steps.size { mixed.add(path_of(steps[..depth])) }
+  }
+
+  var spots = Map<Text, Spot>()
+  for at in odd {
+    steps = sentences[at].reading.steps
+    var depth: Size = 1
+    while depth < steps.size and mixed.has(path_of(steps[..depth])) { depth += 1 }
+    label = trail_of(steps[..depth].map(step => step.route.wanted))
+    _ = spots.get_or_insert(label, Spot { label, target: :sentence(sentences[at].example) })
+  }
+
+  spots.values()
+}
+
+// Names a choice by its variable and the branches around it, as in "count, under female,".
+fn name_of(message: Message, choice: Choice) -> Text {
+  keys = message.keys_to(choice.parent)
+  if keys.is_empty() { choice.variable } else { "{choice.variable} under {trail_of(keys)}" }
+}
+
+pub fn trail_of(keys: [Key]) -> Text { keys.map(key => key.label()).join(" › ") }
+
+pub fn listed(words: [Text]) -> Text {
+  if words.size < 2 { return words.join("") }
+  "{words[..words.size - 1].join(", ")} and {words[words.size - 1]}"
+}

@@ -1,0 +1,65 @@
+import ./drafts
+import ./review { review }
+
+fn findings_in(source: Str) -> List<Finding> {
+  :reviewed(found) = review(source) else panic("the message should be readable")
+  found.findings
+}
+
+fn summary(source: Str) -> List<Text> {
+  findings_in(source)
+    .map(it => "{it.severity.name}: {it.title} [{it.spots.map(spot => spot.label).join("; ")}]")
+}
+
+test "a complete message has no findings" {
+  expect summary(`{n, plural, zero {# a} one {# b} two {# c} few {# d} many {# e} other {# f}}`)
+    == []
+}
+
+test "findings say where they are, and the worst come first" {
+  expect summary(`{g, select, female {{n, plural, one {a} =1 {b} many {# c} other {#}}}}`) == [
+    "error: g has no other branch [other]",
+    "warning: n under female is missing zero, two and few [zero; two; few]",
+    "warning: Nothing reaches female › one [female › one]",
+    `note: {n} is left out of 1 of 7 sentences [female › =1]`,
+  ]
+}
+
+test "a placeholder is blamed on the highest branch that loses it" {
+  expect summary(`{g, select, female {{who}} other {x}} {k, select, a {1} other {2}}`)
+    == [`warning: {who} vanishes from 2 of 4 sentences [other]`]
+}
+
+test "a form that only repeats other is flagged" {
+  expect summary(`{n, plural, =0 {a} =1 {b} =2 {c} few {d} many {e} other {d}}`)
+    == ["warning: n words few just like other [few]"]
+  expect summary(`{n, plural, =0 {a} =1 {b} =2 {c} few {d} many {e} other {e}}`)
+    == ["note: n words many just like other [many]"]
+}
+
+test "a # inside a select is flagged" {
+  expect summary(`{n, selectordinal, other {{g, select, a {#} other {x}}}}`)
+    == ["warning: A # is printed as it is [other › a]"]
+}
+
+test "a number without its equals sign gets a hint" {
+  expect findings_in(`{n, selectordinal, 1 {a} other {b}}`).map(it => it.detail)
+    == ["An exact number needs an equals sign: =1."]
+}
+
+test "an other that can't be reached is only a note, since it has to stay" {
+  expect summary(`{g, select, a {{g, select, a {1} other {2}}} other {3}}`)
+    == ["note: Nothing reaches a › other [a › other]"]
+}
+
+test "a missing form's spot leads to a sentence that lacks that form" (seed: u32) {
+  :reviewed(found) = review(drafts.write(drafts.grow(seed))) else panic("drafts are readable")
+  for finding in found.findings {
+    for at, key in finding.lacks {
+      :sentence(values) = finding.spots[at].target else panic("a missing form has a sentence")
+      expect reading.follow(found.message, values).steps.any(step => {
+        step.choice == finding.choice and step.route.wanted == key and step.route.is_missing()
+      })
+    }
+  }
+}

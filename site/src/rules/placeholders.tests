@@ -1,0 +1,39 @@
+import ./parser { parse }
+import ./unfolding { unfold }
+
+fn uneven_in(source: Str) -> List<(Text, Oddity, List<Text>)> {
+  message = parse(source)
+  sentences = unfold(message).sentences
+  uneven_placeholders(message, sentences)
+    .map(uneven => (uneven.name, uneven.oddity, uneven.odd.map(at => sentences[at].path())))
+}
+
+test "a name that one branch drops is found" {
+  expect uneven_in(`{g, select, female {{who}} male {he} other {{who}}}`)
+    == [("who", :vanishes, ["/male"])]
+}
+
+test "a name outside the choices is in every sentence" {
+  expect uneven_in(`{who} {g, select, female {{who}} other {x}}`) == []
+}
+
+test "it's whole sentences that are compared, and not branches" {
+  expect uneven_in(`{g, select, female {{who}} other {}}{g, select, female {} other {{who}}}`) == []
+}
+
+test "a misspelled name is reported where it is, as well as where it should be" {
+  expect uneven_in(`{n, plural, few {{woh}} other {{who}}}`)
+    == [("who", :vanishes, ["/few"]), ("woh", :rare, ["/few"])]
+}
+
+test "a count may be spelled out for one number, but not for several" {
+  expect uneven_in(`{n, plural, one {a} =7 {b} few {c} many {{n}} other {#}}`)
+    == [("n", :vanishes, ["/few"]), ("n", :spelled_out, ["/=7", "/one"])]
+}
+
+test "a count vanishes from a branch that has no plural at all" {
+  expect uneven_in(`{g, select, female {x} other {{n, plural, other {#}}}}`)
+    == [("n", :vanishes, ["/female"])]
+}
+
+test "sentences with a gap aren't compared" { expect uneven_in(`{n, plural, few {# {who}}}`) == [] }
