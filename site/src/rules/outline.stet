@@ -1,0 +1,128 @@
+// The rows of the tree, as they're drawn.
+import ./choosing { Key, Route, Value }
+import ./findings { Target }
+import ./message { Choice }
+import ./reading { Piece }
+import ./review { Review }
+import ./samples
+import ./unfolding { Limb, Sentence, path_of }
+
+pub type Standing = direct | falls_back | stranded | dead
+
+pub data Row {
+  id: Text,
+  parent: Text?,
+  variable: Text = "",
+  key: Key? = none,
+  standing: Standing = :direct,
+  // Which values come this way, or why none do.
+  reach: Text = "",
+  // A row has wording unless it divides further.
+  wording: List<Piece>? = none,
+  tags: List<Text> = [],
+  target: Target? = none,
+}
+
+// `row_ids` says which row has the sentence at each path.
+pub data Outline { rows: Map<Text, Row> = Map(), row_ids: Map<Text, Text> = Map() }
+
+const root = "/"
+
+pub fn standing_of(route: Route) -> Standing {
+  match route.landing {
+    :own(_) => :direct
+    :fallback(_) => :falls_back
+    :nowhere => :stranded
+  }
+}
+
+pub fn outline_of(review: Review) -> Outline {
+  var outline = Outline {}
+  var fork_sizes = Map<Text, Int>()
+  for limb in review.unfolding.limbs { fork_sizes.get_or_insert(fork_of(limb), 0) += 1 }
+  for limb in review.unfolding.limbs {
+    outline.add_limb(review, limb, fork_sizes[fork_of(limb)] == 1)
+  }
+
+  for sentence in review.unfolding.sentences { outline.add_sentence(sentence) }
+  for finding in review.findings {
+    if finding.tag.is_empty() { continue }
+    for path in finding.paths { outline.rows[outline.row_ids[path]].tags.push(finding.tag) }
+  }
+
+  outline
+}
+
+fn fork_of(limb: Limb) -> Text { path_of(limb.steps[..limb.steps.size - 1]) }
+
+fn Outline.add_limb(edit self, review: Review, limb: Limb, is_only_way: Bool) {
+  step = limb.step()
+  choice = review.message.choices[step.choice]
+  path = path_of(limb.steps)
+  parent = @row_ids.get(fork_of(limb))
+  dead = review.dead.filter(branch => branch.id.choice == step.choice)
+
+  // Arabic asks for the gender at every verb, and a row for each time would say nothing new.
+  if is_only_way and dead.is_empty() and is_repeat(review, limb) and parent is some(id) {
+    @row_ids[path] = id
+    return
+  }
+
+  @rows[path] = Row {
+    id: path,
+    parent,
+    variable: choice.variable,
+    key: step.route.wanted,
+    standing: standing_of(step.route),
+    reach: reach_of(review, choice, limb.samples),
+  }
+
+  for branch in dead {
+    id = "{fork_of(limb)} #{branch.id.branch}"
+    @rows[id] = Row {
+      id,
+      parent,
+      variable: choice.variable,
+      key: review.message.key(branch.id),
+      standing: :dead,
+      reach: "unreachable",
+      wording: [:text(review.message.text_of(review.message.branch(branch.id).wording))],
+      target: :dead(branch.id),
+    }
+  }
+
+  @row_ids[path] = path
+}
+
+// Whether an earlier step took the same key for the same variable. A fallback is never a repeat,
+// since each has to be seen.
+fn is_repeat(review: Review, limb: Limb) -> Bool {
+  last = limb.step()
+  choices = review.message.choices
+  not last.route.is_missing() and limb.steps[..limb.steps.size - 1].any(step => {
+    choices[step.choice].variable == choices[last.choice].variable
+      and step.route.wanted == last.route.wanted
+  })
+}
+
+fn reach_of(review: Review, choice: Choice, values: [Value]) -> Text {
+  if not choice.takes_number() {
+    return if values.has(:unlisted) { "any other value" } else { "" }
+  }
+
+  numbers = values.filter_map(value => if value is :number(n) { some(n) } else { none })
+  samples.horizon_of(review.message.rules_for(choice.variable)).describe(numbers)
+}
+
+fn Outline.add_sentence(edit self, sentence: Sentence) {
+  // A message that has no choices has no limbs either, and its one sentence is the root.
+  id = @row_ids.get_or_insert(sentence.path(), root)
+  edit row = @rows.get_or_insert(id, Row { id, parent: none })
+  row.wording = sentence.reading.pieces
+  row.target = :sentence(sentence.example)
+}
+
+// The rows with each one's children in a reviewer's order.
+pub fn Outline.ordered(self) -> List<Row> {
+  @rows.values().sorted_by(row => row.key?.rank() else (0, 0))
+}

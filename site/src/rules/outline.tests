@@ -1,0 +1,47 @@
+import ./drafts
+import ./review { review }
+
+fn reviewed(source: Str) -> Review {
+  :reviewed(found) = review(source) else panic("the message should be readable")
+  found
+}
+
+fn ids_in(source: Str) -> List<Text> { outline_of(reviewed(source)).rows.keys().sorted() }
+
+test "asking for the same gender again adds no rows" {
+  expect ids_in(`{g, select, a {1} other {2}} {g, select, a {3} other {4}}`) == ["/a", "/other"]
+}
+
+test "but it does if the second time falls back" {
+  expect ids_in(`{g, select, a {1} other {2}} {g, select, other {4}}`) == ["/a", "/a/a", "/other"]
+}
+
+test "dead wording sits where its key belongs" {
+  rows = outline_of(reviewed(`{n, plural, other {#} one {a} =1 {b}}`)).ordered()
+  expect rows.map(row => "{row.key?.label() else ""} {row.standing.name}") == [
+    "=1 direct",
+    "zero falls_back",
+    "one dead",
+    "two falls_back",
+    "few falls_back",
+    "many falls_back",
+    "other direct",
+  ]
+}
+
+test "each sentence has a row of its own, and each fallback is marked on one" (seed: u32) {
+  found = reviewed(drafts.write(drafts.grow(seed)))
+  outline = outline_of(found)
+  for sentence in found.unfolding.sentences {
+    expect outline.rows[outline.row_ids[sentence.path()]].wording == sentence.reading.pieces
+    for depth, step in sentence.reading.steps {
+      if step.route.is_missing() {
+        expect outline.rows[path_of(sentence.reading.steps[..depth + 1])].standing != :direct
+      }
+    }
+  }
+
+  for dead in found.dead {
+    expect outline.rows.any((_, row) => row.target == :dead(dead.id))
+  }
+}

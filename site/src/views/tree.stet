@@ -1,0 +1,45 @@
+// The message's choices, as a tree whose leaves are whole sentences.
+import extra/tree_view
+import extra/viewers/trees
+import ../rules/outline { Row, outline_of }
+import ../rules/review { Review }
+import ./wording { Chip, Wording }
+
+fn item_for(row: Row) -> trees.Item {
+  trees.Item { id: row.id, label: row.key?.label() else "sentence", starts_open: true }
+}
+
+pub view SentenceTree(review: Review) {
+  live outline = outline_of(review)
+  live content = trees.from_records(@outline.ordered(), item_for, row => row.parent)
+  live tree = tree_view.tree(@content)
+
+  <section class="panel sentences" aria-labelledby="tree-title">
+    <header>
+      <h2 id="tree-title">{review.unfolding.sentences.size.with_noun("sentence", "sentences")}</h2>
+    </header>
+    <tree_view.Rows tree={@tree} label="Sentences">
+      view row(it) {
+        <tree_view.TreeRow tree={@tree} row={it}>
+          if @outline.rows.get(it.id) is some(row) { <Line row={row}/> }
+        </tree_view.TreeRow>
+      }
+    </tree_view.Rows>
+  </section>
+}
+
+view Line(row: Row) {
+  <span class="line" data-standing={row.standing.name}>
+    if row.key is some(key) {
+      <span class="turn">
+        <span class="variable">{row.variable}</span>
+        <Chip branch_key={key} standing={row.standing}/>
+      </span>
+      <span class="reach">{row.reach}</span>
+    }
+    <span class="tags">
+      for i, tag in row.tags key i { <span class="tag">{tag}</span> }
+    </span>
+    if row.wording is some(pieces) { <Wording pieces={pieces}/> }
+  </span>
+}

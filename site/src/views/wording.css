@@ -1,0 +1,37 @@
+.wording { font-family: var(--arabic); overflow-wrap: anywhere }
+
+.count { color: var(--primary-text) }
+
+.slot, .fault {
+  padding: 0.05em 0.3em;
+  border-radius: 0.35em;
+  font: 0.72em var(--mono);
+  vertical-align: 0.1em;
+  white-space: nowrap;
+}
+
+.slot { background: var(--secondary); color: var(--muted-foreground) }
+
+.fault { background: var(--destructive-soft); color: var(--destructive) }
+
+.key {
+  padding: 0.1rem 0.5rem;
+  border: 1px solid transparent;
+  border-radius: 1rem;
+  background: var(--fill);
+  color: var(--ink);
+  font: 600 0.78rem/1.2 var(--mono);
+  white-space: nowrap;
+}
+
+.key[data-standing="falls_back"], .key[data-standing="stranded"] {
+  border: 1px dashed var(--ink);
+  background: var(--stripes);
+}
+
+.key[data-standing="dead"] {
+  border-color: var(--border);
+  background: none;
+  color: var(--muted-foreground);
+  text-decoration: line-through;
+}

@@ -1,0 +1,54 @@
+// The two things that every part of the page draws: a sentence, and the key of a branch.
+import unicode
+import ../rules/choosing { Key }
+import ../rules/outline { Standing }
+import ../rules/reading { Piece }
+
+// The browser would go by the first letter, which in an Arabic sentence may be a brand's.
+fn is_arabic(pieces: [Piece]) -> Bool {
+  pieces.any(piece => piece is :text(text) and text.chars.any(c => unicode.script(c) == :arabic))
+}
+
+pub view Wording(pieces: [Piece]) {
+  live is_rtl = is_arabic(pieces)
+
+  <span
+    class="wording"
+    dir={if @is_rtl { "rtl" } else { "auto" }}
+    lang={if @is_rtl { "ar" } else { "en" }}
+  >
+    if pieces.is_empty() { <i class="muted">"empty"</i> }
+    for i, piece in pieces key i {
+      match piece {
+        :text(text) => "{text}"
+        :number(_, shown) => <b class="count">{shown.with_commas()}</b>
+        :slot(name) => <bdi class="slot">"\{{name}}"</bdi>
+        :stray_sign => <b class="fault">"#"</b>
+        :gap => <bdi class="fault">"no wording"</bdi>
+      }
+    }
+  </span>
+}
+
+// The style sheet has a color for each of these.
+pub fn tone_of(key: Key) -> Text {
+  match key {
+    :exact(_) => "exact"
+    :category(category) => category.name
+    :word(_) | :uncountable(_) => "word"
+  }
+}
+
+pub fn key_text(key: Key, standing: Standing) -> Text {
+  match standing {
+    :direct | :dead => key.label()
+    :falls_back => "{key.label()} → other"
+    :stranded => "{key.label()} → nothing"
+  }
+}
+
+pub view Chip(branch_key: Key, standing: Standing = :direct) {
+  <span class="key" data-tone={tone_of(branch_key)} data-standing={standing.name}>
+    {key_text(branch_key, standing)}
+  </span>
+}
