@@ -1,6 +1,7 @@
 import ./session
 import ./views/editor { Editor }
 import ./views/tree { SentenceTree }
+import ./views/trying { Trial }
 
 view Page() {
   <div class="page">
@@ -14,7 +15,10 @@ view Page() {
     <main class="desk">
       <div class="side"><Editor/></div>
       <div class="results">
-        if session.outcome is :reviewed(review) { <SentenceTree review={review}/> }
+        if session.outcome is :reviewed(review) {
+          <Trial message={review.message}/>
+          <SentenceTree review={review}/>
+        }
       </div>
     </main>
   </div>

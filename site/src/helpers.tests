@@ -1,7 +1,20 @@
-import test_tabs { BrowserTab, open_tab }
+import test_tabs { BrowserTab, css, open_tab }
 
 pub fn open_with(source: Str) -> BrowserTab {
   tab = open_tab("/")
   tab.type("Message source", source)
   tab
 }
+
+pub fn sentence(tab: BrowserTab) -> Text { tab.texts(css(".sentence")).join("|") }
+
+pub fn selected_sentence(tab: BrowserTab) -> Text {
+  tab.texts(css("[role=treeitem][aria-selected=true] .wording")).join("|")
+}
+
+pub const nested = `
+  {g, select,
+    female {She has {n, plural, =0 {none} zero {nil} one {one} many {# many} other {# other}}}
+    other {They have {n, plural, few {# few} other {# other}}}
+  }
+  `

@@ -1,5 +1,42 @@
 // What follows from the message in the editor, and from the values that the reviewer is trying.
+import ./rules/choosing { Value }
+import ./rules/findings { Target }
+import ./rules/message { BranchId }
+import ./rules/reading { Reading, Values, follow }
 import ./rules/review { review }
+import ./rules/trial
 import ./views/editor
 
+var picked = Values()
+
+// Unreachable wording that's being looked at. Its id means nothing once the source has changed, so
+// it's kept with the source that it was chosen in.
+var pinned: (Text, BranchId)? = none
+
 pub live outcome = review(editor.source)
+
+pub live values = if @outcome is :reviewed(it) {
+  trial.values_for(it.message, @picked)
+} else {
+  Values()
+}
+
+pub live reading = if @outcome is :reviewed(it) { follow(it.message, @values) } else { Reading {} }
+
+pub live dead_branch: BranchId? = if @pinned is some((source, id)) and source == editor.source {
+  id
+} else {
+  none
+}
+
+pub fn pick(variable: Str, value: Value) {
+  @picked[variable] = value
+  @pinned = none
+}
+
+pub fn go_to(target: Target) {
+  match target {
+    :dead(id) => @pinned = (editor.source, id)
+    :sentence(example) => for name, value in example { pick(name, value) }
+  }
+}

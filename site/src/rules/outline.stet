@@ -1,8 +1,8 @@
 // The rows of the tree, as they're drawn.
 import ./choosing { Key, Route, Value }
 import ./findings { Target }
-import ./message { Choice }
-import ./reading { Piece }
+import ./message { BranchId, Choice }
+import ./reading { Piece, Reading }
 import ./review { Review }
 import ./samples
 import ./unfolding { Limb, Sentence, path_of }
@@ -125,4 +125,11 @@ fn Outline.add_sentence(edit self, sentence: Sentence) {
 // The rows with each one's children in a reviewer's order.
 pub fn Outline.ordered(self) -> List<Row> {
   @rows.values().sorted_by(row => row.key?.rank() else (0, 0))
+}
+
+pub fn Outline.row_for(self, reading: Reading) -> Text? { @row_ids.get(path_of(reading.steps)) }
+
+// Dead wording is drawn wherever its choice is met, and this is the first such place.
+pub fn Outline.row_for_dead(self, id: BranchId) -> Text? {
+  @rows.keys().first_where(row_id => @rows[row_id].target == :dead(id))
 }

@@ -1,18 +1,36 @@
 // The message's choices, as a tree whose leaves are whole sentences.
 import extra/tree_view
 import extra/viewers/trees
-import ../rules/outline { Row, outline_of }
+import ../rules/message { BranchId }
+import ../rules/outline { Outline, Row, outline_of }
+import ../rules/reading { Reading }
 import ../rules/review { Review }
+import ../session
 import ./wording { Chip, Wording }
 
 fn item_for(row: Row) -> trees.Item {
   trees.Item { id: row.id, label: row.key?.label() else "sentence", starts_open: true }
 }
 
+// The same dead wording may be on several rows, and the one that was clicked is preferred.
+fn selected_row(outline: Outline, reading: Reading, dead: BranchId?, clicked: Str) -> Text? {
+  id = dead else return outline.row_for(reading)
+  if outline.rows.get(clicked)?.target == :dead(id) { clicked } else { outline.row_for_dead(id) }
+}
+
 pub view SentenceTree(review: Review) {
+  var clicked = ""
+
   live outline = outline_of(review)
   live content = trees.from_records(@outline.ordered(), item_for, row => row.parent)
-  live tree = tree_view.tree(@content)
+  live selected = selected_row(@outline, session.reading, session.dead_branch, @clicked)
+
+  fn choose(id: Str) {
+    @clicked = id
+    if @outline.rows.get(id)?.target is some(target) { session.go_to(target) }
+  }
+
+  live tree = tree_view.tree(@content, selected: @selected, on.select: choose(value))
 
   <section class="panel sentences" aria-labelledby="tree-title">
     <header>

@@ -1,0 +1,55 @@
+import test_tabs { css }
+import ../helpers { nested, open_with, selected_sentence, sentence }
+
+with test_tabs
+
+test "picking values shows their sentence, its reasons and its row" {
+  tab = open_with(nested)
+  expect sentence(tab) == "She has 103 other"
+  expect tab.texts(css(".reasons .key")) == ["few → other"]
+  expect tab.has_text(css(".reasons"), "There's no few branch, so it falls back to other.")
+
+  tab.type("n", "1111")
+  expect sentence(tab) == "She has 1,111 many"
+  expect selected_sentence(tab) == "She has 11 many"
+
+  tab.click("anything else")
+  expect sentence(tab) == "They have 1,111 other"
+  expect tab.texts(css(".reasons .key")) == ["other", "many → other"]
+}
+
+test "each example in the tree, once it's tried, selects its own row" {
+  tab = open_with(nested)
+  shown = tab.texts(css(".line:not([data-standing=dead]) .wording"))
+  expect shown.size == 12
+  for text in shown {
+    tab.click(css(".line .wording", text: text))
+    expect sentence(tab) == text and selected_sentence(tab) == text
+  }
+}
+
+test "dead wording can be selected until a value is picked" {
+  tab = open_with(nested)
+  tab.click(css(".line .wording", text: "nil"))
+  expect selected_sentence(tab) == "nil"
+  tab.type("n", "0")
+  expect selected_sentence(tab) == "She has none"
+}
+
+test "what isn't a whole number is marked, and the sentence keeps the last one that was" {
+  tab = open_with(nested)
+  expect not tab.is_visible("Whole numbers only. Showing 103.")
+  tab.type("n", "-4")
+  expect tab.is_visible("Whole numbers only. Showing 103.") and sentence(tab) == "She has 103 other"
+  tab.type("n", "1.5")
+  expect tab.is_visible("Whole numbers only. Showing 1.") and sentence(tab) == "She has one"
+  tab.type("n", "9999999999999999")
+  expect sentence(tab) == "She has 999,999,999,999,999 many"
+}
+
+test "a value that the edited message no longer has gives way" {
+  tab = open_with(nested)
+  tab.click("female")
+  tab.type("Message source", `{g, select, robot {beep} other {hello}}`)
+  expect sentence(tab) == "beep"
+}
