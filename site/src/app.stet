@@ -1,3 +1,4 @@
+import widgets/tooltips { Tooltips }
 import ./session
 import ./views/editor { Editor }
 import ./views/tree { SentenceTree }
@@ -21,5 +22,6 @@ view Page() {
         }
       </div>
     </main>
+    <Tooltips/>
   </div>
 }

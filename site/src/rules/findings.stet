@@ -53,16 +53,9 @@ fn missing_forms(
 ) -> List<Finding> {
   choice = message.choices[position]
   name = name_of(message, choice)
-  spots = keys.flat_map(key => {
-    limb = unfolding.limbs.first_where(
-      it => it.step().choice == position and it.step().route.wanted == key
-    )
-    [
-      Spot {
-        label: key.label(),
-        target: :sentence(limb?.example else panic("a limb asked for the key")),
-      },
-    ]
+  spots = keys.map(key => Spot {
+    label: key.label(),
+    target: :sentence(unfolding.example_for(position, key)),
   })
 
   if not choice.rule.keys.has(other) {

@@ -1,6 +1,6 @@
 // Unfolds a message into every sentence that it can make. Each sentence is made by formatting the
 // message with its own example, so an example can't belong to a different sentence than it shows.
-import ./choosing { Route, Rule, Value }
+import ./choosing { Key, Route, Rule, Value }
 import ./message { Message }
 import ./reading { Reading, Step, Values, follow, is_taken }
 import ./samples { sample_values }
@@ -118,3 +118,9 @@ pub fn Limb.step(self) -> Step { @steps[@steps.size - 1] }
 
 // Every step that some value takes.
 pub fn Unfolding.steps(self) -> List<Step> { @limbs.map(limb => limb.step()) }
+
+// Values that ask a choice for a key, which some limb has to do.
+pub fn Unfolding.example_for(self, choice: Size, key: Key) -> Values {
+  at = @limbs.find_where(limb => limb.step().choice == choice and limb.step().route.wanted == key)
+  @limbs[at else panic("no limb asks for the key")].example
+}

@@ -4,6 +4,8 @@
 
 .control > bdi, .variable { color: var(--muted-foreground); font: 0.8rem var(--mono) }
 
+.on-strip > bdi { color: var(--primary-text); font-weight: 700 }
+
 .control input { width: 7.5rem; font-weight: 600 }
 
 .control input:invalid { border-color: var(--destructive); outline-color: var(--destructive) }

@@ -6,6 +6,7 @@ import ../rules/reading { Step, value_of }
 import ../rules/samples { sample_values }
 import ../rules/trial
 import ../session
+import ./numbers { NumberStrip }
 import ./wording { Chip, Wording }
 
 // A browser's numbers are only exact up to about this many digits.
@@ -14,17 +15,31 @@ pub const max_count = 999_999_999_999_999
 type Count = Int where 0 <= it <= max_count, "Type a whole number from 0 up, of at most 15 digits."
 
 pub view Trial(message: Message) {
+  // The strip shows the number field that was last used.
+  var last_used = ""
+
+  live counts = message.variables().filter(name => message.is_number(name))
+  live stripped = if @counts.has(@last_used) { some(@last_used) } else { @counts.first() }
+
   <section class="panel trial" aria-labelledby="trial-title">
     <header>
       <h2 id="trial-title">"Try it"</h2>
       for variable in message.variables() {
         if value_of(session.values, variable) is :number(count) {
-          <NumberField variable={variable} count={count}/>
+          <NumberField
+            variable={variable}
+            count={count}
+            is_on_strip={@counts.size > 1 and @stripped == variable}
+            on.use={@last_used = variable}
+          />
         } else {
           <WordPicker variable={variable} offered={sample_values(message, variable)}/>
         }
       }
     </header>
+    if @stripped is some(variable) and value_of(session.values, variable) is :number(count) {
+      <NumberStrip key={variable} message={message} variable={variable} count={count}/>
+    }
     <div class="verdict" aria-live="polite">
       <p class="sentence"><Wording pieces={session.reading.pieces}/></p>
       <ol class="reasons">
@@ -34,15 +49,23 @@ pub view Trial(message: Message) {
   </section>
 }
 
-view NumberField(variable: Str, count: Count) {
-  <label class="control">
+view NumberField(variable: Str, count: Count, is_on_strip: Bool, on.use) {
+  var entry: Count = count
+
+  // The number also changes by a click in the strip or the tree.
+  task follow_count {
+    restart on count
+    @entry = count
+  }
+
+  <label class="control" class.on-strip={is_on_strip} on.focusin={on.use()}>
     <bdi>{variable}</bdi>
     <input
       type="number"
       min="0"
       aria-label={variable}
-      value={count}
-      on.input={session.pick(variable, :number(value))}
+      value={edit @entry}
+      on.input={session.pick(variable, :number(@entry))}
     />
     <small class="refusal">"Whole numbers only. Showing {count.with_commas()}."</small>
   </label>

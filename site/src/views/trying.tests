@@ -36,15 +36,17 @@ test "dead wording can be selected until a value is picked" {
   expect selected_sentence(tab) == "She has none"
 }
 
-test "what isn't a whole number is marked, and the sentence keeps the last one that was" {
+test "what isn't a whole number is marked, and the sentence goes back to the last entry that was" {
   tab = open_with(nested)
   expect not tab.is_visible("Whole numbers only. Showing 103.")
-  tab.type("n", "-4")
-  expect tab.is_visible("Whole numbers only. Showing 103.") and sentence(tab) == "She has 103 other"
-  tab.type("n", "1.5")
-  expect tab.is_visible("Whole numbers only. Showing 1.") and sentence(tab) == "She has one"
-  tab.type("n", "9999999999999999")
-  expect sentence(tab) == "She has 999,999,999,999,999 many"
+  for typed in ["-4", "1.5", "9999999999999999"] {
+    tab.type("n", typed)
+    expect tab.is_visible("Whole numbers only. Showing 103.")
+      and sentence(tab) == "She has 103 other"
+  }
+
+  tab.click("111: many")
+  expect tab.value("n") == "111" and tab.count(css("input:invalid")) == 0
 }
 
 test "a value that the edited message no longer has gives way" {

@@ -1,0 +1,68 @@
+import test_tabs { css, role }
+import ../helpers { nested, open_with, sentence }
+
+with test_tabs
+
+fn numbers(tab: test_tabs.BrowserTab, filter: Str) -> List<Int> {
+  tab.texts(css(".cell{filter} > span")).filter_map(text => text.to_int())
+}
+
+fn from_to(first: Int, last: Int) -> List<Int> { List.filled_by(last - first + 1, i => first + i) }
+
+test "the strip colors each number by its branch, and stripes those that fall back" {
+  tab = open_with(nested)
+  few = from_to(3, 10) + from_to(103, 110)
+  expect numbers(tab, "") == from_to(0, 119)
+  expect numbers(tab, "[data-tone=exact]") == [0]
+  expect numbers(tab, "[data-tone=few]") == few
+  expect numbers(tab, "[data-tone=many]") == from_to(11, 99) + from_to(111, 119)
+  expect numbers(tab, "[data-tone=other]") == [100, 101, 102]
+  expect numbers(tab, "[data-standing=falls_back]") == [2] + few
+  expect tab.texts(css(".cell small"))
+    == ["=0", "one", "two", "few", "many", "other", "few", "many"]
+
+  tab.click("anything else")
+  expect numbers(tab, "[data-standing=direct]") == from_to(3, 10) + from_to(100, 110)
+}
+
+test "a click or an arrow key tries a number" {
+  tab = open_with(nested)
+  tab.resize(1280, 800)
+  tab.click("111: many")
+  expect sentence(tab) == "She has 111 many" and tab.value("n") == "111"
+  tab.press("left")
+  expect tab.is_focused(role(:radio, "110: few → other"))
+  tab.press("down")
+  expect tab.is_focused(role(:radio, "130: many")) and numbers(tab, "") == from_to(100, 219)
+  tab.click("Previous hundred")
+  tab.click("0: =0")
+  tab.press("left")
+  expect sentence(tab) == "She has none"
+}
+
+test "turning a page keeps the number's ending" {
+  tab = open_with(nested)
+  expect tab.is_disabled("Previous hundred")
+  tab.click("Next hundred")
+  expect sentence(tab) == "She has 203 other" and tab.texts(css(".range")) == ["n 100–219"]
+  tab.type("n", "1000011")
+  expect tab.texts(css(".cell[aria-checked=true] > span")) == ["…011"]
+  tab.type("n", "999999999999999")
+  expect tab.is_disabled("Next hundred")
+}
+
+test "with two counts, the strip follows the field that was used last" {
+  tab = open_with(`{a, plural, =5 {x} other {#}} {b, plural, =6 {y} other {#}}`)
+  tab.click("5: =5")
+  tab.focus("b")
+  expect numbers(tab, "[data-tone=exact]") == [6]
+  tab.click("7: few → other")
+  expect sentence(tab) == "x 7"
+}
+
+test "a sentence that doesn't count says so, and a message with no plural has no strip" {
+  tab = open_with(`{g, select, female {x} other {{n, plural, other {#}}}}`)
+  expect tab.is_visible("3: not counted")
+  tab.type("Message source", `{g, select, other {x}}`)
+  expect tab.count(css(".cell")) == 0
+}
