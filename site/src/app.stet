@@ -1,6 +1,8 @@
 import widgets/tooltips { Tooltips }
 import ./session
 import ./views/editor { Editor }
+import ./views/notices
+import ./views/report { Report }
 import ./views/tree { SentenceTree }
 import ./views/trying { Trial }
 
@@ -14,11 +16,19 @@ view Page() {
       </hgroup>
     </header>
     <main class="desk">
-      <div class="side"><Editor/></div>
+      <div class="side">
+        <Editor/>
+        if session.outcome is :reviewed(review) { <Report findings={review.findings}/> }
+      </div>
       <div class="results">
-        if session.outcome is :reviewed(review) {
-          <Trial message={review.message}/>
-          <SentenceTree review={review}/>
+        match session.outcome {
+          :blank => <notices.Blank/>
+          :unreadable(mistake) => <notices.Unreadable source={editor.source} mistake={mistake}/>
+          :too_tangled => <notices.TooTangled/>
+          :reviewed(review) => {
+            <Trial review={review}/>
+            <SentenceTree review={review}/>
+          }
         }
       </div>
     </main>

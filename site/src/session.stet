@@ -1,9 +1,10 @@
 // What follows from the message in the editor, and from the values that the reviewer is trying.
 import ./rules/choosing { Value }
 import ./rules/findings { Target }
-import ./rules/message { BranchId }
+import ./rules/message { BranchId, Span }
 import ./rules/reading { Reading, Values, follow }
 import ./rules/review { review }
+import ./rules/source_spans { spans_of }
 import ./rules/trial
 import ./views/editor
 
@@ -27,6 +28,14 @@ pub live dead_branch: BranchId? = if @pinned is some((source, id)) and source ==
   id
 } else {
   none
+}
+
+// The parts of the source that the editor marks.
+pub live spans: List<Span> = match @outcome {
+  :unreadable(mistake) => [mistake.span]
+  :reviewed(it) if @dead_branch is some(id) => [it.message.branch(id).span]
+  :reviewed(it) => spans_of(it.message, @reading)
+  :blank | :too_tangled => []
 }
 
 pub fn pick(variable: Str, value: Value) {

@@ -62,7 +62,7 @@ fn missing_forms(
     return [
       Finding {
         severity: :error,
-        title: "{name} has no other branch",
+        title: "Missing other in {name}",
         detail: "ICU refuses the whole message without one, since there's nothing to fall back to.",
         spots,
       },
@@ -74,7 +74,7 @@ fn missing_forms(
   [
     Finding {
       severity: if is_needed { :warning } else { :note },
-      title: "{name} is missing {listed(keys.map(key => key.label()))}",
+      title: "Missing {listed(keys.map(key => key.label()))} in {name}",
       detail: "{if keys.size == 1 { "It falls" } else { "They fall" }} back to the wording of other.",
       spots,
       choice: position,
@@ -105,7 +105,7 @@ fn copied_forms(message: Message, sentences: [Sentence], position: Size) -> List
   [
     Finding {
       severity: if needs_own_noun { :warning } else { :note },
-      title: "{name_of(message, choice)} words {listed(labels)} just like other",
+      title: "Same as other: {listed(labels)} in {name_of(message, choice)}",
       detail: if needs_own_noun {
         "Two takes a dual noun and few a plural one, where other takes a singular."
       } else {
@@ -124,7 +124,7 @@ fn unreachable(message: Message, dead: DeadBranch) -> Finding {
   trail = trail_of(message.keys_to(dead.id))
   Finding {
     severity: if is_required { :note } else { :warning },
-    title: "Nothing reaches {trail}",
+    title: "Unreachable: {trail}",
     detail: explain(message, dead)
       + if is_required { " ICU requires an other all the same." } else { "" },
     spots: [Spot { label: trail, target: :dead(dead.id) }],
@@ -159,7 +159,7 @@ fn uneven_placeholder(sentences: [Sentence], uneven: Uneven) -> Finding {
     )
     :spelled_out => (
       :note,
-      "{name} is left out of {share}",
+      "{name} isn't shown in {share}",
       "Each is for just one number, which Arabic often spells out.",
       "",
     )
@@ -216,10 +216,10 @@ fn spots_for(sentences: [Sentence], odd: [Size]) -> List<Spot> {
   spots.values()
 }
 
-// Names a choice by its variable and the branches around it, as in "count, under female,".
+// Names a choice by its variable and the branches around it, as in "female › count".
 fn name_of(message: Message, choice: Choice) -> Text {
   keys = message.keys_to(choice.parent)
-  if keys.is_empty() { choice.variable } else { "{choice.variable} under {trail_of(keys)}" }
+  if keys.is_empty() { choice.variable } else { "{trail_of(keys)} › {choice.variable}" }
 }
 
 pub fn trail_of(keys: [Key]) -> Text { keys.map(key => key.label()).join(" › ") }

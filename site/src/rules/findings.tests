@@ -18,10 +18,10 @@ test "a complete message has no findings" {
 
 test "findings say where they are, and the worst come first" {
   expect summary(`{g, select, female {{n, plural, one {a} =1 {b} many {# c} other {#}}}}`) == [
-    "error: g has no other branch [other]",
-    "warning: n under female is missing zero, two and few [zero; two; few]",
-    "warning: Nothing reaches female › one [female › one]",
-    `note: {n} is left out of 1 of 7 sentences [female › =1]`,
+    "error: Missing other in g [other]",
+    "warning: Missing zero, two and few in female › n [zero; two; few]",
+    "warning: Unreachable: female › one [female › one]",
+    `note: {n} isn't shown in 1 of 7 sentences [female › =1]`,
   ]
 }
 
@@ -32,9 +32,9 @@ test "a placeholder is blamed on the highest branch that loses it" {
 
 test "a form that only repeats other is flagged" {
   expect summary(`{n, plural, =0 {a} =1 {b} =2 {c} few {d} many {e} other {d}}`)
-    == ["warning: n words few just like other [few]"]
+    == ["warning: Same as other: few in n [few]"]
   expect summary(`{n, plural, =0 {a} =1 {b} =2 {c} few {d} many {e} other {e}}`)
-    == ["note: n words many just like other [many]"]
+    == ["note: Same as other: many in n [many]"]
 }
 
 test "a # inside a select is flagged" {
@@ -49,7 +49,7 @@ test "a number without its equals sign gets a hint" {
 
 test "an other that can't be reached is only a note, since it has to stay" {
   expect summary(`{g, select, a {{g, select, a {1} other {2}}} other {3}}`)
-    == ["note: Nothing reaches a › other [a › other]"]
+    == ["note: Unreachable: a › other [a › other]"]
 }
 
 test "a missing form's spot leads to a sentence that lacks that form" (seed: u32) {

@@ -1,8 +1,11 @@
 // The controls for trying values, with the sentence that they make and the reasons for it.
 import ../rules/choosing { Value }
+import ../rules/coverage { DeadBranch }
+import ../rules/findings
 import ../rules/message { Message }
 import ../rules/outline { standing_of }
 import ../rules/reading { Step, value_of }
+import ../rules/review { Review }
 import ../rules/samples { sample_values }
 import ../rules/trial
 import ../session
@@ -14,17 +17,17 @@ pub const max_count = 999_999_999_999_999
 
 type Count = Int where 0 <= it <= max_count, "Type a whole number from 0 up, of at most 15 digits."
 
-pub view Trial(message: Message) {
+pub view Trial(review: Review) {
   // The strip shows the number field that was last used.
   var last_used = ""
 
-  live counts = message.variables().filter(name => message.is_number(name))
+  live counts = review.message.variables().filter(name => review.message.is_number(name))
   live stripped = if @counts.has(@last_used) { some(@last_used) } else { @counts.first() }
 
   <section class="panel trial" aria-labelledby="trial-title">
     <header>
       <h2 id="trial-title">"Try it"</h2>
-      for variable in message.variables() {
+      for variable in review.message.variables() {
         if value_of(session.values, variable) is :number(count) {
           <NumberField
             variable={variable}
@@ -33,18 +36,19 @@ pub view Trial(message: Message) {
             on.use={@last_used = variable}
           />
         } else {
-          <WordPicker variable={variable} offered={sample_values(message, variable)}/>
+          <WordPicker variable={variable} offered={sample_values(review.message, variable)}/>
         }
       }
     </header>
     if @stripped is some(variable) and value_of(session.values, variable) is :number(count) {
-      <NumberStrip key={variable} message={message} variable={variable} count={count}/>
+      <NumberStrip key={variable} message={review.message} variable={variable} count={count}/>
     }
     <div class="verdict" aria-live="polite">
-      <p class="sentence"><Wording pieces={session.reading.pieces}/></p>
-      <ol class="reasons">
-        for i, step in session.reading.steps key i { <Reason message={message} step={step}/> }
-      </ol>
+      if review.dead.first_where(it => it.id == session.dead_branch) is some(dead) {
+        <DeadVerdict message={review.message} dead={dead}/>
+      } else {
+        <Verdict message={review.message}/>
+      }
     </div>
   </section>
 }
@@ -86,6 +90,25 @@ view WordPicker(variable: Str, offered: [Value]) {
       }
     </div>
   </div>
+}
+
+view Verdict(message: Message) {
+  <p class="sentence"><Wording pieces={session.reading.pieces}/></p>
+  <ol class="reasons">
+    for i, step in session.reading.steps key i { <Reason message={message} step={step}/> }
+  </ol>
+}
+
+view DeadVerdict(message: Message, dead: DeadBranch) {
+  <p class="sentence">
+    <del><Wording pieces={[:text(message.text_of(message.branch(dead.id).wording))]}/></del>
+  </p>
+  <ol class="reasons">
+    <li>
+      <Chip branch_key={message.key(dead.id)} standing={:dead}/>
+      <span>"Nothing reaches this wording. {findings.explain(message, dead)}"</span>
+    </li>
+  </ol>
 }
 
 // A word that takes its own branch needs no explaining.

@@ -1,0 +1,56 @@
+// The list of findings.
+import icons { Icon }
+import ../rules/findings { Finding, Severity }
+import ../session
+
+const spots_shown = 8
+
+pub fn tally(findings: [Finding]) -> Text {
+  problems = findings.count(finding => finding.severity != :note)
+  if problems == 0 { "Nothing to fix" } else { "{problems.with_noun("thing", "things")} to fix" }
+}
+
+pub view Report(findings: [Finding]) {
+  <section class="panel report" aria-labelledby="report-title">
+    <header><h2 id="report-title" aria-live="polite">{tally(findings)}</h2></header>
+    <ul tabindex="-1">
+      if findings.all(finding => finding.severity == :note) {
+        <li class="all-clear">
+          <Icon name={icons.circle_check}/>
+          <p>
+            "Every whole number has wording of its own category. The grammar is yours to judge."
+          </p>
+        </li>
+      }
+      for i, finding in findings key i { <FindingItem finding={finding}/> }
+    </ul>
+  </section>
+}
+
+view FindingItem(finding: Finding) {
+  <li class="finding" data-severity={finding.severity.name}>
+    <SeverityIcon severity={finding.severity}/>
+    <div>
+      <h3>{finding.title}</h3>
+      <p>{finding.detail}</p>
+      <div class="spots">
+        for i, spot in finding.spots[..min(spots_shown, finding.spots.size)] key i {
+          <button class="small spot" on.click={session.go_to(spot.target)}>{spot.label}</button>
+        }
+        if finding.spots.size > spots_shown {
+          <span class="muted">"and {finding.spots.size - spots_shown} more"</span>
+        }
+      </div>
+    </div>
+  </li>
+}
+
+view SeverityIcon(severity: Severity) {
+  <span class="severity" role="img" aria-label={severity.name}>
+    match severity {
+      :error => <Icon name={icons.octagon_x}/>
+      :warning => <Icon name={icons.triangle_alert}/>
+      :note => <Icon name={icons.info}/>
+    }
+  </span>
+}

@@ -1,0 +1,55 @@
+import test_tabs { css, open_tab, role }
+import ../helpers { open_with, selected_sentence, sentence }
+
+with test_tabs
+
+test "the first message has one fault of each kind, and each leads to its wording" {
+  tab = open_tab("/")
+  expect tab.texts(css("#report-title")) == ["3 things to fix"]
+  expect tab.texts(css(".finding h3")) == [
+    "Missing few in female › count",
+    "Unreachable: female › one",
+    `{name} vanishes from 1 of 12 sentences`,
+    `{count} isn't shown in 6 of 12 sentences`,
+  ]
+
+  tab.click("other › many")
+  expect sentence(tab) == "شارك 11 صورةً" and selected_sentence(tab) == "شارك 11 صورةً"
+  tab.click("female › one")
+  expect tab.has_text(css(".reasons"), "Exact branches take every number that one would get.")
+  expect selected_sentence(tab) == `شاركت {name} صورة`
+  tab.click(css(".spot", text: "few"))
+  expect sentence(tab) == `شاركت {name} 3 صورةٍ`
+}
+
+test "dead wording that was being looked at is let go when the message changes" {
+  tab = open_tab("/")
+  tab.click("female › one")
+  tab.type("Message source", "مرحبًا")
+  expect sentence(tab) == "مرحبًا" and tab.texts(css("#report-title")) == ["Nothing to fix"]
+}
+
+test "a message that can't be read says why and where, and shows no stale tree" {
+  tab = open_with("عدد:\n\{n، plural, other \{#}}")
+  expect tab.texts(role(:alert)) == ["Expected a comma or } after “n”, but found an Arabic comma."]
+  expect tab.count(css(".line")) == 0 and tab.count(css(".report")) == 0
+  tab.click("Go to line 2, column 3")
+  expect tab.is_focused("Message source")
+}
+
+test "a blank message and an enormous one each get an explanation" {
+  tab = open_with("  ")
+  expect tab.is_visible("Paste a message to unfold it")
+  tab.paste("Message source", List.filled_by(9, i => "\{n{i}, plural, other \{#}}").join(""))
+  expect tab.is_visible("This message is too tangled to unfold")
+}
+
+test "the editor marks the branches that the sentence is made of, or else the mistake" {
+  tab = open_with(`{g, select, female {{n, plural, one {a} other {# b}}} other {c}}`)
+  marked = css(".editor [class*=mark]")
+  expect tab.texts(marked) == ["female", `other {# b}`]
+  tab.click("1: one")
+  expect tab.texts(marked) == ["female", `one {a}`]
+  tab.type("Message source", `{n, plurl, other {x}}`)
+  expect tab.texts(marked) == ["plurl"]
+}
