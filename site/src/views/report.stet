@@ -1,13 +1,21 @@
 // The list of findings.
 import icons { Icon }
-import ../rules/findings { Finding, Severity }
+import ../rules/choosing { Key }
+import ../rules/findings { Finding, Severity, listed }
+import ../rules/rewriting
 import ../session
+import ./editor
 
 const spots_shown = 8
 
 pub fn tally(findings: [Finding]) -> Text {
   problems = findings.count(finding => finding.severity != :note)
   if problems == 0 { "Nothing to fix" } else { "{problems.with_noun("thing", "things")} to fix" }
+}
+
+fn fill_in(choice: Size, keys: [Key]) {
+  :reviewed(review) = session.outcome else return
+  editor.rewrite(rewriting.add_branches(review.message, choice, keys))
 }
 
 pub view Report(findings: [Finding]) {
@@ -39,6 +47,16 @@ view FindingItem(finding: Finding) {
         }
         if finding.spots.size > spots_shown {
           <span class="muted">"and {finding.spots.size - spots_shown} more"</span>
+        }
+        if finding.choice is some(choice) {
+          <button
+            class="small ghost"
+            data-tip="Starts from a copy of other, for you to reword"
+            on.click={fill_in(choice, finding.lacks)}
+          >
+            <Icon name={icons.plus}/>
+            "Add {listed(finding.lacks.map(key => key.label()))}"
+          </button>
         }
       </div>
     </div>
