@@ -1,10 +1,16 @@
+import site
+import widgets/toasts { ToastList }
 import widgets/tooltips { Tooltips }
 import ./session
 import ./views/editor { Editor }
 import ./views/notices
 import ./views/report { Report }
+import ./views/sharing { Toolbar }
 import ./views/tree { SentenceTree }
 import ./views/trying { Trial }
+
+// The built page works from any folder.
+const config = site.Config { base: "./" }
 
 view Page() {
   <div class="page">
@@ -14,6 +20,7 @@ view Page() {
         <h1>"Plural Message Explorer"</h1>
         <p>"Paste an Arabic message, and read every sentence that's hiding in its braces."</p>
       </hgroup>
+      <Toolbar/>
     </header>
     <main class="desk">
       <div class="side">
@@ -33,5 +40,6 @@ view Page() {
       </div>
     </main>
     <Tooltips/>
+    <ToastList/>
   </div>
 }

@@ -1,5 +1,6 @@
 // The message's source, and the field that it's pasted into.
 import icons { Icon }
+import storage
 import extra/code_view { CodeField, Mark }
 import extra/undo
 import ../examples
@@ -7,7 +8,16 @@ import ../rules/rewriting
 import ../rules/source_spans { by_line }
 import ../session
 
-pub var source: Text = examples.first
+live saved = storage.slot<Text>("message", examples.all[0].source)
+
+pub var source: Text = @saved.value
+
+// Looking at an example doesn't replace the message that she'll find on coming back.
+task save {
+  restart on @source
+
+  if not examples.is_example(@source) { @saved.set(@source) }
+}
 
 var history = undo.History<Text>.new(max_steps: 100)
 

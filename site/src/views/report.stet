@@ -5,10 +5,11 @@ import ../rules/findings { Finding, Severity, listed }
 import ../rules/rewriting
 import ../session
 import ./editor
+import ./sharing
 
 const spots_shown = 8
 
-pub fn tally(findings: [Finding]) -> Text {
+fn tally(findings: [Finding]) -> Text {
   problems = findings.count(finding => finding.severity != :note)
   if problems == 0 { "Nothing to fix" } else { "{problems.with_noun("thing", "things")} to fix" }
 }
@@ -20,7 +21,17 @@ fn fill_in(choice: Size, keys: [Key]) {
 
 pub view Report(findings: [Finding]) {
   <section class="panel report" aria-labelledby="report-title">
-    <header><h2 id="report-title" aria-live="polite">{tally(findings)}</h2></header>
+    <header>
+      <h2 id="report-title" aria-live="polite">{tally(findings)}</h2>
+      <button
+        class="ghost small"
+        disabled={findings.is_empty()}
+        on.click={sharing.copy_findings(findings)}
+      >
+        <Icon name={icons.clipboard_list}/>
+        "Copy findings"
+      </button>
+    </header>
     <ul tabindex="-1">
       if findings.all(finding => finding.severity == :note) {
         <li class="all-clear">

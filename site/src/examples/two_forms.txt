@@ -1,0 +1,4 @@
+تنتهي الفترة التجريبية بعد {days, plural,
+  one {يوم واحد}
+  other {# أيام}
+}.

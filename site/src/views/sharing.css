@@ -1,0 +1,1 @@
+.example { display: grid; text-align: start }

@@ -1,0 +1,71 @@
+// Ways to bring a message in and send it on. A link holds its message after the #, which a browser
+// never sends to a server.
+import browser
+import icons { Icon }
+import router
+import widgets/menus
+import widgets/toasts
+import ../examples
+import ../rules/findings { Finding }
+import ./editor
+
+const link_prefix = "message="
+
+task open_link {
+  restart on router.fragment()
+
+  fragment = router.fragment()
+  source = fragment.strip_prefix(link_prefix) else return
+  editor.rewrite(source)
+
+  // Otherwise a reload would put the link's message back over the edits made since.
+  router.replace("/")
+}
+
+action put_on_clipboard(text: Text, confirmation: Text) {
+  restart if running
+
+  if await Clipboard.write(text) {
+    toasts.show(confirmation, kind: :success)
+  } else {
+    toasts.show("This browser wouldn't copy it.", kind: :error)
+  }
+}
+
+fn copy_link() {
+  address = window.location.href
+  put_on_clipboard(
+    "{address.cut('#').0}#{link_prefix}{editor.source.percent_encode()}",
+    "Link copied",
+  )
+}
+
+fn as_bullet(finding: Finding) -> Text {
+  places = finding.spots.map(spot => spot.label).join("; ")
+  see = if places.is_empty() { "" } else { " See: {places}" }
+  "- {finding.title}. {finding.detail}{see}"
+}
+
+pub fn copy_findings(findings: [Finding]) {
+  put_on_clipboard(findings.map(as_bullet).join("\n"), "Findings copied")
+}
+
+pub view Toolbar() {
+  <div class="row">
+    <menus.Menu>
+      view label() {
+        "Examples"
+        <Icon name={icons.chevron_down}/>
+      }
+      for example in examples.all key example.title {
+        <menus.MenuItem aria-label={example.title} on.click={editor.rewrite(example.source)}>
+          <span class="example">{example.title}<small class="muted">{example.lesson}</small></span>
+        </menus.MenuItem>
+      }
+    </menus.Menu>
+    <button disabled={editor.source.is_blank()} on.click={copy_link()}>
+      <Icon name={icons.link}/>
+      "Copy link"
+    </button>
+  </div>
+}

@@ -1,0 +1,40 @@
+import test_tabs { open_tab }
+import ../helpers { open_with, sentence }
+
+with test_tabs
+
+test "her message outlasts a reload, and a look at an example" {
+  tab = open_with("رسالتي")
+  tab.click("Examples")
+  tab.click("Book basket")
+  expect sentence(tab) == "في سلّتك 103 كتب"
+  tab.reload()
+  expect tab.value("Message source") == "رسالتي"
+}
+
+test "a link carries a message exactly, and Undo brings back the one it replaced" {
+  source = "100% + \{n, plural,\n other \{# & ع %20}}"
+  sender = open_with(source)
+  sender.click("Copy link")
+  expect sender.is_visible("Link copied")
+  link = sender.copied() else ""
+  expect link.starts_with("http")
+
+  receiver = open_tab("/", browser: "colleague")
+  receiver.type("Message source", "hers")
+  receiver.visit("/#{link.cut('#').1 else ""}")
+  expect receiver.value("Message source") == source
+  receiver.click("Undo")
+  expect receiver.value("Message source") == "hers"
+  receiver.reload()
+  expect receiver.value("Message source") == "hers"
+}
+
+test "a link opens in a new tab too" { expect sentence(open_tab("/#message=%D8%B9")) == "ع" }
+
+test "the findings can be copied for the translator" {
+  tab = open_with(`{n, plural, one {#a} two {#b} many {#c} other {#d}}`)
+  tab.click("Copy findings")
+  expect tab.copied()
+    == "- Missing zero and few in n. They fall back to the wording of other. See: zero; few"
+}
