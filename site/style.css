@@ -4,7 +4,7 @@
 
 :root {
   --radius: 10px;
-  --paper: light-dark(#f6f2ea, #171614);
+  --paper: light-dark(#f6f2ea, #100f0d);
   --arabic: "Noto Naskh Arabic", "Geeza Pro", "Segoe UI", Tahoma, "DejaVu Sans", sans-serif;
   --mono: ui-monospace, "SF Mono", Menlo, Consolas, "DejaVu Sans Mono", monospace;
 }
@@ -17,7 +17,8 @@ html, body { background: var(--paper) }
   --chroma: 1;
   --fill: light-dark(oklch(0.92 calc(0.07 * var(--chroma)) var(--hue)), oklch(0.35 calc(0.06 * var(--chroma)) var(--hue)));
   --ink: light-dark(oklch(0.36 calc(0.11 * var(--chroma)) var(--hue)), oklch(0.91 calc(0.07 * var(--chroma)) var(--hue)));
-  --stripes: repeating-linear-gradient(135deg, var(--fill) 0 4px, var(--card) 4px 8px);
+  --dashes: 1px dashed color-mix(in oklch, var(--ink) 55%, transparent);
+  --stripes: repeating-linear-gradient(135deg, var(--fill) 0 4px, color-mix(in oklab, var(--fill) 20%, var(--card)) 4px 8px);
 }
 
 [data-tone="zero"] { --hue: 300 }
@@ -88,6 +89,11 @@ html, body { background: var(--paper) }
 }
 
 .editor { --code-min-height: 8rem; --code-max-height: 27rem }
+
+/* The source and the findings stay in sight while a long tree scrolls past. */
+@media (width >= 64rem) {
+  .side { position: sticky; top: 1rem; max-height: calc(100dvh - 2rem); overflow-y: auto }
+}
 
 @media (width < 64rem) {
   .page { padding-inline: 0.75rem }

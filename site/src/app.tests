@@ -37,3 +37,25 @@ test "a message with no choices is one sentence" {
   expect tab.texts(css(".line")) == ["WhatsApp مرحبًا"]
   expect tab.attribute(css(".line .wording"), "dir") == "rtl"
 }
+
+test "a click in the strip leaves the page where it is, and a finding scrolls to its row" {
+  tab = open_tab("/")
+  tab.resize(1280, 640)
+  top = tab.bounding_box(css(".strip")).y
+  tab.click("anything else")
+  tab.click("111: many")
+  expect tab.bounding_box(css(".strip")).y == top
+  expect tab.bounding_box(css("[aria-current=true]")).y > 640.0
+
+  tab.click("other › many")
+  expect 0.0 < tab.bounding_box(css("[aria-current=true]")).y < 640.0
+}
+
+test "the page fits a phone, and typing there doesn't scroll to the tree" {
+  tab = open_tab("/")
+  tab.resize(360, 740)
+  expect not tab.overflows_horizontally(css("html"))
+  tab.type("Message source", `{a_rather_long_variable_name, plural, other {# {another_long_name}}}`)
+  expect not tab.overflows_horizontally(css("html"))
+  expect tab.bounding_box(css("h1")).y > 0.0
+}

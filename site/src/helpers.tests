@@ -9,7 +9,7 @@ pub fn open_with(source: Str) -> BrowserTab {
 pub fn sentence(tab: BrowserTab) -> Text { tab.texts(css(".sentence")).join("|") }
 
 pub fn selected_sentence(tab: BrowserTab) -> Text {
-  tab.texts(css("[role=treeitem][aria-selected=true] .wording")).join("|")
+  tab.texts(css("[role=treeitem][aria-current=true] .wording")).join("|")
 }
 
 pub const nested = `

@@ -14,6 +14,9 @@ var picked = Values()
 // it's kept with the source that it was chosen in.
 var pinned: (Text, BranchId)? = none
 
+// Counts the times that she has asked to be taken to a row of the tree.
+pub var visits = 0
+
 pub live outcome = review(editor.source)
 
 pub live values = if @outcome is :reviewed(it) {
@@ -48,4 +51,9 @@ pub fn go_to(target: Target) {
     :dead(id) => @pinned = (editor.source, id)
     :sentence(example) => for name, value in example { pick(name, value) }
   }
+}
+
+pub fn visit(target: Target) {
+  go_to(target)
+  @visits += 1
 }

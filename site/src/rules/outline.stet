@@ -21,6 +21,7 @@ pub data Row {
   wording: List<Piece>? = none,
   tags: List<Text> = [],
   target: Target? = none,
+  is_last: Bool = false,
 }
 
 // `row_ids` says which row has the sentence at each path.
@@ -50,6 +51,7 @@ pub fn outline_of(review: Review) -> Outline {
     for path in finding.paths { outline.rows[outline.row_ids[path]].tags.push(finding.tag) }
   }
 
+  outline.put_in_order()
   outline
 }
 
@@ -122,9 +124,19 @@ fn Outline.add_sentence(edit self, sentence: Sentence) {
   row.target = :sentence(sentence.example)
 }
 
-// The rows with each one's children in a reviewer's order.
-pub fn Outline.ordered(self) -> List<Row> {
-  @rows.values().sorted_by(row => row.key?.rank() else (0, 0))
+// Gives each row's children a reviewer's order, with dead wording among the rest.
+fn Outline.put_in_order(edit self) {
+  ordered = @rows.values().sorted_by(row => row.key?.rank() else (0, 0))
+  var last_children = Map<Text?, Text>()
+  for row in ordered { last_children[row.parent] = row.id }
+  @rows =
+    Map.of(ordered, row => (row.id, Row { ..row, is_last: last_children[row.parent] == row.id }))
+}
+
+// For each level of a row's indent, whether the tree's line there goes on below the row.
+pub fn Outline.rails(self, row: Row) -> List<Bool> {
+  parent = row.parent else return []
+  @rails(@rows[parent]) + [not row.is_last]
 }
 
 pub fn Outline.row_for(self, reading: Reading) -> Text? { @row_ids.get(path_of(reading.steps)) }

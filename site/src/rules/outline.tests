@@ -17,7 +17,7 @@ test "but it does if the second time falls back" {
 }
 
 test "dead wording sits where its key belongs" {
-  rows = outline_of(reviewed(`{n, plural, other {#} one {a} =1 {b}}`)).ordered()
+  rows = outline_of(reviewed(`{n, plural, other {#} one {a} =1 {b}}`)).rows.values()
   expect rows.map(row => "{row.key?.label() else ""} {row.standing.name}") == [
     "=1 direct",
     "zero falls_back",
@@ -44,4 +44,13 @@ test "each sentence has a row of its own, and each fallback is marked on one" (s
   for dead in found.dead {
     expect outline.rows.any((_, row) => row.target == :dead(dead.id))
   }
+}
+
+test "a line goes on down only while its fork has more rows" {
+  outline = outline_of(
+    reviewed(`{a, select, other {{b, select, x {{c, select, y {} other {}}} other {}}}}`)
+  )
+  expect ["/other", "/other/x/y", "/other/x/other", "/other/other"].map(
+    id => outline.rails(outline.rows[id])
+  ) == [[], [true, true], [true, false], [false]]
 }

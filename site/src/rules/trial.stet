@@ -29,7 +29,7 @@ pub fn why(rule: Rule, value: Value) -> Text {
   reason = match value {
     :number(count) => why_number(rule, count, route)
     :word(word) => "The value is {word}."
-    :unlisted => "The value isn't one that's listed."
+    :unlisted => "The value isn't listed."
   }
 
   match route.landing {

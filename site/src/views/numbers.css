@@ -25,7 +25,7 @@
 .cell:hover { border-color: var(--ink) }
 
 .cell[data-standing="falls_back"], .cell[data-standing="stranded"], .swatch {
-  border: 1px dashed var(--ink);
+  border: var(--dashes);
   background: var(--stripes);
 }
 

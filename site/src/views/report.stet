@@ -54,7 +54,7 @@ view FindingItem(finding: Finding) {
       <p>{finding.detail}</p>
       <div class="spots">
         for i, spot in finding.spots[..min(spots_shown, finding.spots.size)] key i {
-          <button class="small spot" on.click={session.go_to(spot.target)}>{spot.label}</button>
+          <button class="small spot" on.click={session.visit(spot.target)}>{spot.label}</button>
         }
         if finding.spots.size > spots_shown {
           <span class="muted">"and {finding.spots.size - spots_shown} more"</span>

@@ -1,1 +1,1 @@
-.example { display: grid; text-align: start }
+.example { display: grid; padding-block: 0.3rem; text-align: start }

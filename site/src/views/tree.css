@@ -1,10 +1,39 @@
 .sentences { container-type: inline-size }
 
-.sentences :global([role="tree"]) { max-height: max(24rem, 85vh); border: 0; background: none }
+.sentences :global([role="tree"]) { --indent: 1.4rem; border: 0; background: none }
 
-.sentences :global([role="treeitem"]) { height: auto; min-height: 2.25rem }
+.sentences :global([role="treeitem"]) {
+  position: relative;
+  height: auto;
+  min-height: 2.25rem;
+  /* The row indents itself by 1rem for each level already. */
+  padding-inline-start: calc(0.25rem + var(--level) * (var(--indent) - 1rem));
+}
+
+.sentences :global([role="treeitem"][aria-current="true"]) { background: var(--selected) }
+
+/* The tree's lines. Each level has a rail, and the last of them turns toward the row. */
+
+.rails { position: absolute; inset: 0 auto 0 0.75rem; display: flex; --rail: 1px solid light-dark(#bdb5a8, #57524a) }
+
+.rails > span { position: relative; width: var(--indent) }
+
+.rails > .goes-on::before { content: ""; position: absolute; inset: 0 auto 0 0; border-left: var(--rail) }
+
+.rails > :last-child::after {
+  content: "";
+  position: absolute;
+  inset: 0 0.6rem auto 0;
+  height: 1.125rem;
+  border-bottom: var(--rail);
+  border-left: var(--rail);
+  border-bottom-left-radius: 0.5rem;
+}
 
 .sentences :global([role="treeitem"] > :has(.line)) { flex: 1 }
+
+/* A leaf has no arrow, so its line runs on through that space. */
+.rails.to-leaf > :last-child::after { right: -0.5rem }
 
 .line { display: flex; flex: 1; align-items: center; gap: 0.5rem; min-width: 0; white-space: normal }
 
@@ -38,6 +67,7 @@
 
 @container (width < 42rem) {
   .line { flex-wrap: wrap; gap: 0 0.5rem; padding-block: 0.3rem }
+  .sentences :global([role="tree"]) { --indent: 1.1rem }
   .turn { min-width: 0 }
   .line :global(.wording) { flex-basis: 100% }
 }

@@ -20,9 +20,10 @@ fn selected_row(outline: Outline, reading: Reading, dead: BranchId?, clicked: St
 
 pub view SentenceTree(review: Review) {
   var clicked = ""
+  var visits_seen = session.visits
 
   live outline = outline_of(review)
-  live content = trees.from_records(@outline.ordered(), item_for, row => row.parent)
+  live content = trees.from_records(@outline.rows.values(), item_for, row => row.parent)
   live selected = selected_row(@outline, session.reading, session.dead_branch, @clicked)
 
   fn choose(id: Str) {
@@ -30,7 +31,19 @@ pub view SentenceTree(review: Review) {
     if @outline.rows.get(id)?.target is some(target) { session.go_to(target) }
   }
 
-  live tree = tree_view.tree(@content, selected: @selected, on.select: choose(value))
+  // The helper isn't told what's selected, since it would scroll there at each click in the strip
+  // and take the strip out of sight.
+  live tree = tree_view.tree(@content, on.select: choose(value))
+
+  task scroll_to_visited_row {
+    restart on session.visits
+
+    if session.visits == @visits_seen { return }
+    @visits_seen = session.visits
+    if @selected is some(id) and trees.find(@tree.shown, id) is some(position) {
+      @tree.go_to(position)
+    }
+  }
 
   <section class="panel sentences" aria-labelledby="tree-title">
     <header>
@@ -38,12 +51,26 @@ pub view SentenceTree(review: Review) {
     </header>
     <tree_view.Rows tree={@tree} label="Sentences">
       view row(it) {
-        <tree_view.TreeRow tree={@tree} row={it}>
-          if @outline.rows.get(it.id) is some(row) { <Line row={row}/> }
+        <tree_view.TreeRow
+          tree={@tree}
+          row={it}
+          aria-current={@selected == it.id}
+          style.--level={it.depth}
+        >
+          if @outline.rows.get(it.id) is some(row) {
+            <Rails rails={@outline.rails(row)} is_leaf={row.wording is not none}/>
+            <Line row={row}/>
+          }
         </tree_view.TreeRow>
       }
     </tree_view.Rows>
   </section>
+}
+
+view Rails(rails: [Bool], is_leaf: Bool) {
+  <span class="rails" class.to-leaf={is_leaf}>
+    for level, goes_on in rails key level { <span class.goes-on={goes_on}></span> }
+  </span>
 }
 
 view Line(row: Row) {

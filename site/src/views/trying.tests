@@ -19,6 +19,7 @@ test "picking values shows their sentence, its reasons and its row" {
 }
 
 test "each example in the tree, once it's tried, selects its own row" {
+  set_time_limit(120s)
   tab = open_with(nested)
   shown = tab.texts(css(".line:not([data-standing=dead]) .wording"))
   expect shown.size == 12

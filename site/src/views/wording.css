@@ -25,7 +25,7 @@
 }
 
 .key[data-standing="falls_back"], .key[data-standing="stranded"] {
-  border: 1px dashed var(--ink);
+  border: var(--dashes);
   background: var(--stripes);
 }
 
