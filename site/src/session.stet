@@ -1,6 +1,6 @@
 // What follows from the message in the editor, and from the values that the reviewer is trying.
 import ./rules/choosing { Value }
-import ./rules/findings { Target }
+import ./rules/spots { Target }
 import ./rules/message { BranchId, Span }
 import ./rules/reading { Reading, Values, follow }
 import ./rules/review { review }

@@ -1,17 +1,12 @@
 // What a reviewer should know about a message, in her words and with the worst first.
 import ./choosing { Key, other }
 import ./coverage { DeadBranch }
-import ./message { BranchId, Choice, Message }
+import ./message { BranchId, Message }
 import ./placeholders { Uneven }
-import ./reading { Step, Values }
-import ./unfolding { Sentence, Unfolding, path_of }
+import ./spots { Spot, name_of, spots_for }
+import ./unfolding { Sentence, Unfolding }
 
 pub type Severity = error | warning | note
-
-// Something to look at: the sentence that some values make, or wording that none reach.
-pub type Target = sentence(Values) | dead(BranchId)
-
-pub data Spot { label: Text, target: Target }
 
 pub data Finding {
   severity: Severity,
@@ -38,10 +33,10 @@ pub fn findings_for(message: Message, unfolding: Unfolding, dead: [DeadBranch]) 
 
   findings.append(dead.map(branch => unreachable(message, branch)))
   for uneven in placeholders.uneven_placeholders(message, sentences) {
-    findings.push(uneven_placeholder(sentences, uneven))
+    findings.push(uneven_placeholder(message, sentences, uneven))
   }
 
-  findings.append(stray_signs(sentences))
+  findings.append(stray_signs(message, sentences))
   findings.sorted_by(finding => Int(finding.severity))
 }
 
@@ -121,7 +116,7 @@ fn copied_forms(message: Message, sentences: [Sentence], position: Size) -> List
 fn unreachable(message: Message, dead: DeadBranch) -> Finding {
   key = message.key(dead.id)
   is_required = key == other and dead.reason != :duplicate
-  trail = trail_of(message.keys_to(dead.id))
+  trail = spots.trail_to(message, dead.id.choice, key)
   Finding {
     severity: if is_required { :note } else { :warning },
     title: "Unreachable: {trail}",
@@ -145,7 +140,7 @@ pub fn explain(message: Message, dead: DeadBranch) -> Text {
   }
 }
 
-fn uneven_placeholder(sentences: [Sentence], uneven: Uneven) -> Finding {
+fn uneven_placeholder(message: Message, sentences: [Sentence], uneven: Uneven) -> Finding {
   name = "\{{uneven.name}}"
   share = "{uneven.odd.size} of {sentences.size} sentences"
   (severity, title, detail, tag) = match uneven.oddity {
@@ -169,13 +164,13 @@ fn uneven_placeholder(sentences: [Sentence], uneven: Uneven) -> Finding {
     severity,
     title,
     detail,
-    spots: spots_for(sentences, uneven.odd),
+    spots: spots_for(message, sentences, uneven.odd),
     tag,
     paths: uneven.odd.map(at => sentences[at].path()),
   }
 }
 
-fn stray_signs(sentences: [Sentence]) -> List<Finding> {
+fn stray_signs(message: Message, sentences: [Sentence]) -> List<Finding> {
   var odd = List<Size>()
   for at, sentence in sentences {
     if sentence.reading.pieces.has(:stray_sign) { odd.push(at) }
@@ -187,42 +182,12 @@ fn stray_signs(sentences: [Sentence]) -> List<Finding> {
       severity: :warning,
       title: "A # is printed as it is",
       detail: "ICU only puts the count in place of a # that's directly in a plural. Inside a select, write the variable's name in braces.",
-      spots: spots_for(sentences, odd),
+      spots: spots_for(message, sentences, odd),
       tag: "bare #",
       paths: odd.map(at => sentences[at].path()),
     },
   ]
 }
-
-// Points at the highest places in the tree below which every sentence is one of the odd ones.
-fn spots_for(sentences: [Sentence], odd: [Size]) -> List<Spot> {
-  is_odd = Set.of(odd)
-  var mixed = Set<Text>()
-  for at, sentence in sentences {
-    if is_odd.has(at) { continue }
-    steps = sentence.reading.steps
-    for depth in 1..=steps.size { mixed.add(path_of(steps[..depth])) }
-  }
-
-  var spots = Map<Text, Spot>()
-  for at in odd {
-    steps = sentences[at].reading.steps
-    var depth: Size = 1
-    while depth < steps.size and mixed.has(path_of(steps[..depth])) { depth += 1 }
-    label = trail_of(steps[..depth].map(step => step.route.wanted))
-    _ = spots.get_or_insert(label, Spot { label, target: :sentence(sentences[at].example) })
-  }
-
-  spots.values()
-}
-
-// Names a choice by its variable and the branches around it, as in "female › count".
-fn name_of(message: Message, choice: Choice) -> Text {
-  keys = message.keys_to(choice.parent)
-  if keys.is_empty() { choice.variable } else { "{trail_of(keys)} › {choice.variable}" }
-}
-
-pub fn trail_of(keys: [Key]) -> Text { keys.map(key => key.label()).join(" › ") }
 
 pub fn listed(words: [Text]) -> Text {
   if words.size < 2 { return words.join("") }

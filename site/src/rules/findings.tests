@@ -1,5 +1,6 @@
 import ./drafts
 import ./review { review }
+import ./reading
 
 fn findings_in(source: Str) -> List<Finding> {
   :reviewed(found) = review(source) else panic("the message should be readable")
@@ -27,7 +28,12 @@ test "findings say where they are, and the worst come first" {
 
 test "a placeholder is blamed on the highest branch that loses it" {
   expect summary(`{g, select, female {{who}} other {x}} {k, select, a {1} other {2}}`)
-    == [`warning: {who} vanishes from 2 of 4 sentences [other]`]
+    == [`warning: {who} vanishes from 2 of 4 sentences [g: other]`]
+}
+
+test "a branch that the tree repeats is pointed at once" {
+  expect summary(`{k, select, a {1} other {2}} {g, select, female {{who}} other {x}}`)
+    == [`warning: {who} vanishes from 2 of 4 sentences [g: other]`]
 }
 
 test "a form that only repeats other is flagged" {

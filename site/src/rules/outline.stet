@@ -1,6 +1,6 @@
 // The rows of the tree, as they're drawn.
 import ./choosing { Key, Route, Value }
-import ./findings { Target }
+import ./spots { Target }
 import ./message { BranchId, Choice }
 import ./reading { Piece, Reading }
 import ./review { Review }
