@@ -59,3 +59,12 @@ test "the page fits a phone, and typing there doesn't scroll to the tree" {
   expect not tab.overflows_horizontally(css("html"))
   expect tab.bounding_box(css("h1")).y > 0.0
 }
+
+test "the sentences can have Arabic-Indic digits, and the choice is kept" {
+  tab = open_with(`{n, plural, other {#}}`)
+  tab.click("Arabic-Indic digits")
+  tab.reload()
+  expect tab.texts(css(".wording")) == ["١٠٣", "٠", "١", "٢", "٣", "١١", "١٠٠"]
+  tab.click("Western digits")
+  expect tab.texts(css(".sentence")) == ["103"]
+}

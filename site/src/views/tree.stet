@@ -6,7 +6,7 @@ import ../rules/outline { Outline, Row, outline_of }
 import ../rules/reading { Reading }
 import ../rules/review { Review }
 import ../session
-import ./wording { Chip, Wording }
+import ./wording { Chip, DigitsSwitch, Wording }
 
 fn item_for(row: Row) -> trees.Item {
   trees.Item { id: row.id, label: row.key?.label() else "sentence", starts_open: true }
@@ -48,6 +48,7 @@ pub view SentenceTree(review: Review) {
   <section class="panel sentences" aria-labelledby="tree-title">
     <header>
       <h2 id="tree-title">{review.unfolding.sentences.size.with_noun("sentence", "sentences")}</h2>
+      <DigitsSwitch/>
     </header>
     <tree_view.Rows tree={@tree} label="Sentences">
       view row(it) {

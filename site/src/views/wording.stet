@@ -1,8 +1,12 @@
 // The two things that every part of the page draws: a sentence, and the key of a branch.
+import storage
 import unicode
 import ../rules/choosing { Key }
+import ../rules/digits
 import ../rules/outline { Standing }
 import ../rules/reading { Piece }
+
+live uses_eastern_digits = storage.slot("eastern_digits", false)
 
 // The browser would go by the first letter, which in an Arabic sentence may be a brand's.
 fn is_arabic(pieces: [Piece]) -> Bool {
@@ -21,13 +25,36 @@ pub view Wording(pieces: [Piece]) {
     for i, piece in pieces key i {
       match piece {
         :text(text) => "{text}"
-        :number(_, shown) => <b class="count">{shown.with_commas()}</b>
+        :number(_, shown) => <b class="count">
+          {digits.write(shown, is_eastern: @uses_eastern_digits.value)}
+        </b>
         :slot(name) => <bdi class="slot">"\{{name}}"</bdi>
         :stray_sign => <b class="fault">"#"</b>
         :gap => <bdi class="fault">"no wording"</bdi>
       }
     }
   </span>
+}
+
+pub view DigitsSwitch() {
+  <div class="segmented" role="group" aria-label="Digits">
+    <button
+      class="small"
+      aria-label="Western digits"
+      aria-pressed={not @uses_eastern_digits.value}
+      on.click={@uses_eastern_digits.set(false)}
+    >
+      "123"
+    </button>
+    <button
+      class="small"
+      aria-label="Arabic-Indic digits"
+      aria-pressed={@uses_eastern_digits.value}
+      on.click={@uses_eastern_digits.set(true)}
+    >
+      "١٢٣"
+    </button>
+  </div>
 }
 
 // The style sheet has a color for each of these.
