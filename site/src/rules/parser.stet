@@ -3,6 +3,7 @@
 import scan { Scanner }
 import ./choosing { Kind, Rule }
 import ./message { Branch, BranchId, Choice, Message, Part, Span }
+import ./plurals { Category }
 import ./tokens { Mistake, read_key, read_name, read_symbol, skip_spaces, span_since }
 
 pub const max_nesting = 30
@@ -71,11 +72,12 @@ fn add_sign(edit parts: List<Part>, place: Place) {
 fn Parser.read_argument(edit self, place: Place) -> Part fails Mistake {
   start = @input.offset()
   _ = @input.eat("\{")
-  name = read_name(edit @input, "a placeholder's name")
-  skip_spaces(edit @input)
-  if @input.eat("}") { return :placeholder(name, true) }
+  (name, is_closed) = @read_opening() catch mistake {
+    fail @unclosed_before(start, place) else mistake
+  }
 
-  read_symbol(edit @input, ",", "a comma or } after “{name}”")
+  if is_closed { return :placeholder(name, true) }
+
   keyword = read_name(edit @input, "plural, select or a format such as number")
   if Kind.all.first_where(kind => kind.keyword == keyword) is some(kind) {
     return :choice(@read_choice(name, kind, start, place))
@@ -90,6 +92,28 @@ fn Parser.read_argument(edit self, place: Place) -> Part fails Mistake {
 
   style = @read_style(start)
   :placeholder(name, keyword == "number" and (style == "" or style == "integer"))
+}
+
+// Reads an argument's name, and says whether a brace follows it or a comma does.
+fn Parser.read_opening(edit self) -> (Text, Bool) fails Mistake {
+  name = read_name(edit @input, "a placeholder's name")
+  skip_spaces(edit @input)
+  if @input.eat("}") { return (name, true) }
+  read_symbol(edit @input, ",", "a comma or } after “{name}”")
+  (name, false)
+}
+
+// When a branch loses its closing brace, the next one's wording is taken for a placeholder. If a
+// key stands before this brace, that's the mistake to report.
+fn Parser.unclosed_before(self, brace: Size, place: Place) -> Mistake? {
+  if place.parent is none { return none }
+  before = @input.text[..brace].trim_end()
+  word = try before.words().list().last()
+  if Category.from_name(word) is none and word != "male" and word != "female" { return none }
+  Mistake {
+    reason: "The branch before “{word}” has no closing }.",
+    span: Span { start: before.size - word.size, end: before.size },
+  }
 }
 
 // Reads the rest of a placeholder that has a format, and returns the style that follows that.

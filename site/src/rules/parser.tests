@@ -68,6 +68,13 @@ test "each mistake is explained and pointed at" {
   expect refusal(`{n, plural, other {}}{n, select, other {}}`).1 == `{n, select`
 }
 
+test "a branch that has lost its closing brace is blamed, and not the next one's wording" {
+  expect refusal(`{n, plural, one {كتاب few {# كتب} other {x}}`)
+    == ("The branch before “few” has no closing }.", "few")
+  expect refusal(`{g, select, female {هي male {هو هنا}}`).1 == "male"
+  expect refusal(`a few {#}`).1 == "#"
+}
+
 test "the page's limits are met exactly" {
   expect keys_of(`{n, plural, offset:1000 =999999999999 {}}`) == [:exact(999_999_999_999)]
   expect refusal(`{n, plural, offset:1001 other {}}`).1 == "offset:1001"

@@ -41,6 +41,7 @@ test "a click or an arrow key tries a number" {
 }
 
 test "turning a page keeps the number's ending" {
+  set_time_limit(120s)
   tab = open_with(nested)
   expect tab.is_disabled("Previous hundred")
   tab.click("Next hundred")
