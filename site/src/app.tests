@@ -68,3 +68,18 @@ test "the sentences can have Arabic-Indic digits, and the choice is kept" {
   tab.click("Western digits")
   expect tab.texts(css(".sentence")) == ["103"]
 }
+
+test "clicking and typing at random breaks nothing" {
+  set_time_limit(120s)
+  open_tab("/").run_random_steps(60)
+}
+
+test "a message near the limit is unfolded whole" {
+  set_time_limit(120s)
+  tab = open_with("")
+  plurals = List.filled_by(4, i => "\{n{i}, plural, few \{# كتب} other \{# كتاب}}")
+  tab.paste("Message source", `{g, select, female {هي} male {هو} other {هم}} ` + plurals.join(" "))
+  expect tab.texts(css("#tree-title")) == ["3,888 sentences"]
+  tab.click(css(".finding:nth-child(4) .spot", text: "many"))
+  expect tab.texts(css("[aria-current=true] .wording")) == ["هي 0 كتاب 0 كتاب 0 كتاب 11 كتاب"]
+}
