@@ -6,6 +6,8 @@
   --radius: 10px;
   --paper: light-dark(#f6f2ea, #100f0d);
   --arabic: "Noto Naskh Arabic", "Geeza Pro", "Segoe UI", Tahoma, "DejaVu Sans", sans-serif;
+  /* A heavy line would run along the joins of Arabic letters, and hide them. */
+  --struck: line-through 1px color-mix(in oklab, var(--destructive) 45%, transparent);
   --mono: ui-monospace, "SF Mono", Menlo, Consolas, "DejaVu Sans Mono", monospace;
 }
 
@@ -87,8 +89,6 @@ html, body { background: var(--paper) }
 
   h2 { margin: 0 auto 0 0; font-size: 0.95rem }
 }
-
-.editor { --code-min-height: 8rem; --code-max-height: 27rem }
 
 /* The source and the findings stay in sight while a long tree scrolls past. */
 @media (width >= 64rem) {

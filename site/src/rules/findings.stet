@@ -1,4 +1,4 @@
-// What a reviewer should know about a message, in her words and with the worst first.
+// What a reviewer should know about a message, in plain words and with the worst first.
 import ./choosing { Key, other }
 import ./coverage { DeadBranch }
 import ./message { BranchId, Message }

@@ -24,12 +24,12 @@
 
 .cell:hover { border-color: var(--ink) }
 
-.cell[data-standing="falls_back"], .cell[data-standing="stranded"], .swatch {
+.cell[data-standing="falls_back"], .swatch {
   border: var(--dashes);
   background: var(--stripes);
 }
 
-.cell[data-standing="stranded"] { border-color: var(--destructive); color: var(--destructive) }
+.cell[data-standing="stranded"] { background: var(--destructive-soft); color: var(--destructive) }
 
 .cell[aria-checked="true"] { z-index: 1; outline: 2px solid var(--foreground); font-weight: 700 }
 

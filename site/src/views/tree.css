@@ -35,7 +35,15 @@
 /* A leaf has no arrow, so its line runs on through that space. */
 .rails.to-leaf > :last-child::after { right: -0.5rem }
 
-.line { display: flex; flex: 1; align-items: center; gap: 0.5rem; min-width: 0; white-space: normal }
+.line {
+  display: flex;
+  flex: 1;
+  flex-wrap: wrap;
+  align-items: center;
+  gap: 0 0.5rem;
+  min-width: 0;
+  white-space: normal;
+}
 
 .turn { display: flex; flex: none; align-items: center; gap: 0.4rem; min-width: 10.5rem }
 
@@ -55,18 +63,17 @@
   white-space: nowrap;
 }
 
-.line :global(.wording) { flex: 1; padding-block: 0.15rem; font-size: 1.1rem; text-align: right }
+.line :global(.wording) { flex: 1 1 11rem; padding-block: 0.15rem; font-size: 1.1rem; text-align: right }
 
 .line[data-standing="dead"] :global(.wording) {
   color: var(--muted-foreground);
-  text-decoration: line-through;
-  text-decoration-thickness: 1px;
+  text-decoration: var(--struck);
 }
 
 .line[data-standing="dead"] .reach { color: var(--destructive) }
 
-@container (width < 42rem) {
-  .line { flex-wrap: wrap; gap: 0 0.5rem; padding-block: 0.3rem }
+@container (width < 34rem) {
+  .line { padding-block: 0.3rem }
   .sentences :global([role="tree"]) { --indent: 1.1rem }
   .turn { min-width: 0 }
   .line :global(.wording) { flex-basis: 100% }

@@ -29,6 +29,11 @@ input:invalid + .refusal { display: block }
 
 .sentence { flex: 1 1 auto; margin: 0; font-size: 1.75rem; line-height: 1.5; text-align: right }
 
+.sentence del { color: var(--muted-foreground); text-decoration: var(--struck) }
+
+/* No number leads to dead wording, so none should look chosen beside it. */
+.trial:has(del) :global(.cell:not(:focus-visible)) { outline: none; font-weight: inherit }
+
 .sentence :global(.wording) { display: block }
 
 .reasons { display: grid; flex: 1 1 20rem; gap: 0.3rem; margin: 0; padding: 0; font-size: 0.85rem; list-style: none }

@@ -24,7 +24,9 @@
   white-space: nowrap;
 }
 
-.key[data-standing="falls_back"], .key[data-standing="stranded"] {
+.key[data-standing="stranded"] { background: var(--destructive-soft); color: var(--destructive) }
+
+.key[data-standing="falls_back"] {
   border: var(--dashes);
   background: var(--stripes);
 }
