@@ -27,7 +27,7 @@ The proofs are about a message once it has been parsed, and about calls that ret
 |-|-|-|
 | Few is every number that ends in 03 to 10, and many 11 to 99, in every hundred. | The category of every whole number. | |
 | An exact-number branch always beats a category. | For every number and every order of branches. | |
-| Each example really selects its branch. | The example of every branch takes each step that leads there, and each sentence is what the formatter makes of its example. Each number in the strip takes the branches that are recorded for it. | The formatter's words, ranges such as "3–10, 103–110, …", and that the tree has every sentence. |
+| Each example really selects its branch. | Every choice that's recorded on the way to a branch sends its example that way, and each sentence is what the formatter makes of its example. Each number in the strip takes the branches that are recorded for it. | That the formatter visits the right choices and joins the right words, that the tree has every sentence, and ranges such as "3–10, 103–110, …". |
 | Falling back to other is always visible. | A number that isn't recorded as lacking its branch gets one that was written for that number or its category. A cell of the strip goes by a fallback if any of its steps is one. The missing forms are exactly those that the tree's steps ask for in vain. | That the tree, the strip and the findings then draw it, as stripes and as `few → other`. |
 | Wording is called unreachable just when nothing reaches it. | The few hundred numbers that the page tries stand for all the rest: every whole number goes the same way as one of them, in all of its variable's plurals at once. | Going from those numbers to the list of dead branches. |
 

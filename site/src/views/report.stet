@@ -37,7 +37,7 @@ pub view Report(findings: [Finding]) {
         <li class="all-clear">
           <Icon name={icons.circle_check}/>
           <p>
-            "No Arabic form is missing, and no placeholder is lost. The grammar is yours to judge."
+            "No plural form is missing, and no placeholder is lost. The grammar is yours to judge."
           </p>
         </li>
       }
