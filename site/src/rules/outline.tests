@@ -54,3 +54,8 @@ test "a line goes on down only while its fork has more rows" {
     id => outline.rails(outline.rows[id])
   ) == [[], [true, true], [true, false], [false]]
 }
+
+test "a row's numbers allow for the exact keys of the plurals around it" {
+  outline = outline_of(reviewed(`{n, plural, =1000 {{n, plural, other {#}}} other {x}}`))
+  expect outline.rows["/=1000/other"].reach == "1,000"
+}

@@ -37,3 +37,9 @@ test "a count vanishes from a branch that has no plural at all" {
 }
 
 test "sentences with a gap aren't compared" { expect uneven_in(`{n, plural, few {# {who}}}`) == [] }
+
+test "a name in a quarter of the sentences vanishes from the rest, and in fewer it's rare" {
+  expect uneven_in(`{k, select, a {{x}} b {} c {} other {}}`)
+    == [("x", :vanishes, ["/b", "/c", "/other"])]
+  expect uneven_in(`{k, select, a {{x}} b {} c {} d {} other {}}`) == [("x", :rare, ["/a"])]
+}

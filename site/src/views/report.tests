@@ -53,3 +53,11 @@ test "the editor marks the branches that the sentence is made of, or else the mi
   tab.type("Message source", `{n, plurl, other {x}}`)
   expect tab.texts(marked) == ["plurl"]
 }
+
+test "a missing other is a thing to fix, and its numbers aren't shown as falling back" {
+  tab = open_with(`{n, plural, zero {#} one {#} two {#} few {#} many {#}}`)
+  expect tab.texts(css("#report-title")) == ["1 thing to fix"] and tab.count(css(".all-clear")) == 0
+  expect tab.texts(css(".cell[data-standing=stranded] > span")) == ["100", "101", "102"]
+  tab.click("100: other → nothing")
+  expect sentence(tab) == "no wording"
+}
