@@ -59,3 +59,8 @@ test "a row's numbers allow for the exact keys of the plurals around it" {
   outline = outline_of(reviewed(`{n, plural, =1000 {{n, plural, other {#}}} other {x}}`))
   expect outline.rows["/=1000/other"].reach == "1,000"
 }
+
+test "a choice on another variable keeps its row, even with the same key and no other way" {
+  expect ids_in(`{g, select, female {{h, select, other {x}}} other {{h, select, other {y}}}}`)
+    == ["/female", "/female/other", "/other", "/other/other"]
+}

@@ -27,3 +27,8 @@ test "a select's samples are the words of every select on its variable" {
   message = parse(`{g, select, female {} other {}}{g, select, male {} female {} other {}}`)
   expect sample_values(message, "g") == [:word("female"), :word("male"), :unlisted]
 }
+
+test "a range stops at a hole of one number, in any hundred" {
+  expect reaches(`{n, plural, =115 {a} many {b} other {c}}`)[1] == "11–99, 111–114, …"
+  expect reaches(`{n, plural, =12 {a} many {b} other {c}}`)[1] == "11, 13–99, …"
+}

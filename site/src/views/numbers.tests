@@ -67,3 +67,11 @@ test "a sentence that doesn't count says so, and a message with no plural has no
   tab.type("Message source", `{g, select, other {x}}`)
   expect tab.count(css(".cell")) == 0
 }
+
+test "a cell's label and tooltip name every step, so a later one can't hide a fallback" {
+  tab = open_with(`{n, plural, many {a} other {b}} {n, plural, few {c} other {d}}`)
+  expect tab.attribute(role(:radio, "103: few → other, few"), "data-tip") == "103: few → other, few"
+  expect tab.attribute(role(:radio, "111: many, many → other"), "data-tip")
+    == "111: many, many → other"
+  expect numbers(tab, "[data-standing=direct]") == [100, 101, 102]
+}
