@@ -1,7 +1,6 @@
-import ./choosing { Value }
 import ./drafts
 import ./parser { parse }
-import ./reading { follow }
+import ./plain
 import ./unfolding { unfold }
 
 fn missing_in(source: Str, choice: Size = 0) -> List<Text> {
@@ -56,22 +55,15 @@ test "what's inside a dead branch isn't reported again" {
 }
 
 test "a branch is dead just when trying every number never reaches it" (seed: u32) {
-  message = parse(drafts.write(drafts.grow(seed)))
-  var reached = Set<BranchId>()
-  for gender in [Value.word("female"), :word("male"), :unlisted] {
-    for count in 0..620 {
-      for step in follow(message, drafts.values_of(count, gender)).steps {
-        if step.branch() is some(id) { reached.add(id) }
-      }
-    }
-  }
-
+  draft = drafts.grow(seed)
+  message = parse(drafts.write(draft))
+  reached = plain.arms_reached(plain.trials(draft))
   dead = dead_branches(message, unfold(message).steps()).map(it => it.id)
   for position, choice in message.choices {
-    is_open = choice.parent.map(parent => reached.has(parent)) else true
+    is_open = choice.parent.map(parent => reached.has((parent.choice, parent.branch))) else true
     for branch in 0..choice.branches.size {
-      id = BranchId { choice: position, branch }
-      expect dead.has(id) == (is_open and not reached.has(id))
+      expect dead.has(BranchId { choice: position, branch })
+        == (is_open and not reached.has((position, branch)))
     }
   }
 }

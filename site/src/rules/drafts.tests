@@ -1,120 +1,103 @@
-// Generated messages, and a slow, plain formatter for them that shares no code with the page.
+// Generated messages. plain.tests says what each one means.
 import random
-import ./choosing { Value }
-import ./reading { Values }
 
-// Two variables at most, so that choices often depend on the same one.
-pub type Draft =
-  | words(Int)
-  | name
-  | plural(offset: Int, arms: List<(Label, List<Draft>)>)
-  | select(arms: List<(Gender, List<Draft>)>)
+pub type Draft = words(Int) | placeholder(Text) | sign | fork(Fork)
 
-pub table Label | written: Str {
-  zero          | "zero"
-  one           | "one"
-  two           | "two"
-  few           | "few"
-  many          | "many"
-  other         | "other"
-  exactly_0     | "=0"
-  exactly_2     | "=2"
-  exactly_103   | "=103"
-  exactly_411   | "=411"
-}
+// `position` counts the forks in the order that they're written.
+pub data Fork { position: Size, variable: Text, keyword: Text, offset: Int, arms: List<Arm> }
 
-pub type Gender = female | male | other
+pub data Arm { key: Text, wording: List<Draft> }
+
+// The model tries every number below this, which is two hundreds past the largest exact key.
+pub const numbers_tried = 620
+
+const categories: List<Text> = ["zero", "one", "two", "few", "many", "other"]
+const odd_keys: List<Text> = ["fiew", "=1.5"]
+const select_keys: List<Text> = ["female", "male", "other", "few"]
+const names: List<Text> = ["name", "name", "place", "n", "g"]
 
 // Grown from a seed, since generated lists are long and flat, and so only meet the page's limits.
+// Half of them have one count and one select, so that choices often depend on the same variable.
 pub fn grow(seed: u32) -> List<Draft> {
   var rng = random.new(seed)
-  grow_wording(edit rng, 3)
+  has_second_variables = rng.below(2) == 0
+  exacts: List<Text> = ["=0", "=2", "=103", "=411", "={rng.below(412)}"]
+  var grower = Grower { rng, has_second_variables, exacts }
+  grower.wording(3)
 }
 
-fn grow_wording(edit rng: random.Rng, depth: Int) -> List<Draft> {
+type Grower { rng: random.Rng, has_second_variables: Bool, exacts: List<Text>, forks: Size = 0 }
+
+fn Grower.one_in(edit self, count: Int) -> Bool { @rng.below(count) == 0 }
+
+fn Grower.one_of(edit self, texts: [Text]) -> Text { texts[@rng.below(texts.size)] }
+
+fn Grower.wording(edit self, depth: Int) -> List<Draft> {
   var drafts = List<Draft>()
-  for _ in 0..=rng.below(2) {
-    if rng.below(4) >= depth {
-      drafts.push(if rng.below(3) == 0 { :name } else { :words(rng.below(1000)) })
-    } else if rng.below(3) == 0 {
-      var arms = List<(Gender, List<Draft>)>()
-      for _ in 0..=rng.below(3) {
-        arms.push((Gender.all[rng.below(3)], grow_wording(edit rng, depth - 1)))
-      }
-
-      drafts.push(:select(arms))
-    } else {
-      var arms = List<(Label, List<Draft>)>()
-      for _ in 0..=rng.below(6) {
-        arms.push((Label.all[rng.below(10)], grow_wording(edit rng, depth - 1)))
-      }
-
-      if rng.below(4) > 0 { arms.push((:other, grow_wording(edit rng, depth - 1))) }
-      drafts.push(:plural(max(0, rng.below(6) - 3), arms))
-    }
+  for _ in 0..=@rng.below(2) {
+    drafts.push(if @rng.below(4) < depth { :fork(@fork(depth - 1)) } else { @leaf() })
   }
 
   drafts
+}
+
+fn Grower.leaf(edit self) -> Draft {
+  if @one_in(3) { return :placeholder(@one_of(names)) }
+  if @one_in(10) { :sign } else { :words(@rng.below(1000)) }
+}
+
+fn Grower.fork(edit self, depth: Int) -> Fork {
+  position = @forks
+  @forks += 1
+  is_second = @has_second_variables and @one_in(2)
+  if @one_in(3) {
+    var arms = List<Arm>()
+    for _ in 0..=@rng.below(3) {
+      arms.push(Arm { key: @one_of(select_keys), wording: @wording(depth) })
+    }
+
+    variable = if is_second { "h" } else { "g" }
+    return Fork { position, variable, keyword: "select", offset: 0, arms }
+  }
+
+  // The second count has no offset and only small exact keys, which keeps the tree within its
+  // limit.
+  keys = categories + if is_second { @exacts[..2] } else { @exacts[..] }
+  var arms = List<Arm>()
+  for _ in 0..=@rng.below(6) {
+    key = if @one_in(20) { @one_of(odd_keys) } else { @one_of(keys) }
+    arms.push(@counted_arm(key, depth))
+  }
+
+  if not @one_in(4) { arms.push(@counted_arm("other", depth)) }
+  Fork {
+    position,
+    variable: if is_second { "m" } else { "n" },
+    keyword: if @one_in(6) { "selectordinal" } else { "plural" },
+    offset: if is_second { 0 } else { max(0, @rng.below(6) - 3) },
+    arms,
+  }
+}
+
+fn Grower.counted_arm(edit self, key: Text, depth: Int) -> Arm {
+  opening: List<Draft> = if @one_in(5) { [] } else { [:sign] }
+  Arm { key, wording: opening + @wording(depth) }
 }
 
 pub fn write(drafts: [Draft]) -> Text {
   drafts
     .map(draft => match draft {
       :words(which) => "ك{which} "
-      :name => `{name}`
-      :plural(offset, arms) => {
-        branches = arms.map(((label, inner)) => "{label.written} \{#;{write(inner)}} ")
-        "\{n, plural, offset:{offset} {branches.join("")}}"
+      :placeholder(name) => "\{{name}};"
+      :sign => "#;"
+      :fork(fork) if fork.keyword == "select" => {
+        branches = fork.arms.map(arm => "{arm.key}\{{write(arm.wording)}}")
+        "\{{fork.variable},select,{branches.join("")}}"
       }
-      :select(arms) => {
-        branches = arms.map(((gender, inner)) => "{gender.name}\{{write(inner)}}")
-        "\{g,select,{branches.join("")}}"
+      :fork(fork) => {
+        branches = fork.arms.map(arm => "{arm.key} \{{write(arm.wording)}} ")
+        "\{{fork.variable}, {fork.keyword}, offset:{fork.offset} {branches.join("")}}"
       }
     })
     .join("")
-}
-
-// This goes by how the number is written, as the brief does.
-fn form_of(count: Int) -> Str {
-  written = count.abs().zero_pad(2)
-  ending = written[written.size - 2..]
-  if written == "00" { return "zero" }
-  if written == "01" { return "one" }
-  if written == "02" { return "two" }
-  if ending < "03" { "other" } else if ending <= "10" { "few" } else { "many" }
-}
-
-pub fn say(drafts: [Draft], count: Int, gender: Str) -> Text {
-  var text = ""
-  for draft in drafts {
-    match draft {
-      :words(which) => text.add("ك{which} ")
-      :name => text.add(`{name}`)
-      :plural(offset, arms) => {
-        tried: List<Text> = ["={count}", form_of(count - offset), "other"]
-        found = tried.filter_map(key => arms.first_where(arm => arm.0.written == key)).first()
-        text.add(found.map(arm => "{count - offset};{say(arm.1, count, gender)}") else "∅")
-      }
-      :select(arms) => {
-        tried: List<Text> = [gender, "other"]
-        found = tried.filter_map(key => arms.first_where(arm => arm.0.name == key)).first()
-        text.add(found.map(arm => say(arm.1, count, gender)) else "∅")
-      }
-    }
-  }
-
-  text
-}
-
-pub fn say_for(drafts: [Draft], values: Values) -> Text {
-  count = if values.get("n") is some(:number(n)) { n } else { 0 }
-  gender = if values.get("g") is some(:word(word)) { word } else { "unknown" }
-  say(drafts, count, gender)
-}
-
-pub fn values_of(count: Int, gender: Value) -> Values {
-  var values = Values()
-  values["n"] = :number(count)
-  values["g"] = gender
-  values
 }

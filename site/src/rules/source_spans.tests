@@ -1,10 +1,12 @@
-import ./drafts
 import ./parser { parse }
-import ./reading { follow }
+import ./reading { Values, follow }
 
 test "a sentence points at its innermost wording, and at the keys that lead there" {
   message = parse(`{g, select, female  {{n, plural, one {a} other {# ب}}} other {x}}`)
-  reading = follow(message, drafts.values_of(3, :word("female")))
+  var values = Values()
+  values["n"] = :number(3)
+  values["g"] = :word("female")
+  reading = follow(message, values)
   expect spans_of(message, reading).map(span => "{message.text_of(span)}")
     == ["female", `other {# ب}`]
 }

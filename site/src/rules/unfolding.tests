@@ -1,5 +1,6 @@
 import ./drafts
 import ./parser { parse }
+import ./plain
 
 fn sentences_of(source: Str) -> List<Text> {
   unfold(parse(source)).sentences.map(sentence => "{sentence.path()} {sentence.reading.text()}")
@@ -43,8 +44,16 @@ test "a message that's too tangled is refused" {
 test "each sentence is what a plain formatter makes of its example" (seed: u32) {
   draft = drafts.grow(seed)
   for sentence in unfold(parse(drafts.write(draft))).sentences {
-    expect sentence.reading.text() == drafts.say_for(draft, sentence.example)
+    expect sentence.reading.text() == plain.say(draft, sentence.example).text
   }
+}
+
+test "the tree has just the sentences that trying every value makes" (seed: u32) {
+  draft = drafts.grow(seed)
+  ways = plain.trials(draft).group_by(trial => trial.saying.turns.map(turn => turn.wanted))
+  sentences = unfold(parse(drafts.write(draft))).sentences
+  expect sentences.map(sentence => "{sentence.path()} {sentence.reading.text()}").sorted()
+    == ways.keys().map(keys => "/{keys.join("/")} {ways[keys][0].saying.text}").sorted()
 }
 
 test "each number has just one sentence in the tree" (seed: u32, large: u32) {
@@ -52,9 +61,9 @@ test "each number has just one sentence in the tree" (seed: u32, large: u32) {
   message = parse(drafts.write(draft))
   paths = unfold(message).sentences.map(sentence => sentence.path())
   for count in [0, 1, 2, 3, 5, 12, 101, 103, 203, 411, 511, 1002, Int(large)] {
-    values = drafts.values_of(count, :unlisted)
+    values = plain.values_of(count, Int(large) % 200)
     reading = follow(message, values)
-    expect reading.text() == drafts.say_for(draft, values)
+    expect reading.text() == plain.say(draft, values).text
     expect paths.count(path => path == path_of(reading.steps)) == 1
   }
 }

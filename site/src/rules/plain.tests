@@ -1,0 +1,132 @@
+// A slow, plain model of a generated message. It compares keys as they're written, tries every
+// number in turn, and shares no logic with the page.
+import ./choosing { Value }
+import ./drafts { Draft, Fork, numbers_tried }
+import ./reading { Values }
+
+// One choice that's made. `taken` is the key of the arm at `arm`, or else "nothing".
+pub data Turn { fork: Size, variable: Text, wanted: Text, arm: Size?, taken: Text }
+
+// `shown` names the placeholders in `text`.
+pub data Saying { text: Text = "", turns: List<Turn> = [], shown: List<Text> = [] }
+
+// `alike` has all the values of each variable that no choice tells from the one in `values`.
+pub data Trial { values: Values, alike: Map<Text, List<Value>>, saying: Saying }
+
+// This goes by how the number is written, as the brief does.
+fn form_of(count: Int) -> Str {
+  written = count.abs().zero_pad(2)
+  ending = written[written.size - 2..]
+  if written == "00" { return "zero" }
+  if written == "01" { return "one" }
+  if written == "02" { return "two" }
+  if ending < "03" { "other" } else if ending <= "10" { "few" } else { "many" }
+}
+
+fn key_wanted(fork: Fork, value: Value) -> Text {
+  :number(count) = value else return if value is :word(word) { word } else { "other" }
+  exact = "={count}"
+  if fork.arms.any(arm => arm.key == exact) { return exact }
+  if fork.keyword == "plural" { form_of(count - fork.offset) } else { "other" }
+}
+
+fn turn_at(fork: Fork, value: Value) -> Turn {
+  wanted = key_wanted(fork, value)
+  own = fork.arms.find_where(arm => arm.key == wanted)
+  arm: Size? = if own is none { fork.arms.find_where(arm => arm.key == "other") } else { own }
+  taken = arm.map(at => fork.arms[at].key) else "nothing"
+  Turn { fork: fork.position, variable: fork.variable, wanted, arm, taken }
+}
+
+pub fn say(drafts: [Draft], values: Values) -> Saying {
+  var saying = Saying {}
+  saying.add(drafts, values, none)
+  saying
+}
+
+fn Saying.add(edit self, drafts: [Draft], values: Values, around: Fork?) {
+  for draft in drafts {
+    match draft {
+      :words(which) => @text.add("ك{which} ")
+      :placeholder(name) => {
+        @text.add(if values.get(name) is some(:number(count)) { "{count};" } else { "\{{name}};" })
+        @shown.push(name)
+      }
+      :sign => if around is some(fork) and values[fork.variable] is :number(count) {
+        @text.add("{count - fork.offset};")
+        @shown.push(fork.variable)
+      } else {
+        @text.add("#;")
+      }
+      :fork(fork) => {
+        turn = turn_at(fork, values[fork.variable])
+        @turns.push(turn)
+        if turn.arm is some(at) {
+          @add(fork.arms[at].wording, values, fork)
+        } else {
+          @text.add("∅")
+        }
+      }
+    }
+  }
+}
+
+// Every fork, in the order that they're written.
+pub fn forks_in(drafts: [Draft]) -> List<Fork> {
+  drafts.flat_map(draft => {
+    :fork(fork) = draft else return List<Fork>()
+    [fork] + fork.arms.flat_map(arm => forks_in(arm.wording))
+  })
+}
+
+// What an app might pass to the forks on one variable.
+fn candidates(forks: [Fork]) -> List<Value> {
+  if forks[0].keyword != "select" { return List.filled_by(numbers_tried, n => Value.number(n)) }
+  var words = Set.of(forks.flat_map(fork => fork.arms.map(arm => arm.key)))
+  if words.has("male") { words.add("female") }
+  var values = List<Value>()
+  for word in words {
+    if word != "other" { values.push(:word(word)) }
+  }
+
+  values + [Value.unlisted]
+}
+
+// Formats the message for every combination of values that its choices can tell apart.
+pub fn trials(drafts: [Draft]) -> List<Trial> {
+  var combinations: List<Map<Text, List<Value>>> = [Map()]
+  for variable, forks in forks_in(drafts).group_by(fork => fork.variable) {
+    groups = candidates(forks).group_by(value => forks.map(fork => key_wanted(fork, value)))
+    var longer = List<Map<Text, List<Value>>>()
+    for combination in combinations {
+      for _, group in groups {
+        var next = copy combination
+        next[variable] = group
+        longer.push(next)
+      }
+    }
+
+    combinations = longer
+  }
+
+  combinations.map(alike => {
+    values = Map.of(alike.keys(), name => (name, alike[name][0]))
+    Trial { values, alike, saying: say(drafts, values) }
+  })
+}
+
+// Each arm that some values take, by its fork's position and its own.
+pub fn arms_reached(trials: [Trial]) -> Set<(Size, Size)> {
+  turns = trials.flat_map(trial => trial.saying.turns)
+  Set.of(turns.filter_map(turn => turn.arm.map(arm => (turn.fork, arm))))
+}
+
+// Both counts and both selects, whichever of them the message has.
+pub fn values_of(count: Int, second_count: Int) -> Values {
+  var values = Values()
+  values["n"] = :number(count)
+  values["m"] = :number(second_count)
+  values["g"] = :unlisted
+  values["h"] = :unlisted
+  values
+}
