@@ -1,4 +1,5 @@
-import ./drafts
+import ./drafts { Arm, Draft, Fork }
+import ./plain_tree
 import ./review { review }
 
 fn reviewed(source: Str) -> Review {
@@ -63,4 +64,47 @@ test "a row's numbers allow for the exact keys of the plurals around it" {
 test "a choice on another variable keeps its row, even with the same key and no other way" {
   expect ids_in(`{g, select, female {{h, select, other {x}}} other {{h, select, other {y}}}}`)
     == ["/female", "/female/other", "/other", "/other/other"]
+}
+
+fn trail_of(outline: Outline, row: Row) -> List<Text> {
+  key = row.key else return []
+  ending = if row.standing == :falls_back {
+    " → other"
+  } else if row.standing == :stranded {
+    " → nothing"
+  } else {
+    ""
+  }
+
+  above = row.parent.map(id => trail_of(outline, outline.rows[id])) else List<Text>()
+  above + ["{row.variable}: {key.label()}{ending}"]
+}
+
+fn expect_plain_tree(draft: [Draft]) {
+  outline = outline_of(reviewed(drafts.write(draft)))
+  rows = outline.rows.values()
+    .filter(row => row.standing != :dead)
+    .sorted_by(row => trail_of(outline, row))
+  lines = plain_tree.lines(draft).sorted_by(line => line.trail)
+  expect rows.map(row => trail_of(outline, row)) == lines.map(line => line.trail)
+  for at, row in rows {
+    expect row.wording.map(pieces => Reading { pieces }.text()) == lines[at].sentence
+    expect lines[at].is_described_by(row.reach)
+  }
+}
+
+test "the rows, their numbers and their sentences are the plain model's" (seed: u32) {
+  expect_plain_tree(drafts.grow(seed))
+}
+
+fn plural(keys: [Text], offset: Int = 0, position: Size = 0) -> Draft {
+  arms = keys.map(key => Arm { key, wording: [:sign] })
+  :fork(Fork { position, variable: "n", keyword: "plural", offset, arms })
+}
+
+test "the numbers beside each row are right wherever an exact key makes its hole" {
+  set_time_limit(120s)
+  for hole in 0..=411 {
+    expect_plain_tree([plural(["={hole}", "few", "many", "other"], offset: hole % 3)])
+  }
 }

@@ -1,4 +1,6 @@
+import ./drafts
 import ./parser { parse }
+import ./plain
 import ./unfolding { unfold }
 
 fn uneven_in(source: Str) -> List<(Text, Oddity, List<Text>)> {
@@ -42,4 +44,32 @@ test "a name in a quarter of the sentences vanishes from the rest, and in fewer 
   expect uneven_in(`{k, select, a {{x}} b {} c {} other {}}`)
     == [("x", :vanishes, ["/b", "/c", "/other"])]
   expect uneven_in(`{k, select, a {{x}} b {} c {} d {} other {}}`) == [("x", :rare, ["/a"])]
+}
+
+test "the uneven placeholders are those that trying every value finds" (seed: u32) {
+  draft = drafts.grow(seed)
+  whole = plain.trials(draft).filter(trial => not trial.saying.text.contains("∅"))
+  ways = whole.group_by(trial => "/" + trial.saying.turns.map(turn => turn.wanted).join("/"))
+  var expected = List<(Text, Int, Text)>()
+  for name in Set.of(whole.flat_map(trial => trial.saying.shown)) {
+    having = ways.keys().filter(path => ways[path][0].saying.shown.has(name))
+    is_count = whole[0].values.get(name) is some(:number(_))
+    is_rare = not is_count and having.size * 4 < ways.size
+    for path, trials in ways {
+      if having.has(path) != is_rare { continue }
+      oddity: Oddity = if is_rare {
+        :rare
+      } else if is_count and Set.of(trials.flat_map(trial => trial.alike[name])).size == 1 {
+        :spelled_out
+      } else {
+        :vanishes
+      }
+
+      expected.push((name, Int(oddity), path))
+    }
+  }
+
+  found = uneven_in(drafts.write(draft))
+    .flat_map(((name, oddity, paths)) => paths.map(path => (name, Int(oddity), path)))
+  expect found.sorted() == expected.sorted()
 }
