@@ -108,3 +108,11 @@ test "the numbers beside each row are right wherever an exact key makes its hole
     expect_plain_tree([plural(["={hole}", "few", "many", "other"], offset: hole % 3)])
   }
 }
+
+test "a row starts at its first number, even if exact keys take all the small ones" {
+  outline = outline_of(
+    reviewed(`{n, plural, =100 {} =101 {} =102 {} =200 {} =201 {} =202 {} =1000 {} other {#}}`)
+  )
+  expect outline.rows["/other"].reach == "300, …"
+  expect outline.rows["/other"].wording == [:number("n", 300)]
+}

@@ -73,3 +73,8 @@ test "the uneven placeholders are those that trying every value finds" (seed: u3
     .flat_map(((name, oddity, paths)) => paths.map(path => (name, Int(oddity), path)))
   expect found.sorted() == expected.sorted()
 }
+
+test "a count may not be spelled out for endless numbers, however few of them are small" {
+  source = `{n, plural, =102 {#} =202 {#} few {#} many {#} other {}}{n, plural, offset:2 other {}}`
+  expect uneven_in(source)[0] == ("n", :vanishes, ["/other/many", "/other/other"])
+}

@@ -3,23 +3,22 @@
 import ./choosing { Key, Rule, Value }
 import ./message { Message }
 
-// The samples are every number below `dense_end`, each exact key, and the hundred numbers from
-// `tail_start`, which stand for all that are left.
-pub data Horizon { dense_end: Int, exacts: List<Int>, tail_start: Int }
+// The samples are every number below `dense_end`, each exact key, and the next two numbers that end
+// as that key does, since they may be the first to go where the key would have gone.
+pub type Horizon { dense_end: Int, exacts: List<Int> }
+  claim @dense_end >= 300
 
 pub fn horizon_of(rules: [Rule]) -> Horizon {
-  claim result.dense_end >= 0 and result.tail_start >= result.dense_end
-  claim every rule in rules { rule.offset + 2 < result.dense_end }
+  claim every rule in rules { rule.offset + 300 <= result.dense_end }
   claim every rule in rules {
     every key in rule.keys {
-      if key is :exact(n) { result.exacts.has(n) and n < result.tail_start }
+      if key is :exact(n) { result.exacts.has(n) }
     }
   }
 
   // Three whole hundreds are enough for a reader to see a pattern repeat.
   dense_end = (rules.map(rule => Int(rule.offset)).max() else 0) + 300
-  exacts = rules.flat_map(rule => rule.keys.filter_map(exact_number))
-  Horizon { dense_end, exacts, tail_start: max(dense_end, (exacts.max() else 0) + 1) }
+  Horizon { dense_end, exacts: rules.flat_map(rule => rule.keys.filter_map(exact_number)) }
 }
 
 fn exact_number(key: Key) -> Int? {
@@ -29,32 +28,60 @@ fn exact_number(key: Key) -> Int? {
 // The samples, in rising order.
 pub fn Horizon.numbers(self) -> List<Int> {
   claim every n in 0..@dense_end { result.has(n) }
-  claim every n in @exacts { n < 0 or result.has(n) }
-  claim every n in @tail_start..@tail_start + 100 { result.has(n) }
+  claim every n in @exacts {
+    n < 0 or result.has(n) and result.has(n + 100) and result.has(n + 200)
+  }
 
+  claim every n in result { n >= 0 }
+  claim every at in 1..result.size { result[at - 1] < result[at] }
+
+  later = (@exacts + @exacts.map(n => n + 100) + @exacts.map(n => n + 200)).sorted()
+  prove every n in @exacts { later.has(n) and later.has(n + 100) and later.has(n + 200) }
   var numbers = List<Int>()
   for n in 0..@dense_end { numbers.push(n) }
-  for n in @exacts.sorted() {
+  for at, n in later {
+    invariant every done in later[..at] { done < 0 or numbers.has(done) }
+    invariant numbers.last() is some(last)
+      and (last < @dense_end or (at > 0 and last <= later[at - 1]))
+
     if n >= @dense_end and numbers.last() != n { numbers.push(n) }
   }
 
-  for n in @tail_start..@tail_start + 100 { numbers.push(n) }
   numbers
+}
+
+// Whether two values take the same route through every one of these rules.
+pub spec fn go_alike(rules: [Rule], a: Value, b: Value) -> Bool {
+  every rule in rules { rule.route(a) == rule.route(b) }
 }
 
 // Every whole number has a sample that takes the same route as it does, in all of its variable's
 // plurals at once. So what no sample reaches, no number does.
 pub proof fn samples_stand_for_all(rules: [Rule], count: Int) {
   require count >= 0
-  claim any sample in horizon_of(rules).numbers() {
-    every rule in rules { rule.route(:number(sample)) == rule.route(:number(count)) }
-  }
+  decreases count
 
   spec horizon = horizon_of(rules)
-  if count >= horizon.dense_end and not horizon.exacts.has(count) {
-    // A number that isn't a sample itself has a twin in the tail, with the same last two digits.
-    spec twin = horizon.tail_start + (count - horizon.tail_start).floor_mod(100)
-    prove horizon.numbers().has(twin)
+
+  // The sample is never the larger, so the first sample that goes some way is the first number to.
+  claim any sample in horizon.numbers() {
+    sample <= count and go_alike(rules, :number(sample), :number(count))
+  }
+
+  // A sample that's alone in going its way really is the only number to.
+  claim horizon.numbers().has(count) or any first in horizon.numbers() {
+    any second in horizon.numbers() {
+      first < second < count
+        and go_alike(rules, :number(first), :number(count))
+        and go_alike(rules, :number(second), :number(count))
+    }
+  }
+
+  if not horizon.numbers().has(count) {
+    prove go_alike(rules, :number(count - 100), :number(count))
+    prove go_alike(rules, :number(count - 200), :number(count))
+    samples_stand_for_all(rules, count - 100)
+    samples_stand_for_all(rules, count - 200)
   }
 }
 
@@ -80,13 +107,14 @@ const runs_shown = 2
 
 // Describes all the numbers that some samples stand for, as in "3–10, 103–110, …".
 pub fn Horizon.describe(self, samples: [Int]) -> Text {
-  is_endless = samples.any(n => n >= @tail_start)
+  is_endless = samples.any(n => n >= @dense_end - 100 and not @exacts.has(n))
   if not is_endless { return runs_of(samples).map(run => run.text()).join(", ") }
 
   // A run that touches the end of the dense samples may go on, so it can't be given an end.
   runs = runs_of(samples).filter(run => run.last < @dense_end - 1)
   listed = if runs.is_empty() {
-    samples[..min(3, samples.size)].map(n => n.with_commas())
+    // Past the dense samples, numbers that weren't tried may lie between one sample and the next.
+    samples[..samples.count(n => n < @dense_end).clamp(1, 3)].map(n => n.with_commas())
   } else {
     runs[..min(runs_shown, runs.size)].map(run => run.text())
   }
