@@ -26,8 +26,44 @@ pub spec fn is_taken(message: Message, values: Values, step: Step) -> Bool {
     and choice.rule.route(value_of(values, choice.variable)) == step.route
 }
 
+pub spec fn takes_all(message: Message, values: Values, steps: [Step]) -> Bool {
+  every step in steps { is_taken(message, values, step) }
+}
+
+spec fn choices_in(parts: [Part]) -> [Size] {
+  parts.flat_map(part => if part is :choice(position) { [position] } else { [] })
+}
+
+// The choices that stand directly in the branch that a step enters.
+spec fn opened_by(message: Message, step: Step) -> [Size] {
+  choice = message.choices.get(step.choice) else return []
+  (:own(at) | :fallback(at)) = step.route.landing else return []
+  branch = choice.branches.get(at) else return []
+  choices_in(branch.parts)
+}
+
+// The choices that are still to be made after some steps, in reading order. Each step settles the
+// first of them, and puts those of its branch in its place.
+pub spec fn waiting(message: Message, steps: [Step]) -> [Size] {
+  last = steps.last() else return choices_in(message.parts)
+  before = waiting(message, steps[..steps.size - 1])
+  opened_by(message, last) + before[min(1, before.size)..]
+}
+
+// Whether each step makes the choice that's next, so that none is skipped, repeated or made up.
+pub spec fn is_path(message: Message, steps: [Step]) -> Bool {
+  last = steps.last() else return true
+  before = steps[..steps.size - 1]
+  is_path(message, before) and waiting(message, before).first() == last.choice
+}
+
+pub spec fn is_whole_path(message: Message, steps: [Step]) -> Bool {
+  is_path(message, steps) and waiting(message, steps).is_empty()
+}
+
 pub fn follow(message: Message, values: Values) -> Reading {
-  claim every step in result.steps { is_taken(message, values, step) }
+  claim takes_all(message, values, result.steps)
+  claim is_whole_path(message, result.steps)
 
   var reading = Reading {}
   reading.add(message, message.parts, values)
@@ -35,10 +71,16 @@ pub fn follow(message: Message, values: Values) -> Reading {
 }
 
 fn Reading.add(edit self, message: Message, parts: [Part], values: Values) {
-  proved require every step in @steps { is_taken(message, values, step) }
-  claim every step in @steps { is_taken(message, values, step) }
+  spec later = waiting(message, old @steps)[choices_in(parts).size..]
+  proved require takes_all(message, values, @steps) and is_path(message, @steps)
+  proved require choices_in(parts).is_prefix_of(waiting(message, @steps))
+  claim takes_all(message, values, @steps) and is_path(message, @steps)
+  claim waiting(message, @steps) == later
 
-  for part in parts {
+  for at, part in parts {
+    invariant takes_all(message, values, @steps) and is_path(message, @steps)
+    invariant waiting(message, @steps) == choices_in(parts[at..]) + later
+
     :choice(position) = part else {
       @pieces.push(piece_for(message, part, values))
       continue
@@ -53,6 +95,25 @@ fn Reading.add(edit self, message: Message, parts: [Part], values: Values) {
       @pieces.push(:gap)
     }
   }
+}
+
+// There's only one way through a message for given values, so any path that they take is the start
+// of their whole path.
+pub proof fn paths_agree(message: Message, values: Values, start: [Step], whole: [Step]) {
+  require is_path(message, start) and takes_all(message, values, start)
+  require is_whole_path(message, whole) and takes_all(message, values, whole)
+  claim start.size <= whole.size and whole[..start.size] == start
+  claim whole.get(start.size)?.choice == waiting(message, start).first()
+
+  if start.size > 0 { paths_agree(message, values, start[..start.size - 1], whole) }
+  if start.size < whole.size { starts_are_paths(message, whole, start.size + 1) }
+}
+
+pub proof fn starts_are_paths(message: Message, steps: [Step], size: Int) {
+  require is_path(message, steps) and 0 <= size <= steps.size
+  claim is_path(message, steps[..size])
+
+  if size < steps.size { starts_are_paths(message, steps[..steps.size - 1], size) }
 }
 
 fn piece_for(message: Message, part: Part, values: Values) -> Piece {
