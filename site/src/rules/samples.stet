@@ -85,13 +85,85 @@ pub proof fn samples_stand_for_all(rules: [Rule], count: Int) {
   }
 }
 
+spec fn lists_word(message: Message, variable: Str, word: Str) -> Bool {
+  any choice in message.choices {
+    choice.variable == variable and choice.rule.keys.has(:word(word))
+  }
+}
+
+// What an app can pass: any whole number for a count, and for a select, a word that the message
+// lists or else `unlisted`. Female counts as listed wherever male is.
+pub spec fn is_possible(message: Message, variable: Str, value: Value) -> Bool {
+  is_count = any choice in message.choices {
+    choice.variable == variable and choice.rule.kind != :select
+  }
+
+  match value {
+    :number(count) => is_count and count >= 0
+    :word(word) => not is_count
+      and (lists_word(message, variable, word)
+        or (word == "female" and lists_word(message, variable, "male")))
+    :unlisted => not is_count
+  }
+}
+
+// Whether no choice on the variable can tell the value from one of the samples.
+pub spec fn stand_for(message: Message, variable: Str, samples: [Value], value: Value) -> Bool {
+  any sample in samples {
+    every choice in message.choices {
+      choice.variable != variable or choice.rule.route(sample) == choice.rule.route(value)
+    }
+  }
+}
+
 // For a select, these are the words that any select on the variable lists, and one that none does.
 pub fn sample_values(message: Message, variable: Str) -> List<Value> {
+  claim every sample in result { is_possible(message, variable, sample) }
+  claim every value: Value {
+    if is_possible(message, variable, value) { stand_for(message, variable, result, value) }
+  }
+
   rules = message.rules_for(variable)
-  if message.is_number(variable) { return horizon_of(rules).numbers().map(n => Value.number(n)) }
+  if message.is_number(variable) { return sample_numbers(rules) }
+  sample_words(rules)
+}
+
+fn sample_numbers(rules: [Rule]) -> List<Value> {
+  claim every sample in result { sample is :number(n) and n >= 0 }
+  claim every count: Int {
+    count < 0 or any sample in result { go_alike(rules, sample, :number(count)) }
+  }
+
+  numbers = horizon_of(rules).numbers()
+  prove every count: Int {
+    if count >= 0 {
+      any n in numbers { go_alike(rules, :number(n), :number(count)) }
+    }
+  } by {
+    samples_stand_for_all(rules, count)
+  }
+
+  numbers.map(n => Value.number(n))
+}
+
+fn sample_words(rules: [Rule]) -> List<Value> {
+  claim result.has(:unlisted)
+  claim every sample in result { sample is not :number(_) }
+  claim every word: Text {
+    result.has(:word(word)) == any rule in rules {
+      rule.keys.has(:word(word)) or (word == "female" and rule.keys.has(:word("male")))
+    }
+  }
+
+  keys = rules.flat_map(rule => rule.keys)
+  prove every key: Key {
+    keys.has(key) == any rule in rules { rule.keys.has(key) }
+  }
 
   var values = List<Value>()
-  for key in rules.flat_map(rule => rule.keys) {
+  for at, key in keys {
+    invariant every word: Text { values.has(:word(word)) == keys[..at].has(:word(word)) }
+
     if key is :word(word) and not values.has(:word(word)) { values.push(:word(word)) }
   }
 
