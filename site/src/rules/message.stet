@@ -41,6 +41,8 @@ pub fn Message.text_of(self, span: Span) -> Str { @source[span.start..span.end] 
 
 // The variables that choices depend on, in the order that they first appear.
 pub fn Message.variables(self) -> List<Text> {
+  claim every choice in @choices { result.has(choice.variable) }
+
   var names = List<Text>()
   for choice in @choices {
     if not names.has(choice.variable) { names.push(choice.variable) }

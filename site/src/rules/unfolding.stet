@@ -2,8 +2,12 @@
 // message with its own example, so an example can't belong to a different sentence than it shows.
 import ./choosing { Key, Route, Rule, Value }
 import ./message { Message }
-import ./reading { Reading, Step, Values, follow, is_taken }
-import ./samples { sample_values }
+import ./reading {
+  Reading, Step, Values, follow, is_path, is_whole_path, paths_agree, takes_all, value_of, waiting,
+}
+import ./samples { is_possible, sample_values, stand_for }
+
+part unfolding_proofs
 
 // Choices that stand side by side multiply, so a short message can have millions of sentences.
 pub const max_limbs = 5000
@@ -26,55 +30,172 @@ type Reaches = Map<Text, List<Value>>
 
 data Share { route: Route, samples: List<Value> }
 
-spec fn are_examples_true(message: Message, unfolding: Unfolding) -> Bool {
-  (every limb in unfolding.limbs {
-    every step in limb.steps { is_taken(message, limb.example, step) }
+pub spec fn are_possible(message: Message, values: Values) -> Bool {
+  every choice in message.choices {
+    is_possible(message, choice.variable, value_of(values, choice.variable))
+  }
+}
+
+// Whether a value takes each of the steps that depend on its variable.
+pub spec fn fits(message: Message, steps: [Step], variable: Str, value: Value) -> Bool {
+  every step in steps {
+    message.choices.get(step.choice) is some(choice)
+      and (choice.variable != variable or choice.rule.route(value) == step.route)
+  }
+}
+
+// Whether the samples all come this way, and stand for every value that does.
+pub spec fn is_reach(message: Message, steps: [Step], variable: Str, samples: [Value]) -> Bool {
+  (every sample in samples {
+    is_possible(message, variable, sample) and fits(message, steps, variable, sample)
   })
-    and (every sentence in unfolding.sentences {
-      sentence.reading == follow(message, sentence.example)
+    and (every value: Value {
+      if is_possible(message, variable, value) and fits(message, steps, variable, value) {
+        stand_for(message, variable, samples, value)
+      }
     })
 }
 
-pub fn unfold(message: Message) -> Unfolding fails TooTangled {
-  claim if succeeds { are_examples_true(message, result) }
+pub spec fn is_true_limb(message: Message, limb: Limb) -> Bool {
+  limb.steps.last() is some(last)
+    and message.choices.get(last.choice) is some(choice)
+    and is_path(message, limb.steps)
+    and are_possible(message, limb.example)
+    and takes_all(message, limb.example, limb.steps)
+    and is_reach(message, limb.steps, choice.variable, limb.samples)
+}
 
-  var reaches: Reaches = Map.of(message.variables(), name => (name, sample_values(message, name)))
+// Whether there's a limb for each step on the way.
+pub spec fn has_limbs(limbs: [Limb], steps: [Step]) -> Bool {
+  every at in 0..steps.size {
+    any limb in limbs { limb.steps == steps[..at + 1] }
+  }
+}
+
+// Nothing in the tree is made up.
+pub spec fn is_true(message: Message, unfolding: Unfolding) -> Bool {
+  (every limb in unfolding.limbs { is_true_limb(message, limb) })
+    and (every sentence in unfolding.sentences {
+      are_possible(message, sentence.example)
+        and sentence.reading == follow(message, sentence.example)
+        and has_limbs(unfolding.limbs, sentence.reading.steps)
+    })
+}
+
+pub spec fn has_sentence_for(message: Message, sentences: [Sentence], values: Values) -> Bool {
+  any sentence in sentences {
+    is_whole_path(message, sentence.reading.steps)
+      and takes_all(message, values, sentence.reading.steps)
+  }
+}
+
+// Nothing is left out of the tree.
+pub spec fn is_complete(message: Message, unfolding: Unfolding) -> Bool {
+  every values: Values {
+    if are_possible(message, values) { has_sentence_for(message, unfolding.sentences, values) }
+  }
+}
+
+pub fn unfold(message: Message) -> Unfolding fails TooTangled {
+  claim if succeeds { is_true(message, result) and is_complete(message, result) }
+
+  var reaches = Reaches()
+  names = message.variables()
+  for at, name in names {
+    invariant every done in names[..at] {
+      reaches.get(done) is some(samples) and is_reach(message, [], done, samples)
+    }
+
+    reaches[name] = sample_values(message, name)
+  }
+
   var unfolding = Unfolding {}
-  unfolding.explore(message, edit reaches, 0)
+  unfolding.explore(message, edit reaches, [])
   unfolding
 }
 
-// All the values in `reaches` take the same first `depth` steps, so any of them shows which choice
-// comes next.
-fn Unfolding.explore(edit self, message: Message, edit reaches: Reaches, depth: Size)
+// All the values in `reaches` take the steps of `path`, so any of them shows which choice comes
+// next.
+fn Unfolding.explore(edit self, message: Message, edit reaches: Reaches, path: [Step])
     fails TooTangled {
-  proved require are_examples_true(message, self)
-  claim are_examples_true(message, self)
+  proved require is_true(message, self) and is_path(message, path)
+  proved require every step in path { step.choice < message.choices.size }
+  proved require are_reaches(message, path, reaches)
+  proved require path.is_empty() or has_limbs(@limbs, path[..path.size - 1])
+  claim if succeeds { is_true(message, self) and reaches == old reaches }
+  claim (old @limbs).is_prefix_of(@limbs) and (old @sentences).is_prefix_of(@sentences)
+  claim if succeeds {
+    every values: Values {
+      if are_possible(message, values) and takes_all(message, values, path) {
+        has_sentence_for(message, @sentences, values)
+      }
+    }
+  }
 
   example = first_of_each(reaches)
   reading = follow(message, example)
+  proof example_takes_path(message, path, reaches, example)
+  proof paths_agree(message, example, path, reading.steps)
   if @limbs.size >= max_limbs or reading.steps.size > max_steps { fail TooTangled {} }
-  if depth > 0 {
-    variable = message.choices[reading.steps[depth - 1].choice].variable
-    @limbs.push(Limb { steps: reading.steps[..depth], samples: reaches[variable], example })
+  if path.last() is some(last) {
+    @limbs.push(Limb {
+      steps: path,
+      samples: reaches[message.choices[last.choice].variable],
+      example,
+    })
   }
 
-  next = reading.steps.get(depth) else {
+  prove has_limbs(@limbs, path)
+  prove is_true(message, self)
+
+  next = reading.steps.get(path.size) else {
     @sentences.push(Sentence { reading, example, varying: varying_in(reaches) })
     return
   }
 
   choice = message.choices[next.choice]
   arriving = replace(edit reaches[choice.variable], [])
-  for share in split(choice.rule, arriving).sorted_by(share => share.route.wanted.rank()) {
+  shares = split(choice.rule, arriving).sorted_by(share => share.route.wanted.rank())
+  for at, share in shares {
+    invariant is_true(message, self) and has_limbs(@limbs, path)
+    invariant (old @limbs).is_prefix_of(@limbs) and (old @sentences).is_prefix_of(@sentences)
+    invariant every name: Text {
+      name == choice.variable or reaches.get(name) == (old reaches).get(name)
+    }
+
+    invariant every values: Values {
+      every done in shares[..at] {
+        if are_possible(message, values)
+            and takes_all(message, values, path)
+            and choice.rule.route(value_of(values, choice.variable)) == done.route {
+          has_sentence_for(message, @sentences, values)
+        }
+      }
+    }
+
+    step = Step { choice: next.choice, route: share.route }
     reaches[choice.variable] = share.samples
-    @explore(message, edit reaches, depth + 1)
+    proof reaches_narrow(message, path, step, old reaches, reaches)
+    @explore(message, edit reaches, path + [step])
   }
 
   reaches[choice.variable] = arriving
+  prove every values: Values {
+    if are_possible(message, values) and takes_all(message, values, path) {
+      any share in shares {
+        choice.rule.route(value_of(values, choice.variable)) == share.route
+      }
+    }
+  } by {
+    taking_is_fitting(message, values, path, choice.variable)
+  }
 }
 
 fn first_of_each(reaches: Reaches) -> Values {
+  claim every name, samples in reaches {
+    result.get(name) is some(value) and samples.first() == value
+  }
+
   var values = Values()
   for name, samples in reaches { values[name] = samples[0] }
   values
@@ -87,7 +208,9 @@ fn varying_in(reaches: Reaches) -> List<Text> {
 // Shares out the samples by the route that each takes.
 fn split(rule: Rule, samples: [Value]) -> List<Share> {
   claim every share in result {
-    every sample in share.samples { samples.has(sample) and rule.route(sample) == share.route }
+    every sample: Value {
+      share.samples.has(sample) == (samples.has(sample) and rule.route(sample) == share.route)
+    }
   }
 
   claim every sample in samples {
@@ -95,7 +218,22 @@ fn split(rule: Rule, samples: [Value]) -> List<Share> {
   }
 
   var shares = List<Share>()
-  for sample in samples {
+  for done, sample in samples {
+    invariant every share in shares {
+      every value: Value {
+        share.samples.has(value)
+          == (samples[..done].has(value) and rule.route(value) == share.route)
+      }
+    }
+
+    invariant every value in samples[..done] {
+      any share in shares { share.route == rule.route(value) }
+    }
+
+    invariant every i in 0..shares.size {
+      every j in 0..i { shares[i].route != shares[j].route }
+    }
+
     route = rule.route(sample)
     if shares.find_where(share => share.route == route) is some(at) {
       shares[at].samples.push(sample)

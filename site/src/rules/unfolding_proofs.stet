@@ -1,0 +1,48 @@
+// Why the samples that `explore` hands down are always those that come its way.
+part of unfolding
+
+spec fn are_reaches(message: Message, path: [Step], reaches: Reaches) -> Bool {
+  every choice in message.choices {
+    reaches.get(choice.variable) is some(samples)
+      and is_reach(message, path, choice.variable, samples)
+  }
+}
+
+proof fn taking_is_fitting(message: Message, values: Values, path: [Step], variable: Str) {
+  require takes_all(message, values, path)
+  claim fits(message, path, variable, value_of(values, variable))
+}
+
+proof fn example_takes_path(message: Message, path: [Step], reaches: Reaches, example: Values) {
+  require are_reaches(message, path, reaches)
+  require every step in path { step.choice < message.choices.size }
+  require every name, samples in reaches {
+    example.get(name) is some(value) and samples.first() == value
+  }
+
+  claim are_possible(message, example) and takes_all(message, example, path)
+}
+
+// One more step keeps the samples of its variable that take it, and all those of the others.
+proof fn reaches_narrow(
+  message: Message,
+  path: [Step],
+  step: Step,
+  before: Reaches,
+  after: Reaches,
+) {
+  require step.choice < message.choices.size and are_reaches(message, path, before)
+
+  spec choice = message.choices[step.choice]
+
+  require every name: Text {
+    name == choice.variable or after.get(name) == before.get(name)
+  }
+
+  require after.get(choice.variable) is some(kept) and every sample: Value {
+    kept.has(sample)
+      == (before[choice.variable].has(sample) and choice.rule.route(sample) == step.route)
+  }
+
+  claim are_reaches(message, path + [step], after)
+}
