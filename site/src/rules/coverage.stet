@@ -1,7 +1,7 @@
 // Compares the branches that a message has with those that its values ask for.
 import ./choosing { Key }
 import ./message { BranchId, Message }
-import ./reading { Step }
+import ./reading { Step, enters }
 import ./samples { sample_values }
 
 pub type Reason =
@@ -32,13 +32,43 @@ pub fn missing_keys(steps: [Step], choice: Size) -> List<Key> {
   keys
 }
 
+pub spec fn is_entered(steps: [Step], id: BranchId) -> Bool {
+  any step in steps { enters(step, id) }
+}
+
+// Whether none of the steps enters this branch, though they enter any branch that it's inside.
+pub spec fn is_dead(message: Message, steps: [Step], id: BranchId) -> Bool {
+  message.choices.get(id.choice) is some(choice)
+    and id.branch < choice.branches.size
+    and not is_entered(steps, id)
+    and if choice.parent is some(parent) { is_entered(steps, parent) }
+}
+
+pub spec fn lists(dead: [DeadBranch], id: BranchId) -> Bool {
+  any it in dead { it.id == id }
+}
+
 // The branches that no value reaches, apart from those inside another such branch.
 pub fn dead_branches(message: Message, steps: [Step]) -> List<DeadBranch> {
+  claim every id: BranchId { lists(result, id) == is_dead(message, steps, id) }
+
   reached = Set.of(steps.filter_map(step => step.branch()))
+  prove every id: BranchId { reached.has(id) == is_entered(steps, id) }
+
   var dead = List<DeadBranch>()
   for position, choice in message.choices {
+    invariant every id: BranchId {
+      lists(dead, id) == (id.choice < position and is_dead(message, steps, id))
+    }
+
     if choice.parent is some(parent) and not reached.has(parent) { continue }
     for branch in 0..choice.branches.size {
+      invariant every it: BranchId {
+        lists(dead, it)
+          == ((it.choice < position or (it.choice == position and it.branch < branch))
+            and is_dead(message, steps, it))
+      }
+
       id = BranchId { choice: position, branch }
       if not reached.has(id) {
         dead.push(DeadBranch { id, reason: reason_for(message, id) })

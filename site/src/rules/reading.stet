@@ -57,13 +57,15 @@ pub spec fn is_path(message: Message, steps: [Step]) -> Bool {
   is_path(message, before) and waiting(message, before).first() == last.choice
 }
 
-pub spec fn is_whole_path(message: Message, steps: [Step]) -> Bool {
-  is_path(message, steps) and waiting(message, steps).is_empty()
+// Whether these are the steps that the values take, from the message's first choice to its last.
+pub spec fn is_whole_path(message: Message, values: Values, steps: [Step]) -> Bool {
+  is_path(message, steps)
+    and takes_all(message, values, steps)
+    and waiting(message, steps).is_empty()
 }
 
 pub fn follow(message: Message, values: Values) -> Reading {
-  claim takes_all(message, values, result.steps)
-  claim is_whole_path(message, result.steps)
+  claim is_whole_path(message, values, result.steps)
 
   var reading = Reading {}
   reading.add(message, message.parts, values)
@@ -101,7 +103,7 @@ fn Reading.add(edit self, message: Message, parts: [Part], values: Values) {
 // of their whole path.
 pub proof fn paths_agree(message: Message, values: Values, start: [Step], whole: [Step]) {
   require is_path(message, start) and takes_all(message, values, start)
-  require is_whole_path(message, whole) and takes_all(message, values, whole)
+  require is_whole_path(message, values, whole)
   claim start.size <= whole.size and whole[..start.size] == start
   claim whole.get(start.size)?.choice == waiting(message, start).first()
 
@@ -131,7 +133,16 @@ fn piece_for(message: Message, part: Part, values: Values) -> Piece {
   }
 }
 
-pub fn Step.branch(self) -> BranchId? { BranchId { choice: @choice, branch: try @route.branch() } }
+pub spec fn enters(step: Step, id: BranchId) -> Bool {
+  step.choice == id.choice
+    and (step.route.landing == :own(id.branch) or step.route.landing == :fallback(id.branch))
+}
+
+pub fn Step.branch(self) -> BranchId? {
+  claim every id: BranchId { (result == id) == enters(self, id) }
+
+  BranchId { choice: @choice, branch: try @route.branch() }
+}
 
 // The placeholders that the sentence shows. A # counts as its plural's variable.
 pub fn Reading.placeholders(self) -> List<Text> {

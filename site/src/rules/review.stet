@@ -1,17 +1,24 @@
 // All that the page knows about one message.
-import ./coverage { DeadBranch }
+import ./coverage { DeadBranch, is_dead, is_entered, lists }
 import ./findings { Finding }
-import ./message { Message }
+import ./message { BranchId, Message }
 import ./parser
+import ./reading { Step, Values, is_whole_path, paths_agree }
 import ./tokens { Mistake }
-import ./unfolding { Unfolding }
-
-pub data Review {
-  message: Message,
-  unfolding: Unfolding,
-  dead: List<DeadBranch>,
-  findings: List<Finding>,
+import ./unfolding {
+  Unfolding, are_possible, has_limbs, is_complete, is_true, is_true_limb, steps_in,
 }
+
+pub type Review {
+  pub readonly message: Message,
+  pub readonly unfolding: Unfolding,
+  pub readonly dead: List<DeadBranch>,
+  pub readonly findings: List<Finding>,
+}
+  claim is_true(@message, @unfolding) and is_complete(@message, @unfolding)
+  claim every id: BranchId {
+    lists(@dead, id) == is_dead(@message, steps_in(@unfolding), id)
+  }
 
 pub type Outcome = blank | unreadable(Mistake) | too_tangled | reviewed(Review)
 
@@ -26,4 +33,44 @@ pub fn review(source: Str) -> Outcome {
     dead,
     findings: findings.findings_for(message, unfolding, dead),
   })
+}
+
+// Whatever an app passes, the tree has its sentence, and a limb for each step on the way.
+pub proof fn no_step_is_left_out(found: Review, values: Values, steps: [Step]) {
+  require are_possible(found.message, values) and is_whole_path(found.message, values, steps)
+  claim any sentence in found.unfolding.sentences { sentence.reading.steps == steps }
+  claim every step in steps { steps_in(found.unfolding).has(step) }
+
+  prove every sentence in found.unfolding.sentences {
+    if is_whole_path(found.message, values, sentence.reading.steps) {
+      sentence.reading.steps == steps
+    }
+  } by {
+    paths_agree(found.message, values, sentence.reading.steps, steps)
+  }
+
+  prove has_limbs(found.unfolding.limbs, steps)
+}
+
+// The harm to rule out is a reviewer who deletes wording that some reader would have got.
+pub proof fn dead_wording_is_never_used(found: Review, values: Values, steps: [Step]) {
+  require are_possible(found.message, values) and is_whole_path(found.message, values, steps)
+  claim every dead in found.dead { not is_entered(steps, dead.id) }
+
+  no_step_is_left_out(found, values, steps)
+}
+
+// The opposite harm is wording that passes for live, though nobody can get it. A branch that isn't
+// listed has an example that reaches it, unless the branch around it has none either.
+pub proof fn other_wording_has_an_example(found: Review, id: BranchId) {
+  require id.choice < found.message.choices.size
+
+  spec choice = found.message.choices[id.choice]
+
+  require id.branch < choice.branches.size and not lists(found.dead, id)
+  require if choice.parent is some(parent) { is_entered(steps_in(found.unfolding), parent) }
+
+  claim any limb in found.unfolding.limbs {
+    is_true_limb(found.message, limb) and is_entered(limb.steps, id)
+  }
 }

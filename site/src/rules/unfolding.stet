@@ -83,10 +83,7 @@ pub spec fn is_true(message: Message, unfolding: Unfolding) -> Bool {
 }
 
 pub spec fn has_sentence_for(message: Message, sentences: [Sentence], values: Values) -> Bool {
-  any sentence in sentences {
-    is_whole_path(message, sentence.reading.steps)
-      and takes_all(message, values, sentence.reading.steps)
-  }
+  any sentence in sentences { is_whole_path(message, values, sentence.reading.steps) }
 }
 
 // Nothing is left out of the tree.
@@ -254,8 +251,16 @@ pub fn Sentence.path(self) -> Text { path_of(@reading.steps) }
 
 pub fn Limb.step(self) -> Step { @steps[@steps.size - 1] }
 
+pub spec fn steps_in(unfolding: Unfolding) -> [Step] {
+  unfolding.limbs.filter_map(limb => limb.steps.last())
+}
+
 // Every step that some value takes.
-pub fn Unfolding.steps(self) -> List<Step> { @limbs.map(limb => limb.step()) }
+pub fn Unfolding.steps(self) -> List<Step> {
+  claim result == steps_in(self)
+
+  @limbs.map(limb => limb.step())
+}
 
 // Values that ask a choice for a key, which some limb has to do.
 pub fn Unfolding.example_for(self, choice: Size, key: Key) -> Values {
