@@ -2,9 +2,10 @@
 import ./choosing { Key, other }
 import ./coverage { DeadBranch }
 import ./message { BranchId, Message }
+import ./reading { Step }
 import ./placeholders { Uneven }
 import ./spots { Spot, name_of, spots_for }
-import ./unfolding { Sentence, Unfolding }
+import ./unfolding { Sentence, Unfolding, steps_in }
 
 pub type Severity = error | warning | note
 
@@ -21,11 +22,40 @@ pub data Finding {
   lacks: List<Key> = [],
 }
 
+// Whether a finding says that a choice lacks a key. Only a select's word may be a mere note.
+pub spec fn reports(finding: Finding, message: Message, position: Size, key: Key) -> Bool {
+  choice = message.choices.get(position) else return false
+  if not choice.rule.keys.has(other) { return finding.severity == :error }
+  finding.choice == position
+    and finding.lacks.has(key)
+    and (finding.severity == :warning or (choice.rule.kind == :select and key != :word("female")))
+}
+
+pub spec fn is_reported(message: Message, findings: [Finding], step: Step) -> Bool {
+  any finding in findings { reports(finding, message, step.choice, step.route.wanted) }
+}
+
 pub fn findings_for(message: Message, unfolding: Unfolding, dead: [DeadBranch]) -> List<Finding> {
+  claim every step in steps_in(unfolding) {
+    if step.choice < message.choices.size and step.route.landing is not :own(_) {
+      is_reported(message, result, step)
+    }
+  }
+
+  claim every branch in dead {
+    any finding in result { finding.spots.any(spot => spot.target == :dead(branch.id)) }
+  }
+
   steps = unfolding.steps()
   sentences = unfolding.sentences
   var findings = List<Finding>()
   for position in 0..message.choices.size {
+    invariant every step in steps {
+      if step.choice < position and step.route.landing is not :own(_) {
+        is_reported(message, findings, step)
+      }
+    }
+
     keys = coverage.missing_keys(steps, position).sorted_by(key => key.rank())
     findings.append(missing_forms(message, unfolding, position, keys))
     findings.append(copied_forms(message, sentences, position))
@@ -46,6 +76,10 @@ fn missing_forms(
   position: Size,
   keys: [Key],
 ) -> List<Finding> {
+  claim every key in keys {
+    any finding in result { reports(finding, message, position, key) }
+  }
+
   choice = message.choices[position]
   name = name_of(message, choice)
   spots = keys.map(key => Spot {

@@ -1,6 +1,6 @@
 // All that the page knows about one message.
 import ./coverage { DeadBranch, is_dead, is_entered, lists }
-import ./findings { Finding }
+import ./findings { Finding, is_reported }
 import ./message { BranchId, Message }
 import ./parser
 import ./reading { Step, Values, is_whole_path, paths_agree }
@@ -18,6 +18,9 @@ pub type Review {
   claim is_true(@message, @unfolding) and is_complete(@message, @unfolding)
   claim every id: BranchId {
     lists(@dead, id) == is_dead(@message, steps_in(@unfolding), id)
+  }
+  claim every step in steps_in(@unfolding) {
+    step.route.landing is :own(_) or is_reported(@message, @findings, step)
   }
 
 pub type Outcome = blank | unreadable(Mistake) | too_tangled | reviewed(Review)
@@ -50,6 +53,23 @@ pub proof fn no_step_is_left_out(found: Review, values: Values, steps: [Step]) {
   }
 
   prove has_limbs(found.unfolding.limbs, steps)
+}
+
+// Whatever an app passes, a step that lacks its branch is among the findings. So the page never
+// says that there's nothing to fix while some number gets the wrong form.
+pub proof fn no_fallback_goes_unreported(found: Review, values: Values, steps: [Step]) {
+  require are_possible(found.message, values) and is_whole_path(found.message, values, steps)
+  claim every step in steps {
+    step.route.landing is :own(_) or is_reported(found.message, found.findings, step)
+  }
+
+  claim if found.findings.all(finding => finding.severity == :note) {
+    every step in steps {
+      step.route.landing is :own(_) or found.message.choices[step.choice].rule.kind == :select
+    }
+  }
+
+  no_step_is_left_out(found, values, steps)
 }
 
 // The harm to rule out is a reviewer who deletes wording that some reader would have got.
