@@ -37,6 +37,14 @@ pub fn standing_of(route: Route) -> Standing {
   }
 }
 
+pub fn key_text(key: Key, standing: Standing) -> Text {
+  match standing {
+    :direct | :dead => key.label()
+    :falls_back => "{key.label()} → other"
+    :stranded => "{key.label()} → nothing"
+  }
+}
+
 pub fn outline_of(review: Review) -> Outline {
   var outline = Outline {}
   var fork_sizes = Map<Text, Int>()

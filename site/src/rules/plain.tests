@@ -71,6 +71,18 @@ fn Saying.add(edit self, drafts: [Draft], values: Values, around: Fork?) {
   }
 }
 
+// How the page should word a turn.
+pub fn words_for(turn: Turn) -> Text {
+  if turn.taken == turn.wanted { turn.wanted } else { "{turn.wanted} → {turn.taken}" }
+}
+
+// What the strip should say of a number.
+pub fn caption(drafts: [Draft], take values: Values, variable: Str, count: Int) -> Text {
+  values[variable] = :number(count)
+  turns = say(drafts, values).turns.filter(turn => turn.variable == variable)
+  if turns.is_empty() { "not counted" } else { turns.map(words_for).join(", ") }
+}
+
 // Every fork, in the order that they're written.
 pub fn forks_in(drafts: [Draft]) -> List<Fork> {
   drafts.flat_map(draft => {

@@ -1,15 +1,10 @@
 // The tree that a generated message should have, by the plain model.
 import ./choosing { Value }
 import ./drafts { Draft, numbers_tried }
-import ./plain { Turn }
+import ./plain { Turn, words_for }
 
 // `trail` has the heading of each line above this one, and then its own.
 pub data Line { trail: List<Text>, reaching: List<Value> = [], sentence: Text? = none }
-
-// How the page should word a turn.
-pub fn words_for(turn: Turn) -> Text {
-  if turn.taken == turn.wanted { turn.wanted } else { "{turn.wanted} → {turn.taken}" }
-}
 
 // Returns every line that some values reach.
 pub fn lines(drafts: [Draft]) -> List<Line> {

@@ -7,7 +7,7 @@ import ../rules/plurals { Category }
 import ../rules/strip { Cell }
 import ../session
 import ./trying { max_count }
-import ./wording { Chip, key_text, tone_of }
+import ./wording { Chip, tone_of }
 
 // This matches numbers.css, where the strip goes from 20 columns to 10.
 const narrow_screen = "(width < 44rem)"
@@ -50,7 +50,7 @@ pub view NumberStrip(message: Message, variable: Str, count: Int) {
       <NumberCell
         cell={cell}
         is_chosen={cell.number == count}
-        starts_run={i == 0 or caption(@cells[i - 1]) != caption(cell)}
+        starts_run={i == 0 or @cells[i - 1].caption() != cell.caption()}
         on.pick={go_to(cell.number)}
       />
     }
@@ -82,11 +82,6 @@ pub view NumberStrip(message: Message, variable: Str, count: Int) {
   </div>
 }
 
-fn caption(cell: Cell) -> Text {
-  if cell.steps.is_empty() { return "not counted" }
-  cell.steps.map(step => key_text(step.route.wanted, standing_of(step.route))).join(", ")
-}
-
 view NumberCell(cell: Cell, is_chosen: Bool, starts_run: Bool, on.pick) {
   route = cell.main_route()
 
@@ -96,8 +91,8 @@ view NumberCell(cell: Cell, is_chosen: Bool, starts_run: Bool, on.pick) {
     id={if is_chosen { "chosen-number" } else { none }}
     tabindex={if is_chosen { 0 } else { -1 }}
     aria-checked={is_chosen}
-    aria-label="{cell.number}: {caption(cell)}"
-    data-tip="{cell.number.with_commas()}: {caption(cell)}"
+    aria-label="{cell.number}: {cell.caption()}"
+    data-tip="{cell.number.with_commas()}: {cell.caption()}"
     data-tone={route.map(it => tone_of(it.wanted))}
     data-standing={route.map(it => standing_of(it).name)}
     disabled={cell.number > max_count}

@@ -3,7 +3,7 @@ import storage
 import unicode
 import ../rules/choosing { Key }
 import ../rules/digits
-import ../rules/outline { Standing }
+import ../rules/outline { Standing, key_text }
 import ../rules/reading { Piece }
 
 live uses_eastern_digits = storage.slot("eastern_digits", false)
@@ -63,14 +63,6 @@ pub fn tone_of(key: Key) -> Text {
     :exact(_) => "exact"
     :category(category) => category.name
     :word(_) | :uncountable(_) => "word"
-  }
-}
-
-pub fn key_text(key: Key, standing: Standing) -> Text {
-  match standing {
-    :direct | :dead => key.label()
-    :falls_back => "{key.label()} → other"
-    :stranded => "{key.label()} → nothing"
   }
 }
 
