@@ -1,11 +1,11 @@
 // The rows of the tree, as they're drawn.
-import ./choosing { Key, Route, Value }
+import ./choosing { Key, Route }
 import ./spots { Target }
-import ./message { BranchId, Choice }
+import ./message { BranchId, Message }
 import ./reading { Piece, Reading }
 import ./review { Review }
-import ./samples
-import ./unfolding { Limb, Sentence, path_of }
+import ./samples { Listing, horizon_of }
+import ./unfolding { Limb, Sentence, fits, is_true_limb, path_of }
 
 pub type Standing = direct | falls_back | stranded | dead
 
@@ -84,7 +84,7 @@ fn Outline.add_limb(edit self, review: Review, limb: Limb, is_only_way: Bool) {
     variable: choice.variable,
     key: step.route.wanted,
     standing: standing_of(step.route),
-    reach: reach_of(review, choice, limb.samples),
+    reach: reach_of(review.message, limb),
   }
 
   for branch in dead {
@@ -115,13 +115,26 @@ fn is_repeat(review: Review, limb: Limb) -> Bool {
   })
 }
 
-fn reach_of(review: Review, choice: Choice, values: [Value]) -> Text {
-  if not choice.takes_number() {
-    return if values.has(:unlisted) { "any other value" } else { "" }
+fn reach_of(message: Message, limb: Limb) -> Text {
+  if message.choices[limb.step().choice].takes_number() { return numbers_of(message, limb).text() }
+  if limb.samples.has(:unlisted) { "any other value" } else { "" }
+}
+
+// The numbers beside a row are examples too, so each of them has to take every step on the way
+// there.
+fn numbers_of(message: Message, limb: Limb) -> Listing {
+  claim if is_true_limb(message, limb) {
+    every n: Int {
+      if result.shows(n) {
+        n >= 0
+          and fits(message, limb.steps, message.choices[limb.step().choice].variable, :number(n))
+      }
+    }
   }
 
-  numbers = values.filter_map(value => if value is :number(n) { some(n) } else { none })
-  samples.horizon_of(review.message.rules_for(choice.variable)).describe(numbers)
+  variable = message.choices[limb.step().choice].variable
+  numbers = limb.samples.filter_map(value => if value is :number(n) { some(n) } else { none })
+  horizon_of(message.rules_for(variable)).list(numbers)
 }
 
 fn Outline.add_sentence(edit self, sentence: Sentence) {

@@ -173,30 +173,50 @@ fn sample_words(rules: [Rule]) -> List<Value> {
   values
 }
 
-type Run { first: Int, last: Int }
+data Run { first: Int, last: Int }
+
+// Some numbers as a reader sees them. `goes_on` says that there are more, without end.
+pub type Listing { runs: List<Run>, pub readonly goes_on: Bool }
+
+spec fn covers(runs: [Run], number: Int) -> Bool {
+  any run in runs { run.first <= number <= run.last }
+}
+
+pub spec fn Listing.shows(self, number: Int) -> Bool { covers(@runs, number) }
 
 const runs_shown = 2
 
-// Describes all the numbers that some samples stand for, as in "3–10, 103–110, …".
-pub fn Horizon.describe(self, samples: [Int]) -> Text {
-  is_endless = samples.any(n => n >= @dense_end - 100 and not @exacts.has(n))
-  if not is_endless { return runs_of(samples).map(run => run.text()).join(", ") }
+// Lists all the numbers that some samples stand for, or the first few if they never end.
+pub fn Horizon.list(self, samples: [Int]) -> Listing {
+  claim every n: Int {
+    if result.shows(n) { samples.has(n) }
+  }
+
+  claim result.goes_on or every n in samples { result.shows(n) }
+  claim samples.is_empty() or not result.runs.is_empty()
+
+  goes_on = samples.any(n => n >= @dense_end - 100 and not @exacts.has(n))
+  if not goes_on { return Listing { runs: runs_of(samples), goes_on } }
 
   // A run that touches the end of the dense samples may go on, so it can't be given an end.
   runs = runs_of(samples).filter(run => run.last < @dense_end - 1)
-  listed = if runs.is_empty() {
-    // Past the dense samples, numbers that weren't tried may lie between one sample and the next.
-    samples[..samples.count(n => n < @dense_end).clamp(1, 3)].map(n => n.with_commas())
-  } else {
-    runs[..min(runs_shown, runs.size)].map(run => run.text())
+  if not runs.is_empty() {
+    return Listing { runs: runs.first_items(runs_shown), goes_on }
   }
 
-  "{listed.join(", ")}, …"
+  // Past the dense samples, numbers that weren't tried may lie between one sample and the next.
+  firsts = samples[..samples.count(n => n < @dense_end).clamp(1, 3)]
+  Listing { runs: firsts.map(n => Run { first: n, last: n }), goes_on }
 }
 
 fn runs_of(numbers: [Int]) -> List<Run> {
+  claim every n: Int { covers(result, n) == numbers.has(n) }
+
   var runs = List<Run>()
-  for n in numbers {
+  for at, n in numbers {
+    invariant every run in runs { run.first <= run.last }
+    invariant every it: Int { covers(runs, it) == numbers[..at].has(it) }
+
     if runs.last()?.last == n - 1 {
       runs[runs.size - 1].last = n
     } else {
@@ -205,6 +225,12 @@ fn runs_of(numbers: [Int]) -> List<Run> {
   }
 
   runs
+}
+
+// As in "3–10, 103–110, …".
+pub fn Listing.text(self) -> Text {
+  listed = @runs.map(run => run.text()).join(", ")
+  if @goes_on { "{listed}, …" } else { listed }
 }
 
 fn Run.text(self) -> Text {

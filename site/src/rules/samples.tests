@@ -5,7 +5,7 @@ fn reaches(source: Str) -> List<Text> {
   rule = parse(source).choices[0].rule
   horizon = horizon_of([rule])
   List.filled_by(rule.keys.size, branch => {
-    horizon.describe(horizon.numbers().filter(n => rule.route(:number(n)).branch() == branch))
+    horizon.list(horizon.numbers().filter(n => rule.route(:number(n)).branch() == branch)).text()
   })
 }
 
