@@ -2,7 +2,7 @@
 import ./choosing { Key, Route }
 import ./spots { Target }
 import ./message { BranchId, Message }
-import ./reading { Piece, Reading }
+import ./reading { Piece, Reading, Step }
 import ./review { Review }
 import ./samples { Listing, horizon_of }
 import ./unfolding { Limb, Sentence, fits, is_true_limb, path_of }
@@ -45,27 +45,63 @@ pub fn key_text(key: Key, standing: Standing) -> Text {
   }
 }
 
+// Only a step that repeats an earlier one may go without a row: it has the same variable and the
+// same key, and doesn't fall back.
+spec fn may_fold(message: Message, steps: [Step]) -> Bool {
+  last = steps.last() else return false
+  choice = message.choices.get(last.choice) else return false
+  last.route.landing is :own(_) and any earlier in steps[..steps.size - 1] {
+    message.choices.get(earlier.choice)?.variable == choice.variable
+      and earlier.route.wanted == last.route.wanted
+  }
+}
+
+spec fn Outline.draws(self, message: Message, limb: Limb) -> Bool {
+  @rows.has(path_of(limb.steps)) or may_fold(message, limb.steps)
+}
+
+spec fn Outline.has_true_ids(self) -> Bool {
+  every id, row in @rows { row.id == id }
+}
+
+spec fn Outline.extends(self, before: Outline) -> Bool {
+  (every id, _ in before.rows { @rows.has(id) }) and if before.has_true_ids() { @has_true_ids() }
+}
+
 pub fn outline_of(review: Review) -> Outline {
+  claim every limb in review.unfolding.limbs { result.draws(review.message, limb) }
+
   var outline = Outline {}
   var fork_sizes = Map<Text, Int>()
   for limb in review.unfolding.limbs { fork_sizes.get_or_insert(fork_of(limb), 0) += 1 }
-  for limb in review.unfolding.limbs {
+  for at, limb in review.unfolding.limbs {
+    invariant outline.has_true_ids()
+    invariant every done in review.unfolding.limbs[..at] { outline.draws(review.message, done) }
+
     outline.add_limb(review, limb, fork_sizes[fork_of(limb)] == 1)
   }
 
-  for sentence in review.unfolding.sentences { outline.add_sentence(sentence) }
-  for finding in review.findings {
-    if finding.tag.is_empty() { continue }
-    for path in finding.paths { outline.rows[outline.row_ids[path]].tags.push(finding.tag) }
-  }
-
+  outline.fill_in(review)
   outline.put_in_order()
   outline
+}
+
+// Gives the rows their sentences, and the tags of the findings.
+fn Outline.fill_in(edit self, review: Review) {
+  claim @extends(old self)
+
+  for sentence in review.unfolding.sentences { @add_sentence(sentence) }
+  for finding in review.findings {
+    if finding.tag.is_empty() { continue }
+    for path in finding.paths { @rows[@row_ids[path]].tags.push(finding.tag) }
+  }
 }
 
 fn fork_of(limb: Limb) -> Text { path_of(limb.steps[..limb.steps.size - 1]) }
 
 fn Outline.add_limb(edit self, review: Review, limb: Limb, is_only_way: Bool) {
+  claim @draws(review.message, limb) and @extends(old self)
+
   step = limb.step()
   choice = review.message.choices[step.choice]
   path = path_of(limb.steps)
@@ -78,15 +114,7 @@ fn Outline.add_limb(edit self, review: Review, limb: Limb, is_only_way: Bool) {
     return
   }
 
-  @rows[path] = Row {
-    id: path,
-    parent,
-    variable: choice.variable,
-    key: step.route.wanted,
-    standing: standing_of(step.route),
-    reach: reach_of(review.message, limb),
-  }
-
+  @rows[path] = row_of(review.message, limb, parent)
   for branch in dead {
     id = "{fork_of(limb)} #{branch.id.branch}"
     @rows[id] = Row {
@@ -102,6 +130,24 @@ fn Outline.add_limb(edit self, review: Review, limb: Limb, is_only_way: Bool) {
   }
 
   @row_ids[path] = path
+}
+
+fn row_of(message: Message, limb: Limb, parent: Text?) -> Row {
+  claim limb.steps.last() is some(step)
+    and result.variable == message.choices[step.choice].variable
+    and result.key == step.route.wanted
+    and (result.standing == :falls_back) == (step.route.landing is :fallback(_))
+    and (result.standing == :stranded) == (step.route.landing is :nowhere)
+
+  step = limb.step()
+  Row {
+    id: path_of(limb.steps),
+    parent,
+    variable: message.choices[step.choice].variable,
+    key: step.route.wanted,
+    standing: standing_of(step.route),
+    reach: reach_of(message, limb),
+  }
 }
 
 // Whether an earlier step took the same key for the same variable. A fallback is never a repeat,
@@ -147,6 +193,9 @@ fn Outline.add_sentence(edit self, sentence: Sentence) {
 
 // Gives each row's children a reviewer's order, with dead wording among the rest.
 fn Outline.put_in_order(edit self) {
+  proved require @has_true_ids()
+  claim @extends(old self)
+
   ordered = @rows.values().sorted_by(row => row.key?.rank() else (0, 0))
   var last_children = Map<Text?, Text>()
   for row in ordered { last_children[row.parent] = row.id }
