@@ -52,6 +52,9 @@ pub fn Key.rank(self) -> (Int, Int) {
 
 // Arabic words its ordinals all alike, so a selectordinal has no category but `other`.
 pub fn Rule.category(self, count: Int) -> Category {
+  claim if @kind == :plural { result == category_of(count - @offset) }
+  claim if @kind == :ordinal { result == :other }
+
   if @kind == :plural { category_of(count - @offset) } else { :other }
 }
 
@@ -97,7 +100,11 @@ pub fn Route.branch(self) -> Size? {
 }
 
 // Whether the rule lacks the branch that the value asked for.
-pub fn Route.is_missing(self) -> Bool { @landing is not :own(_) }
+pub fn Route.is_missing(self) -> Bool {
+  claim result == (@landing is :fallback(_) or @landing == :nowhere)
+
+  @landing is not :own(_)
+}
 
 // The harm to rule out is a reader who gets the wrong form of a noun while the page shows nothing
 // amiss. Whatever branch a number reaches unflagged was written for that number or its category.
@@ -110,4 +117,10 @@ pub proof fn no_silent_fallback(rule: Rule, count: Int) {
       and (rule.keys[branch] == :exact(count)
         or rule.keys[branch] == :category(category_of(count - rule.offset)))
   }
+}
+
+// The page tries `unlisted` in place of all the words that a select doesn't mention.
+pub proof fn unlisted_stands_for_other_words(rule: Rule, word: Text) {
+  require not rule.keys.has(:word(word))
+  claim rule.route(:word(word)).branch() == rule.route(:unlisted).branch()
 }
