@@ -142,3 +142,17 @@ pub fn values_of(count: Int, second_count: Int) -> Values {
   values["h"] = :unlisted
   values
 }
+
+// Page tests are slow, so they take a few messages that are small but have a count and choices
+// within choices.
+pub fn tangled(how_many: Size) -> List<List<Draft>> {
+  var found = List<List<Draft>>(), seed: u32 = 0
+  while found.size < how_many {
+    draft = drafts.grow(seed)
+    forks = forks_in(draft)
+    if 4 <= forks.size <= 8 and forks[0].keyword != "select" { found.push(draft) }
+    seed += 1
+  }
+
+  found
+}

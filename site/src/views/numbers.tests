@@ -1,5 +1,7 @@
 import test_tabs { css, role }
 import ../helpers { nested, open_with, sentence }
+import ../rules/drafts
+import ../rules/plain
 
 with test_tabs
 
@@ -74,4 +76,25 @@ test "a cell's label and tooltip name every step, so a later one can't hide a fa
   expect tab.attribute(role(:radio, "111: many, many → other"), "data-tip")
     == "111: many, many → other"
   expect numbers(tab, "[data-standing=direct]") == [100, 101, 102]
+}
+
+test "every cell of a generated message is labeled and striped as the plain model says" {
+  set_time_limit(120s)
+  for draft in plain.tangled(8) {
+    tab = open_with("")
+    tab.paste("Message source", drafts.write(draft))
+    var values = plain.trials(draft)[0].values
+    for _, edit value in values {
+      if value is :number(_) { value = :number(103) }
+    }
+
+    variable = plain.forks_in(draft)[0].variable
+    captions = List.filled_by(120, n => plain.caption(draft, values, variable, n))
+    labeled =
+      from_to(0, 119).map(n => "[aria-label='{n}: {captions[n]}'][data-tip='{n}: {captions[n]}']")
+    expect numbers(tab, ":is({labeled.join(", ")})") == from_to(0, 119)
+    expect numbers(tab, ":not([data-standing=direct])")
+      == from_to(0, 119).filter(n => captions[n].contains("→"))
+    tab.close()
+  }
 }
