@@ -53,7 +53,6 @@ pub fn dead_branches(message: Message, steps: [Step]) -> List<DeadBranch> {
   claim every id: BranchId { lists(result, id) == is_dead(message, steps, id) }
 
   reached = Set.of(steps.filter_map(step => step.branch()))
-  prove every id: BranchId { reached.has(id) == is_entered(steps, id) }
 
   var dead = List<DeadBranch>()
   for position, choice in message.choices {

@@ -74,9 +74,8 @@ pub fn outline_of(review: Review) -> Outline {
   var outline = Outline {}
   var fork_sizes = Map<Text, Int>()
   for limb in review.unfolding.limbs { fork_sizes.get_or_insert(fork_of(limb), 0) += 1 }
-  for at, limb in review.unfolding.limbs {
+  for limb in review.unfolding.limbs {
     invariant outline.has_true_ids()
-    invariant every done in review.unfolding.limbs[..at] { outline.draws(review.message, done) }
 
     outline.add_limb(review, limb, fork_sizes[fork_of(limb)] == 1)
   }

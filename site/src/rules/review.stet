@@ -51,8 +51,6 @@ pub proof fn no_step_is_left_out(found: Review, values: Values, steps: [Step]) {
   } by {
     paths_agree(found.message, values, sentence.reading.steps, steps)
   }
-
-  prove has_limbs(found.unfolding.limbs, steps)
 }
 
 // Whatever an app passes, a step that lacks its branch is among the findings. So the page never

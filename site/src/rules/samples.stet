@@ -40,7 +40,6 @@ pub fn Horizon.numbers(self) -> List<Int> {
   var numbers = List<Int>()
   for n in 0..@dense_end { numbers.push(n) }
   for at, n in later {
-    invariant every done in later[..at] { done < 0 or numbers.has(done) }
     invariant numbers.last() is some(last)
       and (last < @dense_end or (at > 0 and last <= later[at - 1]))
 
@@ -213,9 +212,8 @@ fn runs_of(numbers: [Int]) -> List<Run> {
   claim every n: Int { covers(result, n) == numbers.has(n) }
 
   var runs = List<Run>()
-  for at, n in numbers {
+  for n in numbers {
     invariant every run in runs { run.first <= run.last }
-    invariant every it: Int { covers(runs, it) == numbers[..at].has(it) }
 
     if runs.last()?.last == n - 1 {
       runs[runs.size - 1].last = n

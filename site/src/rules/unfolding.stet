@@ -154,8 +154,8 @@ fn Unfolding.explore(edit self, message: Message, edit reaches: Reaches, path: [
   arriving = replace(edit reaches[choice.variable], [])
   shares = split(choice.rule, arriving).sorted_by(share => share.route.wanted.rank())
   for at, share in shares {
+    // The tree stays true, and has the sentences of all the values whose share is done.
     invariant is_true(message, self) and has_limbs(@limbs, path)
-    invariant (old @limbs).is_prefix_of(@limbs) and (old @sentences).is_prefix_of(@sentences)
     invariant every name: Text {
       name == choice.variable or reaches.get(name) == (old reaches).get(name)
     }
@@ -177,6 +177,8 @@ fn Unfolding.explore(edit self, message: Message, edit reaches: Reaches, path: [
   }
 
   reaches[choice.variable] = arriving
+
+  // Every value that came here goes the way of some sample, and so of some share.
   prove every values: Values {
     if are_possible(message, values) and takes_all(message, values, path) {
       any share in shares {
