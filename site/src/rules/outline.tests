@@ -116,3 +116,20 @@ test "a row starts at its first number, even if exact keys take all the small on
   expect outline.rows["/other"].reach == "300, …"
   expect outline.rows["/other"].wording == [:number("n", 300)]
 }
+
+test "dead wording is drawn wherever its choice is met" {
+  rows =
+    outline_of(reviewed(`{g, select, a {} other {}}{h, select, other {x} other {y}}`)).rows.values()
+  expect rows.filter(row => row.standing == :dead).map(row => row.parent else "")
+    == ["/a", "/other"]
+}
+
+test "each sentence that a finding is about has its tag, and no other does" (seed: u32) {
+  found = reviewed(drafts.write(drafts.grow(seed)))
+  outline = outline_of(found)
+  for sentence in found.unfolding.sentences {
+    path = sentence.path()
+    about = found.findings.filter(finding => finding.tag != "" and finding.paths.has(path))
+    expect outline.rows[outline.row_ids[path]].tags == about.map(finding => finding.tag)
+  }
+}

@@ -98,3 +98,12 @@ test "every cell of a generated message is labeled and striped as the plain mode
     tab.close()
   }
 }
+
+test "the strip shows where each number goes with the other count as it stands" {
+  tab = open_with(`{a, plural, =5 {{b, plural, few {x} other {y}}} other {{b, plural, other {z}}}}`)
+  tab.focus("b")
+  expect tab.is_visible("3: few → other")
+  tab.type("a", "5")
+  tab.focus("b")
+  expect tab.is_visible("3: few")
+}

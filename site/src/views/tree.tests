@@ -55,3 +55,9 @@ test "the drawn tree of a generated message is the plain model's, level by level
     tab.close()
   }
 }
+
+test "a row's key is marked for stripes just if it falls back" {
+  tab = open_with(`{n, plural, =0 {a} zero {b} one {c} two {d} many {e} other {f}}`)
+  expect tab.texts(css(".line .key[data-standing=falls_back]")) == ["few → other"]
+  expect tab.texts(css(".line .key[data-standing=dead]")) == ["zero"]
+}

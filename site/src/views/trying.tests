@@ -56,3 +56,19 @@ test "a value that the edited message no longer has gives way" {
   tab.type("Message source", `{g, select, robot {beep} other {hello}}`)
   expect sentence(tab) == "beep"
 }
+
+test "the reasons name every fallback on the way, a word's as well as a number's" {
+  tab = open_with(
+    `{g, select, male {} other {}}{n, plural, other {}}{h, select, a {} other {}}{m, plural, few {} other {}}{k, select, other {}}`
+  )
+  tab.click(css(".control button", text: "female"))
+  expect tab.texts(css(".reasons .key")) == ["female → other", "few → other", "few", "other"]
+  expect tab.texts(css(".reasons .key[data-standing=falls_back]"))
+    == ["female → other", "few → other"]
+  expect tab.texts(css(".reasons li > span:last-child")) == [
+    "g: The value is female. There's no female branch, so it falls back to other.",
+    "n: 103 ends in 03, so it's few. There's no few branch, so it falls back to other.",
+    "m: 103 ends in 03, so it's few.",
+    "k: The value isn't listed. It falls back to other.",
+  ]
+}
