@@ -21,17 +21,20 @@ To run it, with Node 22.15 or later:
 
 ## The rules that it keeps
 
-The proofs are about a message once it has been parsed, and about calls that return.
+The proofs start from a message that has been parsed and isn't refused as too tangled, and they're about calls that return. They stop before anything is drawn. "Any values" means any whole number for each count, and for each select a word that the message lists, or "anything else". It's proved that every other word gets the same branch as that.
 
 | Rule | Proved | Only tested |
 |-|-|-|
-| Few is every number that ends in 03 to 10, and many 11 to 99, in every hundred. | The category of every whole number. | |
+| Few is every number that ends in 03 to 10, and many 11 to 99, in every hundred. | The category of every whole number, once the offset is taken off. Every ordinal is other. | The words that explain a number's category. |
 | An exact-number branch always beats a category. | For every number and every order of branches. | |
-| Each example really selects its branch. | Every choice that's recorded on the way to a branch sends its example that way, and each sentence is what the formatter makes of its example. Each number in the strip takes the branches that are recorded for it. | That the formatter visits the right choices and joins the right words, that the tree has every sentence, and ranges such as "3–10, 103–110, …". |
-| Falling back to other is always visible. | A number that isn't recorded as lacking its branch gets one that was written for that number or its category. A cell of the strip goes by a fallback if any of its steps is one. The missing forms are exactly those that the tree's steps ask for in vain. | That the tree, the strip and the findings then draw it, as stripes and as `few → other`. |
-| Wording is called unreachable just when nothing reaches it. | The few hundred numbers that the page tries stand for all the rest: every whole number goes the same way as one of them, in all of its variable's plurals at once. | Going from those numbers to the list of dead branches. |
+| Each example really selects its branch. | The formatter makes each choice that it meets, in order, and skips none. A branch's example takes every step on the way to it, and so does each number that's listed for it, including those inside a range. Each sentence is what the formatter makes of its example. A cell of the strip has just the steps that its number takes. | That the formatter joins the right words, and that each sentence goes on the right row. That a list such as "3–10, 103–110, …" is printed rightly, starts at the first number, skips none, and trails off just if it's endless. |
+| The tree is whole. | Any values have their sentence in it, and a branch for each step on the way. A branch goes without a row only if it repeats an earlier key of the same variable, and isn't a fallback. | That no two branches share a row, the rows' order and nesting, and the rows of dead wording. |
+| Falling back to other is always visible. | A number that isn't recorded as lacking its branch gets one that was written for that number or its category. A fallback that any values meet is in the tree, the row that's made for it is marked, and the findings have it. For a count, that's a thing to fix and never just a note. A cell goes by a fallback if any of its steps is one, and its caption names each, as in `few → other`. | That the tree, the strip's labels and tooltips, the reasons and the findings then show it. That a finding names no form that isn't missing. |
+| Wording is called unreachable just when nothing reaches it. | No values reach a branch that's listed as dead, and each such branch has a finding. Every other branch has an example that reaches it, unless the branch around it has none either. | The reason that's given, and the parser's record of which branch is inside which. |
 
-Parsing, the placeholder findings, Tidy, Add and all that's drawn are only tested. Generated messages are compared with a plain formatter that shares no logic with the page, and with trying each number in turn. Page tests read back the tree, the strip and the findings.
+Parsing, the size limits, the placeholder findings, Tidy and Add are only tested. Generated messages have up to two counts and two selects, with ordinals, offsets, odd keys and several placeholders. Their sentences, rows, numbers, cells, dead branches and placeholder findings are compared with a plain model, which shares no logic with the page and tries each number below 620. Page tests read back the tree, the strip, the reasons and the findings.
+
+The tests see that a fallback is marked for stripes, but nothing checks the colors and stripes that the style sheets paint.
 
 ## What the brief left open
 
@@ -45,6 +48,8 @@ Parsing, the placeholder findings, Tidy, Add and all that's drawn are only teste
 ## The code
 
 site/src/rules has plain functions with no page in them. A message goes through `parser`, `unfolding`, `findings` and `outline`, and every branch is picked by `Rule.route` in `choosing`. site/src/session.stet has the values that are being tried, and site/src/views draws it all.
+
+The proved rules about a whole message are at the end of site/src/rules/review.stet. Beside it, drafts.tests generates messages, and plain.tests and plain_tree.tests are their model.
 
 The page uses Stet's look, tree view, code field, menu, tooltips, toasts, icons and undo history. It leaves out these parts:
 
