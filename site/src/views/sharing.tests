@@ -38,3 +38,10 @@ test "the findings can be copied for the translator" {
   expect tab.copied()
     == "- Missing zero and few in n. They fall back to the wording of other. See: zero; few"
 }
+
+test "opening a link leaves the page at its address, so the next link leads there too" {
+  tab = open_tab("/index.html?from=mail#message=x")
+  expect tab.address() == "/index.html?from=mail"
+  tab.click("Copy link")
+  expect (tab.copied() else "").ends_with("/index.html?from=mail#message=x")
+}
