@@ -18,8 +18,9 @@ task open_link {
   source = fragment.strip_prefix(link_prefix) else return
   editor.rewrite(source)
 
-  // Otherwise a reload would put the link's message back over the edits made since.
-  router.replace("/")
+  // Otherwise a reload would put the link's message back over the edits made since. The rest of
+  // the address has to stay, since the site may be in any folder.
+  router.replace(Href.on_this_site(router.url.cut('#').0) else "#")
 }
 
 action put_on_clipboard(text: Text, confirmation: Text) {
