@@ -45,3 +45,16 @@ test "opening a link leaves the page at its address, so the next link leads ther
   tab.click("Copy link")
   expect (tab.copied() else "").ends_with("/index.html?from=mail#message=x")
 }
+
+test "reading a colleague's link doesn't replace the message that she left" {
+  open_with("hers").close()
+  open_tab("/#message=theirs").close()
+  expect open_tab("/").value("Message source") == "hers"
+}
+
+test "a reload doesn't swap one tab's message for another's" {
+  first = open_with("first")
+  second = open_with("second")
+  first.reload()
+  expect first.value("Message source") == "first" and second.value("Message source") == "second"
+}
