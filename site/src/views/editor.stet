@@ -8,15 +8,25 @@ import ../rules/rewriting
 import ../rules/source_spans { by_line }
 import ../session
 
+// The last message that she wrote in any tab, which a new visit starts with.
 live saved = storage.slot<Text>("message", examples.all[0].source)
 
-pub var source: Text = @saved.value
+// This tab's own message, which a reload brings back whatever other tabs have saved.
+live in_tab = storage.slot<Text>("tab_message", "", area: :session)
 
-// Looking at an example doesn't replace the message that she'll find on coming back.
+// The messages that links have brought to this tab.
+live received = storage.slot<List<Text>>("received", [], area: :session)
+
+pub var source: Text = @in_tab.found else @saved.value
+
+// Looking at an example or a link doesn't replace the message that she'll find on coming back.
 task save {
   restart on @source
 
-  if not examples.is_example(@source) { @saved.set(@source) }
+  if @in_tab.found is none { @in_tab.set(@source) }
+  if @source == @in_tab.value or examples.is_example(@source) { return }
+  @in_tab.set(@source)
+  if not @received.value.has(@source) { @saved.set(@source) }
 }
 
 var history = undo.History<Text>.new(max_steps: 100)
@@ -42,6 +52,12 @@ pub fn rewrite(text: Str) {
   settle()
   @source = text
   settle()
+}
+
+// Swaps in someone else's message, which isn't hers until she changes it.
+pub fn receive(text: Str) {
+  @received.change(it => it.push(text))
+  rewrite(text)
 }
 
 fn step_back() {

@@ -16,7 +16,7 @@ task open_link {
 
   fragment = router.fragment()
   source = fragment.strip_prefix(link_prefix) else return
-  editor.rewrite(source)
+  editor.receive(source)
 
   // Otherwise a reload would put the link's message back over the edits made since. The rest of
   // the address has to stay, since the site may be in any folder.

@@ -58,3 +58,15 @@ test "a reload doesn't swap one tab's message for another's" {
   first.reload()
   expect first.value("Message source") == "first" and second.value("Message source") == "second"
 }
+
+test "a link's message is kept as hers once she changes it, and not for Undo or Redo" {
+  tab = open_with("hers")
+  tab.visit("/#message=first")
+  tab.reload()
+  tab.visit("/#message=second")
+  tab.click("Undo")
+  tab.click("Redo")
+  expect open_tab("/").value("Message source") == "hers"
+  tab.type("Message source", "second, corrected")
+  expect open_tab("/").value("Message source") == "second, corrected"
+}
