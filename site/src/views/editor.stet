@@ -1,5 +1,6 @@
 // The message's source, and the field that it's pasted into.
 import icons { Icon }
+import json { Json }
 import storage
 import extra/code_view { CodeField, Mark }
 import extra/undo
@@ -15,7 +16,10 @@ live saved = storage.slot<Text>("message", examples.all[0].source)
 live in_tab = storage.slot<Text>("tab_message", "", area: :session)
 
 // The messages that links have brought to this tab.
-live received = storage.slot<List<Text>>("received", [], area: :session)
+data Received { messages: List<Text> = [] }
+Received is Json
+
+live received = storage.slot("received", Received {}, area: :session)
 
 pub var source: Text = @in_tab.found else @saved.value
 
@@ -26,7 +30,7 @@ task save {
   if @in_tab.found is none { @in_tab.set(@source) }
   if @source == @in_tab.value or examples.is_example(@source) { return }
   @in_tab.set(@source)
-  if not @received.value.has(@source) { @saved.set(@source) }
+  if not @received.value.messages.has(@source) { @saved.set(@source) }
 }
 
 var history = undo.History<Text>.new(max_steps: 100)
@@ -56,7 +60,7 @@ pub fn rewrite(text: Str) {
 
 // Swaps in someone else's message, which isn't hers until she changes it.
 pub fn receive(text: Str) {
-  @received.change(it => it.push(text))
+  @received.change(it => it.messages.push(text))
   rewrite(text)
 }
 
