@@ -37,3 +37,12 @@ test "a form that's added stays flagged until it's reworded" {
   tab.type("Message source", tab.value("Message source").replace(`few {#e}`, `few {#f}`))
   expect tab.texts(css("#report-title")) == ["Nothing to fix"] and tab.count(css(".finding")) == 0
 }
+
+test "Undo brings back a message that was pasted over" {
+  tab = open_with("corrected")
+  tab.press_in("Message source", "ctrl+a")
+  tab.paste("Message source", "next")
+  expect tab.value("Message source") == "next"
+  tab.click("Undo")
+  expect tab.value("Message source") == "corrected"
+}
