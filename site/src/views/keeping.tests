@@ -1,4 +1,4 @@
-// Which message comes back after a reload or a new visit, whatever two tabs have done meanwhile.
+// Which messages come back after a reload, a new visit or Undo, whatever was done meanwhile.
 import random
 import test_tabs { BrowserTab, open_tab }
 import ../examples
@@ -53,4 +53,48 @@ fn work_at_random(seed: u32) {
 test "a reload gives a tab its own message, and a new visit the last that she wrote" {
   set_time_limit(120s)
   work_at_random(u32(each(0..4)))
+}
+
+type Change = extend | paste_over | type_over | clear | link | example
+
+// Returns the messages that were swept away, oldest first.
+fn change_at_random(tab: BrowserTab, seed: u32) -> List<Text> {
+  var rng = random.new(seed), swept = List<Text>()
+  for turn in 0..12 {
+    before = tab.value("Message source")
+    change = Change.all[rng.below(Change.all.size)]
+    text = "{turn} رسالة {turn}"
+    tab.press_in("Message source", if change == :extend { "end" } else { "ctrl+a" })
+    match change {
+      :extend | :paste_over => tab.paste("Message source", text)
+      :type_over => tab.type("Message source", text)
+      :clear => tab.press("backspace")
+      :link => tab.visit("/#message={text}")
+      :example => {
+        tab.click("Examples")
+        tab.click("Book basket")
+      }
+    }
+
+    if change != :extend and before != "" and before != tab.value("Message source") {
+      swept.push(before)
+    }
+  }
+
+  swept
+}
+
+test "Undo goes back through every message that was swept away, and Redo returns" {
+  set_time_limit(120s)
+  tab = open_tab("/")
+  var swept = change_at_random(tab, u32(each(0..4)))
+  newest = tab.value("Message source")
+  while tab.is_enabled("Undo") {
+    tab.click("Undo")
+    if swept.last() == tab.value("Message source") { _ = swept.pop() }
+  }
+
+  expect swept == []
+  while tab.is_enabled("Redo") { tab.click("Redo") }
+  expect tab.value("Message source") == newest
 }
