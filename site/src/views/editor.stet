@@ -35,10 +35,31 @@ task save {
 
 var history = undo.History<Text>.new(max_steps: 100)
 
-// The source as the history last saw it. All the typing since then counts as one step.
+// The source as the history last saw it. The typing since then counts as one step.
 var settled: Text = @source
 
+// The source before its latest change.
+var previous: Text = @source
+
 live has_typed = @source != @settled
+
+// Typing that erases more than a character starts a new step, so that Undo can bring that back.
+task watch_typing {
+  restart on @source
+
+  if @has_typed and @previous != @settled and erased(@previous, @source).char_count() > 1 {
+    @history.record(@settled)
+    @settled = @previous
+  }
+
+  @previous = @source
+}
+
+fn erased(before: Str, after: Str) -> Str {
+  start = before.common_prefix(after).size
+  rest = before[start..]
+  rest[..rest.size - rest.common_suffix(after[start..]).size]
+}
 
 live tidied = if session.outcome is :reviewed(it) { rewriting.tidy(it.message) } else { @source }
 

@@ -46,3 +46,18 @@ test "Undo brings back a message that was pasted over" {
   tab.click("Undo")
   expect tab.value("Message source") == "corrected"
 }
+
+test "typing and correcting a letter are one step" {
+  tab = open_with("first")
+  tab.type("Message source", "كتاب")
+  tab.press("backspace")
+  tab.paste("Message source", "بان")
+  expect tab.value("Message source") == "كتابان"
+  tab.click("Undo")
+  expect tab.value("Message source") == "first"
+}
+
+test "what an edit erases is found between the parts that stay" {
+  expect erased("كتاب واحد", "كتب واحد") == "ا" and erased("aaa", "a") == "aa"
+  expect erased("ab", "axb") == "" and erased("one book", "two book") == "one"
+}
