@@ -102,3 +102,13 @@ test "any jumble is either read or refused at a place in it" (scraps: List<Scrap
   source = scraps.map(spell).join("")
   expect source.contains(refusal(source).1)
 }
+
+test "a format's style can't hide a lost brace or an open quote" {
+  expect refusal(`{n, plural, few {{n, number, integer كتب من {who}} other {x}}`).0
+    == `This { is never closed.`
+  expect refusal(`{at, time, h o'clock}`) == ("This ' begins quoted text that never ends.", "'")
+}
+
+test "a style's quoted brace doesn't end it" {
+  expect parse(`{at, time, h'}'mm}!`).parts == [:placeholder("at", false), :text("!")]
+}
