@@ -1,4 +1,5 @@
 import ./choosing { Key, other }
+import ./drafts
 
 fn keys_of(source: Str) -> List<Key> { parse(source).choices[0].rule.keys }
 
@@ -111,4 +112,34 @@ test "a format's style can't hide a lost brace or an open quote" {
 
 test "a style's quoted brace doesn't end it" {
   expect parse(`{at, time, h'}'mm}!`).parts == [:placeholder("at", false), :text("!")]
+}
+
+test "a message that loses any one brace is refused" (seed: u32) {
+  source = drafts.write(drafts.grow(seed)).replace(`{name}`, `{name, date, yMd}`)
+  _ = parse(source)
+  for at in 0..source.size {
+    if source[at] is '{' | '}' {
+      expect parse(source[..at] + source[at + 1..]) fails Mistake { .. }
+    }
+  }
+}
+
+type Style = letters | apostrophe | quoted_open | quoted_close | braced(List<Style>)
+
+fn spell_style(style: [Style]) -> Text {
+  style
+    .map(it => match it {
+      :letters => "h #"
+      :apostrophe => "''"
+      :quoted_open => `'a{'`
+      :quoted_close => `'}'`
+      :braced(inner) => "\{{spell_style(inner)}}"
+    })
+    .join("")
+}
+
+test "any style ends at its own brace, unless it leaves a quote open" (style: List<Style>) {
+  opening = `a{at, time, ` + spell_style(style)
+  expect parse(opening + "}b").parts == [:text("a"), :placeholder("at", false), :text("b")]
+  expect parse(opening + "'}b") fails Mistake { .. }
 }
