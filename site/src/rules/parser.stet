@@ -9,6 +9,7 @@ import ./tokens { Mistake, read_key, read_name, read_symbol, skip_spaces, span_s
 pub const max_nesting = 30
 
 const special = ascii_set("\{}#'")
+const special_in_style = ascii_set("\{}'")
 const formats: List<Text> = ["number", "date", "time", "spellout", "ordinal", "duration"]
 
 // Where some wording stands. `plural` is the choice whose count a # means there.
@@ -121,9 +122,26 @@ fn Parser.read_style(edit self, start: Size) -> Text fails Mistake {
   skip_spaces(edit @input)
   if @input.eat("}") { return "" }
   read_symbol(edit @input, ",", "a comma or }")
-  style = @input.eat_until('}').trim()
-  if not @input.eat("}") { fail never_closed(start) }
-  style
+
+  // As in ICU, a style's own braces have to pair up, and every apostrophe in it quotes.
+  inside = @input.offset()
+  var depth = 0
+  loop {
+    _ = @input.eat_until_one_of(special_in_style)
+    end = @input.offset()
+    if @input.eat("'") {
+      _ = @input.eat_until('\'')
+      if not @input.eat("'") { fail quote_never_ends(end) }
+    } else if @input.eat("\{") {
+      depth += 1
+    } else if not @input.eat("}") {
+      fail never_closed(start)
+    } else if depth == 0 {
+      return @input.text[inside..end].trim()
+    } else {
+      depth -= 1
+    }
+  }
 }
 
 fn Parser.read_choice(edit self, variable: Str, kind: Kind, start: Size, place: Place) -> Size
@@ -182,4 +200,11 @@ fn Parser.read_branch(edit self, choice: Size, outer: Place) fails Mistake {
 
 fn never_closed(brace: Size) -> Mistake {
   Mistake { reason: "This \{ is never closed.", span: Span { start: brace, end: brace + 1 } }
+}
+
+fn quote_never_ends(apostrophe: Size) -> Mistake {
+  Mistake {
+    reason: "This ' begins quoted text that never ends.",
+    span: Span { start: apostrophe, end: apostrophe + 1 },
+  }
 }
