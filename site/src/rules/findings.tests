@@ -69,3 +69,8 @@ test "a missing form's spot leads to a sentence that lacks that form" (seed: u32
     }
   }
 }
+
+test "a missing other doesn't hide the forms that are missing too" {
+  expect summary(`{n, plural, zero {# a} one {# b} many {# c}}`)
+    == ["error: Missing other in n [other]", "warning: Missing two and few in n [two; few]"]
+}
