@@ -22,13 +22,18 @@ pub data Finding {
   lacks: List<Key> = [],
 }
 
-// Whether a finding says that a choice lacks a key. Only a select's word may be a mere note.
+// Whether a finding says that a choice lacks a key, and names the key in its title. Only a select's
+// word may be a mere note.
 pub spec fn reports(finding: Finding, message: Message, position: Size, key: Key) -> Bool {
   choice = message.choices.get(position) else return false
-  if not choice.rule.keys.has(other) { return finding.severity == :error }
   finding.choice == position
     and finding.lacks.has(key)
-    and (finding.severity == :warning or (choice.rule.kind == :select and key != :word("female")))
+    and finding.title.contains(key.label())
+    and if key == other {
+      finding.severity == :error
+    } else {
+      finding.severity == :warning or (choice.rule.kind == :select and key != :word("female"))
+    }
 }
 
 pub spec fn is_reported(message: Message, findings: [Finding], step: Step) -> Bool {
@@ -224,6 +229,8 @@ fn stray_signs(message: Message, sentences: [Sentence]) -> List<Finding> {
 }
 
 pub fn listed(words: [Text]) -> Text {
+  claim every word in words { result.contains(word) }
+
   if words.size < 2 { return words.join("") }
   "{words[..words.size - 1].join(", ")} and {words[words.size - 1]}"
 }
