@@ -20,6 +20,8 @@ pub data Finding {
   // The choice that adding `lacks` to would settle this.
   choice: Size? = none,
   lacks: List<Key> = [],
+  // Whether that choice has an `other` for them to start as copies of.
+  can_add: Bool = false,
 }
 
 // Whether a finding says that a choice lacks a key, and names the key in its title. Only a select's
@@ -29,7 +31,7 @@ pub spec fn reports(finding: Finding, message: Message, position: Size, key: Key
   finding.choice == position
     and finding.lacks.has(key)
     and finding.title.contains(key.label())
-    and if key == other {
+    and if key == other and not choice.rule.keys.has(other) {
       finding.severity == :error
     } else {
       finding.severity == :warning or (choice.rule.kind == :select and key != :word("female"))
@@ -85,36 +87,59 @@ fn missing_forms(
     any finding in result { reports(finding, message, position, key) }
   }
 
+  if message.choices[position].rule.keys.has(other) {
+    return if keys.is_empty() { [] } else { [missing(message, unfolding, position, keys)] }
+  }
+
+  asked_for = keys.filter(key => key == other)
+  no_other = Finding {
+    severity: :error,
+    title: missing_title(message, position, [other]),
+    detail: "ICU refuses the whole message without one, since there's nothing to fall back to.",
+    spots: spots_asking(unfolding, position, asked_for),
+    choice: position,
+    lacks: asked_for,
+  }
+
+  rest = keys.filter(key => key != other)
+  if rest.is_empty() { [no_other] } else { [no_other, missing(message, unfolding, position, rest)] }
+}
+
+fn missing(message: Message, unfolding: Unfolding, position: Size, keys: [Key]) -> Finding {
+  claim every key in keys {
+    reports(result, message, position, key)
+      or (key == other and not message.choices[position].rule.keys.has(other))
+  }
+
   choice = message.choices[position]
-  name = name_of(message, choice)
-  spots = keys.map(key => Spot {
+  has_other = choice.rule.keys.has(other)
+  is_needed = choice.takes_number() or keys.has(:word("female"))
+  Finding {
+    severity: if is_needed { :warning } else { :note },
+    title: missing_title(message, position, keys),
+    detail: if has_other {
+      "{if keys.size == 1 { "It falls" } else { "They fall" }} back to the wording of other."
+    } else {
+      "There's no other to fall back to either."
+    },
+    spots: spots_asking(unfolding, position, keys),
+    choice: position,
+    lacks: keys,
+    can_add: has_other,
+  }
+}
+
+fn missing_title(message: Message, position: Size, keys: [Key]) -> Text {
+  claim every key in keys { result.contains(key.label()) }
+
+  "Missing {listed(keys.map(key => key.label()))} in {name_of(message, message.choices[position])}"
+}
+
+fn spots_asking(unfolding: Unfolding, position: Size, keys: [Key]) -> List<Spot> {
+  keys.map(key => Spot {
     label: key.label(),
     target: :sentence(unfolding.example_for(position, key)),
   })
-
-  if not choice.rule.keys.has(other) {
-    return [
-      Finding {
-        severity: :error,
-        title: "Missing other in {name}",
-        detail: "ICU refuses the whole message without one, since there's nothing to fall back to.",
-        spots,
-      },
-    ]
-  }
-
-  if keys.is_empty() { return [] }
-  is_needed = choice.takes_number() or keys.has(:word("female"))
-  [
-    Finding {
-      severity: if is_needed { :warning } else { :note },
-      title: "Missing {listed(keys.map(key => key.label()))} in {name}",
-      detail: "{if keys.size == 1 { "It falls" } else { "They fall" }} back to the wording of other.",
-      spots,
-      choice: position,
-      lacks: keys,
-    },
-  ]
 }
 
 // A form that was copied from `other` and never reworded hides a fallback.

@@ -59,7 +59,7 @@ view FindingItem(finding: Finding) {
         if finding.spots.size > spots_shown {
           <span class="muted">"and {finding.spots.size - spots_shown} more"</span>
         }
-        if finding.choice is some(choice) {
+        if finding.can_add and finding.choice is some(choice) {
           <button
             class="small ghost"
             data-tip="Starts from a copy of other, for you to reword"

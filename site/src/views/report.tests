@@ -61,3 +61,11 @@ test "a missing other is a thing to fix, and its numbers aren't shown as falling
   tab.click("100: other → nothing")
   expect sentence(tab) == "no wording"
 }
+
+test "Add is only offered where there's an other to copy" {
+  tab = open_with(`{n, plural, zero {#a} one {#b} two {#c} many {#d}}`)
+  expect tab.texts(css(".finding h3")) == ["Missing other in n", "Missing few in n"]
+  expect tab.texts(css(".finding button")) == ["other", "few"]
+  tab.type("Message source", `{n, plural, zero {#a} one {#b} two {#c} many {#d} other {#e}}`)
+  expect tab.texts(css(".finding button")) == ["few", "Add few"]
+}
