@@ -42,6 +42,22 @@ pub spec fn is_reported(message: Message, findings: [Finding], step: Step) -> Bo
   any finding in findings { reports(finding, message, step.choice, step.route.wanted) }
 }
 
+// ICU refuses a choice that has no `other`, even if no value would ask for it.
+pub spec fn checks_other(message: Message, findings: [Finding], position: Int) -> Bool {
+  choice = message.choices.get(position) else return true
+  choice.rule.keys.has(other)
+    or any finding in findings { finding.severity == :error and finding.choice == position }
+}
+
+// Only an `other`, which has to stay, may be a mere note.
+pub spec fn is_flagged(message: Message, findings: [Finding], dead: DeadBranch) -> Bool {
+  any finding in findings {
+    finding.spots.any(spot => spot.target == :dead(dead.id))
+      and (finding.severity == :warning
+        or message.choices.get(dead.id.choice)?.rule.keys.get(dead.id.branch) == other)
+  }
+}
+
 pub fn findings_for(message: Message, unfolding: Unfolding, dead: [DeadBranch]) -> List<Finding> {
   claim every step in steps_in(unfolding) {
     if step.choice < message.choices.size and step.route.landing is not :own(_) {
@@ -49,9 +65,8 @@ pub fn findings_for(message: Message, unfolding: Unfolding, dead: [DeadBranch]) 
     }
   }
 
-  claim every branch in dead {
-    any finding in result { finding.spots.any(spot => spot.target == :dead(branch.id)) }
-  }
+  claim every position in 0..message.choices.size { checks_other(message, result, position) }
+  claim every branch in dead { is_flagged(message, result, branch) }
 
   steps = unfolding.steps()
   sentences = unfolding.sentences
@@ -62,6 +77,8 @@ pub fn findings_for(message: Message, unfolding: Unfolding, dead: [DeadBranch]) 
         is_reported(message, findings, step)
       }
     }
+
+    invariant every done in 0..position { checks_other(message, findings, done) }
 
     keys = coverage.missing_keys(steps, position).sorted_by(key => key.rank())
     findings.append(missing_forms(message, unfolding, position, keys))
@@ -86,6 +103,8 @@ fn missing_forms(
   claim every key in keys {
     any finding in result { reports(finding, message, position, key) }
   }
+
+  claim checks_other(message, result, position)
 
   if message.choices[position].rule.keys.has(other) {
     return if keys.is_empty() { [] } else { [missing(message, unfolding, position, keys)] }

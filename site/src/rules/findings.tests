@@ -74,3 +74,8 @@ test "a missing other doesn't hide the forms that are missing too" {
   expect summary(`{n, plural, zero {# a} one {# b} many {# c}}`)
     == ["error: Missing other in n [other]", "warning: Missing two and few in n [two; few]"]
 }
+
+test "a missing other is an error even where no value would ask for it" {
+  expect summary(`{g, select, a {{g, select, a {1}}} other {2}}`)
+    == ["error: Missing other in a › g []"]
+}

@@ -1,6 +1,6 @@
 // All that the page knows about one message.
 import ./coverage { DeadBranch, is_dead, is_entered, lists }
-import ./findings { Finding, is_reported }
+import ./findings { Finding, checks_other, is_flagged, is_reported }
 import ./message { BranchId, Message }
 import ./parser
 import ./reading { Step, Values, is_whole_path, paths_agree }
@@ -22,6 +22,8 @@ pub type Review {
   claim every step in steps_in(@unfolding) {
     step.route.landing is :own(_) or is_reported(@message, @findings, step)
   }
+  claim every position in 0..@message.choices.size { checks_other(@message, @findings, position) }
+  claim every branch in @dead { is_flagged(@message, @findings, branch) }
 
 pub type Outcome = blank | unreadable(Mistake) | too_tangled | reviewed(Review)
 
