@@ -79,3 +79,14 @@ test "each number that's listed for a limb takes all of its steps" (seed: u32) {
     }
   }
 }
+
+fn select_with(variable: Str, ways: Size) -> Text {
+  "\{{variable}, select, {List.filled_by(ways - 1, i => "w{i} \{}").join(" ")} other \{}}"
+}
+
+test "a message that's just at the limits is unfolded" {
+  widest = select_with("a", 50) + select_with("b", 99)
+  expect unfold(parse(widest)).limbs.size == 5000
+  expect unfold(parse(select_with("c", 1) + widest)) fails TooTangled {}
+  expect unfold(parse(select_with("a", 1).repeat(100))).sentences.size == 1
+}
