@@ -79,3 +79,17 @@ test "a missing other is an error even where no value would ask for it" {
   expect summary(`{g, select, a {{g, select, a {1}}} other {2}}`)
     == ["error: Missing other in a › g []"]
 }
+
+test "a masculine word asks for the feminine that's spelled as it is" {
+  expect summary(`{g, select, Masculine {أرسل} other {أُرسل}}`)
+    == ["warning: Missing Feminine in g [Feminine]"]
+  expect summary(`{g, select, Female {أرسلت} male {أرسل} other {أُرسل}}`)
+    == ["warning: Missing female in g [female]"]
+}
+
+test "the masculine may be left to other, and no guess is made about a word outside the pairs" {
+  expect summary(`{g, select, FEMALE {أرسلت} other {أرسل}}`) == []
+  for word in ["m", "femal", "mALE", "males"] {
+    expect summary("\{g, select, {word} \{أرسل} other \{أُرسل}}") == []
+  }
+}

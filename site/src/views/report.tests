@@ -69,3 +69,15 @@ test "Add is only offered where there's an other to copy" {
   tab.type("Message source", `{n, plural, zero {#a} one {#b} two {#c} many {#d} other {#e}}`)
   expect tab.texts(css(".finding button")) == ["few", "Add few"]
 }
+
+test "a missing FEMALE is shown, flagged and added as a missing female is" {
+  tab = open_with(`{g, select, MALE {أرسل} other {أُرسل}}`)
+  expect tab.texts(css("#report-title")) == ["1 thing to fix"]
+  expect tab.texts(css(".finding h3")) == ["Missing FEMALE in g"]
+  expect tab.texts(css(".line .key")) == ["MALE", "FEMALE → other", "other"]
+  expect tab.texts(css(".control button")) == ["MALE", "FEMALE", "anything else"]
+
+  tab.click("Add FEMALE")
+  expect tab.texts(css("#report-title")) == ["Nothing to fix"]
+  expect tab.texts(css(".finding[data-severity=note] h3")) == ["Same as other: FEMALE in g"]
+}
