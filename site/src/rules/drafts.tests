@@ -11,9 +11,14 @@ pub data Arm { key: Text, wording: List<Draft> }
 // The model tries every number below this, which is two hundreds past the largest exact key.
 pub const numbers_tried = 620
 
+// Each masculine word, with its feminine.
+pub const genders: List<(Text, Text)> = [
+  ("male", "female"), ("Male", "Female"), ("MALE", "FEMALE"),
+  ("masculine", "feminine"), ("Masculine", "Feminine"), ("MASCULINE", "FEMININE"),
+]
+
 const categories: List<Text> = ["zero", "one", "two", "few", "many", "other"]
 const odd_keys: List<Text> = ["fiew", "=1.5"]
-const select_keys: List<Text> = ["female", "male", "other", "few"]
 const names: List<Text> = ["name", "name", "place", "n", "g"]
 
 // Grown from a seed, since generated lists are long and flat, and so only meet the page's limits.
@@ -22,11 +27,22 @@ pub fn grow(seed: u32) -> List<Draft> {
   var rng = random.new(seed)
   has_second_variables = rng.below(2) == 0
   exacts: List<Text> = ["=0", "=2", "=103", "=411", "={rng.below(412)}"]
-  var grower = Grower { rng, has_second_variables, exacts }
+  (masculine, feminine) = genders[rng.below(genders.size)]
+
+  // The fourth word may belong to another pair, or only look as if it belonged to one.
+  strays: List<Text> = ["few", "femal", "mALE", "Male", "FEMININE"]
+  select_keys: List<Text> = [feminine, masculine, "other", strays[rng.below(strays.size)]]
+  var grower = Grower { rng, has_second_variables, exacts, select_keys }
   grower.wording(3)
 }
 
-type Grower { rng: random.Rng, has_second_variables: Bool, exacts: List<Text>, forks: Size = 0 }
+type Grower {
+  rng: random.Rng,
+  has_second_variables: Bool,
+  exacts: List<Text>,
+  select_keys: List<Text>,
+  forks: Size = 0,
+}
 
 fn Grower.one_in(edit self, count: Int) -> Bool { @rng.below(count) == 0 }
 
@@ -53,7 +69,7 @@ fn Grower.fork(edit self, depth: Int) -> Fork {
   if @one_in(3) {
     var arms = List<Arm>()
     for _ in 0..=@rng.below(3) {
-      arms.push(Arm { key: @one_of(select_keys), wording: @wording(depth) })
+      arms.push(Arm { key: @one_of(@select_keys), wording: @wording(depth) })
     }
 
     variable = if is_second { "h" } else { "g" }

@@ -1,6 +1,7 @@
 // What a reviewer should know about a message, in plain words and with the worst first.
 import ./choosing { Key, other }
 import ./coverage { DeadBranch }
+import ./genders { Pair }
 import ./message { BranchId, Message }
 import ./reading { Step }
 import ./placeholders { Uneven }
@@ -25,7 +26,7 @@ pub data Finding {
 }
 
 // Whether a finding says that a choice lacks a key, and names the key in its title. Only a select's
-// word may be a mere note.
+// word may be a mere note, and never a feminine one.
 pub spec fn reports(finding: Finding, message: Message, position: Size, key: Key) -> Bool {
   choice = message.choices.get(position) else return false
   finding.choice == position
@@ -34,7 +35,8 @@ pub spec fn reports(finding: Finding, message: Message, position: Size, key: Key
     and if key == other and not choice.rule.keys.has(other) {
       finding.severity == :error
     } else {
-      finding.severity == :warning or (choice.rule.kind == :select and key != :word("female"))
+      finding.severity == :warning
+        or (choice.rule.kind == :select and every pair: Pair { key != :word(pair.feminine) })
     }
 }
 

@@ -1,4 +1,5 @@
-import ./drafts
+import ./drafts { genders }
+import ./plain
 import ./review { review }
 import ./reading
 
@@ -91,5 +92,28 @@ test "the masculine may be left to other, and no guess is made about a word outs
   expect summary(`{g, select, FEMALE {أرسلت} other {أرسل}}`) == []
   for word in ["m", "femal", "mALE", "males"] {
     expect summary("\{g, select, {word} \{أرسل} other \{أُرسل}}") == []
+  }
+}
+
+test "a word that a select lacks is a thing to fix just if it's feminine" (seed: u32) {
+  draft = drafts.grow(seed)
+  turns = plain.trials(draft).flat_map(trial => trial.saying.turns)
+  findings = findings_in(drafts.write(draft))
+  for fork in plain.forks_in(draft) {
+    if fork.keyword != "select" { continue }
+    lacked = turns
+      .filter(turn => turn.fork == fork.position and turn.taken != turn.wanted)
+      .map(turn => turn.wanted)
+    to_fix = findings.filter(it => it.choice == fork.position and it.severity == :warning)
+    feminines = genders.map(pair => pair.1).filter(word => lacked.has(word))
+    expect to_fix.size == min(1, feminines.size)
+    expect feminines.all(word => to_fix[0].lacks.has(:word(word)))
+  }
+}
+
+test "any feminine that only repeats other is noted, and no masculine is" {
+  for (masculine, feminine) in genders {
+    expect summary("\{g, select, {masculine} \{a} {feminine} \{a} other \{a}}")
+      == ["note: Same as other: {feminine} in g [{feminine}]"]
   }
 }

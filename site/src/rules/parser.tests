@@ -1,5 +1,5 @@
 import ./choosing { Key, other }
-import ./drafts
+import ./drafts { genders }
 
 fn keys_of(source: Str) -> List<Key> { parse(source).choices[0].rule.keys }
 
@@ -74,6 +74,14 @@ test "a branch that has lost its closing brace is blamed, and not the next one's
     == ("The branch before “few” has no closing }.", "few")
   expect refusal(`{g, select, female {هي male {هو هنا}}`).1 == "male"
   expect refusal(`a few {#}`).1 == "#"
+}
+
+test "a lost brace is blamed before any word for a gender" {
+  for (masculine, feminine) in genders {
+    for word in [masculine, feminine] {
+      expect refusal("\{g, select, other \{هم {word} \{هو هنا}}").1 == word
+    }
+  }
 }
 
 test "the page's limits are met exactly" {

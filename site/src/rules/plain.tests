@@ -1,7 +1,7 @@
 // A slow, plain model of a generated message. It compares keys as they're written, tries every
 // number in turn, and shares no logic with the page.
 import ./choosing { Value }
-import ./drafts { Draft, Fork, numbers_tried }
+import ./drafts { Draft, Fork, genders, numbers_tried }
 import ./reading { Values }
 
 // One choice that's made. `taken` is the key of the arm at `arm`, or else "nothing".
@@ -95,7 +95,10 @@ pub fn forks_in(drafts: [Draft]) -> List<Fork> {
 fn candidates(forks: [Fork]) -> List<Value> {
   if forks[0].keyword != "select" { return List.filled_by(numbers_tried, n => Value.number(n)) }
   var words = Set.of(forks.flat_map(fork => fork.arms.map(arm => arm.key)))
-  if words.has("male") { words.add("female") }
+  for (masculine, feminine) in genders {
+    if words.has(masculine) { words.add(feminine) }
+  }
+
   var values = List<Value>()
   for word in words {
     if word != "other" { values.push(:word(word)) }

@@ -1,9 +1,10 @@
 // All that the page knows about one message.
 import ./coverage { DeadBranch, is_dead, is_entered, lists }
 import ./findings { Finding, checks_other, is_flagged, is_reported }
+import ./genders { Pair }
 import ./message { BranchId, Message }
 import ./parser
-import ./reading { Step, Values, is_whole_path, paths_agree }
+import ./reading { Step, Values, is_whole_path, paths_agree, value_of }
 import ./tokens { Mistake }
 import ./unfolding {
   Unfolding, are_possible, has_limbs, is_complete, is_true, is_true_limb, steps_in,
@@ -66,6 +67,25 @@ pub proof fn no_fallback_goes_unreported(found: Review, values: Values, steps: [
   claim if found.findings.all(finding => finding.severity == :note) {
     every step in steps {
       step.route.landing is :own(_) or found.message.choices[step.choice].rule.kind == :select
+    }
+  }
+
+  no_step_is_left_out(found, values, steps)
+}
+
+// The harm to rule out is a message that's signed off with no wording for women. A select that gets
+// a feminine word either has a branch for it, or has a row in the tree and a thing to fix.
+pub proof fn no_feminine_goes_unreported(found: Review, values: Values, steps: [Step], pair: Pair) {
+  require are_possible(found.message, values) and is_whole_path(found.message, values, steps)
+  claim every step in steps {
+    choice = found.message.choices[step.choice]
+    if value_of(values, choice.variable) == :word(pair.feminine)
+        and not choice.rule.keys.has(:word(pair.feminine)) {
+      steps_in(found.unfolding).has(step) and any finding in found.findings {
+        finding.severity == :warning
+          and finding.choice == step.choice
+          and finding.title.contains(pair.feminine)
+      }
     }
   }
 

@@ -1,6 +1,7 @@
 // There's no end to the whole numbers, but a few hundred of them can stand for all the rest. Past
 // the offsets and the exact keys, a number's route depends on its last two digits alone.
 import ./choosing { Key, Rule, Value }
+import ./genders { Pair }
 import ./message { Message }
 
 // The samples are every number below `dense_end`, each exact key, and the next two numbers that end
@@ -91,7 +92,7 @@ spec fn lists_word(message: Message, variable: Str, word: Str) -> Bool {
 }
 
 // What an app can pass: any whole number for a count, and for a select, a word that the message
-// lists or else `unlisted`. Female counts as listed wherever male is.
+// lists or else `unlisted`. A pair's feminine counts as listed wherever its masculine is.
 pub spec fn is_possible(message: Message, variable: Str, value: Value) -> Bool {
   is_count = any choice in message.choices {
     choice.variable == variable and choice.rule.kind != :select
@@ -100,8 +101,9 @@ pub spec fn is_possible(message: Message, variable: Str, value: Value) -> Bool {
   match value {
     :number(count) => is_count and count >= 0
     :word(word) => not is_count
-      and (lists_word(message, variable, word)
-        or (word == "female" and lists_word(message, variable, "male")))
+      and (lists_word(message, variable, word) or any pair: Pair {
+        word == pair.feminine and lists_word(message, variable, pair.masculine)
+      })
     :unlisted => not is_count
   }
 }
@@ -150,7 +152,9 @@ fn sample_words(rules: [Rule]) -> List<Value> {
   claim every sample in result { sample is not :number(_) }
   claim every word: Text {
     result.has(:word(word)) == any rule in rules {
-      rule.keys.has(:word(word)) or (word == "female" and rule.keys.has(:word("male")))
+      rule.keys.has(:word(word)) or any pair: Pair {
+        word == pair.feminine and rule.keys.has(:word(pair.masculine))
+      }
     }
   }
 
