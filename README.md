@@ -8,7 +8,6 @@ It's written in Stet, whose pages are experimental. It has only been tried in Ch
 
 The brief doesn't settle these. Each says what the page does today.
 
-1. **Should other spellings of a gender be checked?** Only `male` makes the page ask for `female`. A select with just `MALE`, `masculine` or a misspelled `femal` beside `other` gets "Nothing to fix". The page could be given the words that the studio's apps pass.
 2. **Should a count below zero be flagged?** With `offset:1` and no `=0`, the tree shows that 0 reads "-1", as in ICU, but there's no finding.
 3. **Should placeholders be compared by branch, and not by whole sentence?** In `{who}: {g, select, female {{who}} other {x}}`, nothing is flagged, since both sentences show the name somewhere. By branch, it would also flag a name that Arabic rightly moves.
 4. **May any exact number leave out its count?** It's only a note today, for `=250` as for two. It could be a thing to fix above some number.
@@ -22,7 +21,7 @@ The brief doesn't settle these. Each says what the page does today.
 - **Paste a message,** or pick one from Examples. Tidy puts each branch on a line of its own.
 - **Read the tree.** Each row has its branch, the numbers that reach it, and its sentence for the first of them.
 - **Click a number in the strip,** or type any other, to see its sentence and why it goes that way. The editor marks the wording that was used. With two counts, the strip follows the field that you used last.
-- **Work through the findings:** missing forms, wording that nothing reaches, and placeholders that vanish from some sentences. Each leads to its row. Add starts a missing form as a copy of `other`, and a copied category or `female` stays listed while it's the same as `other`.
+- **Work through the findings:** missing forms, wording that nothing reaches, and placeholders that vanish from some sentences. Each leads to its row. Add starts a missing form as a copy of `other`, and a copied category or feminine stays listed while it's the same as `other`.
 - **Send it on** with Copy findings, or with Copy link, which holds the message after the address's `#`.
 - **Come back to it.** A reload keeps each tab's own message, and a new visit starts with the last that you wrote in this browser. Looking at an example or a link doesn't replace that. Undo brings back a message that was replaced, pasted over or cleared.
 
@@ -55,7 +54,7 @@ Keeping messages and Undo are only tested, with random doings in one or two tabs
 - **Only whole numbers from 0 up are tried,** so `=1.5` and `=-1` are reported as unreachable.
 - **A category isn't missing if exact branches take all of its numbers,** as `=2` does for two.
 - **A count may be left out of a sentence that just one number reaches,** as in رسالتان. That's a note, and not a thing to fix. A placeholder that under a quarter of the sentences have is reported where it appears, since it's probably misspelled.
-- **A select that has `male` is expected to have `female`.** One that has only `female` and `other` is complete, since the masculine serves as other.
+- **A select that has a masculine word is expected to have its feminine.** There are six pairs: `male` and `female`, `Male` and `Female`, `MALE` and `FEMALE`, and the same three spellings of `masculine` and `feminine`. Values match keys exactly, so `Female` isn't the partner of `male`. A select that has only the feminine and `other` is complete, since the masculine serves as other. No guess is made about any other word, so `m` or `femal` beside `other` gets no finding.
 - **It follows ICU where libraries differ.** A `#` in a select inside a plural is printed as it is, and is flagged. Of two equal keys, the first wins. Tags such as `<b>` are plain text. A message with no `other` is flagged, but still drawn.
 - **It's stricter than ICU about spelling.** It refuses, and points at, a stray `}`, a keyword with capitals, a name with anything but letters, digits and `_`, numbers such as `=+1` and `=1e3`, and the old `choice` format. But it checks only the braces and quotes of a format's style, so it passes a misspelled `::percent`, which ICU refuses.
 - **It refuses, and says why,** a variable that's both counted and selected on, an offset over 1,000, an exact number of over 12 digits, choices nested over 30 deep, and a tree of over 5,000 branches or 100 choices to a sentence.

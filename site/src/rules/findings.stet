@@ -1,7 +1,7 @@
 // What a reviewer should know about a message, in plain words and with the worst first.
 import ./choosing { Key, other }
 import ./coverage { DeadBranch }
-import ./genders { Pair }
+import ./genders { Pair, is_feminine }
 import ./message { BranchId, Message }
 import ./reading { Step }
 import ./placeholders { Uneven }
@@ -134,7 +134,7 @@ fn missing(message: Message, unfolding: Unfolding, position: Size, keys: [Key]) 
 
   choice = message.choices[position]
   has_other = choice.rule.keys.has(other)
-  is_needed = choice.takes_number() or keys.has(:word("female"))
+  is_needed = choice.takes_number() or keys.any(is_feminine)
   Finding {
     severity: if is_needed { :warning } else { :note },
     title: missing_title(message, position, keys),
@@ -170,7 +170,7 @@ fn copied_forms(message: Message, sentences: [Sentence], position: Size) -> List
   wording = message.text_of(choice.branches[original].wording)
   var spots = List<Spot>(), paths = List<Text>(), labels = List<Text>()
   for branch, key in choice.rule.keys {
-    if not (key is :category(_) or key == :word("female")) or key == other { continue }
+    if not (key is :category(_) or is_feminine(key)) or key == other { continue }
     if message.text_of(choice.branches[branch].wording) != wording { continue }
     id = BranchId { choice: position, branch }
     through = sentences.filter(it => it.reading.steps.any(step => step.branch() == id))

@@ -1,5 +1,6 @@
 // The words that apps pass for a gender. Arabic's masculine serves as `other`, but its feminine has
 // to be written out, so a select that has the first word of a pair needs the second.
+import ./choosing { Key }
 
 pub table Pair | masculine: Str | feminine: Str {
   short_lower  | "male"         | "female"
@@ -9,3 +10,9 @@ pub table Pair | masculine: Str | feminine: Str {
   long_title   | "Masculine"    | "Feminine"
   long_upper   | "MASCULINE"    | "FEMININE"
 }
+
+pub fn is_paired(word: Str) -> Bool {
+  Pair.all.any(pair => word == pair.masculine or word == pair.feminine)
+}
+
+pub fn is_feminine(key: Key) -> Bool { Pair.all.any(pair => key == :word(pair.feminine)) }

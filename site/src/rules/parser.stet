@@ -2,6 +2,7 @@
 // a syntax error could, such as a misspelled category or a missing `other`.
 import scan { Scanner }
 import ./choosing { Kind, Rule }
+import ./genders
 import ./message { Branch, BranchId, Choice, Message, Part, Span }
 import ./plurals { Category }
 import ./tokens { Mistake, read_key, read_name, read_symbol, skip_spaces, span_since }
@@ -110,7 +111,7 @@ fn Parser.unclosed_before(self, brace: Size, place: Place) -> Mistake? {
   if place.parent is none { return none }
   before = @input.text[..brace].trim_end()
   word = try before.words().list().last()
-  if Category.from_name(word) is none and word != "male" and word != "female" { return none }
+  if Category.from_name(word) is none and not genders.is_paired(word) { return none }
   Mistake {
     reason: "The branch before “{word}” has no closing }.",
     span: Span { start: before.size - word.size, end: before.size },

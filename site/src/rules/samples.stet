@@ -170,8 +170,18 @@ fn sample_words(rules: [Rule]) -> List<Value> {
     if key is :word(word) and not values.has(:word(word)) { values.push(:word(word)) }
   }
 
-  // Arabic's masculine serves as `other`, but its feminine has to be written out.
-  if values.has(:word("male")) and not values.has(:word("female")) { values.push(:word("female")) }
+  for at, pair in Pair.all {
+    invariant every word: Text {
+      values.has(:word(word))
+        == (keys.has(:word(word)) or any done in Pair.all[..at] {
+          word == done.feminine and keys.has(:word(done.masculine))
+        })
+    }
+
+    feminine = Value.word(pair.feminine)
+    if keys.has(:word(pair.masculine)) and not values.has(feminine) { values.push(feminine) }
+  }
+
   values.push(:unlisted)
   values
 }
