@@ -18,3 +18,6 @@ pub const nested = `
     other {They have {n, plural, few {# few} other {# other}}}
   }
   `
+
+// It has an offset and no =0, so 0 counts below zero.
+pub const you_and_others = `{n, plural, offset:1 =1 {أنت فقط} one {أنت و# آخر} two {أنت وشخصان} few {أنت و# أشخاص} many {أنت و# شخصًا} other {أنت و# شخص}}`

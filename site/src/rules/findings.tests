@@ -117,3 +117,20 @@ test "any feminine that only repeats other is noted, and no masculine is" {
       == ["note: Same as other: {feminine} in g [{feminine}]"]
   }
 }
+
+fn below_zero_in(source: Str) -> List<Text> {
+  findings_in(source).map(it => it.title).filter(title => title.starts_with("Below zero"))
+}
+
+test "a number that an enclosing choice has sent elsewhere doesn't count below zero" {
+  expect below_zero_in(`{n, plural, =0 {لا أحد} other {{n, plural, offset:1 other {أنت و#}}}}`)
+    == []
+  expect below_zero_in(`{n, plural, =0 {لا أحد} other {{n, plural, offset:3 other {أنت و#}}}}`)
+    == ["Below zero: 1–2 in other › n"]
+}
+
+test "a number counts below zero whatever the wording shows, and up to the largest offset" {
+  expect below_zero_in(`{n, selectordinal, offset:2 other {x}}`) == ["Below zero: 0–1 in n"]
+  expect below_zero_in(`{n, plural, offset:1000 =1 {} =3 {} =500 {} =998 {}}`)
+    == ["Below zero: 0, 2, 4–499, 501–997 and 999 in n"]
+}

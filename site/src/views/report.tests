@@ -1,5 +1,5 @@
 import test_tabs { css, open_tab, role }
-import ../helpers { open_with, selected_sentence, sentence }
+import ../helpers { open_with, selected_sentence, sentence, you_and_others }
 
 with test_tabs
 
@@ -80,4 +80,32 @@ test "a missing FEMALE is shown, flagged and added as a missing female is" {
   tab.click("Add FEMALE")
   expect tab.texts(css("#report-title")) == ["Nothing to fix"]
   expect tab.texts(css(".finding[data-severity=note] h3")) == ["Same as other: FEMALE in g"]
+}
+
+test "a number that counts below zero is a thing to fix, until it has an exact branch" {
+  tab = open_with(you_and_others)
+  expect tab.texts(css("#report-title")) == ["1 thing to fix"]
+  expect tab.texts(css("[data-severity=warning] :is(h3, p)"))
+    == ["Below zero: 0 in n", "The offset takes it below zero, so it needs an exact branch."]
+
+  tab.click("n = 0")
+  expect sentence(tab) == "أنت و-1 آخر"
+  expect tab.texts(css("[aria-current=true] :is(.key, .reach)")) == ["one", "0, 2"]
+
+  tab.type("Message source", you_and_others.replace("=1", `=0 {لا أحد} =1`))
+  expect tab.texts(css("#report-title")) == ["Nothing to fix"]
+}
+
+test "a choice's numbers below zero are one thing to fix, which leads to the first one's row" {
+  tab = open_with(
+    `{n, plural, offset:5 =1 {أ} =5 {ب} one {و# آخر} two {و# آخران} few {و# أشخاص} many {و# شخصًا} other {و# شخص}}`
+  )
+  expect tab.texts(css("#report-title")) == ["1 thing to fix"]
+  expect tab.texts(css("[data-severity=warning] :is(h3, p)")) == [
+    "Below zero: 0 and 2–4 in n",
+    "The offset takes them below zero, so they need exact branches.",
+  ]
+
+  tab.click("n = 0")
+  expect tab.value("n") == "0" and tab.texts(css("[aria-current=true] .key")) == ["few"]
 }
