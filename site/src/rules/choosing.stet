@@ -106,6 +106,11 @@ pub fn Route.is_missing(self) -> Bool {
   @landing is not :own(_)
 }
 
+// Whether the offset takes a number below zero, with no exact branch to spare the reader that.
+pub spec fn counts_below_zero(rule: Rule, count: Int) -> Bool {
+  count >= 0 and count - rule.offset < 0 and not rule.keys.has(:exact(count))
+}
+
 // The harm to rule out is a reader who gets the wrong form of a noun while the page shows nothing
 // amiss. Whatever branch a number reaches unflagged was written for that number or its category.
 pub proof fn no_silent_fallback(rule: Rule, count: Int) {

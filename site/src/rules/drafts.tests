@@ -23,7 +23,8 @@ const names: List<Text> = ["name", "name", "place", "n", "g"]
 
 // Grown from a seed, since generated lists are long and flat, and so only meet the page's limits.
 // Half of them have one count and one select, so that choices often depend on the same variable.
-pub fn grow(seed: u32) -> List<Draft> {
+// Each offset is at most twice `offset_step`.
+pub fn grow(seed: u32, offset_step: Int = 1) -> List<Draft> {
   var rng = random.new(seed)
   has_second_variables = rng.below(2) == 0
   exacts: List<Text> = ["=0", "=2", "=103", "=411", "={rng.below(412)}"]
@@ -32,7 +33,7 @@ pub fn grow(seed: u32) -> List<Draft> {
   // The fourth word may belong to another pair, or only look as if it belonged to one.
   strays: List<Text> = ["few", "femal", "mALE", "Male", "FEMININE"]
   select_keys: List<Text> = [feminine, masculine, "other", strays[rng.below(strays.size)]]
-  var grower = Grower { rng, has_second_variables, exacts, select_keys }
+  var grower = Grower { rng, has_second_variables, exacts, select_keys, offset_step }
   grower.wording(3)
 }
 
@@ -41,6 +42,7 @@ type Grower {
   has_second_variables: Bool,
   exacts: List<Text>,
   select_keys: List<Text>,
+  offset_step: Int,
   forks: Size = 0,
 }
 
@@ -90,7 +92,7 @@ fn Grower.fork(edit self, depth: Int) -> Fork {
     position,
     variable: if is_second { "m" } else { "n" },
     keyword: if @one_in(6) { "selectordinal" } else { "plural" },
-    offset: if is_second { 0 } else { max(0, @rng.below(6) - 3) },
+    offset: if is_second { 0 } else { max(0, @rng.below(6) - 3) * @offset_step },
     arms,
   }
 }

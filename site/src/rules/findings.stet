@@ -1,12 +1,13 @@
 // What a reviewer should know about a message, in plain words and with the worst first.
-import ./choosing { Key, other }
+import ./choosing { Key, counts_below_zero, other }
 import ./coverage { DeadBranch }
 import ./genders { Pair, is_feminine }
 import ./message { BranchId, Message }
 import ./reading { Step }
 import ./placeholders { Uneven }
+import ./samples { Listing }
 import ./spots { Spot, name_of, spots_for }
-import ./unfolding { Sentence, Unfolding, steps_in }
+import ./unfolding { Sentence, Unfolding, arrives, steps_in }
 
 pub type Severity = error | warning | note
 
@@ -18,8 +19,9 @@ pub data Finding {
   // The tree shows `tag` beside the sentences that have these paths.
   tag: Text = "",
   paths: List<Text> = [],
-  // The choice that adding `lacks` to would settle this.
+  // The choice that lacks some branches: those of `lacks`, or exact ones for `below_zero`.
   choice: Size? = none,
+  below_zero: Listing? = none,
   lacks: List<Key> = [],
   // Whether that choice has an `other` for them to start as copies of.
   can_add: Bool = false,
@@ -60,6 +62,29 @@ pub spec fn is_flagged(message: Message, findings: [Finding], dead: DeadBranch) 
   }
 }
 
+pub spec fn names_below_zero(finding: Finding, position: Int, count: Int) -> Bool {
+  finding.choice == position and finding.below_zero is some(numbers) and numbers.shows(count)
+}
+
+// Whether the findings name just the samples that count below zero in a choice, as a thing to fix.
+pub spec fn checks_offset(
+  message: Message,
+  unfolding: Unfolding,
+  findings: [Finding],
+  position: Int,
+) -> Bool {
+  choice = message.choices.get(position) else return true
+  every count: Int {
+    if counts_below_zero(choice.rule, count) and arrives(unfolding, position, count) {
+      any finding in findings {
+        finding.severity == :warning and names_below_zero(finding, position, count)
+      }
+    } else {
+      every finding in findings { not names_below_zero(finding, position, count) }
+    }
+  }
+}
+
 pub fn findings_for(message: Message, unfolding: Unfolding, dead: [DeadBranch]) -> List<Finding> {
   claim every step in steps_in(unfolding) {
     if step.choice < message.choices.size and step.route.landing is not :own(_) {
@@ -68,6 +93,10 @@ pub fn findings_for(message: Message, unfolding: Unfolding, dead: [DeadBranch]) 
   }
 
   claim every position in 0..message.choices.size { checks_other(message, result, position) }
+  claim every position in 0..message.choices.size {
+    checks_offset(message, unfolding, result, position)
+  }
+
   claim every branch in dead { is_flagged(message, result, branch) }
 
   steps = unfolding.steps()

@@ -1,5 +1,6 @@
 import ./drafts { genders }
 import ./plain
+import ./plain_tree { numbers_in }
 import ./review { review }
 import ./reading
 
@@ -133,4 +134,28 @@ test "a number counts below zero whatever the wording shows, and up to the large
   expect below_zero_in(`{n, selectordinal, offset:2 other {x}}`) == ["Below zero: 0–1 in n"]
   expect below_zero_in(`{n, plural, offset:1000 =1 {} =3 {} =500 {} =998 {}}`)
     == ["Below zero: 0, 2, 4–499, 501–997 and 999 in n"]
+}
+
+test "each choice's numbers below zero are the plain model's, and the first is the one to see" (
+  seed: u32,
+  step: u8,
+) {
+  draft = drafts.grow(seed, offset_step: 1 + Int(step) % 60)
+  trials = plain.trials(draft)
+  findings = findings_in(drafts.write(draft)).filter(it => it.title.starts_with("Below zero: "))
+  for fork in plain.forks_in(draft) {
+    expected = plain.below_zero(trials, fork)
+    about = findings.filter(it => it.choice == fork.position)
+    expect about.map(it => it.severity) == if expected.is_empty() { [] } else { [:warning] }
+    finding = about.first() else continue
+
+    written = finding.title.replace("Below zero: ", "").cut_text(" in ").0
+    runs = written.replace(" and ", ", ").split_text(", ").list().map(numbers_in)
+    expect runs.flat_map(run => run) == expected
+    expect runs.all(run => not expected.has(run[0] - 1))
+
+    :sentence(values) = finding.spots[0].target else panic("a number has a sentence")
+    expect values[fork.variable] == :number(expected[0])
+    expect plain.say(draft, values).turns.any(turn => turn.fork == fork.position)
+  }
 }

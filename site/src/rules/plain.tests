@@ -136,6 +136,16 @@ pub fn arms_reached(trials: [Trial]) -> Set<(Size, Size)> {
   Set.of(turns.filter_map(turn => turn.arm.map(arm => (turn.fork, arm))))
 }
 
+// The numbers that come to a fork, and that it takes below zero without an exact arm for them.
+pub fn below_zero(trials: [Trial], fork: Fork) -> List<Int> {
+  coming = trials
+    .filter(trial => trial.saying.turns.any(turn => turn.fork == fork.position))
+    .map(trial => trial.alike[fork.variable])
+  List.filled_by(fork.offset, n => Int(n)).filter(n => {
+    coming.any(values => values.has(:number(n))) and not fork.arms.any(arm => arm.key == "={n}")
+  })
+}
+
 // Both counts and both selects, whichever of them the message has.
 pub fn values_of(count: Int, second_count: Int) -> Values {
   var values = Values()

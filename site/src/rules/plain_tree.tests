@@ -45,7 +45,7 @@ pub fn lines(drafts: [Draft]) -> List<Line> {
   lines.values()
 }
 
-fn numbers_in(range: Str) -> List<Int> {
+pub fn numbers_in(range: Str) -> List<Int> {
   ends = range.replace(",", "").split_text("–").list().filter_map(end => end.to_int())
   List.filled_by(ends[ends.size - 1] - ends[0] + 1, i => ends[0] + i)
 }

@@ -1,13 +1,16 @@
 // All that the page knows about one message.
+import ./choosing { counts_below_zero }
 import ./coverage { DeadBranch, is_dead, is_entered, lists }
-import ./findings { Finding, checks_other, is_flagged, is_reported }
+import ./findings {
+  Finding, checks_offset, checks_other, is_flagged, is_reported, names_below_zero,
+}
 import ./genders { Pair }
 import ./message { BranchId, Message }
 import ./parser
 import ./reading { Step, Values, is_whole_path, paths_agree, value_of }
 import ./tokens { Mistake }
 import ./unfolding {
-  Unfolding, are_possible, has_limbs, is_complete, is_true, is_true_limb, steps_in,
+  Unfolding, are_possible, fits, has_limbs, is_complete, is_true, is_true_limb, steps_in,
 }
 
 pub type Review {
@@ -24,6 +27,9 @@ pub type Review {
     step.route.landing is :own(_) or is_reported(@message, @findings, step)
   }
   claim every position in 0..@message.choices.size { checks_other(@message, @findings, position) }
+  claim every position in 0..@message.choices.size {
+    checks_offset(@message, @unfolding, @findings, position)
+  }
   claim every branch in @dead { is_flagged(@message, @findings, branch) }
 
 pub type Outcome = blank | unreadable(Mistake) | too_tangled | reviewed(Review)
@@ -90,6 +96,50 @@ pub proof fn no_feminine_goes_unreported(found: Review, values: Values, steps: [
   }
 
   no_step_is_left_out(found, values, steps)
+}
+
+// The harm to rule out is a reader who's told of "-1 others". Whatever an app passes, a number that
+// counts below zero in any choice that it meets is named by a thing to fix about that choice.
+pub proof fn no_count_below_zero_goes_unreported(
+  found: Review,
+  values: Values,
+  steps: [Step],
+  at: Int,
+) {
+  require are_possible(found.message, values) and is_whole_path(found.message, values, steps)
+  require 0 <= at < steps.size
+
+  spec choice = found.message.choices[steps[at].choice]
+
+  claim if value_of(values, choice.variable) is :number(count)
+      and counts_below_zero(choice.rule, count) {
+    any finding in found.findings {
+      finding.severity == :warning and names_below_zero(finding, steps[at].choice, count)
+    }
+  }
+
+  no_step_is_left_out(found, values, steps)
+}
+
+// The opposite harm is a translator who's sent to write a branch that nobody needs. A number that's
+// named takes every step on some way to its choice, and counts below zero there.
+pub proof fn named_counts_are_below_zero(
+  found: Review,
+  finding: Finding,
+  position: Size,
+  count: Int,
+) {
+  require position < found.message.choices.size
+  require found.findings.has(finding) and names_below_zero(finding, position, count)
+
+  spec choice = found.message.choices[position]
+
+  claim counts_below_zero(choice.rule, count)
+  claim any limb in found.unfolding.limbs {
+    is_true_limb(found.message, limb)
+      and limb.steps.last()?.choice == position
+      and fits(found.message, limb.steps, choice.variable, :number(count))
+  }
 }
 
 // The harm to rule out is a reviewer who deletes wording that some reader would have got.

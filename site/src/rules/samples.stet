@@ -117,11 +117,23 @@ pub spec fn stand_for(message: Message, variable: Str, samples: [Value], value: 
   }
 }
 
+// A number below an offset has to be a sample itself, since a finding may have to name it.
+pub spec fn is_below_offset(message: Message, variable: Str, value: Value) -> Bool {
+  value is :number(count)
+    and any choice in message.choices { choice.variable == variable and count < choice.rule.offset }
+}
+
 // For a select, these are the words that any select on the variable lists, and one that none does.
 pub fn sample_values(message: Message, variable: Str) -> List<Value> {
   claim every sample in result { is_possible(message, variable, sample) }
   claim every value: Value {
     if is_possible(message, variable, value) { stand_for(message, variable, result, value) }
+  }
+
+  claim every value: Value {
+    if is_possible(message, variable, value) and is_below_offset(message, variable, value) {
+      result.has(value)
+    }
   }
 
   rules = message.rules_for(variable)

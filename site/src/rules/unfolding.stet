@@ -5,7 +5,7 @@ import ./message { Message }
 import ./reading {
   Reading, Step, Values, follow, is_path, is_whole_path, paths_agree, takes_all, value_of, waiting,
 }
-import ./samples { is_possible, sample_values, stand_for }
+import ./samples { is_below_offset, is_possible, sample_values, stand_for }
 
 part unfolding_proofs
 
@@ -52,6 +52,7 @@ pub spec fn is_reach(message: Message, steps: [Step], variable: Str, samples: [V
     and (every value: Value {
       if is_possible(message, variable, value) and fits(message, steps, variable, value) {
         stand_for(message, variable, samples, value)
+          and (samples.has(value) or not is_below_offset(message, variable, value))
       }
     })
 }
@@ -262,6 +263,13 @@ pub fn Unfolding.steps(self) -> List<Step> {
   claim result == steps_in(self)
 
   @limbs.map(limb => limb.step())
+}
+
+// Whether a number is among the samples that come to a choice.
+pub spec fn arrives(unfolding: Unfolding, position: Int, count: Int) -> Bool {
+  any limb in unfolding.limbs {
+    limb.steps.last()?.choice == position and limb.samples.has(:number(count))
+  }
 }
 
 // Values that ask a choice for a key, which some limb has to do.
