@@ -8,7 +8,6 @@ It's written in Stet, whose pages are experimental. It has only been tried in Ch
 
 The brief doesn't settle these. Each says what the page does today.
 
-2. **Should a count below zero be flagged?** With `offset:1` and no `=0`, the tree shows that 0 reads "-1", as in ICU, but there's no finding.
 3. **Should placeholders be compared by branch, and not by whole sentence?** In `{who}: {g, select, female {{who}} other {x}}`, nothing is flagged, since both sentences show the name somewhere. By branch, it would also flag a name that Arabic rightly moves.
 4. **May any exact number leave out its count?** It's only a note today, for `=250` as for two. It could be a thing to fix above some number.
 5. **Are counts ever fractions or percentages?** `=1.5` is called unreachable, though an app that passes 1.5 would reach it. And if `other` shows its count as `{n, number, percent}`, ICU picks the category from the hundredfold number, while the page goes by the count.
@@ -21,7 +20,7 @@ The brief doesn't settle these. Each says what the page does today.
 - **Paste a message,** or pick one from Examples. Tidy puts each branch on a line of its own.
 - **Read the tree.** Each row has its branch, the numbers that reach it, and its sentence for the first of them.
 - **Click a number in the strip,** or type any other, to see its sentence and why it goes that way. The editor marks the wording that was used. With two counts, the strip follows the field that you used last.
-- **Work through the findings:** missing forms, wording that nothing reaches, and placeholders that vanish from some sentences. Each leads to its row. Add starts a missing form as a copy of `other`, and a copied category or feminine stays listed while it's the same as `other`.
+- **Work through the findings:** missing forms, counts below zero, wording that nothing reaches, and placeholders that vanish from some sentences. Each leads to its row. Add starts a missing form as a copy of `other`, and a copied category or feminine stays listed while it's the same as `other`.
 - **Send it on** with Copy findings, or with Copy link, which holds the message after the address's `#`.
 - **Come back to it.** A reload keeps each tab's own message, and a new visit starts with the last that you wrote in this browser. Looking at an example or a link doesn't replace that. Undo brings back a message that was replaced, pasted over or cleared.
 
@@ -43,9 +42,11 @@ The proofs start from a message that has been parsed and isn't refused as too ta
 | Each example really selects its branch. | The formatter makes each choice that it meets, in order, and skips none. A branch's example takes every step on the way to it, and so does each number that's listed for it, including those inside a range. Each sentence is what the formatter makes of its example. A cell of the strip has just the steps that its number takes. | That the formatter joins the right words, and that each sentence goes on the right row. That a list such as "3–10, 103–110, …" is printed rightly, starts at the first number, skips none, and trails off just if it's endless. |
 | The tree is whole. | Any values have their sentence in it, and a branch for each step on the way. A branch goes without a row only if it repeats an earlier key of the same variable, and isn't a fallback. | That no two branches share a row, the rows' order and nesting, and the rows of dead wording. |
 | Falling back to other is always visible. | A number that isn't recorded as lacking its branch gets one that was written for that number or its category. A fallback that any values meet is in the tree, the row that's made for it is marked, and a finding about its choice names the missing key. For a count, that's a thing to fix and never just a note. Every choice that has no `other` is an error. A cell goes by a fallback if any of its steps is one, and its caption names each, as in `few → other`. | That the tree, the strip's labels and tooltips, the reasons and the findings then show it. That a finding names no form that isn't missing. |
+| A feminine word that falls back to other is shown, and is a thing to fix. | A pair's feminine is among the values wherever its masculine is listed. If a select gets it and has no branch for it, that step is in the tree, its row is marked, and a thing to fix names the word. | That the six pairs are spelled rightly. Try it, Add and "same as other". |
+| Every number that counts below zero is named, and no other is. | If any values bring such a number to a choice, it's among the numbers of a thing to fix about that choice. Each number that's listed for a choice takes every step on some way to it, and counts below zero there. | That the title prints those numbers, with runs as ranges. That a choice has just one such finding, and where it leads. |
 | Wording is called unreachable just when nothing reaches it. | No values reach a branch that's listed as dead, and each such branch has a finding, which is a thing to fix unless the branch is an `other`. Every other branch has an example that reaches it, unless the branch around it has none either. | The reason that's given, and the parser's record of which branch is inside which. |
 
-Parsing, the size limits, the placeholder findings, Tidy and Add are only tested. Generated messages have up to two counts and two selects, with ordinals, offsets, odd keys and several placeholders. Their sentences, rows, numbers, cells, dead branches and placeholder findings are compared with a plain model, which shares no logic with the page and tries each number below 620. Page tests read back the tree, the strip, the reasons and the findings.
+Parsing, the size limits, the placeholder findings, Tidy and Add are only tested. Generated messages have up to two counts and two selects, with ordinals, offsets, odd keys and several placeholders. Their sentences, rows, numbers, cells, dead branches, missing feminines, counts below zero and placeholder findings are compared with a plain model, which shares no logic with the page and tries each number below 620. Page tests read back the tree, the strip, the reasons and the findings.
 
 Keeping messages and Undo are only tested, with random doings in one or two tabs. The scripts in site/test open the built site in Chromium. They check that links work from any folder, that fallbacks are painted with stripes and dashes, and that each kind of key has its own color. They don't judge whether an eye can tell the colors apart.
 
@@ -53,6 +54,7 @@ Keeping messages and Undo are only tested, with random doings in one or two tabs
 
 - **Only whole numbers from 0 up are tried,** so `=1.5` and `=-1` are reported as unreachable.
 - **A category isn't missing if exact branches take all of its numbers,** as `=2` does for two.
+- **A count below zero is a thing to fix,** whether or not the wording shows it. That's a number that reaches a choice, is less than its offset, and has no exact branch there. Each such choice has one finding, which names those numbers and leads to the first one's row. They still take the branches that ICU gives them.
 - **A count may be left out of a sentence that just one number reaches,** as in رسالتان. That's a note, and not a thing to fix. A placeholder that under a quarter of the sentences have is reported where it appears, since it's probably misspelled.
 - **A select that has a masculine word is expected to have its feminine.** There are six pairs: `male` and `female`, `Male` and `Female`, `MALE` and `FEMALE`, and the same three spellings of `masculine` and `feminine`. Values match keys exactly, so `Female` isn't the partner of `male`. A select that has only the feminine and `other` is complete, since the masculine serves as other. No guess is made about any other word, so `m` or `femal` beside `other` gets no finding.
 - **It follows ICU where libraries differ.** A `#` in a select inside a plural is printed as it is, and is flagged. Of two equal keys, the first wins. Tags such as `<b>` are plain text. A message with no `other` is flagged, but still drawn.

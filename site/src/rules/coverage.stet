@@ -1,8 +1,9 @@
 // Compares the branches that a message has with those that its values ask for.
-import ./choosing { Key }
+import ./choosing { Key, Rule, counts_below_zero }
 import ./message { BranchId, Message }
 import ./reading { Step, enters }
 import ./samples { sample_values }
+import ./unfolding { Unfolding, arrives }
 
 pub type Reason =
   | duplicate
@@ -30,6 +31,23 @@ pub fn missing_keys(steps: [Step], choice: Size) -> List<Key> {
   }
 
   keys
+}
+
+// The numbers that come to a choice and count below zero there, in rising order.
+pub fn numbers_below_zero(unfolding: Unfolding, position: Size, rule: Rule) -> List<Int> {
+  claim every count: Int {
+    result.has(count) == (counts_below_zero(rule, count) and arrives(unfolding, position, count))
+  }
+
+  if rule.offset == 0 { return [] }
+  limbs = unfolding.limbs.filter(limb => limb.step().choice == position)
+  arriving = Set.of(limbs.flat_map(limb => limb.samples))
+  var numbers = List<Int>()
+  for count in 0..rule.offset {
+    if arriving.has(:number(count)) and not rule.keys.has(:exact(count)) { numbers.push(count) }
+  }
+
+  numbers
 }
 
 pub spec fn is_entered(steps: [Step], id: BranchId) -> Bool {

@@ -5,7 +5,7 @@ import ./genders { Pair, is_feminine }
 import ./message { BranchId, Message }
 import ./reading { Step }
 import ./placeholders { Uneven }
-import ./samples { Listing }
+import ./samples { Listing, list_all }
 import ./spots { Spot, name_of, spots_for }
 import ./unfolding { Sentence, Unfolding, arrives, steps_in }
 
@@ -110,9 +110,14 @@ pub fn findings_for(message: Message, unfolding: Unfolding, dead: [DeadBranch]) 
     }
 
     invariant every done in 0..position { checks_other(message, findings, done) }
+    invariant every done in 0..position { checks_offset(message, unfolding, findings, done) }
+    invariant every finding in findings {
+      finding.below_zero is none or (finding.choice is some(done) and done < position)
+    }
 
     keys = coverage.missing_keys(steps, position).sorted_by(key => key.rank())
     findings.append(missing_forms(message, unfolding, position, keys))
+    findings.append(below_zero(message, unfolding, position))
     findings.append(copied_forms(message, sentences, position))
   }
 
@@ -136,6 +141,7 @@ fn missing_forms(
   }
 
   claim checks_other(message, result, position)
+  claim every finding in result { finding.below_zero is none }
 
   if message.choices[position].rule.keys.has(other) {
     return if keys.is_empty() { [] } else { [missing(message, unfolding, position, keys)] }
@@ -192,8 +198,39 @@ fn spots_asking(unfolding: Unfolding, position: Size, keys: [Key]) -> List<Spot>
   })
 }
 
+fn below_zero(message: Message, unfolding: Unfolding, position: Size) -> List<Finding> {
+  claim checks_offset(message, unfolding, result, position)
+  claim every finding in result { finding.choice == position }
+
+  choice = message.choices[position]
+  numbers = coverage.numbers_below_zero(unfolding, position, choice.rule)
+  first = numbers.first() else return []
+  listing = list_all(numbers)
+  [
+    Finding {
+      severity: :warning,
+      title: "Below zero: {listed(listing.ranges())} in {name_of(message, choice)}",
+      detail: if numbers.size == 1 {
+        "The offset takes it below zero, so it needs an exact branch."
+      } else {
+        "The offset takes them below zero, so they need exact branches."
+      },
+      spots: [
+        Spot {
+          label: "{choice.variable} = {first}",
+          target: :sentence(unfolding.example_with(position, choice.variable, first)),
+        },
+      ],
+      choice: position,
+      below_zero: listing,
+    },
+  ]
+}
+
 // A form that was copied from `other` and never reworded hides a fallback.
 fn copied_forms(message: Message, sentences: [Sentence], position: Size) -> List<Finding> {
+  claim every finding in result { finding.below_zero is none }
+
   choice = message.choices[position]
   original = choice.rule.keys.find(other) else return []
   wording = message.text_of(choice.branches[original].wording)
@@ -255,6 +292,8 @@ pub fn explain(message: Message, dead: DeadBranch) -> Text {
 }
 
 fn uneven_placeholder(message: Message, sentences: [Sentence], uneven: Uneven) -> Finding {
+  claim result.below_zero is none
+
   name = "\{{uneven.name}}"
   share = "{uneven.odd.size} of {sentences.size} sentences"
   (severity, title, detail, tag) = match uneven.oddity {
@@ -285,6 +324,8 @@ fn uneven_placeholder(message: Message, sentences: [Sentence], uneven: Uneven) -
 }
 
 fn stray_signs(message: Message, sentences: [Sentence]) -> List<Finding> {
+  claim every finding in result { finding.below_zero is none }
+
   var odd = List<Size>()
   for at, sentence in sentences {
     if sentence.reading.pieces.has(:stray_sign) { odd.push(at) }

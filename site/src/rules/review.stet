@@ -10,7 +10,7 @@ import ./parser
 import ./reading { Step, Values, is_whole_path, paths_agree, value_of }
 import ./tokens { Mistake }
 import ./unfolding {
-  Unfolding, are_possible, fits, has_limbs, is_complete, is_true, is_true_limb, steps_in,
+  Unfolding, are_possible, arrives, fits, has_limbs, is_complete, is_true, is_true_limb, steps_in,
 }
 
 pub type Review {
@@ -119,6 +119,12 @@ pub proof fn no_count_below_zero_goes_unreported(
   }
 
   no_step_is_left_out(found, values, steps)
+  prove any limb in found.unfolding.limbs { limb.steps == steps[..at + 1] }
+  prove fits(found.message, steps[..at + 1], choice.variable, value_of(values, choice.variable))
+  prove if value_of(values, choice.variable) is :number(count)
+      and counts_below_zero(choice.rule, count) {
+    arrives(found.unfolding, steps[at].choice, count)
+  }
 }
 
 // The opposite harm is a translator who's sent to write a branch that nobody needs. A number that's

@@ -137,6 +137,7 @@ pub fn sample_values(message: Message, variable: Str) -> List<Value> {
   }
 
   rules = message.rules_for(variable)
+  prove every choice in message.choices { choice.variable != variable or rules.has(choice.rule) }
   if message.is_number(variable) { return sample_numbers(rules) }
   sample_words(rules)
 }
@@ -145,6 +146,10 @@ fn sample_numbers(rules: [Rule]) -> List<Value> {
   claim every sample in result { sample is :number(n) and n >= 0 }
   claim every count: Int {
     count < 0 or any sample in result { go_alike(rules, sample, :number(count)) }
+  }
+
+  claim every count: Int {
+    if count >= 0 and any rule in rules { count < rule.offset } { result.has(:number(count)) }
   }
 
   numbers = horizon_of(rules).numbers()
@@ -234,6 +239,13 @@ pub fn Horizon.list(self, samples: [Int]) -> Listing {
   Listing { runs: firsts.map(n => Run { first: n, last: n }), goes_on }
 }
 
+// Lists some numbers in full.
+pub fn list_all(numbers: [Int]) -> Listing {
+  claim every n: Int { result.shows(n) == numbers.has(n) }
+
+  Listing { runs: runs_of(numbers), goes_on: false }
+}
+
 fn runs_of(numbers: [Int]) -> List<Run> {
   claim every n: Int { covers(result, n) == numbers.has(n) }
 
@@ -251,9 +263,11 @@ fn runs_of(numbers: [Int]) -> List<Run> {
   runs
 }
 
+pub fn Listing.ranges(self) -> List<Text> { @runs.map(run => run.text()) }
+
 // As in "3–10, 103–110, …".
 pub fn Listing.text(self) -> Text {
-  listed = @runs.map(run => run.text()).join(", ")
+  listed = @ranges().join(", ")
   if @goes_on { "{listed}, …" } else { listed }
 }
 

@@ -272,6 +272,14 @@ pub spec fn arrives(unfolding: Unfolding, position: Int, count: Int) -> Bool {
   }
 }
 
+// Values that bring a number to a choice, which some limb has to do.
+pub fn Unfolding.example_with(self, choice: Size, variable: Str, count: Int) -> Values {
+  at = @limbs.find_where(limb => limb.step().choice == choice and limb.samples.has(:number(count)))
+  var values = @limbs[at else panic("no limb has the number")].example
+  values[variable] = :number(count)
+  values
+}
+
 // Values that ask a choice for a key, which some limb has to do.
 pub fn Unfolding.example_for(self, choice: Size, key: Key) -> Values {
   at = @limbs.find_where(limb => limb.step().choice == choice and limb.step().route.wanted == key)
