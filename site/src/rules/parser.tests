@@ -151,3 +151,9 @@ test "any style ends at its own brace, unless it leaves a quote open" (style: Li
   expect parse(opening + "}b").parts == [:text("a"), :placeholder("at", false), :text("b")]
   expect parse(opening + "'}b") fails Mistake { .. }
 }
+
+test "a plural's other can't show its own count as a percent" {
+  for placeholder in [`{n, number, percent}`, `{n, number, #%}`] {
+    expect refusal("\{n, plural, few \{# ج} other \{{placeholder} ه}}").1 == placeholder
+  }
+}

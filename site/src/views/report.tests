@@ -109,3 +109,26 @@ test "a choice's numbers below zero are one thing to fix, which leads to the fir
   tab.click("n = 0")
   expect tab.value("n") == "0" and tab.texts(css("[aria-current=true] .key")) == ["few"]
 }
+
+test "a count that other shows as a percent is refused, and its placeholder is pointed at" {
+  tab = open_with(`{n, plural, few {# ج} other {{n, number, percent} ه}}`)
+  expect tab.texts(role(:alert)) == [
+    "Showing “n” as a percent in other can make ICU pick the category from the multiplied number, such as 300 for 3. This page can't follow that, so give the percent a variable of its own.",
+  ]
+  expect tab.texts(css(".editor [class*=mark]")) == [`{n, number, percent}`]
+  expect tab.is_visible("Go to line 1, column 30") and tab.count(css(".line")) == 0
+}
+
+test "a skeleton, a quoted % and a percent in another branch are drawn" {
+  for source in [
+    `{n, plural, few {# ج} other {{n, number, ::percent} ه}}`,
+    `{n, plural, few {# ج} other {{n, number, 0'%'} ه}}`,
+    `{n, plural, few {{n, number, percent} ج} other {# ه}}`,
+  ] {
+    tab = open_with("")
+    tab.paste("Message source", source)
+    tab.click("3: few")
+    expect sentence(tab).ends_with(" ج")
+    tab.close()
+  }
+}
