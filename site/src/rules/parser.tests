@@ -157,3 +157,78 @@ test "a plural's other can't show its own count as a percent" {
     expect refusal("\{n, plural, few \{# ج} other \{{placeholder} ه}}").1 == placeholder
   }
 }
+
+type Symbol = digit | optional_digit | percent | per_mille | arabic_percent | apostrophe
+type Symbols = bare(Symbol) | quoted(Symbol)
+
+type NumberStyle =
+  | percent
+  | shouted_percent
+  | integer
+  | skeleton(List<Symbols>)
+  | pattern(List<Symbols>)
+
+table spell_symbol(symbol: Symbol) -> Str {
+  :digit          => "0"
+  :optional_digit => "#"
+  :percent        => "%"
+  :per_mille      => "‰"
+  :arabic_percent => "٪"
+  :apostrophe     => "''"
+}
+
+fn spell_symbols(symbols: [Symbols]) -> Text {
+  symbols
+    .map(it => match it {
+      :bare(symbol) => "{spell_symbol(symbol)}"
+      :quoted(symbol) => "'a{spell_symbol(symbol)}'"
+    })
+    .join("")
+}
+
+// Returns a style as it's written, and whether it multiplies the number.
+fn spell_number_style(style: NumberStyle) -> (Text, Bool) {
+  match style {
+    :percent => ("percent", true)
+    :shouted_percent => ("PERCENT", true)
+    :integer => ("integer", false)
+    :skeleton(symbols) => ("::percent {spell_symbols(symbols)}", false)
+    :pattern(symbols) =>
+      (spell_symbols(symbols), symbols.has(:bare(:percent)) or symbols.has(:bare(:per_mille)))
+  }
+}
+
+// A placeholder stands at the @. In these, it's directly in the other of a plural on n.
+const deciding_places: List<Text> = [
+  `{n, plural, other {@}}`,
+  `{n, plural, offset:1 other {# {g, select, other {}} @} few {}}`,
+  `{g, select, female {{n, plural, other {@} other {}}}}`,
+  `{n, plural, few {{n, plural, other {@}}}}`,
+]
+
+const harmless_places: List<Text> = [
+  `@{n, plural, other {}}@`,
+  `{n, plural, =0 {@} few {@} other {}}`,
+  `{n, plural, other {} other {@}}`,
+  `{n, plural, other {{g, select, other {@}}}}`,
+  `{n, plural, other {{m, plural, other {@}}}}`,
+  `{n, plural, other {{n, plural, few {@} other {}}}}`,
+  `{n, selectordinal, other {@}}`,
+  `{n, select, other {@}}`,
+]
+
+test "a style is refused just where it would multiply the count that picks a branch" (
+  style: NumberStyle,
+  padding: u8,
+) {
+  (written, multiplies) = spell_number_style(style)
+  spaces: List<Text> = ["", " ", "\n", "\u{200F} "]
+  space = spaces[Int(padding) % spaces.size]
+  placeholder = "\{n, number,{space}{written}{space}}"
+  for place in deciding_places {
+    expect refusal(place.replace("@", placeholder)).1 == if multiplies { placeholder } else { "" }
+    expect refusal(place.replace("@", placeholder.replace("number", "spellout"))) == ("", "")
+  }
+
+  for place in harmless_places { expect refusal(place.replace("@", placeholder)) == ("", "") }
+}
