@@ -10,7 +10,7 @@ The brief doesn't settle these. Each says what the page does today.
 
 3. **Should placeholders be compared by branch, and not by whole sentence?** In `{who}: {g, select, female {{who}} other {x}}`, nothing is flagged, since both sentences show the name somewhere. By branch, it would also flag a name that Arabic rightly moves.
 4. **May any exact number leave out its count?** It's only a note today, for `=250` as for two. It could be a thing to fix above some number.
-5. **Are counts ever fractions or percentages?** `=1.5` is called unreachable, though an app that passes 1.5 would reach it. And if `other` shows its count as `{n, number, percent}`, ICU picks the category from the hundredfold number, while the page goes by the count.
+5. **Are counts ever fractions?** `=1.5` is called unreachable, though an app that passes 1.5 would reach it.
 6. **Should tags be checked?** They're plain text, so a lost `</b>` isn't flagged.
 7. **Should the number field take Arabic-Indic digits?** It takes what the browser's number field does, and Chromium in English drops ١١١.
 8. **Should more than one message outlast the browser?** Only the last that was written does, and a change to an example or a link's message counts, even Tidy. Undo reaches the earlier ones until the tab is reloaded or closed.
@@ -46,7 +46,7 @@ The proofs start from a message that has been parsed and isn't refused as too ta
 | Every number that counts below zero is named, and no other is. | If any values bring such a number to a choice, it's among the numbers of a thing to fix about that choice. Each number that's listed for a choice takes every step on some way to it, and counts below zero there. | That the title prints those numbers, with runs as ranges. That a choice has just one such finding, and where it leads. |
 | Wording is called unreachable just when nothing reaches it. | No values reach a branch that's listed as dead, and each such branch has a finding, which is a thing to fix unless the branch is an `other`. Every other branch has an example that reaches it, unless the branch around it has none either. | The reason that's given, and the parser's record of which branch is inside which. |
 
-Parsing, the size limits, the placeholder findings, Tidy and Add are only tested. Generated messages have up to two counts and two selects, with ordinals, offsets, odd keys and several placeholders. Their sentences, rows, numbers, cells, dead branches, missing feminines, counts below zero and placeholder findings are compared with a plain model, which shares no logic with the page and tries each number below 620. Page tests read back the tree, the strip, the reasons and the findings.
+Parsing, the refusal of a percent, the size limits, the placeholder findings, Tidy and Add are only tested. Generated messages have up to two counts and two selects, with ordinals, offsets, odd keys and several placeholders. Their sentences, rows, numbers, cells, dead branches, missing feminines, counts below zero and placeholder findings are compared with a plain model, which shares no logic with the page and tries each number below 620. Page tests read back the tree, the strip, the reasons and the findings.
 
 Keeping messages and Undo are only tested, with random doings in one or two tabs. The scripts in site/test open the built site in Chromium. They check that links work from any folder, that fallbacks are painted with stripes and dashes, and that each kind of key has its own color. They don't judge whether an eye can tell the colors apart.
 
@@ -59,6 +59,7 @@ Keeping messages and Undo are only tested, with random doings in one or two tabs
 - **A select that has a masculine word is expected to have its feminine.** There are six pairs: `male` and `female`, `Male` and `Female`, `MALE` and `FEMALE`, and the same three spellings of `masculine` and `feminine`. Values match keys exactly, so `Female` isn't the partner of `male`. A select that has only the feminine and `other` is complete, since the masculine serves as other. No guess is made about any other word, so `m` or `femal` beside `other` gets no finding.
 - **It follows ICU where libraries differ.** A `#` in a select inside a plural is printed as it is, and is flagged. Of two equal keys, the first wins. Tags such as `<b>` are plain text. A message with no `other` is flagged, but still drawn.
 - **It's stricter than ICU about spelling.** It refuses, and points at, a stray `}`, a keyword with capitals, a name with anything but letters, digits and `_`, numbers such as `=+1` and `=1e3`, and the old `choice` format. But it checks only the braces and quotes of a format's style, so it passes a misspelled `::percent`, which ICU refuses.
+- **It refuses a plural whose `other` shows its own count as a percent,** and points at the placeholder, since ICU can then pick the category from the multiplied number. That's the style `percent`, in any case, or a pattern with an unquoted `%` or `‰`. A percent in another branch, in a nested choice or in a selectordinal is drawn. So is any style that begins with `::`. The page doesn't read those and goes by the count, so if one scales the number, ICU may pick a different branch.
 - **It refuses, and says why,** a variable that's both counted and selected on, an offset over 1,000, an exact number of over 12 digits, choices nested over 30 deep, and a tree of over 5,000 branches or 100 choices to a sentence.
 
 ## The code

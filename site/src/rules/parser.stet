@@ -1,7 +1,7 @@
 // Reads a message in ICU's MessageFormat. It lets through what the findings can explain better than
 // a syntax error could, such as a misspelled category or a missing `other`.
 import scan { Scanner }
-import ./choosing { Kind, Rule }
+import ./choosing { Kind, Rule, other }
 import ./genders
 import ./message { Branch, BranchId, Choice, Message, Part, Span }
 import ./plurals { Category }
@@ -18,6 +18,9 @@ type Place {
   parent: BranchId? = none,
   plural: Size? = none,
   is_below_plural: Bool = false,
+  // Directly in a plural's `other`, this is its variable. ICU picks the category from that count as
+  // it's formatted here.
+  deciding: Text? = none,
   depth: Int = 0,
 }
 
@@ -93,6 +96,13 @@ fn Parser.read_argument(edit self, place: Place) -> Part fails Mistake {
   }
 
   style = @read_style(start)
+  if keyword == "number" and place.deciding == name and tokens.is_percent(style) {
+    fail Mistake {
+      reason: "Showing “{name}” as a percent in other can make ICU pick the category from the multiplied number, such as 300 for 3. This page can't follow that, so give the percent a variable of its own.",
+      span: span_since(@input, start),
+    }
+  }
+
   :placeholder(name, keyword == "number" and (style == "" or style == "integer"))
 }
 
@@ -185,11 +195,13 @@ fn Parser.read_branch(edit self, choice: Size, outer: Place) fails Mistake {
   start = @input.offset()
   key = read_key(edit @input, kind)
   read_symbol(edit @input, "\{", "\{ after “{key.label()}”")
+  is_deciding = kind == :plural and key == other and not @choices[choice].rule.keys.has(other)
   inside = @input.offset()
   parts = @read_wording(Place {
     parent: BranchId { choice, branch: @choices[choice].branches.size },
     plural: if kind == :select { none } else { choice },
     is_below_plural: outer.is_below_plural or kind != :select,
+    deciding: if is_deciding { @choices[choice].variable } else { none },
     depth: outer.depth + 1,
   })
 

@@ -15,7 +15,7 @@ test "nested and neighboring choices make one sentence" {
 }
 
 test "# has the offset taken off, and the variable's own placeholder doesn't" {
-  expect format(`{n, plural, offset:1 other {# of {n}, {n, number, percent}}}`, 4) == `3 of 4, {n}`
+  expect format(`{n, plural, offset:1 few {# of {n}, {n, number, percent}}}`, 4) == `3 of 4, {n}`
 }
 
 test "a choice with nothing to give leaves a gap" {

@@ -91,6 +91,25 @@ fn read_exact_key(edit input: Scanner) -> Key {
   fail Mistake { reason: "This page follows exact numbers up to {max_exact.with_commas()}.", span }
 }
 
+// Whether a number's style is `percent`, which ICU reads in any case, or a pattern that has % or ‰
+// outside its quotes. A skeleton, which begins with ::, is neither.
+pub fn is_percent(style: Str) -> Bool {
+  var input = scan.new(style)
+  skip_spaces(edit input)
+  if input.eat("::") { return false }
+  name = input.eat_chars_while(unicode.is_word_char)
+  skip_spaces(edit input)
+  if input.is_at_end() { return name.lower_ascii() == "percent" }
+
+  var is_quoted = false
+  for c in style.chars {
+    if c == '\'' { is_quoted = not is_quoted }
+    if c is '%' | '‰' and not is_quoted { return true }
+  }
+
+  false
+}
+
 // Reads what follows an apostrophe. Two in a row stand for one. One before a character that means
 // something to ICU begins quoted text, which lasts until the next, and any other is just itself.
 pub fn read_after_apostrophe(edit input: Scanner, is_in_plural: Bool) -> Text {
