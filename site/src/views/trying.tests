@@ -72,3 +72,26 @@ test "the reasons name every fallback on the way, a word's as well as a number's
     "k: The value isn't listed. It falls back to other.",
   ]
 }
+
+const files = `{n, plural, zero {لا ملفات} one {ملف واحد} two {ملفان} few {# ملفات} many {# ملفًا} other {# ملف}}`
+
+test "the number field takes Arabic digits, alone or mixed, and the arrows go on from them" {
+  tab = open_with(files)
+  tab.type("n", "١١١")
+  expect sentence(tab) == "111 ملفًا"
+  tab.type("n", "1٠٢")
+  expect sentence(tab) == "102 ملف"
+  tab.press("up")
+  expect sentence(tab) == "103 ملفات" and tab.value("n") == "103"
+}
+
+test "Arabic digits have the same limits as Western ones" {
+  tab = open_with(files)
+  for typed in ["-٤", "١٫٥", "٩".repeat(16)] {
+    tab.type("n", typed)
+    expect tab.is_visible("Whole numbers only. Showing 103.") and sentence(tab) == "103 ملفات"
+  }
+
+  tab.type("n", "٩".repeat(15))
+  expect sentence(tab) == "999,999,999,999,999 ملفًا"
+}
