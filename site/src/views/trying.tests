@@ -1,3 +1,4 @@
+import random
 import test_tabs { css }
 import ../helpers { nested, open_with, selected_sentence, sentence }
 
@@ -94,4 +95,48 @@ test "Arabic digits have the same limits as Western ones" {
 
   tab.type("n", "٩".repeat(15))
   expect sentence(tab) == "999,999,999,999,999 ملفًا"
+}
+
+test "a number of any length is the same in any mix of digits, and the arrows step it by one" {
+  set_time_limit(120s)
+  tab = open_with(`{n, plural, other {#}}`)
+  var rng = random.new(1)
+  for length in 1..=15 {
+    var count = 0, typed = ""
+    for _ in 0..length {
+      digit = rng.below(10)
+      count = count * 10 + digit
+      typed.push_char(
+        (if rng.below(3) == 0 { "0123456789" } else { "٠١٢٣٤٥٦٧٨٩" }).char_list()[digit]
+      )
+    }
+
+    tab.type("n", typed)
+    expect sentence(tab) == count.with_commas()
+    tab.press("up")
+    expect sentence(tab) == (count + 1).with_commas() and tab.value("n") == "{count + 1}"
+    tab.press("down")
+    expect sentence(tab) == count.with_commas() and tab.value("n") == "{count}"
+  }
+}
+
+test "a number can be pasted back just as the page shows it" {
+  tab = open_with(`{n, plural, =1234567890 {#} other {x}}`)
+  for switch in ["Western digits", "Arabic-Indic digits"] {
+    tab.click(switch)
+    shown = tab.texts(css(".line .count"))[0]
+    tab.click(css(".line .reach", text: "0"))
+    tab.press_in("n", "ctrl+a")
+    tab.paste("n", shown)
+    expect sentence(tab) == shown
+  }
+}
+
+test "the arrows stop at the ends of the range" {
+  tab = open_with(`{n, plural, other {#}}`)
+  for (count, key) in [(0, "down"), (999_999_999_999_999, "up")] {
+    tab.type("n", "{count}")
+    tab.press(key)
+    expect sentence(tab) == count.with_commas() and tab.value("n") == "{count}"
+  }
 }
