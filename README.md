@@ -12,14 +12,13 @@ The brief doesn't settle these. Each says what the page does today.
 4. **May any exact number leave out its count?** It's only a note today, for `=250` as for two. It could be a thing to fix above some number.
 5. **Are counts ever fractions?** `=1.5` is called unreachable, though an app that passes 1.5 would reach it.
 6. **Should tags be checked?** They're plain text, so a lost `</b>` isn't flagged.
-7. **Should the number field take Arabic-Indic digits?** It takes what the browser's number field does, and Chromium in English drops ١١١.
 8. **Should more than one message outlast the browser?** Only the last that was written does, and a change to an example or a link's message counts, even Tidy. Undo reaches the earlier ones until the tab is reloaded or closed.
 
 ## Using it
 
 - **Paste a message,** or pick one from Examples. Tidy puts each branch on a line of its own.
 - **Read the tree.** Each row has its branch, the numbers that reach it, and its sentence for the first of them.
-- **Click a number in the strip,** or type any other, to see its sentence and why it goes that way. The editor marks the wording that was used. With two counts, the strip follows the field that you used last.
+- **Click a number in the strip,** or type any other, to see its sentence and why it goes that way. The field takes up to 15 digits, from 0 to 9 or ٠ to ٩ in any mix, and the up and down arrow keys step it. The editor marks the wording that was used. With two counts, the strip follows the field that you used last.
 - **Work through the findings:** missing forms, counts below zero, wording that nothing reaches, and placeholders that vanish from some sentences. Each leads to its row. Add starts a missing form as a copy of `other`, and a copied category or feminine stays listed while it's the same as `other`.
 - **Send it on** with Copy findings, or with Copy link, which holds the message after the address's `#`.
 - **Come back to it.** A reload keeps each tab's own message, and a new visit starts with the last that you wrote in this browser. Looking at an example or a link doesn't replace that. Undo brings back a message that was replaced, pasted over or cleared.

@@ -1,6 +1,7 @@
 // The controls for trying values, with the sentence that they make and the reasons for it.
 import ../rules/choosing { Value }
 import ../rules/coverage { DeadBranch }
+import ../rules/digits
 import ../rules/findings
 import ../rules/message { Message }
 import ../rules/outline { standing_of }
@@ -15,7 +16,15 @@ import ./wording { Chip, Wording }
 // A browser's numbers are only exact up to about this many digits.
 pub const max_count = 999_999_999_999_999
 
-type Count = Int where 0 <= it <= max_count, "Type a whole number from 0 up, of at most 15 digits."
+type Count = Int where 0 <= it <= max_count
+
+// A count as it's typed. The browser's own number field would drop Arabic digits.
+type Entry { count: Count }
+
+Entry is Shown, FromText {
+  fn text(self) -> Text { "{@count}" }
+  fn read(text: Str) -> Entry? { Entry { count: try Count.of(try digits.read(text)) } }
+}
 
 pub view Trial(review: Review) {
   // The strip shows the number field that was last used.
@@ -54,22 +63,31 @@ pub view Trial(review: Review) {
 }
 
 view NumberField(variable: Str, count: Count, is_on_strip: Bool, on.use) {
-  var entry: Count = count
+  var entry = Entry { count }
 
   // The number also changes by a click in the strip or the tree.
   task follow_count {
     restart on count
-    @entry = count
+    @entry = Entry { count }
+  }
+
+  fn step(distance: Int) {
+    if Count.of(@entry.count + distance) is some(next) { session.pick(variable, :number(next)) }
   }
 
   <label class="control" class.on-strip={is_on_strip} on.focusin={on.use()}>
     <bdi>{variable}</bdi>
     <input
-      type="number"
-      min="0"
+      inputmode="numeric"
+      autocomplete="off"
+      role="spinbutton"
       aria-label={variable}
+      aria-valuemin="0"
+      aria-valuenow={count}
       value={edit @entry}
-      on.input={session.pick(variable, :number(@entry))}
+      on.input={session.pick(variable, :number(@entry.count))}
+      on.keydown.up.prevent={step(1)}
+      on.keydown.down.prevent={step(-1)}
     />
     <small class="refusal">"Whole numbers only. Showing {count.with_commas()}."</small>
   </label>
