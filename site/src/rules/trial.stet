@@ -61,9 +61,10 @@ fn why_number(rule: Rule, count: Int, route: Route) -> Text {
 
   if rest.abs() < 100 { return "{subject} is {category}." }
   ending = rest.abs() % 100
+  reason = "{subject} ends in {ending.zero_pad(2)}, so it's {category}."
   if ending > 2 {
-    return "{subject} ends in {ending.zero_pad(2)}, so it's {category}."
+    reason
+  } else {
+    "{reason} Only {ending} itself is {category_of(ending).name}."
   }
-
-  "{subject} is other, since only {ending} itself is {category_of(ending).name}."
 }

@@ -82,6 +82,8 @@ test "the number field takes Arabic digits, alone or mixed, and the arrows go on
   expect sentence(tab) == "111 ملفًا"
   tab.type("n", "1٠٢")
   expect sentence(tab) == "102 ملف"
+  expect tab.texts(css(".reasons li > span:last-child"))
+    == ["n: 102 ends in 02, so it's other. Only 2 itself is two."]
   tab.press("up")
   expect sentence(tab) == "103 ملفات" and tab.value("n") == "103"
 }
