@@ -16,7 +16,7 @@ The brief doesn't settle these. Each says what the page does today.
 
 ## Using it
 
-- **Paste a message,** or pick one from Examples. Tidy puts each branch on a line of its own.
+- **Paste a message,** or pick one from Examples. Long lines wrap on the screen, which doesn't change the text. Tidy puts each branch on a line of its own.
 - **Read the tree.** Each row has its branch, the numbers that reach it, and its sentence for the first of them.
 - **Click a number in the strip,** or type any other, to see its sentence and why it goes that way. The field takes up to 15 digits, from 0 to 9 or ٠ to ٩ in any mix, and the up and down arrow keys step it. The editor marks the wording that was used. With two counts, the strip follows the field that you used last.
 - **Work through the findings:** missing forms, counts below zero, wording that nothing reaches, and placeholders that vanish from some sentences. Each leads to its row. Add starts a missing form as a copy of `other`, and a copied category or feminine stays listed while it's the same as `other`.
@@ -47,7 +47,7 @@ The proofs start from a message that has been parsed and isn't refused as too ta
 
 Parsing, the refusal of a percent, the size limits, the placeholder findings, Tidy and Add are only tested. Generated messages have up to two counts and two selects, with ordinals, offsets, odd keys and several placeholders. Their sentences, rows, numbers, cells, dead branches, missing feminines, counts below zero and placeholder findings are compared with a plain model, which shares no logic with the page and tries each number below 620. Page tests read back the tree, the strip, the reasons and the findings.
 
-Keeping messages and Undo are only tested, with random doings in one or two tabs. The scripts in site/test open the built site in Chromium. They check that links work from any folder, that fallbacks are painted with stripes and dashes, and that each kind of key has its own color. They don't judge whether an eye can tell the colors apart.
+Keeping messages and Undo are only tested, with random doings in one or two tabs. The scripts in site/test open the built site in Chromium. They check that links work from any folder, that fallbacks are painted with stripes and dashes, that each kind of key has its own color, and that the caret lands on the drawn text however lines wrap. They don't judge whether an eye can tell the colors apart.
 
 ## What the brief left open
 
@@ -72,4 +72,5 @@ The page uses Stet's look, tree view, code field, menu, tooltips, toasts, icons 
 - **extra/panes,** since panes fill their parent, and this page scrolls as a whole and becomes one column on a phone.
 - **widgets/list_keys,** since it moves along one axis, and the strip's arrows move along two.
 - **widgets/tabs,** since the number fields already say which count the strip shows.
+- **The code field's own rows,** since they don't wrap. Restyled to wrap, they drift from the caret in a long message, where only some are drawn. The field still does the editing, over the rows in site/src/views/field.stet.
 - **The tree view's own selection,** since it scrolls to the selected row, which would take the strip out of sight at each click.

@@ -3,7 +3,7 @@ import ./message { BranchId, Message, Span }
 import ./reading { Reading }
 
 // Lines count from 1, and `start` and `end` are offsets in that line's bytes.
-pub data LineSpan { line: Size, start: Size, end: Size }
+data LineSpan { line: Size, start: Size, end: Size }
 
 // The branches that a sentence is made of. One that holds further choices is shown by its key
 // alone, or it would cover the branches that weren't taken.
@@ -19,7 +19,7 @@ fn span_of(message: Message, id: BranchId) -> Span {
 }
 
 // Cuts a span at each line's end.
-pub fn by_line(source: Str, span: Span) -> List<LineSpan> {
+fn by_line(source: Str, span: Span) -> List<LineSpan> {
   var pieces = List<LineSpan>(), line: Size = 1, line_start: Size = 0
   for text in source.split('\n') {
     start = max(span.start, line_start)
@@ -33,4 +33,26 @@ pub fn by_line(source: Str, span: Span) -> List<LineSpan> {
   }
 
   pieces
+}
+
+pub data Stretch { text: Text, is_marked: Bool }
+
+// Cuts the source into lines, and each line at the spans, which have to be in order and apart.
+pub fn marked_lines(source: Str, spans: [Span]) -> List<List<Stretch>> {
+  marks = spans.flat_map(span => by_line(source, span))
+  var lines = List<List<Stretch>>()
+  for text in source.split('\n') {
+    var stretches = List<Stretch>(), done: Size = 0
+    for mark in marks {
+      if mark.line != lines.size + 1 { continue }
+      stretches.push(Stretch { text: text[done..mark.start], is_marked: false })
+      stretches.push(Stretch { text: text[mark.start..mark.end], is_marked: true })
+      done = mark.end
+    }
+
+    stretches.push(Stretch { text: text[done..], is_marked: false })
+    lines.push(stretches)
+  }
+
+  lines
 }

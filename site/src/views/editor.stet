@@ -2,12 +2,11 @@
 import icons { Icon }
 import json { Json }
 import storage
-import extra/code_view { CodeField, Mark }
 import extra/undo
 import ../examples
 import ../rules/rewriting
-import ../rules/source_spans { by_line }
 import ../session
+import ./field { SourceField }
 
 // The last message that she wrote in any tab, which a new visit starts with.
 live saved = storage.slot<Text>("message", examples.all[0].source)
@@ -62,10 +61,6 @@ fn erased(before: Str, after: Str) -> Str {
 }
 
 live tidied = if session.outcome is :reviewed(it) { rewriting.tidy(it.message) } else { @source }
-
-live marks = session.spans
-  .flat_map(span => by_line(@source, span))
-  .map(it => Mark { line: it.line, start: it.start, end: it.end })
 
 fn settle() {
   if @source != @settled { @history.record(@settled) }
@@ -138,12 +133,6 @@ pub view Editor() {
         "Tidy"
       </button>
     </header>
-    <CodeField
-      id="source"
-      aria-label="Message source"
-      placeholder="Paste a message here"
-      value={edit @source}
-      marks={@marks}
-    />
+    <SourceField value={edit @source} spans={session.spans}/>
   </section>
 }

@@ -1,5 +1,5 @@
 import test_tabs { css, open_tab }
-import ../helpers { open_with }
+import ../helpers { open_with, you_and_others }
 
 with test_tabs
 
@@ -60,4 +60,33 @@ test "typing and correcting a letter are one step" {
 test "what an edit erases is found between the parts that stay" {
   expect erased("كتاب واحد", "كتب واحد") == "ا" and erased("aaa", "a") == "aa"
   expect erased("ab", "axb") == "" and erased("one book", "two book") == "one"
+}
+
+test "a long line is wrapped on the screen, and stays one line of the message" {
+  set_time_limit(120s)
+  for width in [1280, 390] {
+    tab = open_with("")
+    tab.resize(width, 800)
+    tab.paste("Message source", you_and_others)
+    expect not tab.overflows_horizontally(css("html, .field, .source-line, #source"))
+    expect tab.texts(css(".source-line")) == [you_and_others]
+    expect tab.attribute(css(".source-line"), "data-line") == "1"
+    expect tab.value("n") == "103" and tab.texts(css(".marked")) == [`other {أنت و# شخص}`]
+
+    (field, mark) = (tab.bounding_box(css(".field")), tab.bounding_box(css(".marked")))
+    expect field.x < mark.x and mark.x + mark.width < field.x + field.width
+    expect field.y + 40.0 < mark.y and mark.y + mark.height < field.y + field.height
+
+    tab.click("Copy link")
+    expect (tab.copied() else "").ends_with("#message={you_and_others.percent_encode()}")
+    tab.close()
+  }
+}
+
+test "Tab indents a line, and Enter keeps the indent" {
+  tab = open_with("")
+  tab.resize(1280, 800)
+  tab.press_in("Message source", "tab")
+  for key in ["a", "enter", "b"] { tab.press(key) }
+  expect tab.value("Message source") == "  a\n  b" and tab.count(css(".source-line")) == 2
 }

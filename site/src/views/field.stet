@@ -1,0 +1,37 @@
+// The field that the source is edited in, with its long lines wrapped.
+import extra/code_view { CodeField }
+import ../rules/message { Span }
+import ../rules/source_spans { marked_lines }
+
+// Stet's code field does the editing, in a textarea whose text is clear. Its own rows are hidden,
+// since it leaves out those that are far off and takes each to be one line high. These rows are all
+// drawn, so they wrap just as the textarea does.
+pub view SourceField(edit value: Text, spans: [Span]) {
+  live lines = marked_lines(@value, spans)
+
+  <div class="field" translate="no">
+    <div class="layers" style.--digits={"{@lines.size}".size}>
+      <div class="source-lines" inert>
+        for i, line in @lines key i {
+          <div class="source-line" data-line={i + 1}>
+            for j, stretch in line key j {
+              if stretch.is_marked {
+                <mark class="marked">{stretch.text}</mark>
+              } else {
+                "{stretch.text}"
+              }
+            }
+          </div>
+        }
+      </div>
+      <div class="typing">
+        <CodeField
+          id="source"
+          aria-label="Message source"
+          placeholder="Paste a message here"
+          value={edit @value}
+        />
+      </div>
+    </div>
+  </div>
+}
