@@ -1,5 +1,5 @@
 #!/usr/bin/env python3
-"""However the editor's lines wrap, the caret goes where the text is drawn, and Go to line finds it."""
+"""However the editor's lines wrap, the caret goes where the text is drawn, and Go to line shows it."""
 import sys
 from urllib.parse import quote
 
@@ -38,6 +38,11 @@ MISPLACED = """(() => {
 FITS = """[...document.querySelectorAll('#source, .source-lines')]
     .every(it => it.scrollWidth <= it.clientWidth && it.scrollHeight <= it.clientHeight)"""
 
+MARK_IN_SIGHT = """(() => {
+    const [mark, field] = ['.marked', '.field'].map(it => document.querySelector(it).getBoundingClientRect())
+    return mark.top >= field.top && mark.bottom <= field.bottom + 1
+})()"""
+
 
 def resize(tab, width):
     tab.call("Emulation.setDeviceMetricsOverride", width=width, height=900, deviceScaleFactor=1, mobile=False)
@@ -65,6 +70,7 @@ with Tab() as tab:
     before = f"{LONG}\n{PLURAL * 12}{{n, "
     show(tab, site, f"{before}plurl}}\n{LONG}")
     tab.wait_for("document.querySelector('.notice button')?.innerText.startsWith('Go to line 301,')")
+    assert not tab.evaluate(MARK_IN_SIGHT)
     tab.evaluate("document.querySelector('.notice button').click()")
-    tab.wait_for(f"document.getElementById('source').selectionStart == {len(before)}")
+    tab.wait_for(f"document.getElementById('source').selectionStart == {len(before)} && {MARK_IN_SIGHT}")
     assert tab.evaluate("document.querySelector('.marked').parentElement.dataset.line") == "301"
