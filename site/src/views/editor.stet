@@ -93,8 +93,10 @@ fn step_forward() {
 }
 
 pub fn put_caret_at(offset: Size) {
-  Window.focus("source")
+  // Taking the focus is what scrolls to the caret, so that comes second.
   Window.place_caret("source", @source[..offset])
+  await next_draw()
+  Window.focus("source")
 }
 
 pub view Editor() {
