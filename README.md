@@ -4,16 +4,6 @@ A page for reviewing Arabic translations. Paste one message in ICU MessageFormat
 
 It's written in Stet, whose pages are experimental. It has only been tried in Chromium.
 
-## Questions for the owner
-
-The brief doesn't settle these. Each says what the page does today.
-
-3. **Should placeholders be compared by branch, and not by whole sentence?** In `{who}: {g, select, female {{who}} other {x}}`, nothing is flagged, since both sentences show the name somewhere. By branch, it would also flag a name that Arabic rightly moves.
-4. **May any exact number leave out its count?** It's only a note today, for `=250` as for two. It could be a thing to fix above some number.
-5. **Are counts ever fractions?** `=1.5` is called unreachable, though an app that passes 1.5 would reach it.
-6. **Should tags be checked?** They're plain text, so a lost `</b>` isn't flagged.
-8. **Should more than one message outlast the browser?** Only the last that was written does, and a change to an example or a link's message counts, even Tidy. Undo reaches the earlier ones until the tab is reloaded or closed.
-
 ## Using it
 
 - **Paste a message,** or pick one from Examples. Long lines wrap on the screen, which doesn't change the text. Tidy puts each branch on a line of its own.
@@ -32,7 +22,7 @@ To run it, with Node 22.15 or later:
 
 ## The rules that it keeps
 
-The proofs start from a message that has been parsed and isn't refused as too tangled, and they're about calls that return. They stop before anything is drawn. "Any values" means any whole number for each count, and for each select a word that the message lists, or "anything else". It's proved that every other word gets the same branch as that.
+The proofs start from a message that has been parsed and isn't refused as too tangled, and they're about calls that return. They stop before anything is drawn. "Any values" means any whole number for each count, and for each select a word that the message lists, the feminine of one, or "anything else". It's proved that every other word gets the same branch as that.
 
 | Rule | Proved | Only tested |
 |-|-|-|
@@ -45,20 +35,22 @@ The proofs start from a message that has been parsed and isn't refused as too ta
 | Every number that counts below zero is named, and no other is. | If any values bring such a number to a choice, it's among the numbers of a thing to fix about that choice. Each number that's listed for a choice takes every step on some way to it, and counts below zero there. | That the title prints those numbers, with runs as ranges. That a choice has just one such finding, and where it leads. |
 | Wording is called unreachable just when nothing reaches it. | No values reach a branch that's listed as dead, and each such branch has a finding, which is a thing to fix unless the branch is an `other`. Every other branch has an example that reaches it, unless the branch around it has none either. | The reason that's given, and the parser's record of which branch is inside which. |
 
-Parsing, the refusal of a percent, the size limits, the placeholder findings, Tidy and Add are only tested. Generated messages have up to two counts and two selects, with ordinals, offsets, odd keys and several placeholders. Their sentences, rows, numbers, cells, dead branches, missing feminines, counts below zero and placeholder findings are compared with a plain model, which shares no logic with the page and tries each number below 620. Page tests read back the tree, the strip, the reasons and the findings.
+Parsing, the refusal of a percent, the size limits, the placeholder findings, the number field, the editor's marks, Tidy and Add are only tested. Generated messages have up to two counts and two selects, with ordinals, offsets, odd keys and several placeholders. Their sentences, rows, numbers, cells, dead branches, missing feminines, counts below zero and placeholder findings are compared with a plain model, which shares no logic with the page and tries each number below 620. Page tests read back the tree, the strip, the reasons and the findings.
 
 Keeping messages and Undo are only tested, with random doings in one or two tabs. The scripts in site/test open the built site in Chromium. They check that links work from any folder, that fallbacks are painted with stripes and dashes, that each kind of key has its own color, and that the caret lands on the drawn text however lines wrap. They don't judge whether an eye can tell the colors apart.
 
-## What the brief left open
+## Rules that the brief doesn't give
 
-- **Only whole numbers from 0 up are tried,** so `=1.5` and `=-1` are reported as unreachable.
+- **Only whole numbers from 0 up are tried,** so `=1.5` and `=-1` are reported as unreachable, though an app that passed 1.5 would reach the first.
 - **A category isn't missing if exact branches take all of its numbers,** as `=2` does for two.
 - **A count below zero is a thing to fix,** whether or not the wording shows it. That's a number that reaches a choice, is less than its offset, and has no exact branch there. Each such choice has one finding, which names those numbers and leads to the first one's row. They still take the branches that ICU gives them.
-- **A count may be left out of a sentence that just one number reaches,** as in رسالتان. That's a note, and not a thing to fix. A placeholder that under a quarter of the sentences have is reported where it appears, since it's probably misspelled.
+- **A count may be left out of a sentence that just one number reaches,** as in رسالتان. That's a note, and not a thing to fix, for `=250` as for two.
+- **Placeholders are compared by whole sentence,** and not by branch, since Arabic may rightly move a name. So nothing is flagged in `{who}: {g, select, female {{who}} other {x}}`. A placeholder that under a quarter of the sentences have is reported where it appears, since it's probably misspelled.
 - **A select that has a masculine word is expected to have its feminine.** There are six pairs: `male` and `female`, `Male` and `Female`, `MALE` and `FEMALE`, and the same three spellings of `masculine` and `feminine`. Values match keys exactly, so `Female` isn't the partner of `male`. A select that has only the feminine and `other` is complete, since the masculine serves as other. No guess is made about any other word, so `m` or `femal` beside `other` gets no finding.
-- **It follows ICU where libraries differ.** A `#` in a select inside a plural is printed as it is, and is flagged. Of two equal keys, the first wins. Tags such as `<b>` are plain text. A message with no `other` is flagged, but still drawn.
+- **It follows ICU where libraries differ.** A `#` in a select inside a plural is printed as it is, and is flagged. Of two equal keys, the first wins. Tags such as `<b>` are plain text, so a lost `</b>` isn't flagged. A message with no `other` is flagged, but still drawn.
 - **It's stricter than ICU about spelling.** It refuses, and points at, a stray `}`, a keyword with capitals, a name with anything but letters, digits and `_`, numbers such as `=+1` and `=1e3`, and the old `choice` format. But it checks only the braces and quotes of a format's style, so it passes a misspelled `::percent`, which ICU refuses.
 - **It refuses a plural whose `other` shows its own count as a percent,** and points at the placeholder, since ICU can then pick the category from the multiplied number. That's the style `percent`, in any case, or a pattern with an unquoted `%` or `‰`. A percent in another branch, in a nested choice or in a selectordinal is drawn. So is any style that begins with `::`. The page doesn't read those and goes by the count, so if one scales the number, ICU may pick a different branch.
+- **One message outlasts the browser:** the last that was written. A change to an example or a link's message counts, even Tidy. Undo reaches the earlier ones until the tab is reloaded or closed.
 - **It refuses, and says why,** a variable that's both counted and selected on, an offset over 1,000, an exact number of over 12 digits, choices nested over 30 deep, and a tree of over 5,000 branches or 100 choices to a sentence.
 
 ## The code
