@@ -22,7 +22,7 @@ To run it, with Node 22.15 or later:
 
 ## The rules that it keeps
 
-The proofs start from a message that has been parsed and isn't refused as too tangled, and they're about calls that return. They stop before anything is drawn. "Any values" means any whole number for each count, and for each select a word that the message lists, the feminine of one, or "anything else". It's proved that every other word gets the same branch as that.
+The proofs start from a message that has been parsed and isn't refused as too tangled, and they're about calls that return. They stop before anything is drawn. "Any values" means any whole number for each count, and for each select a word that the message lists, the feminine of a masculine word that it lists, or "anything else". It's proved that every other word gets the same branch as that.
 
 | Rule | Proved | Only tested |
 |-|-|-|
@@ -43,7 +43,7 @@ Keeping messages and Undo are only tested, with random doings in one or two tabs
 
 - **Only whole numbers from 0 up are tried,** so `=1.5` and `=-1` are reported as unreachable, though an app that passed 1.5 would reach the first.
 - **A category isn't missing if exact branches take all of its numbers,** as `=2` does for two.
-- **A count below zero is a thing to fix,** whether or not the wording shows it. That's a number that reaches a choice, is less than its offset, and has no exact branch there. Each such choice has one finding, which names those numbers and leads to the first one's row. They still take the branches that ICU gives them.
+- **A count below zero is a thing to fix,** whether or not the wording shows it. That's a number that reaches a choice, is less than its offset, and has no exact branch there. Each such choice has one finding, which names those numbers and leads to the first one's row. Like other findings, it says where the choice is by the keys around it, as in `Below zero: 0 in =7 › n`. The numbers still take the branches that ICU gives them.
 - **A count may be left out of a sentence that just one number reaches,** as in رسالتان. That's a note, and not a thing to fix, for `=250` as for two.
 - **Placeholders are compared by whole sentence,** and not by branch, since Arabic may rightly move a name. So nothing is flagged in `{who}: {g, select, female {{who}} other {x}}`. A placeholder that under a quarter of the sentences have is reported where it appears, since it's probably misspelled.
 - **A select that has a masculine word is expected to have its feminine.** There are six pairs: `male` and `female`, `Male` and `Female`, `MALE` and `FEMALE`, and the same three spellings of `masculine` and `feminine`. Values match keys exactly, so `Female` isn't the partner of `male`. A select that has only the feminine and `other` is complete, since the masculine serves as other. No guess is made about any other word, so `m` or `femal` beside `other` gets no finding.
