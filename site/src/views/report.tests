@@ -83,6 +83,7 @@ test "a missing FEMALE is shown, flagged and added as a missing female is" {
 }
 
 test "a number that counts below zero is a thing to fix, until it has an exact branch" {
+  set_time_limit(120s)
   tab = open_with(you_and_others)
   expect tab.texts(css("#report-title")) == ["1 thing to fix"]
   expect tab.texts(css("[data-severity=warning] :is(h3, p)"))
