@@ -47,11 +47,24 @@ Keeping messages and Undo are only tested, with random doings in one or two tabs
 - **A count may be left out of a sentence that just one number reaches,** as in رسالتان. That's a note, and not a thing to fix, for `=250` as for two.
 - **Placeholders are compared by whole sentence,** and not by branch, since Arabic may rightly move a name. So nothing is flagged in `{who}: {g, select, female {{who}} other {x}}`. A placeholder that under a quarter of the sentences have is reported where it appears, since it's probably misspelled.
 - **A select that has a masculine word is expected to have its feminine.** There are six pairs: `male` and `female`, `Male` and `Female`, `MALE` and `FEMALE`, and the same three spellings of `masculine` and `feminine`. Values match keys exactly, so `Female` isn't the partner of `male`. A select that has only the feminine and `other` is complete, since the masculine serves as other. No guess is made about any other word, so `m` or `femal` beside `other` gets no finding.
-- **It follows ICU where libraries differ.** A `#` in a select inside a plural is printed as it is, and is flagged. Of two equal keys, the first wins. Tags such as `<b>` are plain text, so a lost `</b>` isn't flagged. A message with no `other` is flagged, but still drawn.
+- **It follows ICU where libraries differ.** A `#` in a select inside a plural is printed as it is, and is flagged. Of two equal keys, the first wins. Tags such as `<b>` are plain text, so a lost `</b>` isn't flagged, though each is drawn whole, muted and in reading order. A message with no `other` is flagged, but still drawn.
 - **It's stricter than ICU about spelling.** It refuses, and points at, a stray `}`, a keyword with capitals, a name with anything but letters, digits and `_`, numbers such as `=+1` and `=1e3`, and the old `choice` format. But it checks only the braces and quotes of a format's style, so it passes a misspelled `::percent`, which ICU refuses.
 - **It refuses a plural whose `other` shows its own count as a percent,** and points at the placeholder, since ICU can then pick the category from the multiplied number. That's the style `percent`, in any case, or a pattern with an unquoted `%` or `‰`. A percent in another branch, in a nested choice or in a selectordinal is drawn. So is any style that begins with `::`. The page doesn't read those and goes by the count, so if one scales the number, ICU may pick a different branch.
 - **One message outlasts the browser:** the last that was written. A change to an example or a link's message counts, even Tidy. Undo reaches the earlier ones until the tab is reloaded or closed.
 - **It refuses, and says why,** a variable that's both counted and selected on, an offset over 1,000, an exact number of over 12 digits, choices nested over 30 deep, and a tree of over 5,000 branches or 100 choices to a sentence.
+
+### With English
+
+While the English is blank or refused, the Arabic is reviewed alone.
+
+- **The English has its own categories,** after the offset. In a plural, 1 and -1 are one. In a selectordinal, last digits 1, 2 and 3 are one, two and few, except for the endings 11, 12 and 13. Its own forms get no findings.
+- **It's refused for whatever the Arabic would be,** which includes the size of the tree that it would make alone. It's also refused if a choice has no `other`, if one message counts a variable that the other selects on, or if the Arabic's tree would pass its limits or hold over 5,000 English sentences. That's one thing to fix.
+- **A row has an English sentence for each set of English branches that its values reach,** with its own example first. Values that fall back to `other` share its sentence.
+- **A word that the English lists counts as listed in the Arabic,** so an English `male` asks for `female` too. If the Arabic lists it nowhere for that variable, its fallback is a thing to fix, unless it's the masculine of a pair.
+- **A placeholder is lost** from an Arabic sentence that lacks it, if any of that row's English sentences shows it. A count may still be left out where just one number reaches the row. A sentence with a gap, for want of an `other`, still isn't compared.
+- **A count differs** if both sentences show it, and the Arabic shows a number for it that the English doesn't. One with a format, such as `{n, spellout}`, is taken to show the count with no offset.
+- **A name that's nowhere in the English** is a thing to fix if the Arabic shows it or chooses on it, and gets no other placeholder finding. So is a variable that only the English chooses on. Wording that nothing reaches shows nothing and chooses on nothing, though a name there is still in the English.
+- **Any other absence is a note,** if other Arabic sentences show the placeholder. These findings replace "vanishes from" and "is only in".
 
 ## The code
 
