@@ -1,6 +1,6 @@
 // How one plural or select picks a branch for a value. Everything that the page says about which
 // branch is taken comes from `Rule.route`.
-import ./plurals { Category, category_of }
+import ./plurals { Category, Language, category_of, english_category_of, english_ordinal_of }
 
 // The page tries numbers beyond the largest exact key, and every number up to the largest offset.
 pub const max_exact = 999_999_999_999
@@ -24,7 +24,7 @@ pub table Kind | keyword: Str {
   select       | "select"
 }
 
-pub data Rule { kind: Kind, offset: Offset = 0, keys: List<Key> }
+pub data Rule { kind: Kind, offset: Offset = 0, keys: List<Key>, language: Language = :arabic }
 
 // Where a value ends up: in the branch that it asked for, in `other` for want of that, or nowhere
 // because `other` is missing too. Each number is a position among the rule's keys.
@@ -50,12 +50,24 @@ pub fn Key.rank(self) -> (Int, Int) {
   }
 }
 
-// Arabic words its ordinals all alike, so a selectordinal has no category but `other`.
+// Arabic words its ordinals all alike, so its selectordinal has no category but `other`.
 pub fn Rule.category(self, count: Int) -> Category {
-  claim if @kind == :plural { result == category_of(count - @offset) }
-  claim if @kind == :ordinal { result == :other }
+  claim if @language == :arabic and @kind == :plural { result == category_of(count - @offset) }
+  claim if @language == :arabic and @kind == :ordinal { result == :other }
+  claim if @language == :english and @kind == :plural {
+    result == english_category_of(count - @offset)
+  }
 
-  if @kind == :plural { category_of(count - @offset) } else { :other }
+  claim if @language == :english and @kind == :ordinal {
+    result == english_ordinal_of(count - @offset)
+  }
+
+  match (@language, @kind) {
+    (:arabic, :plural) => category_of(count - @offset)
+    (:english, :plural) => english_category_of(count - @offset)
+    (:english, :ordinal) => english_ordinal_of(count - @offset)
+    (:arabic, :ordinal) | (_, :select) => :other
+  }
 }
 
 // Returns the key that a value asks for. An exact key is compared before the offset is taken off.
@@ -114,7 +126,7 @@ pub spec fn counts_below_zero(rule: Rule, count: Int) -> Bool {
 // The harm to rule out is a reader who gets the wrong form of a noun while the page shows nothing
 // amiss. Whatever branch a number reaches unflagged was written for that number or its category.
 pub proof fn no_silent_fallback(rule: Rule, count: Int) {
-  require rule.kind == :plural and count >= 0
+  require rule.language == :arabic and rule.kind == :plural and count >= 0
 
   spec route = rule.route(:number(count))
   claim if not route.is_missing() {

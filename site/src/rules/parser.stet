@@ -4,7 +4,7 @@ import scan { Scanner }
 import ./choosing { Kind, Rule, other }
 import ./genders
 import ./message { Branch, BranchId, Choice, Message, Part, Span }
-import ./plurals { Category }
+import ./plurals { Category, Language }
 import ./tokens { Mistake, read_key, read_name, read_symbol, skip_spaces, span_since }
 
 pub const max_nesting = 30
@@ -24,10 +24,10 @@ type Place {
   depth: Int = 0,
 }
 
-type Parser { input: Scanner, choices: List<Choice> = [] }
+type Parser { input: Scanner, language: Language, choices: List<Choice> = [] }
 
-pub fn parse(source: Str) -> Message fails Mistake {
-  var parser = Parser { input: scan.new(source) }
+pub fn parse(source: Str, language: Language = :arabic) -> Message fails Mistake {
+  var parser = Parser { input: scan.new(source), language }
   parts = parser.read_wording(Place {})
   start = parser.input.offset()
   if parser.input.eat("}") {
@@ -164,7 +164,7 @@ fn Parser.read_choice(edit self, variable: Str, kind: Kind, start: Size, place: 
 
   // The choice takes its position now, so that those inside it can refer to it.
   position = @choices.size
-  rule = Rule { kind, offset, keys: [] }
+  rule = Rule { kind, offset, keys: [], language: @language }
   @choices.push(Choice { variable, rule, branches: [], span: heading, parent: place.parent })
   loop {
     skip_spaces(edit @input)

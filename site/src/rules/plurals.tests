@@ -11,3 +11,15 @@ test "CLDR's samples have their categories" {
 test "a count below zero goes by its absolute value" {
   expect [-1, -2, -3, -111, -100].map(category_of) == [:one, :two, :few, :many, :other]
 }
+
+test "in an English plural, only 1 and -1 are one" {
+  expect [1, -1].map(english_category_of) == [:one, :one]
+  for n in [0, 2, -2, 3, 11, 21, 101] { expect english_category_of(n) == :other }
+}
+
+test "an English ordinal goes by its last digit, except for the endings 11, 12 and 13" {
+  for n in [1, 21, 101, 1001, -1] { expect english_ordinal_of(n) == :one }
+  for n in [2, 92, 102, -22] { expect english_ordinal_of(n) == :two }
+  for n in [3, 23, 103] { expect english_ordinal_of(n) == :few }
+  for n in [0, 4, 10, 11, 12, 13, 111, 1012, -13] { expect english_ordinal_of(n) == :other }
+}

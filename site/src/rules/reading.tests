@@ -1,4 +1,5 @@
 import ./parser { parse }
+import ./plain
 
 fn format(source: Str, count: Int, gender: Value = :unlisted) -> Text {
   var values = Values()
@@ -24,4 +25,18 @@ test "a choice with nothing to give leaves a gap" {
 
 test "a # inside a select is printed as it is" {
   expect format(`{n, plural, other {# {g, select, other {#}}}}`, 7) == "7 #"
+}
+
+fn in_english(source: Str, counts: [Int]) -> List<Text> {
+  message = parse(source, language: :english)
+  counts.map(count => follow(message, plain.values_of(count, 0)).text())
+}
+
+test "English has its own categories, after the offset, and an exact branch still wins" {
+  expect in_english(`{n, plural, offset:2 zero {z} one {# a} two {t} =4 {x} other {# b}}`, [
+    0, 1, 2, 3, 4,
+  ]) == ["-2 b", "-1 a", "0 b", "1 a", "x"]
+  expect in_english(`{n, selectordinal, offset:1 one {#st} =2 {x} few {#rd} other {#th}}`, [
+    2, 3, 4, 12, 22,
+  ]) == ["x", "2th", "3rd", "11th", "21st"]
 }
