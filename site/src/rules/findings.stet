@@ -1,7 +1,7 @@
 // What a reviewer should know about a message, in plain words and with the worst first.
 import ./choosing { Key, counts_below_zero, other }
 import ./coverage { DeadBranch }
-import ./genders { Pair, is_feminine }
+import ./genders { Pair, is_feminine, is_masculine }
 import ./message { BranchId, Message }
 import ./reading { Step }
 import ./placeholders { Uneven }
@@ -28,7 +28,7 @@ pub data Finding {
 }
 
 // Whether a finding says that a choice lacks a key, and names the key in its title. Only a select's
-// word may be a mere note, and never a feminine one.
+// word may be a mere note.
 pub spec fn reports(finding: Finding, message: Message, position: Size, key: Key) -> Bool {
   choice = message.choices.get(position) else return false
   finding.choice == position
@@ -38,8 +38,16 @@ pub spec fn reports(finding: Finding, message: Message, position: Size, key: Key
       finding.severity == :error
     } else {
       finding.severity == :warning
-        or (choice.rule.kind == :select and every pair: Pair { key != :word(pair.feminine) })
+        or (choice.rule.kind == :select and may_fall_back(message, choice.variable, key))
     }
+}
+
+// A feminine never may. Nor may a word that only the English lists, unless it's a masculine.
+pub spec fn may_fall_back(message: Message, variable: Str, key: Key) -> Bool {
+  (every pair: Pair { key != :word(pair.feminine) })
+    and ((any pair: Pair { key == :word(pair.masculine) }) or any choice in message.choices {
+      choice.variable == variable and choice.rule.keys.has(key)
+    })
 }
 
 pub spec fn is_reported(message: Message, findings: [Finding], step: Step) -> Bool {
@@ -169,7 +177,7 @@ fn missing(message: Message, unfolding: Unfolding, position: Size, keys: [Key]) 
 
   choice = message.choices[position]
   has_other = choice.rule.keys.has(other)
-  is_needed = choice.takes_number() or keys.any(is_feminine)
+  is_needed = choice.takes_number() or keys.any(key => needs_wording(message, choice.variable, key))
   Finding {
     severity: if is_needed { :warning } else { :note },
     title: missing_title(message, position, keys),
@@ -183,6 +191,11 @@ fn missing(message: Message, unfolding: Unfolding, position: Size, keys: [Key]) 
     lacks: keys,
     can_add: has_other,
   }
+}
+
+fn needs_wording(message: Message, variable: Str, key: Key) -> Bool {
+  is_listed = message.choices.any(it => it.variable == variable and it.rule.keys.has(key))
+  is_feminine(key) or not (is_listed or is_masculine(key))
 }
 
 fn missing_title(message: Message, position: Size, keys: [Key]) -> Text {

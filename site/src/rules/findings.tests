@@ -1,4 +1,5 @@
 import ./drafts { genders }
+import ./parser { parse }
 import ./plain
 import ./plain_tree { numbers_in }
 import ./review { review }
@@ -158,4 +159,31 @@ test "each choice's numbers below zero are the plain model's, and the first is t
     expect values[fork.variable] == :number(expected[0])
     expect plain.say(draft, values).turns.any(turn => turn.fork == fork.position)
   }
+}
+
+fn beside(arabic: Str, english: Str) -> List<Text> {
+  message = parse(arabic).beside(parse(english, language: :english))
+  findings_for(message, unfolding.unfold(message), []).map(it => "{it.severity.name}: {it.title}")
+}
+
+test "a word that only the English lists is a thing to fix, unless it's a masculine" {
+  expect beside(`{t, select, photo {a} other {b}}`, `{t, select, video {} other {}}`)
+    == ["warning: Missing video in t"]
+  for (masculine, feminine) in genders {
+    english = "\{g, select, {masculine} \{} other \{}}"
+    expect beside("\{g, select, {feminine} \{a} other \{b}}", english)
+      == ["note: Missing {masculine} in g"]
+    expect beside(`{g, select, other {b}}`, english)
+      == ["warning: Missing {masculine} and {feminine} in g"]
+  }
+}
+
+test "a word is only a note if the Arabic lists it elsewhere for the same variable" {
+  english = `{t, select, video {} other {}}{u, select, other {}}`
+  expect beside(
+    `{t, select, video {a} other {b}}{t, select, other {c}}{u, select, other {}}`,
+    english,
+  ) == ["note: Missing video in t"]
+  expect beside(`{u, select, video {a} other {b}}{t, select, other {c}}`, english)
+    == ["warning: Missing video in t"]
 }

@@ -16,3 +16,5 @@ pub fn is_paired(word: Str) -> Bool {
 }
 
 pub fn is_feminine(key: Key) -> Bool { Pair.all.any(pair => key == :word(pair.feminine)) }
+
+pub fn is_masculine(key: Key) -> Bool { Pair.all.any(pair => key == :word(pair.masculine)) }

@@ -29,9 +29,24 @@ pub data Choice {
   parent: BranchId?,
 }
 
-pub data Message { source: Text, parts: List<Part>, choices: List<Choice> }
+pub data Message {
+  source: Text,
+  parts: List<Part>,
+  choices: List<Choice>,
+  // The choices of the English, which gets the same values. They add to the variables and values
+  // that are tried, and are never followed.
+  partners: List<Choice> = [],
+}
+
+pub fn Message.beside(self, english: Message) -> Message {
+  Message { ..self, partners: english.choices }
+}
+
+pub spec fn Message.all_choices(self) -> [Choice] { @choices + @partners }
 
 pub fn Choice.takes_number(self) -> Bool { @rule.kind != :select }
+
+fn Choice.counts(self, variable: Str) -> Bool { @variable == variable and @takes_number() }
 
 pub fn Message.branch(self, id: BranchId) -> read Branch { @choices[id.choice].branches[id.branch] }
 
@@ -41,22 +56,26 @@ pub fn Message.text_of(self, span: Span) -> Str { @source[span.start..span.end] 
 
 // The variables that choices depend on, in the order that they first appear.
 pub fn Message.variables(self) -> List<Text> {
-  claim every choice in @choices { result.has(choice.variable) }
+  claim every choice in @all_choices() { result.has(choice.variable) }
 
   var names = List<Text>()
-  for choice in @choices {
-    if not names.has(choice.variable) { names.push(choice.variable) }
+  for name in @choices.map(it => it.variable) + @partners.map(it => it.variable) {
+    if not names.has(name) { names.push(name) }
   }
 
   names
 }
 
 pub fn Message.is_number(self, variable: Str) -> Bool {
-  @choices.any(choice => choice.variable == variable and choice.takes_number())
+  @choices.any(it => it.counts(variable)) or @partners.any(it => it.counts(variable))
 }
 
 pub fn Message.rules_for(self, variable: Str) -> List<Rule> {
-  @choices.filter(choice => choice.variable == variable).map(choice => choice.rule)
+  rules_in(@choices, variable) + rules_in(@partners, variable)
+}
+
+fn rules_in(choices: [Choice], variable: Str) -> List<Rule> {
+  choices.filter(choice => choice.variable == variable).map(choice => choice.rule)
 }
 
 // The keys that enclose a branch, outermost first, and then its own.

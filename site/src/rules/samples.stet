@@ -86,15 +86,16 @@ pub proof fn samples_stand_for_all(rules: [Rule], count: Int) {
 }
 
 spec fn lists_word(message: Message, variable: Str, word: Str) -> Bool {
-  any choice in message.choices {
+  any choice in message.all_choices() {
     choice.variable == variable and choice.rule.keys.has(:word(word))
   }
 }
 
 // What an app can pass: any whole number for a count, and for a select, a word that the message
-// lists or else `unlisted`. A pair's feminine counts as listed wherever its masculine is.
+// or its English lists, or else `unlisted`. A pair's feminine counts as listed wherever its
+// masculine is.
 pub spec fn is_possible(message: Message, variable: Str, value: Value) -> Bool {
-  is_count = any choice in message.choices {
+  is_count = any choice in message.all_choices() {
     choice.variable == variable and choice.rule.kind != :select
   }
 
@@ -111,7 +112,7 @@ pub spec fn is_possible(message: Message, variable: Str, value: Value) -> Bool {
 // Whether no choice on the variable can tell the value from one of the samples.
 pub spec fn stand_for(message: Message, variable: Str, samples: [Value], value: Value) -> Bool {
   any sample in samples {
-    every choice in message.choices {
+    every choice in message.all_choices() {
       choice.variable != variable or choice.rule.route(sample) == choice.rule.route(value)
     }
   }
@@ -119,8 +120,9 @@ pub spec fn stand_for(message: Message, variable: Str, samples: [Value], value: 
 
 // A number below an offset has to be a sample itself, since a finding may have to name it.
 pub spec fn is_below_offset(message: Message, variable: Str, value: Value) -> Bool {
-  value is :number(count)
-    and any choice in message.choices { choice.variable == variable and count < choice.rule.offset }
+  value is :number(count) and any choice in message.all_choices() {
+    choice.variable == variable and count < choice.rule.offset
+  }
 }
 
 // For a select, these are the words that any select on the variable lists, and one that none does.
@@ -137,7 +139,10 @@ pub fn sample_values(message: Message, variable: Str) -> List<Value> {
   }
 
   rules = message.rules_for(variable)
-  prove every choice in message.choices { choice.variable != variable or rules.has(choice.rule) }
+  prove every choice in message.all_choices() {
+    choice.variable != variable or rules.has(choice.rule)
+  }
+
   if message.is_number(variable) { return sample_numbers(rules) }
   sample_words(rules)
 }

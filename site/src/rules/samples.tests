@@ -32,3 +32,11 @@ test "a range stops at a hole of one number, in any hundred" {
   expect reaches(`{n, plural, =115 {a} many {b} other {c}}`)[1] == "11–99, 111–114, …"
   expect reaches(`{n, plural, =12 {a} many {b} other {c}}`)[1] == "11, 13–99, …"
 }
+
+test "the English adds its variables, words and exact numbers" {
+  english = `{n, plural, =1250 {} other {}}{g, select, robot {} female {} other {}}`
+  message = parse(`{g, select, female {} other {}}`).beside(parse(english, language: :english))
+  expect message.variables() == ["g", "n"]
+  expect sample_values(message, "g") == [:word("female"), :word("robot"), :unlisted]
+  expect sample_values(message, "n").has(:number(1250))
+}

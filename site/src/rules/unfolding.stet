@@ -31,7 +31,7 @@ type Reaches = Map<Text, List<Value>>
 data Share { route: Route, samples: List<Value> }
 
 pub spec fn are_possible(message: Message, values: Values) -> Bool {
-  every choice in message.choices {
+  every choice in message.all_choices() {
     is_possible(message, choice.variable, value_of(values, choice.variable))
   }
 }

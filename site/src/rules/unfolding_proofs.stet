@@ -2,7 +2,7 @@
 part of unfolding
 
 spec fn are_reaches(message: Message, path: [Step], reaches: Reaches) -> Bool {
-  every choice in message.choices {
+  every choice in message.all_choices() {
     reaches.get(choice.variable) is some(samples)
       and is_reach(message, path, choice.variable, samples)
   }
