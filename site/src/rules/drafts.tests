@@ -4,7 +4,14 @@ import random
 pub type Draft = words(Int) | placeholder(Text) | sign | fork(Fork)
 
 // `position` counts the forks in the order that they're written.
-pub data Fork { position: Size, variable: Text, keyword: Text, offset: Int, arms: List<Arm> }
+pub data Fork {
+  position: Size,
+  variable: Text,
+  keyword: Text,
+  offset: Int,
+  arms: List<Arm>,
+  is_english: Bool = false,
+}
 
 pub data Arm { key: Text, wording: List<Draft> }
 
@@ -25,6 +32,23 @@ const names: List<Text> = ["name", "name", "place", "n", "g"]
 // Half of them have one count and one select, so that choices often depend on the same variable.
 // Each offset is at most twice `offset_step`.
 pub fn grow(seed: u32, offset_step: Int = 1) -> List<Draft> {
+  var grower = grower_for(seed, offset_step)
+  grower.wording(3)
+}
+
+// An Arabic message, and an English one that has some keys of its own and never lacks an `other`.
+// They're shallower than a message alone, since the model multiplies their values.
+pub fn grow_pair(seed: u32) -> (List<Draft>, List<Draft>) {
+  var grower = grower_for(seed, 1)
+  arabic = grower.wording(2)
+  grower.is_english = true
+  grower.forks = 0
+  grower.exacts[4] = "={grower.rng.below(412)}"
+  grower.select_keys.push("video")
+  (arabic, grower.wording(2))
+}
+
+fn grower_for(seed: u32, offset_step: Int) -> Grower {
   var rng = random.new(seed)
   has_second_variables = rng.below(2) == 0
   exacts: List<Text> = ["=0", "=2", "=103", "=411", "={rng.below(412)}"]
@@ -33,8 +57,7 @@ pub fn grow(seed: u32, offset_step: Int = 1) -> List<Draft> {
   // The fourth word may belong to another pair, or only look as if it belonged to one.
   strays: List<Text> = ["few", "femal", "mALE", "Male", "FEMININE"]
   select_keys: List<Text> = [feminine, masculine, "other", strays[rng.below(strays.size)]]
-  var grower = Grower { rng, has_second_variables, exacts, select_keys, offset_step }
-  grower.wording(3)
+  Grower { rng, has_second_variables, exacts, select_keys, offset_step }
 }
 
 type Grower {
@@ -44,6 +67,7 @@ type Grower {
   select_keys: List<Text>,
   offset_step: Int,
   forks: Size = 0,
+  is_english: Bool = false,
 }
 
 fn Grower.one_in(edit self, count: Int) -> Bool { @rng.below(count) == 0 }
@@ -74,8 +98,9 @@ fn Grower.fork(edit self, depth: Int) -> Fork {
       arms.push(Arm { key: @one_of(@select_keys), wording: @wording(depth) })
     }
 
+    if @is_english { arms.push(Arm { key: "other", wording: @wording(depth) }) }
     variable = if is_second { "h" } else { "g" }
-    return Fork { position, variable, keyword: "select", offset: 0, arms }
+    return Fork { position, variable, keyword: "select", offset: 0, arms, is_english: @is_english }
   }
 
   // The second count has no offset and only small exact keys, which keeps the tree within its
@@ -87,13 +112,14 @@ fn Grower.fork(edit self, depth: Int) -> Fork {
     arms.push(@counted_arm(key, depth))
   }
 
-  if not @one_in(4) { arms.push(@counted_arm("other", depth)) }
+  if @is_english or not @one_in(4) { arms.push(@counted_arm("other", depth)) }
   Fork {
     position,
     variable: if is_second { "m" } else { "n" },
     keyword: if @one_in(6) { "selectordinal" } else { "plural" },
     offset: if is_second { 0 } else { max(0, @rng.below(6) - 3) * @offset_step },
     arms,
+    is_english: @is_english,
   }
 }
 

@@ -23,10 +23,22 @@ fn form_of(count: Int) -> Str {
   if ending < "03" { "other" } else if ending <= "10" { "few" } else { "many" }
 }
 
+fn english_form_of(keyword: Str, count: Int) -> Str {
+  written = "{count}"
+  if keyword == "plural" {
+    return if written is "1" | "-1" { "one" } else { "other" }
+  }
+
+  if ["11", "12", "13"].any(teen => written.ends_with(teen)) { return "other" }
+  if written.ends_with("1") { return "one" }
+  if written.ends_with("2") { "two" } else if written.ends_with("3") { "few" } else { "other" }
+}
+
 fn key_wanted(fork: Fork, value: Value) -> Text {
   :number(count) = value else return if value is :word(word) { word } else { "other" }
   exact = "={count}"
   if fork.arms.any(arm => arm.key == exact) { return exact }
+  if fork.is_english { return english_form_of(fork.keyword, count - fork.offset) }
   if fork.keyword == "plural" { form_of(count - fork.offset) } else { "other" }
 }
 
@@ -127,6 +139,28 @@ pub fn trials(drafts: [Draft]) -> List<Trial> {
   combinations.map(alike => {
     values = Map.of(alike.keys(), name => (name, alike[name][0]))
     Trial { values, alike, saying: say(drafts, values) }
+  })
+}
+
+// What two messages make of the same values. `row` is the path of the Arabic sentence.
+pub data PairTrial {
+  values: Values,
+  alike: Map<Text, List<Value>>,
+  row: Text,
+  arabic: Saying,
+  english: Saying,
+}
+
+pub fn pair_trials(arabic: List<Draft>, english: List<Draft>) -> List<PairTrial> {
+  trials(arabic + english).map(trial => {
+    saying = say(arabic, trial.values)
+    PairTrial {
+      values: trial.values,
+      alike: trial.alike,
+      row: "/" + saying.turns.map(turn => turn.wanted).join("/"),
+      arabic: saying,
+      english: say(english, trial.values),
+    }
   })
 }
 

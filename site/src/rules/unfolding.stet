@@ -26,7 +26,7 @@ pub data Sentence { reading: Reading, example: Values, varying: List<Text> }
 pub data Unfolding { limbs: List<Limb> = [], sentences: List<Sentence> = [] }
 
 // For each variable, the samples that are still possible.
-type Reaches = Map<Text, List<Value>>
+pub type Reaches = Map<Text, List<Value>>
 
 data Share { route: Route, samples: List<Value> }
 
@@ -191,7 +191,7 @@ fn Unfolding.explore(edit self, message: Message, edit reaches: Reaches, path: [
   }
 }
 
-fn first_of_each(reaches: Reaches) -> Values {
+pub fn first_of_each(reaches: Reaches) -> Values {
   claim every name, samples in reaches {
     result.get(name) is some(value) and samples.first() == value
   }
