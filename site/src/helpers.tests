@@ -21,3 +21,10 @@ pub const nested = `
 
 // It has an offset and no =0, so 0 counts below zero.
 pub const you_and_others = `{n, plural, offset:1 =1 {أنت فقط} one {أنت و# آخر} two {أنت وشخصان} few {أنت و# أشخاص} many {أنت و# شخصًا} other {أنت و# شخص}}`
+
+pub const files = `{n, plural, zero {لا ملفات} one {ملف واحد} two {ملفان} few {# ملفات} many {# ملفًا} other {# ملف}}`
+
+// A select that has this many ways out, one of which is its other.
+pub fn select_with(variable: Str, ways: Size) -> Text {
+  "\{{variable}, select, {List.filled_by(ways - 1, i => "w{i} \{}").join(" ")} other \{}}"
+}

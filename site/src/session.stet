@@ -50,6 +50,7 @@ pub fn go_to(target: Target) {
   match target {
     :dead(id) => @pinned = (editor.source, id)
     :sentence(example) => for name, value in example { pick(name, value) }
+    :english_source(_) => panic("a place in the source has no row")
   }
 }
 

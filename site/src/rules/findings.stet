@@ -1,5 +1,7 @@
 // What a reviewer should know about a message, in plain words and with the worst first.
+import scan
 import ./choosing { Key, counts_below_zero, other }
+import ./comparison { Refusal }
 import ./coverage { DeadBranch }
 import ./genders { Pair, is_feminine, is_masculine }
 import ./message { BranchId, Message }
@@ -355,6 +357,24 @@ fn stray_signs(message: Message, sentences: [Sentence]) -> List<Finding> {
       paths: odd.map(at => sentences[at].path()),
     },
   ]
+}
+
+pub fn refused(english: Str, refusal: Refusal) -> Finding {
+  var spots = List<Spot>()
+  if refusal.span is some(span) {
+    place = scan.position(english, span.start)
+    spots.push(Spot {
+      label: "line {place.line}, column {place.column}",
+      target: :english_source(span.start),
+    })
+  }
+
+  Finding {
+    severity: :error,
+    title: "The English can't be compared",
+    detail: refusal.reason,
+    spots,
+  }
 }
 
 pub fn listed(words: [Text]) -> Text {

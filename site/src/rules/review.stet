@@ -1,5 +1,6 @@
-// All that the page knows about one message.
+// All that the page knows about one message, and its English if it has any.
 import ./choosing { counts_below_zero }
+import ./comparison { Comparison, Refusal, compare }
 import ./coverage { DeadBranch, is_dead, is_entered, lists }
 import ./findings {
   Finding, checks_offset, checks_other, is_flagged, is_reported, names_below_zero,
@@ -10,11 +11,14 @@ import ./parser
 import ./reading { Step, Values, is_whole_path, paths_agree, value_of }
 import ./tokens { Mistake }
 import ./unfolding {
-  Unfolding, are_possible, arrives, fits, has_limbs, is_complete, is_true, is_true_limb, steps_in,
+  TooTangled, Unfolding, are_possible, arrives, fits, has_limbs, is_complete, is_true, is_true_limb, steps_in, unfold,
 }
+
+pub type English = blank | refused(Refusal) | compared(Comparison)
 
 pub type Review {
   pub readonly message: Message,
+  pub readonly english: English,
   pub readonly unfolding: Unfolding,
   pub readonly dead: List<DeadBranch>,
   pub readonly findings: List<Finding>,
@@ -34,17 +38,24 @@ pub type Review {
 
 pub type Outcome = blank | unreadable(Mistake) | too_tangled | reviewed(Review)
 
-pub fn review(source: Str) -> Outcome {
+pub fn review(source: Str, english: Str = "") -> Outcome {
   if source.is_blank() { return :blank }
-  message = parser.parse(source) catch mistake { return :unreadable(mistake) }
-  unfolding = unfolding.unfold(message) catch _ { return :too_tangled }
+  arabic = parser.parse(source) catch mistake { return :unreadable(mistake) }
+  (message, unfolding, beside) = unfold_with(arabic, english) catch _ { return :too_tangled }
   dead = coverage.dead_branches(message, unfolding.steps())
-  :reviewed(Review {
-    message,
-    unfolding,
-    dead,
-    findings: findings.findings_for(message, unfolding, dead),
-  })
+  var found = findings.findings_for(message, unfolding, dead)
+  if beside is :refused(refusal) { found.insert(0, findings.refused(english, refusal)) }
+  :reviewed(Review { message, english: beside, unfolding, dead, findings: found })
+}
+
+// Unfolds the Arabic beside the English, or alone if that's blank or refused.
+fn unfold_with(arabic: Message, english: Str) -> (Message, Unfolding, English) fails TooTangled {
+  if english.is_blank() { return (arabic, unfold(arabic), :blank) }
+  (message, unfolding, comparison) = compare(arabic, english) catch refusal {
+    return (arabic, unfold(arabic), :refused(refusal))
+  }
+
+  (message, unfolding, :compared(comparison))
 }
 
 // Whatever an app passes, the tree has its sentence, and a limb for each step on the way.

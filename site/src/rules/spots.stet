@@ -4,8 +4,9 @@ import ./message { BranchId, Choice, Message }
 import ./reading { Values }
 import ./unfolding { Sentence, path_of }
 
-// Something to look at: the sentence that some values make, or wording that none reach.
-pub type Target = sentence(Values) | dead(BranchId)
+// Something to look at: the sentence that some values make, wording that none reach, or an offset
+// in the English's source.
+pub type Target = sentence(Values) | dead(BranchId) | english_source(Size)
 
 pub data Spot { label: Text, target: Target }
 

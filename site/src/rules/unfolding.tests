@@ -1,3 +1,4 @@
+import ../helpers { select_with }
 import ./drafts
 import ./parser { parse }
 import ./plain
@@ -78,10 +79,6 @@ test "each number that's listed for a limb takes all of its steps" (seed: u32) {
       expect follow(message, values).steps[..limb.steps.size] == limb.steps
     }
   }
-}
-
-fn select_with(variable: Str, ways: Size) -> Text {
-  "\{{variable}, select, {List.filled_by(ways - 1, i => "w{i} \{}").join(" ")} other \{}}"
 }
 
 test "a message that's just at the limits is unfolded" {

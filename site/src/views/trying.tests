@@ -1,6 +1,6 @@
 import random
 import test_tabs { css }
-import ../helpers { nested, open_with, selected_sentence, sentence }
+import ../helpers { files, nested, open_with, selected_sentence, sentence }
 
 with test_tabs
 
@@ -73,8 +73,6 @@ test "the reasons name every fallback on the way, a word's as well as a number's
     "k: The value isn't listed. It falls back to other.",
   ]
 }
-
-const files = `{n, plural, zero {لا ملفات} one {ملف واحد} two {ملفان} few {# ملفات} many {# ملفًا} other {# ملف}}`
 
 test "the number field takes Arabic digits, alone or mixed, and the arrows go on from them" {
   tab = open_with(files)
