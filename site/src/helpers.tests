@@ -28,3 +28,13 @@ pub const files = `{n, plural, zero {لا ملفات} one {ملف واحد} two 
 pub fn select_with(variable: Str, ways: Size) -> Text {
   "\{{variable}, select, {List.filled_by(ways - 1, i => "w{i} \{}").join(" ")} other \{}}"
 }
+
+// This pair's Arabic has lost its count everywhere, and misspelled the folder.
+pub const countless = `{n, plural, zero {لا ملفات} one {ملف واحد} two {ملفان} few {ملفات} many {ملفًا} other {ملف}} في {foldr}`
+pub const files_in_folder = `{n, plural, one {# file} other {# files}} in {folder}`
+
+pub const dozen = `{n, plural, =0 {No files} one {# file} =12 {A dozen files} other {# files}}`
+pub const limit_of_plan = `{n, plural, =1250 {# files, the limit of {plan}} one {# file} other {# files}}`
+
+pub const sent = `{g, select, female {أرسلت} other {أرسل}} {t, select, photo {صورة} other {ملفًا}}`
+pub const sent_in_english = `{g, select, female {She} male {He} other {They}} sent a {t, select, photo {photo} video {video} other {file}}`

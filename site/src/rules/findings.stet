@@ -95,7 +95,12 @@ pub spec fn checks_offset(
   }
 }
 
-pub fn findings_for(message: Message, unfolding: Unfolding, dead: [DeadBranch]) -> List<Finding> {
+pub fn findings_for(
+  message: Message,
+  unfolding: Unfolding,
+  dead: [DeadBranch],
+  uneven: [Uneven],
+) -> List<Finding> {
   claim every step in steps_in(unfolding) {
     if step.choice < message.choices.size and step.route.landing is not :own(_) {
       is_reported(message, result, step)
@@ -132,9 +137,7 @@ pub fn findings_for(message: Message, unfolding: Unfolding, dead: [DeadBranch]) 
   }
 
   findings.append(dead.map(branch => unreachable(message, branch)))
-  for uneven in placeholders.uneven_placeholders(message, sentences) {
-    findings.push(uneven_placeholder(message, sentences, uneven))
-  }
+  for it in uneven { findings.push(uneven_placeholder(message, sentences, it)) }
 
   findings.append(stray_signs(message, sentences))
   findings.sorted_by(finding => Int(finding.severity))
@@ -326,13 +329,39 @@ fn uneven_placeholder(message: Message, sentences: [Sentence], uneven: Uneven) -
       "Each is for just one number, which Arabic often spells out.",
       "",
     )
+    :lost => (
+      :warning,
+      "{name} is lost from {share}",
+      "The English shows it for the same values.",
+      "no {name}",
+    )
+    :differs => (
+      :warning,
+      "{name} differs from the English in {share}",
+      "The Arabic shows a number that the English doesn't. Compare their offsets.",
+      "{name} differs",
+    )
+    :unknown => (
+      :warning,
+      "{name} isn't in the English",
+      "It may be misspelled, and the app may not pass it.",
+      "",
+    )
+    :not_chosen_on => (
+      :warning,
+      "Only the English chooses on {uneven.name}",
+      "The Arabic has the same wording whatever its value.",
+      "",
+    )
+    :left_out =>
+      (:note, "{name} is left out of {share}, as in the English", "Other sentences show it.", "")
   }
 
   Finding {
     severity,
     title,
     detail,
-    spots: spots_for(message, sentences, uneven.odd),
+    spots: spots_for(message, sentences, uneven.odd, examples: uneven.examples),
     tag,
     paths: uneven.odd.map(at => sentences[at].path()),
   }

@@ -163,7 +163,8 @@ test "each choice's numbers below zero are the plain model's, and the first is t
 
 fn beside(arabic: Str, english: Str) -> List<Text> {
   message = parse(arabic).beside(parse(english, language: :english))
-  findings_for(message, unfolding.unfold(message), []).map(it => "{it.severity.name}: {it.title}")
+  findings_for(message, unfolding.unfold(message), [], [])
+    .map(it => "{it.severity.name}: {it.title}")
 }
 
 test "a word that only the English lists is a thing to fix, unless it's a masculine" {

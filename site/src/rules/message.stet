@@ -66,6 +66,16 @@ pub fn Message.variables(self) -> List<Text> {
   names
 }
 
+// Every name that's written in the message, whether or not any values reach it.
+pub fn Message.names(self) -> Set<Text> {
+  var names = Set.of(@choices.map(choice => choice.variable))
+  for part in @parts + @choices.flat_map(choice => choice.branches.flat_map(it => it.parts)) {
+    if part is :placeholder(name, _) { names.add(name) }
+  }
+
+  names
+}
+
 pub fn Message.is_number(self, variable: Str) -> Bool {
   @choices.any(it => it.counts(variable)) or @partners.any(it => it.counts(variable))
 }

@@ -1,5 +1,6 @@
 // Finds the placeholders that some sentences show and others don't.
 import ./message { Message }
+import ./reading { Values }
 import ./unfolding { Sentence }
 
 pub type Oddity =
@@ -9,9 +10,17 @@ pub type Oddity =
   | rare
   // The odd sentences lack a count, but each is for just one number, as in "رسالتان".
   | spelled_out
+  // The rest are found by comparing with the English, in differences.stet.
+  | lost
+  | differs
+  | unknown
+  | not_chosen_on
+  // The odd sentences lack it, and so does all of their English.
+  | left_out
 
-// `odd` holds positions among the sentences.
-pub data Uneven { name: Text, oddity: Oddity, odd: List<Size> }
+// `odd` holds positions among the sentences. Where a sentence's own example may not show the
+// oddity, `examples` has values that do.
+pub data Uneven { name: Text, oddity: Oddity, odd: List<Size>, examples: Map<Size, Values> = Map() }
 
 pub fn uneven_placeholders(message: Message, sentences: [Sentence]) -> List<Uneven> {
   shown = sentences.map(sentence => sentence.reading.placeholders())

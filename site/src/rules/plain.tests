@@ -7,8 +7,13 @@ import ./reading { Values }
 // One choice that's made. `taken` is the key of the arm at `arm`, or else "nothing".
 pub data Turn { fork: Size, variable: Text, wanted: Text, arm: Size?, taken: Text }
 
-// `shown` names the placeholders in `text`.
-pub data Saying { text: Text = "", turns: List<Turn> = [], shown: List<Text> = [] }
+// `shown` names the placeholders in `text`, and `numbers` has what it shows for each count.
+pub data Saying {
+  text: Text = "",
+  turns: List<Turn> = [],
+  shown: List<Text> = [],
+  numbers: List<(Text, Int)> = [],
+}
 
 // `alike` has all the values of each variable that no choice tells from the one in `values`.
 pub data Trial { values: Values, alike: Map<Text, List<Value>>, saying: Saying }
@@ -63,10 +68,12 @@ fn Saying.add(edit self, drafts: [Draft], values: Values, around: Fork?) {
       :placeholder(name) => {
         @text.add(if values.get(name) is some(:number(count)) { "{count};" } else { "\{{name}};" })
         @shown.push(name)
+        if values.get(name) is some(:number(count)) { @numbers.push((name, count)) }
       }
       :sign => if around is some(fork) and values[fork.variable] is :number(count) {
         @text.add("{count - fork.offset};")
         @shown.push(fork.variable)
+        @numbers.push((fork.variable, count - fork.offset))
       } else {
         @text.add("#;")
       }

@@ -152,6 +152,10 @@ pub fn Reading.placeholders(self) -> List<Text> {
   })
 }
 
+pub fn Reading.shows(self, name: Str) -> Bool {
+  @pieces.any(piece => piece is :number(it, _) | :slot(it) and it == name)
+}
+
 pub fn Reading.text(self) -> Text {
   @pieces
     .map(piece => match piece {

@@ -2,12 +2,14 @@
 import ./choosing { counts_below_zero }
 import ./comparison { Comparison, Refusal, compare }
 import ./coverage { DeadBranch, is_dead, is_entered, lists }
+import ./differences { differences }
 import ./findings {
   Finding, checks_offset, checks_other, is_flagged, is_reported, names_below_zero,
 }
 import ./genders { Pair }
 import ./message { BranchId, Message }
 import ./parser
+import ./placeholders { uneven_placeholders }
 import ./reading { Step, Values, is_whole_path, paths_agree, value_of }
 import ./tokens { Mistake }
 import ./unfolding {
@@ -43,7 +45,13 @@ pub fn review(source: Str, english: Str = "") -> Outcome {
   arabic = parser.parse(source) catch mistake { return :unreadable(mistake) }
   (message, unfolding, beside) = unfold_with(arabic, english) catch _ { return :too_tangled }
   dead = coverage.dead_branches(message, unfolding.steps())
-  var found = findings.findings_for(message, unfolding, dead)
+  uneven = if beside is :compared(comparison) {
+    differences(message, unfolding.sentences, comparison)
+  } else {
+    uneven_placeholders(message, unfolding.sentences)
+  }
+
+  var found = findings.findings_for(message, unfolding, dead, uneven)
   if beside is :refused(refusal) { found.insert(0, findings.refused(english, refusal)) }
   :reviewed(Review { message, english: beside, unfolding, dead, findings: found })
 }
