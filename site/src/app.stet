@@ -2,7 +2,7 @@ import site
 import widgets/toasts { ToastList }
 import widgets/tooltips { Tooltips }
 import ./session
-import ./views/editor { Editor }
+import ./views/editor { Editor, EnglishEditor }
 import ./views/notices
 import ./views/report { Report }
 import ./views/sharing { Toolbar }
@@ -25,12 +25,16 @@ view Page() {
     <main class="desk">
       <div class="side">
         <Editor/>
+        <EnglishEditor/>
         if session.outcome is :reviewed(review) { <Report findings={review.findings}/> }
       </div>
       <div class="results">
         match session.outcome {
           :blank => <notices.Blank/>
-          :unreadable(mistake) => <notices.Unreadable source={editor.source} mistake={mistake}/>
+          :unreadable(mistake) => <notices.Unreadable
+            source={editor.pair.arabic}
+            mistake={mistake}
+          />
           :too_tangled => <notices.TooTangled/>
           :reviewed(review) => {
             <Trial review={review}/>

@@ -1,6 +1,7 @@
 // Messages to start from. All but the last have faults that translations really arrive with.
+import ./sources { Sources }
 
-pub data Example { title: Text, lesson: Text, source: Text }
+pub data Example { title: Text, lesson: Text, sources: Sources }
 
 const shared_photos: Str = embed "examples/shared_photos.txt"
 const two_forms: Str = embed "examples/two_forms.txt"
@@ -18,8 +19,8 @@ pub const all: List<Example> = [
   example("Book basket", "All six forms, done right", complete),
 ]
 
-fn example(title: Str, lesson: Str, source: Str) -> Example {
-  Example { title, lesson, source: source.trim() }
+fn example(title: Str, lesson: Str, arabic: Str) -> Example {
+  Example { title, lesson, sources: Sources { arabic: arabic.trim() } }
 }
 
-pub fn is_example(source: Str) -> Bool { all.any(it => it.source == source) }
+pub fn is_example(pair: Sources) -> Bool { all.any(it => it.sources == pair) }

@@ -1,7 +1,7 @@
 import ./rules/review { review }
 
 fn problems_in(title: Str) -> List<Text> {
-  source = all.first_where(it => it.title == title)?.source else ""
+  source = all.first_where(it => it.title == title)?.sources.arabic else ""
   :reviewed(found) = review(source) else panic("every example should be readable")
   found.findings.filter(it => it.severity != :note).map(it => it.title)
 }

@@ -1,9 +1,22 @@
-import test_tabs { BrowserTab, css, open_tab }
+import test_tabs { BrowserTab, css, open_tab, role }
 
 pub fn open_with(source: Str) -> BrowserTab {
   tab = open_tab("/")
   tab.type("Message source", source)
   tab
+}
+
+pub fn open_pair(arabic: Str, english: Str) -> BrowserTab {
+  tab = open_with("")
+  tab.paste("Message source", arabic)
+  tab.paste(english_field, english)
+  tab
+}
+
+pub const english_field = role(:field, "English")
+
+pub fn pair_in(tab: BrowserTab) -> (Text, Text) {
+  (tab.value("Message source"), tab.value(english_field))
 }
 
 pub fn sentence(tab: BrowserTab) -> Text { tab.texts(css(".sentence")).join("|") }
@@ -34,7 +47,9 @@ pub const countless = `{n, plural, zero {لا ملفات} one {ملف واحد} 
 pub const files_in_folder = `{n, plural, one {# file} other {# files}} in {folder}`
 
 pub const dozen = `{n, plural, =0 {No files} one {# file} =12 {A dozen files} other {# files}}`
-pub const limit_of_plan = `{n, plural, =1250 {# files, the limit of {plan}} one {# file} other {# files}}`
+
+pub const limit_of_plan =
+  `{n, plural, =1250 {# files, the limit of {plan}} one {# file} other {# files}}`
 
 pub const sent = `{g, select, female {أرسلت} other {أرسل}} {t, select, photo {صورة} other {ملفًا}}`
 pub const sent_in_english = `{g, select, female {She} male {He} other {They}} sent a {t, select, photo {photo} video {video} other {file}}`

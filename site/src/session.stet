@@ -1,4 +1,4 @@
-// What follows from the message in the editor, and from the values that the reviewer is trying.
+// What follows from the messages in the editors, and from the values that the reviewer is trying.
 import ./rules/choosing { Value }
 import ./rules/spots { Target }
 import ./rules/message { BranchId, Span }
@@ -17,7 +17,7 @@ var pinned: (Text, BranchId)? = none
 // Counts the times that she has asked to be taken to a row of the tree.
 pub var visits = 0
 
-pub live outcome = review(editor.source)
+pub live outcome = review(editor.pair.arabic, english: editor.pair.english)
 
 pub live values = if @outcome is :reviewed(it) {
   trial.values_for(it.message, @picked)
@@ -27,7 +27,8 @@ pub live values = if @outcome is :reviewed(it) {
 
 pub live reading = if @outcome is :reviewed(it) { follow(it.message, @values) } else { Reading {} }
 
-pub live dead_branch: BranchId? = if @pinned is some((source, id)) and source == editor.source {
+pub live dead_branch: BranchId? = if @pinned is some((source, id))
+    and source == editor.pair.arabic {
   id
 } else {
   none
@@ -41,6 +42,11 @@ pub live spans: List<Span> = match @outcome {
   :blank | :too_tangled => []
 }
 
+pub live english_spans: List<Span> = match @outcome {
+  :reviewed(it) if it.english is :refused(refusal) and refusal.span is some(span) => [span]
+  else => []
+}
+
 pub fn pick(variable: Str, value: Value) {
   @picked[variable] = value
   @pinned = none
@@ -48,7 +54,7 @@ pub fn pick(variable: Str, value: Value) {
 
 pub fn go_to(target: Target) {
   match target {
-    :dead(id) => @pinned = (editor.source, id)
+    :dead(id) => @pinned = (editor.pair.arabic, id)
     :sentence(example) => for name, value in example { pick(name, value) }
     :english_source(_) => panic("a place in the source has no row")
   }

@@ -15,7 +15,7 @@ LONG = "\n".join("few أنت وشخصان " * (line % 7) for line in range(300))
 MISPLACED = """(() => {
     const source = document.getElementById('source'), wrong = []
     let offset = 0, tried = 0
-    for (const line of document.querySelectorAll('.source-line')) {
+    for (const line of document.querySelectorAll('.arabic-editor .source-line')) {
         const texts = document.createTreeWalker(line, NodeFilter.SHOW_TEXT)
         for (let text; text = texts.nextNode(); offset += text.length) {
             for (const {index} of text.data.matchAll(/(?<=[a-z])[a-z](?=[a-z])/g)) {

@@ -13,7 +13,8 @@ import ./placeholders { uneven_placeholders }
 import ./reading { Step, Values, is_whole_path, paths_agree, value_of }
 import ./tokens { Mistake }
 import ./unfolding {
-  TooTangled, Unfolding, are_possible, arrives, fits, has_limbs, is_complete, is_true, is_true_limb, steps_in, unfold,
+  TooTangled, Unfolding, are_possible, arrives, fits, has_limbs, is_complete, is_true, is_true_limb,
+  steps_in, unfold,
 }
 
 pub type English = blank | refused(Refusal) | compared(Comparison)

@@ -13,13 +13,20 @@ pub data Spot { label: Text, target: Target }
 // Points at the highest branches below which every sentence is one of the odd ones. A branch that
 // the tree repeats is pointed at once. A sentence is shown by its own example, unless `examples`
 // has other values for it.
-pub fn spots_for(message: Message, sentences: [Sentence], odd: [Size], examples: Map<Size, Values> = Map()) -> List<Spot> {
+pub fn spots_for(
+  message: Message,
+  sentences: [Sentence],
+  odd: [Size],
+  examples: Map<Size, Values> = Map(),
+) -> List<Spot> {
   mixed = paths_to_others(sentences, Set.of(odd))
   var spots = Map<(Size, Key), Spot>()
   for at in odd {
     steps = sentences[at].reading.steps
     example = examples.get(at) else sentences[at].example
-    if steps.is_empty() { return [Spot { label: "the sentence", target: :sentence(example) }] }
+    if steps.is_empty() {
+      return [Spot { label: "the sentence", target: :sentence(example) }]
+    }
 
     var depth: Size = 1
     while depth < steps.size and mixed.has(path_of(steps[..depth])) { depth += 1 }

@@ -1,57 +1,82 @@
-// The message's source, and the field that it's pasted into.
+// The sources of the message and its English, and the fields that they're pasted into.
 import icons { Icon }
 import json { Json }
 import storage
 import extra/undo
 import ../examples
+import ../rules/plurals { Language }
 import ../rules/rewriting
 import ../session
-import ./field { SourceField }
+import ../sources { Sources, from_saved, to_saved }
+import ./field { SourceField, field_id }
 
-// The last message that she wrote in any tab, which a new visit starts with.
-live saved = storage.slot<Text>("message", examples.all[0].source)
+// The last pair that she wrote in any tab, which a new visit starts with.
+live saved =
+  storage.slot("message", examples.all[0].sources, from_text: from_saved, to_text: to_saved)
 
-// This tab's own message, which a reload brings back whatever other tabs have saved.
-live in_tab = storage.slot<Text>("tab_message", "", area: :session)
+// This tab's own pair, which a reload brings back whatever other tabs have saved.
+live in_tab = storage.slot(
+  "tab_message",
+  Sources { arabic: "" },
+  from_text: from_saved,
+  to_text: to_saved,
+  area: :session,
+)
 
-// The messages that links have brought to this tab.
-data Received { messages: List<Text> = [] }
+// What links have brought to this tab. `messages` has those from before there was any English.
+data Received { messages: List<Text> = [], pairs: List<Sources> = [] }
 Received is Json
+
+fn Received.has(self, sources: Sources) -> Bool {
+  @pairs.has(sources) or (sources.english.is_empty() and @messages.has(sources.arabic))
+}
 
 live received = storage.slot("received", Received {}, area: :session)
 
-pub var source: Text = @in_tab.found else @saved.value
+pub var pair: Sources = @in_tab.found else @saved.value
 
 // Looking at an example or a link doesn't replace the message that she'll find on coming back.
 task save {
-  restart on @source
+  restart on @pair
 
-  if @in_tab.found is none { @in_tab.set(@source) }
-  if @source == @in_tab.value or examples.is_example(@source) { return }
-  @in_tab.set(@source)
-  if not @received.value.messages.has(@source) { @saved.set(@source) }
+  if @in_tab.found is none { @in_tab.set(@pair) }
+  if not examples.is_example(@pair) { keep() }
 }
 
-var history = undo.History<Text>.new(max_steps: 100)
+fn keep() {
+  if @pair == @in_tab.value { return }
+  @in_tab.set(@pair)
+  if not @received.value.has(@pair) { @saved.set(@pair) }
+}
 
-// The source as the history last saw it. The typing since then counts as one step.
-var settled: Text = @source
+var history = undo.History<Sources>.new(max_steps: 100)
 
-// The source before its latest change.
-var previous: Text = @source
+// The pair as the history last saw it. The typing since then counts as one step.
+var settled: Sources = @pair
 
-live has_typed = @source != @settled
+// The pair before its latest change.
+var previous: Sources = @pair
 
-// Typing that erases more than a character starts a new step, so that Undo can bring that back.
+live has_typed = @pair != @settled
+
 task watch_typing {
-  restart on @source
+  restart on @pair
 
-  if @has_typed and @previous != @settled and erased(@previous, @source).char_count() > 1 {
+  if @has_typed
+      and @previous != @settled
+      and (starts_step(@settled.arabic, @previous.arabic, @pair.arabic)
+        or starts_step(@settled.english, @previous.english, @pair.english)) {
     @history.record(@settled)
     @settled = @previous
   }
 
-  @previous = @source
+  @previous = @pair
+}
+
+// Typing that erases more than a character starts a new step, so that Undo can bring that back. So
+// does typing in the editor that this step hasn't touched.
+fn starts_step(at_start: Str, before: Str, after: Str) -> Bool {
+  erased(before, after).char_count() > 1 or (before == at_start and after != before)
 }
 
 fn erased(before: Str, after: Str) -> Str {
@@ -60,48 +85,56 @@ fn erased(before: Str, after: Str) -> Str {
   rest[..rest.size - rest.common_suffix(after[start..]).size]
 }
 
-live tidied = if session.outcome is :reviewed(it) { rewriting.tidy(it.message) } else { @source }
+live tidied = if session.outcome is :reviewed(it) {
+  rewriting.tidy(it.message)
+} else {
+  @pair.arabic
+}
 
 fn settle() {
-  if @source != @settled { @history.record(@settled) }
-  @settled = @source
+  if @pair != @settled { @history.record(@settled) }
+  @settled = @pair
 }
 
-// Swaps in another source, as a step that can be undone.
-pub fn rewrite(text: Str) {
+// Swaps in another pair, as a step that can be undone.
+pub fn swap_in(sources: Sources) {
   settle()
-  @source = text
+  @pair = sources
   settle()
 }
 
-// Swaps in someone else's message, which isn't hers until she changes it.
-pub fn receive(text: Str) {
-  @received.change(it => it.messages.push(text))
-  rewrite(text)
+pub fn rewrite(arabic: Str) { swap_in(Sources { ..@pair, arabic }) }
+
+// Swaps in someone else's pair, which isn't hers until she changes it.
+pub fn receive(sources: Sources) {
+  @received.change(it => it.pairs.push(sources))
+  swap_in(sources)
 }
 
 fn step_back() {
   settle()
-  @history.undo(edit @source)
-  @settled = @source
+  @history.undo(edit @pair)
+  @settled = @pair
 }
 
 fn step_forward() {
   settle()
-  @history.redo(edit @source)
-  @settled = @source
+  @history.redo(edit @pair)
+  @settled = @pair
 }
 
-pub fn put_caret_at(offset: Size) {
+pub fn put_caret_at(language: Language, offset: Size) {
+  source = if language == :arabic { @pair.arabic } else { @pair.english }
+
   // Taking the focus is what scrolls to the caret, so that comes second.
-  Window.place_caret("source", @source[..offset])
+  Window.place_caret(field_id(language), source[..offset])
   await next_draw()
-  Window.focus("source")
+  Window.focus(field_id(language))
 }
 
 pub view Editor() {
   <section
-    class="panel editor"
+    class="panel editor arabic-editor"
     class.is-broken={session.outcome is :unreadable(_)}
     aria-labelledby="editor-title"
   >
@@ -128,13 +161,29 @@ pub view Editor() {
       <button
         class="small"
         data-tip="Put each branch on its own line"
-        disabled={@tidied == @source}
+        disabled={@tidied == @pair.arabic}
         on.click={rewrite(@tidied)}
       >
         <Icon name={icons.list_tree}/>
         "Tidy"
       </button>
     </header>
-    <SourceField value={edit @source} spans={session.spans}/>
+    <SourceField language={:arabic} value={edit @pair.arabic} spans={session.spans}/>
+  </section>
+}
+
+pub view EnglishEditor() {
+  <section
+    class="panel editor english-editor"
+    class.is-broken={session.outcome is :reviewed(it) and it.english is :refused(_)}
+    aria-labelledby="english-title"
+    // Clearing the English can leave just an example's text, and that isn't a mere look at one.
+    on.input={keep()}
+  >
+    <header>
+      <h2 id="english-title">"English"</h2>
+      <small class="muted">"optional"</small>
+    </header>
+    <SourceField language={:english} value={edit @pair.english} spans={session.english_spans}/>
   </section>
 }

@@ -1,5 +1,5 @@
 import test_tabs { css, open_tab }
-import ../helpers { open_with, you_and_others }
+import ../helpers { english_field, open_pair, open_with, pair_in, you_and_others }
 
 with test_tabs
 
@@ -69,11 +69,12 @@ test "a long line is wrapped on the screen, and stays one line of the message" {
     tab.resize(width, 800)
     tab.paste("Message source", you_and_others)
     expect not tab.overflows_horizontally(css("html, .field, .source-line, #source"))
-    expect tab.texts(css(".source-line")) == [you_and_others]
-    expect tab.attribute(css(".source-line"), "data-line") == "1"
+    expect tab.texts(css(".arabic-editor .source-line")) == [you_and_others]
+    expect tab.attribute(css(".arabic-editor .source-line"), "data-line") == "1"
     expect tab.value("n") == "103" and tab.texts(css(".marked")) == [`other {أنت و# شخص}`]
 
-    (field, mark) = (tab.bounding_box(css(".field")), tab.bounding_box(css(".marked")))
+    (field, mark) =
+      (tab.bounding_box(css(".arabic-editor .field")), tab.bounding_box(css(".marked")))
     expect field.x < mark.x and mark.x + mark.width < field.x + field.width
     expect field.y + 40.0 < mark.y and mark.y + mark.height < field.y + field.height
 
@@ -88,5 +89,17 @@ test "Tab indents a line, and Enter keeps the indent" {
   tab.resize(1280, 800)
   tab.press_in("Message source", "tab")
   for key in ["a", "enter", "b"] { tab.press(key) }
-  expect tab.value("Message source") == "  a\n  b" and tab.count(css(".source-line")) == 2
+  expect tab.value("Message source") == "  a\n  b"
+    and tab.count(css(".arabic-editor .source-line")) == 2
+}
+
+test "Undo takes back the typing in one editor at a time" {
+  tab = open_pair("كتاب", "a book")
+  tab.type(english_field, "two pens")
+  tab.click("Undo")
+  expect pair_in(tab) == ("كتاب", "a book")
+  tab.click("Undo")
+  expect pair_in(tab) == ("كتاب", "")
+  tab.click("Redo")
+  expect pair_in(tab) == ("كتاب", "a book")
 }

@@ -1,4 +1,4 @@
-.field { max-height: 27rem; overflow: hidden auto; border: 1px solid var(--border); border-radius: 4px }
+.field { max-height: var(--field-max-height, 27rem); overflow: hidden auto; border: 1px solid var(--border); border-radius: 4px }
 
 .field:focus-within { outline: 1px solid var(--primary); outline-offset: -1px }
 
@@ -8,7 +8,7 @@
 .source-lines, .field .layers .typing :global(textarea) {
   box-sizing: border-box;
   min-width: 0;
-  min-height: 12rem;
+  min-height: var(--field-min-height, 12rem);
   padding: 8px 12px 8px var(--gutter);
   font: 13px/20px var(--mono);
   font-variant-ligatures: none;

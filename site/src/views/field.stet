@@ -1,12 +1,18 @@
 // The field that the source is edited in, with its long lines wrapped.
 import extra/code_view { CodeField }
 import ../rules/message { Span }
+import ../rules/plurals { Language }
 import ../rules/source_spans { marked_lines }
+
+pub table field_id(language: Language) -> Literal {
+  :arabic  => "source"
+  :english => "english"
+}
 
 // Stet's code field does the editing, in a textarea whose text is clear. Its own rows are hidden,
 // since it leaves out those that are far off and takes each to be one line high. These rows are all
 // drawn, so they wrap just as the textarea does.
-pub view SourceField(edit value: Text, spans: [Span]) {
+pub view SourceField(language: Language, edit value: Text, spans: [Span]) {
   live lines = marked_lines(@value, spans)
 
   <div class="field" translate="no">
@@ -26,9 +32,15 @@ pub view SourceField(edit value: Text, spans: [Span]) {
       </div>
       <div class="typing">
         <CodeField
-          id="source"
-          aria-label="Message source"
-          placeholder="Paste a message here"
+          id={field_id(language)}
+          aria-label={if language == :arabic { "Message source" } else { "English" }}
+          placeholder={
+            if language == :arabic {
+              "Paste a message here"
+            } else {
+              "Paste its English to compare"
+            }
+          }
           value={edit @value}
         />
       </div>

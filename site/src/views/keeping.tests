@@ -19,7 +19,7 @@ fn open_desk(browser: Str, last_written: Str) -> Desk {
 fn work_at_random(seed: u32) {
   var rng = random.new(seed)
   browser = "browser{seed}"
-  var last_written = copy examples.all[0].source
+  var last_written = copy examples.all[0].sources.arabic
   var desks = [open_desk(browser, last_written), open_desk(browser, last_written)]
   for turn in 0..30 {
     edit desk = desks[rng.below(2)]

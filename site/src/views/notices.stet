@@ -20,7 +20,7 @@ pub view Unreadable(source: Str, mistake: Mistake) {
   <section class="panel notice">
     <h2>"This message can't be read yet"</h2>
     <p class="reason" role="alert">{mistake.reason}</p>
-    <button on.click={await editor.put_caret_at(mistake.span.start)}>
+    <button on.click={await editor.put_caret_at(:arabic, mistake.span.start)}>
       "Go to line {place.line}, column {place.column}"
     </button>
   </section>

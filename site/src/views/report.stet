@@ -3,6 +3,7 @@ import icons { Icon }
 import ../rules/choosing { Key }
 import ../rules/findings { Finding, Severity, listed }
 import ../rules/rewriting
+import ../rules/spots { Target }
 import ../session
 import ./editor
 import ./sharing
@@ -17,6 +18,14 @@ fn tally(findings: [Finding]) -> Text {
 fn fill_in(choice: Size, keys: [Key]) {
   :reviewed(review) = session.outcome else return
   editor.rewrite(rewriting.add_branches(review.message, choice, keys))
+}
+
+fn go_to(target: Target) {
+  if target is :english_source(offset) {
+    await editor.put_caret_at(:english, offset)
+  } else {
+    session.visit(target)
+  }
 }
 
 pub view Report(findings: [Finding]) {
@@ -54,7 +63,7 @@ view FindingItem(finding: Finding) {
       <p>{finding.detail}</p>
       <div class="spots">
         for i, spot in finding.spots[..min(spots_shown, finding.spots.size)] key i {
-          <button class="small spot" on.click={session.visit(spot.target)}>{spot.label}</button>
+          <button class="small spot" on.click={await go_to(spot.target)}>{spot.label}</button>
         }
         if finding.spots.size > spots_shown {
           <span class="muted">"and {finding.spots.size - spots_shown} more"</span>

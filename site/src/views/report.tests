@@ -1,5 +1,7 @@
 import test_tabs { css, open_tab, role }
-import ../helpers { open_with, selected_sentence, sentence, you_and_others }
+import ../helpers {
+  english_field, files, open_pair, open_with, selected_sentence, sentence, you_and_others,
+}
 
 with test_tabs
 
@@ -132,4 +134,33 @@ test "a skeleton, a quoted % and a percent in another branch are drawn" {
     expect sentence(tab).ends_with(" ج")
     tab.close()
   }
+}
+
+test "English that's refused is one thing to fix, which points at its mistake" {
+  set_time_limit(120s)
+  (english, reason, marked) = each(
+    (`{n, plural, one {# file} other {# files}`, `This { is never closed.`, `{`),
+    (
+      `{n, plural, one {# file}}`,
+      "Its plural on “n” has no other, and ICU refuses a message without one.",
+      `{n, plural, one {# file}}`,
+    ),
+    (
+      `{n, select, other {files}}`,
+      "The Arabic counts “n”, but the English selects on it.",
+      `{n, select, other {files}}`,
+    ),
+  )
+
+  tab = open_pair(files, english)
+  expect tab.texts(css("#report-title")) == ["1 thing to fix"]
+  expect tab.texts(css("[data-severity=error] :is(h3, p)"))
+    == ["The English can't be compared", reason]
+  expect tab.texts(css(".is-broken .marked")) == [marked]
+  expect tab.count(css(".line")) == 6 and tab.count(css(".sentences .wording")) == 6
+  tab.click("line 1, column 1")
+  expect tab.is_focused(english_field)
+
+  tab.type(english_field, "")
+  expect tab.texts(css("#report-title")) == ["Nothing to fix"]
 }

@@ -7,16 +7,22 @@ import widgets/menus
 import widgets/toasts
 import ../examples
 import ../rules/findings { Finding }
+import ../sources { from_fragment, pair_prefix, to_fragment }
 import ./editor
-
-const link_prefix = "message="
 
 task open_link {
   restart on router.fragment()
 
   fragment = router.fragment()
-  source = fragment.strip_prefix(link_prefix) else return
-  editor.receive(source)
+  pair = from_fragment(fragment) else {
+    if fragment.starts_with(pair_prefix) {
+      toasts.show("This link can't be read. It may have been cut short.", kind: :error)
+    }
+
+    return
+  }
+
+  editor.receive(pair)
 
   // Otherwise a reload would put the link's message back over the edits made since. The rest of
   // the address has to stay, since the site may be in any folder.
@@ -35,10 +41,7 @@ action put_on_clipboard(text: Text, confirmation: Text) {
 
 fn copy_link() {
   address = window.location.href
-  put_on_clipboard(
-    "{address.cut('#').0}#{link_prefix}{editor.source.percent_encode()}",
-    "Link copied",
-  )
+  put_on_clipboard("{address.cut('#').0}#{to_fragment(editor.pair)}", "Link copied")
 }
 
 fn as_bullet(finding: Finding) -> Text {
@@ -59,12 +62,15 @@ pub view Toolbar() {
         <Icon name={icons.chevron_down}/>
       }
       for example in examples.all key example.title {
-        <menus.MenuItem aria-label={example.title} on.click={editor.rewrite(example.source)}>
+        <menus.MenuItem aria-label={example.title} on.click={editor.swap_in(example.sources)}>
           <span class="example">{example.title}<small class="muted">{example.lesson}</small></span>
         </menus.MenuItem>
       }
     </menus.Menu>
-    <button disabled={editor.source.is_blank()} on.click={copy_link()}>
+    <button
+      disabled={editor.pair.arabic.is_blank() and editor.pair.english.is_blank()}
+      on.click={copy_link()}
+    >
       <Icon name={icons.link}/>
       "Copy link"
     </button>

@@ -1,5 +1,7 @@
 import test_tabs { open_tab }
-import ../helpers { open_with, sentence }
+import ../helpers {
+  countless, english_field, files_in_folder, open_pair, open_with, pair_in, sentence,
+}
 
 with test_tabs
 
@@ -69,4 +71,47 @@ test "a link's message is kept as hers once she changes it, and not for Undo or 
   expect open_tab("/").value("Message source") == "hers"
   tab.type("Message source", "second, corrected")
   expect open_tab("/").value("Message source") == "second, corrected"
+}
+
+test "a pair comes back whole by a reload, a new visit, its link and Undo" {
+  set_time_limit(120s)
+  pair: (Text, Text) = (countless, files_in_folder)
+  tab = open_pair(pair.0, pair.1)
+  tab.reload()
+  expect pair_in(tab) == pair and pair_in(open_tab("/")) == pair
+
+  tab.click("Copy link")
+  link = tab.copied() else ""
+  expect pair_in(open_tab("/#{link.cut('#').1 else ""}", browser: "colleague")) == pair
+  expect pair_in(open_tab("/", browser: "colleague")).1 == ""
+
+  tab.click("Examples")
+  tab.click("Trial period")
+  expect pair_in(tab).1 == ""
+  tab.click("Undo")
+  expect pair_in(tab) == pair
+
+  tab.visit("/#message=%D8%B9")
+  expect pair_in(tab) == ("ع", "")
+}
+
+test "a message that was saved before there was any English opens with none" {
+  tab = open_pair("جديد", "new")
+  tab.store(:local, "message", `"قديم"`)
+  expect pair_in(open_tab("/")) == ("قديم", "")
+}
+
+test "English that's cleared from an example stays cleared" {
+  tab = open_tab("/")
+  tab.paste(english_field, "photos")
+  tab.type(english_field, "")
+  tab.reload()
+  expect pair_in(tab).1 == "" and pair_in(open_tab("/")).1 == ""
+}
+
+test "a pair's link that was cut short says so, and replaces nothing" {
+  tab = open_pair("ع", "e")
+  tab.visit("/#pair=%7B%22arabic%22%3A%22x")
+  expect tab.is_visible("This link can't be read. It may have been cut short.")
+  expect pair_in(tab) == ("ع", "e")
 }
