@@ -53,3 +53,9 @@ pub const limit_of_plan =
 
 pub const sent = `{g, select, female {أرسلت} other {أرسل}} {t, select, photo {صورة} other {ملفًا}}`
 pub const sent_in_english = `{g, select, female {She} male {He} other {They}} sent a {t, select, photo {photo} video {video} other {file}}`
+
+pub const guests = `{n, plural, offset:1 =0 {لا أحد} =1 {{name}} one {{name} وشخص آخر} two {{name} وشخصان آخران} few {{name} و# أشخاص} many {{name} و# شخصًا} other {{name} و# شخص}}`
+pub const guests_in_english = `{n, plural, offset:1 =0 {Nobody} =1 {{name}} one {{name} and # other} other {{name} and # others}}`
+
+pub const place = `{n, selectordinal, other {المركز #}}`
+pub const place_in_english = `{n, selectordinal, one {#st} two {#nd} few {#rd} other {#th}} place`

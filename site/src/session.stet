@@ -27,6 +27,12 @@ pub live values = if @outcome is :reviewed(it) {
 
 pub live reading = if @outcome is :reviewed(it) { follow(it.message, @values) } else { Reading {} }
 
+pub live english_reading: Reading? = if @outcome is :reviewed(it) and it.english_message() is some(english) {
+  follow(english, @values)
+} else {
+  none
+}
+
 pub live dead_branch: BranchId? = if @pinned is some((source, id))
     and source == editor.pair.arabic {
   id
@@ -34,7 +40,7 @@ pub live dead_branch: BranchId? = if @pinned is some((source, id))
   none
 }
 
-// The parts of the source that the editor marks.
+// The parts of each source that its editor marks.
 pub live spans: List<Span> = match @outcome {
   :unreadable(mistake) => [mistake.span]
   :reviewed(it) if @dead_branch is some(id) => [it.message.branch(id).span]
@@ -44,6 +50,7 @@ pub live spans: List<Span> = match @outcome {
 
 pub live english_spans: List<Span> = match @outcome {
   :reviewed(it) if it.english is :refused(refusal) and refusal.span is some(span) => [span]
+  :reviewed(it) if it.english_message() is some(english) and @dead_branch is none => spans_of(english, follow(english, @values))
   else => []
 }
 

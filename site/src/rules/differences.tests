@@ -1,4 +1,7 @@
-import ../helpers { countless, dozen, files, files_in_folder, limit_of_plan, sent, sent_in_english }
+import ../helpers {
+  countless, dozen, files, files_in_folder, guests, guests_in_english, limit_of_plan, sent,
+  sent_in_english,
+}
 import ./comparison { compare }
 import ./drafts
 import ./parser { parse }
@@ -24,9 +27,6 @@ test "what every sentence has lost is only found with the English" {
     `warning: {foldr} isn't in the English [zero; one; two; few; many; other]`,
   ]
 }
-
-const guests = `{n, plural, offset:1 =0 {لا أحد} =1 {{name}} one {{name} وشخص آخر} two {{name} وشخصان آخران} few {{name} و# أشخاص} many {{name} و# شخصًا} other {{name} و# شخص}}`
-const guests_in_english = `{n, plural, offset:1 =0 {Nobody} =1 {{name}} one {{name} and # other} other {{name} and # others}}`
 
 test "a name that the English leaves out too is only a note" {
   expect summary(guests, "").count(it => it.starts_with("warning")) == 1

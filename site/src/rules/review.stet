@@ -39,6 +39,11 @@ pub type Review {
   }
   claim every branch in @dead { is_flagged(@message, @findings, branch) }
 
+pub fn Review.english_message(self) -> read Message? {
+  :compared(comparison) = @english else return none
+  comparison.english
+}
+
 pub type Outcome = blank | unreadable(Mistake) | too_tangled | reviewed(Review)
 
 pub fn review(source: Str, english: Str = "") -> Outcome {

@@ -27,7 +27,11 @@ input:invalid + .refusal { display: block }
   background: var(--paper);
 }
 
-.sentence { flex: 1 1 auto; margin: 0; font-size: 1.75rem; line-height: 1.5; text-align: right }
+.said { flex: 1 1 auto; text-align: right }
+
+.sentence { margin: 0; font-size: 1.75rem; line-height: 1.5 }
+
+.original { margin: 0; color: var(--muted-foreground); font-size: 1.1rem }
 
 .sentence del { color: var(--muted-foreground); text-decoration: var(--struck) }
 

@@ -111,14 +111,19 @@ view WordPicker(variable: Str, offered: [Value]) {
 }
 
 view Verdict(message: Message) {
-  <p class="sentence"><Wording pieces={session.reading.pieces}/></p>
+  <div class="said">
+    <p class="sentence"><Wording pieces={session.reading.pieces}/></p>
+    if session.english_reading is some(english) {
+      <p class="original"><Wording pieces={english.pieces} language={:english}/></p>
+    }
+  </div>
   <ol class="reasons">
     for i, step in session.reading.steps key i { <Reason message={message} step={step}/> }
   </ol>
 }
 
 view DeadVerdict(message: Message, dead: DeadBranch) {
-  <p class="sentence">
+  <p class="said sentence">
     <del><Wording pieces={[:text(message.text_of(message.branch(dead.id).wording))]}/></del>
   </p>
   <ol class="reasons">

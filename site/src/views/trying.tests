@@ -1,6 +1,9 @@
 import random
 import test_tabs { css }
-import ../helpers { files, nested, open_with, selected_sentence, sentence }
+import ../helpers {
+  dozen, files, guests, guests_in_english, nested, open_pair, open_with, place, place_in_english,
+  selected_sentence, sent_in_english, sentence,
+}
 
 with test_tabs
 
@@ -139,4 +142,53 @@ test "the arrows stop at the ends of the range" {
     tab.press(key)
     expect sentence(tab) == count.with_commas() and tab.value("n") == "{count}"
   }
+}
+
+fn both(tab: test_tabs.BrowserTab) -> List<Text> { tab.texts(css(".said > p")) }
+
+test "both messages get the same values, and both editors are marked" {
+  tab = open_pair(files, dozen)
+  tab.type("n", "112")
+  expect both(tab) == ["112 ملفًا", "112 files"]
+  tab.click("12: many")
+  expect tab.texts(css(".marked")) == [`many {# ملفًا}`, `=12 {A dozen files}`]
+  expect tab.count(css(".cell[data-tone=exact]")) == 0
+
+  tab.click("Arabic-Indic digits")
+  tab.click("13: many")
+  expect both(tab) == ["١٣ ملفًا", "13 files"]
+}
+
+test "the English has its own categories, after the offset" {
+  tab = open_pair(guests, guests_in_english)
+  tab.type("n", "2")
+  expect both(tab)[1] == `{name} and 1 other`
+}
+
+test "an English ordinal has its own ending" {
+  tab = open_pair(place, place_in_english)
+  expect both(tab) == ["المركز 103", "103rd place"]
+  tab.type("n", "111")
+  expect both(tab)[1] == "111th place"
+  tab.type("n", "121")
+  expect both(tab)[1] == "121st place"
+}
+
+test "the variables and words of both messages are offered" {
+  tab = open_pair(
+    `{t, select, song {أغنية} other {ملف}}`,
+    sent_in_english + ` {n, plural, other {#}}`,
+  )
+  expect tab.texts(css(".control button"))
+    == ["song", "photo", "video", "anything else", "female", "male", "anything else"]
+  tab.click(css(".control button", text: "video"))
+  tab.click("7: not counted")
+  expect both(tab) == ["ملف", "She sent a video 7"]
+}
+
+test "dead wording has no English" {
+  tab = open_pair(`{n, selectordinal, one {الأول} other {#}}`, place_in_english)
+  expect tab.count(css(".original, .english-editor .marked")) == 2
+  tab.click(css(".spot", text: "one"))
+  expect sentence(tab) == "الأول" and tab.count(css(".original, .english-editor .marked")) == 0
 }

@@ -1,5 +1,7 @@
 .wording { font-family: var(--arabic); overflow-wrap: anywhere }
 
+.english { overflow-wrap: anywhere }
+
 .count { color: var(--primary-text) }
 
 .slot, .fault {

@@ -4,6 +4,7 @@ import unicode
 import ../rules/choosing { Key }
 import ../rules/digits
 import ../rules/outline { Standing, key_text }
+import ../rules/plurals { Language }
 import ../rules/reading { Piece }
 
 live uses_eastern_digits = storage.slot("eastern_digits", false)
@@ -13,12 +14,13 @@ fn is_arabic(pieces: [Piece]) -> Bool {
   pieces.any(piece => piece is :text(text) and text.chars.any(c => unicode.script(c) == :arabic))
 }
 
-pub view Wording(pieces: [Piece]) {
-  live is_rtl = is_arabic(pieces)
+pub view Wording(pieces: [Piece], language: Language = :arabic) {
+  live is_rtl = language == :arabic and is_arabic(pieces)
+  live is_eastern = language == :arabic and @uses_eastern_digits.value
 
   <span
-    class="wording"
-    dir={if @is_rtl { "rtl" } else { "auto" }}
+    class={if language == :arabic { "wording" } else { "english" }}
+    dir={if @is_rtl { "rtl" } else if language == :english { "ltr" } else { "auto" }}
     lang={if @is_rtl { "ar" } else { "en" }}
   >
     if pieces.is_empty() { <i class="muted">"empty"</i> }
@@ -26,7 +28,7 @@ pub view Wording(pieces: [Piece]) {
       match piece {
         :text(text) => "{text}"
         :number(_, shown) => <b class="count">
-          {digits.write(shown, is_eastern: @uses_eastern_digits.value)}
+          {digits.write(shown, is_eastern: @is_eastern)}
         </b>
         :slot(name) => <bdi class="slot">"\{{name}}"</bdi>
         :stray_sign => <b class="fault">"#"</b>
