@@ -1,5 +1,5 @@
 import test_tabs { css, open_tab }
-import ./helpers { open_with }
+import ./helpers { countless, files_in_folder, open_pair, open_with }
 
 with test_tabs
 
@@ -82,4 +82,17 @@ test "a message near the limit is unfolded whole" {
   expect tab.texts(css("#tree-title")) == ["3,888 sentences"]
   tab.click(css(".finding:nth-child(4) .spot", text: "many"))
   expect tab.texts(css("[aria-current=true] .wording")) == ["هي 0 كتاب 0 كتاب 0 كتاب 11 كتاب"]
+}
+
+test "both editors and the first finding are in sight, and a pair fits a phone" {
+  tab = open_pair(countless, files_in_folder)
+  tab.resize(1280, 900)
+  tab.reload()
+  for part in ["h1", ".arabic-editor", ".english-editor", ".finding:first-child"] {
+    box = tab.bounding_box(css(part))
+    expect 0.0 < box.y and box.y + box.height < 900.0
+  }
+
+  tab.resize(390, 800)
+  expect not tab.overflows_horizontally(css("html, .field, [role=tree]"))
 }

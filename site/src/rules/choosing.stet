@@ -32,6 +32,14 @@ pub type Landing = own(Size) | fallback(Size) | nowhere
 
 pub data Route { wanted: Key, landing: Landing }
 
+pub fn Value.label(self) -> Text {
+  match self {
+    :number(count) => count.with_commas()
+    :word(word) => word
+    :unlisted => "anything else"
+  }
+}
+
 pub fn Key.label(self) -> Text {
   match self {
     :exact(number) => "={number}"

@@ -85,7 +85,7 @@ fn numbers_shown(reading: Reading, name: Str, count: Int) -> List<Int> {
 fn unknown_names(message: Message, comparison: Comparison) -> List<Uneven> {
   known = comparison.english.names()
   var found = List<Uneven>()
-  for name in gather(comparison, it => it.arabic.placeholders() + chosen_on(message, it.arabic)) {
+  for name in gather(comparison, it => it.arabic.placeholders() + it.arabic.chosen_on(message)) {
     if known.has(name) { continue }
     found.push(search(comparison, name, :unknown, (_, it) => {
       it.arabic.shows(name) or chooses_on(message, it.arabic, name)
@@ -97,9 +97,9 @@ fn unknown_names(message: Message, comparison: Comparison) -> List<Uneven> {
 
 fn unmade_choices(message: Message, comparison: Comparison) -> List<Uneven> {
   english = comparison.english
-  made = gather(comparison, it => chosen_on(message, it.arabic))
+  made = gather(comparison, it => it.arabic.chosen_on(message))
   var found = List<Uneven>()
-  for name in gather(comparison, it => chosen_on(english, it.english)) {
+  for name in gather(comparison, it => it.english.chosen_on(english)) {
     if made.has(name) { continue }
     found.push(
       search(comparison, name, :not_chosen_on, (_, it) => chooses_on(english, it.english, name))
@@ -107,10 +107,6 @@ fn unmade_choices(message: Message, comparison: Comparison) -> List<Uneven> {
   }
 
   found
-}
-
-fn chosen_on(message: Message, reading: Reading) -> List<Text> {
-  reading.steps.map(step => message.choices[step.choice].variable)
 }
 
 fn chooses_on(message: Message, reading: Reading, name: Str) -> Bool {

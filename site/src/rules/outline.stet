@@ -2,12 +2,16 @@
 import ./choosing { Key, Route }
 import ./spots { Target }
 import ./message { BranchId, Message }
-import ./reading { Piece, Reading, Step }
+import ./pairing { Pairing }
+import ./reading { Piece, Reading, Step, Values }
 import ./review { Review }
 import ./samples { Listing, horizon_of }
 import ./unfolding { Limb, Sentence, fits, is_true_limb, path_of }
 
 pub type Standing = direct | falls_back | stranded | dead
+
+// An English sentence under an Arabic one. Its `label` names its values, unless it's the only one.
+pub data Original { reading: Reading, example: Values, label: Text }
 
 pub data Row {
   id: Text,
@@ -19,6 +23,7 @@ pub data Row {
   reach: Text = "",
   // A row has wording unless it divides further.
   wording: List<Piece>? = none,
+  originals: List<Original> = [],
   tags: List<Text> = [],
   target: Target? = none,
   is_last: Bool = false,
@@ -89,7 +94,10 @@ pub fn outline_of(review: Review) -> Outline {
 fn Outline.fill_in(edit self, review: Review) {
   claim @extends(old self)
 
-  for sentence in review.unfolding.sentences { @add_sentence(sentence) }
+  for at, sentence in review.unfolding.sentences {
+    @add_sentence(sentence, originals_of(review, at))
+  }
+
   for finding in review.findings {
     if finding.tag.is_empty() { continue }
     for path in finding.paths { @rows[@row_ids[path]].tags.push(finding.tag) }
@@ -182,11 +190,32 @@ fn numbers_of(message: Message, limb: Limb) -> Listing {
   horizon_of(message.rules_for(variable)).list(numbers)
 }
 
-fn Outline.add_sentence(edit self, sentence: Sentence) {
+fn originals_of(review: Review, sentence: Size) -> List<Original> {
+  :compared(comparison) = review.english else return []
+  pairings = comparison.pairings[sentence]
+  pairings.map(pairing => Original {
+    reading: pairing.english,
+    example: pairing.example,
+    label: if pairings.size == 1 { "" } else { values_text(comparison.english, pairing) },
+  })
+}
+
+// The values that the English sentence depends on, as in "g = male, n = 12".
+fn values_text(english: Message, pairing: Pairing) -> Text {
+  var named = List<Text>()
+  for name in Set.of(pairing.english.chosen_on(english)) {
+    named.push("{name} = {pairing.example[name].label()}")
+  }
+
+  named.join(", ")
+}
+
+fn Outline.add_sentence(edit self, sentence: Sentence, take originals: List<Original>) {
   // A message that has no choices has no limbs either, and its one sentence is the root.
   id = @row_ids.get_or_insert(sentence.path(), root)
   edit row = @rows.get_or_insert(id, Row { id, parent: none })
   row.wording = sentence.reading.pieces
+  row.originals = originals
   row.target = :sentence(sentence.example)
 }
 

@@ -144,6 +144,13 @@ pub fn Step.branch(self) -> BranchId? {
   BranchId { choice: @choice, branch: try @route.branch() }
 }
 
+pub fn Reading.branches(self) -> List<BranchId> { @steps.filter_map(step => step.branch()) }
+
+// The variable of each step.
+pub fn Reading.chosen_on(self, message: Message) -> List<Text> {
+  @steps.map(step => message.choices[step.choice].variable)
+}
+
 // The placeholders that the sentence shows. A # counts as its plural's variable.
 pub fn Reading.placeholders(self) -> List<Text> {
   @pieces.filter_map(piece => match piece {

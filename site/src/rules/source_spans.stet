@@ -8,7 +8,7 @@ data LineSpan { line: Size, start: Size, end: Size }
 // The branches that a sentence is made of. One that holds further choices is shown by its key
 // alone, or it would cover the branches that weren't taken.
 pub fn spans_of(message: Message, reading: Reading) -> List<Span> {
-  reading.steps.filter_map(step => step.branch()).map(id => span_of(message, id))
+  reading.branches().map(id => span_of(message, id))
 }
 
 fn span_of(message: Message, id: BranchId) -> Span {

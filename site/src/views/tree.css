@@ -72,6 +72,35 @@
 
 .line[data-standing="dead"] .reach { color: var(--destructive) }
 
+/* The English, under its Arabic sentence. */
+
+.line:has(.originals) { padding-block-start: 0.3rem }
+
+.originals { display: grid; flex: 1 1 100%; justify-items: end; min-width: 0; padding-block-end: 0.3rem }
+
+.originals .plain {
+  display: flex;
+  flex-wrap: wrap;
+  align-items: baseline;
+  justify-content: end;
+  gap: 0 0.6rem;
+  width: auto;
+  min-height: 1.5rem;
+  color: var(--muted-foreground);
+  font-size: 0.875rem;
+  text-align: right;
+  white-space: normal;
+  cursor: pointer;
+}
+
+.originals .plain:is(:hover, [aria-pressed="true"]) { color: var(--foreground) }
+
+.values { color: var(--muted-foreground); font: 0.72rem var(--mono); overflow-wrap: anywhere }
+
+.values::after { content: ":" / "" }
+
+.fold { font-size: 0.78rem }
+
 @container (width < 34rem) {
   .line { padding-block: 0.3rem }
   .sentences :global([role="tree"]) { --indent: 1.1rem }

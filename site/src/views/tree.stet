@@ -2,11 +2,13 @@
 import extra/tree_view
 import extra/viewers/trees
 import ../rules/message { BranchId }
-import ../rules/outline { Outline, Row, outline_of }
+import ../rules/outline { Original, Outline, Row, outline_of }
 import ../rules/reading { Reading }
 import ../rules/review { Review }
 import ../session
 import ./wording { Chip, DigitsSwitch, Wording }
+
+const originals_shown = 3
 
 fn item_for(row: Row) -> trees.Item {
   trees.Item { id: row.id, label: row.key?.label() else "sentence", starts_open: true }
@@ -60,7 +62,7 @@ pub view SentenceTree(review: Review) {
         >
           if @outline.rows.get(it.id) is some(row) {
             <Rails rails={@outline.rails(row)} is_leaf={row.wording is not none}/>
-            <Line row={row}/>
+            <Line row={row} is_selected={@selected == it.id}/>
           }
         </tree_view.TreeRow>
       }
@@ -74,7 +76,7 @@ view Rails(rails: [Bool], is_leaf: Bool) {
   </span>
 }
 
-view Line(row: Row) {
+view Line(row: Row, is_selected: Bool) {
   <span class="line" data-standing={row.standing.name}>
     if row.key is some(key) {
       <span class="turn">
@@ -87,5 +89,56 @@ view Line(row: Row) {
       for i, tag in row.tags key i { <span class="tag">{tag}</span> }
     </span>
     if row.wording is some(pieces) { <Wording pieces={pieces}/> }
+    if not row.originals.is_empty() {
+      <Originals key={row.id} originals={row.originals} is_selected={is_selected}/>
+    }
+  </span>
+}
+
+view Originals(originals: [Original], is_selected: Bool) {
+  var is_open = false
+
+  // Folding just one away would save no room.
+  live can_fold = originals.size > originals_shown + 1
+  live shown = if @can_fold and not @is_open { originals_shown } else { originals.size }
+
+  // The one that's being tried stays in sight, since a finding may have led to it.
+  live tried: Size? = if is_selected and session.english_reading is some(english) {
+    branches = english.branches()
+    originals.find_where(it => it.reading.branches() == branches)
+  } else {
+    none
+  }
+
+  live folded = originals.size - @shown - if @tried is some(at) and at >= @shown { 1 } else { 0 }
+
+  // Each click stops here, or the row would then try its own example.
+  <span class="originals">
+    for at, original in originals key at {
+      if at >= @shown and @tried != at { continue }
+      <button
+        class="plain"
+        aria-pressed={@tried == at}
+        on.click={
+          event.stop_propagation()
+          session.go_to(:sentence(original.example))
+        }
+      >
+        if not original.label.is_empty() { <small class="values">{original.label}</small> }
+        <Wording pieces={original.reading.pieces} language={:english}/>
+      </button>
+    }
+    if @can_fold {
+      <button
+        class="link fold"
+        aria-expanded={@is_open}
+        on.click={
+          event.stop_propagation()
+          @is_open = not @is_open
+        }
+      >
+        if @is_open { "Show fewer" } else { "and {@folded.with_commas()} more" }
+      </button>
+    }
   </span>
 }

@@ -1,5 +1,8 @@
 import test_tabs { BrowserTab, css }
-import ../helpers { open_with }
+import ../helpers {
+  countless, dozen, files, files_in_folder, limit_of_plan, open_pair, open_with, pair_in, place,
+  place_in_english, sent, sent_in_english,
+}
 import ../rules/drafts
 import ../rules/plain
 import ../rules/plain_tree
@@ -60,4 +63,79 @@ test "a row's key is marked for stripes just if it falls back" {
   tab = open_with(`{n, plural, =0 {a} zero {b} one {c} two {d} many {e} other {f}}`)
   expect tab.texts(css(".line .key[data-standing=falls_back]")) == ["few → other"]
   expect tab.texts(css(".line .key[data-standing=dead]")) == ["zero"]
+}
+
+fn tried(tab: BrowserTab) -> List<Text> {
+  tab.texts(css("[aria-current=true] :is(.key, .wording, [aria-pressed=true] > *)"))
+}
+
+test "each row has its English, labeled if there are several, and a click tries one" {
+  tab = open_pair(files, dozen)
+  expect tab.texts(css("#report-title, .finding h3"))
+    == ["Nothing to fix", `{n} isn't shown in 3 of 6 sentences`]
+  expect tab.texts(css(".line :is(.key, .values, .english)")) == [
+    "zero", "No files",
+    "one", "1 file",
+    "two", "2 files",
+    "few", "3 files",
+    "many", "n = 11", "11 files", "n = 12", "A dozen files",
+    "other", "100 files",
+  ]
+
+  tab.click(css(".line .english", text: "A dozen files"))
+  expect tab.value("n") == "12" and tried(tab) == ["many", "11 ملفًا", "n = 12", "A dozen files"]
+  tab.press_in("3 files", "enter")
+  expect tab.value("n") == "3"
+  tab.press_in("100 files", "space")
+  expect tab.value("n") == "100"
+}
+
+test "a row is tagged with each placeholder that it has lost" {
+  tab = open_pair(countless, files_in_folder)
+  expect tab.texts(css("#report-title")) == ["3 things to fix"]
+  expect tab.texts(css(".line:has([data-tone=few]) .tag")) == [`no {n}`, `no {folder}`]
+  expect tab.texts(css(".line:has([data-tone=two]) .tag")) == [`no {folder}`]
+  tab.click("Copy findings")
+  expect (tab.copied() else "").lines().map(line => "{line.cut('.').0}") == [
+    `- {n} is lost from 3 of 6 sentences`,
+    `- {folder} is lost from 6 of 6 sentences`,
+    `- {foldr} isn't in the English`,
+  ]
+}
+
+test "a loss leads to the values that show it, and not to its row's example" {
+  tab = open_pair(files, limit_of_plan)
+  tab.click(css(".spot", text: "many"))
+  expect tab.value("n") == "1250"
+  expect tried(tab) == ["many", "11 ملفًا", "n = 1,250", `1,250 files, the limit of {plan}`]
+}
+
+test "a word that only the English lists has a row, and Add changes only the Arabic" {
+  tab = open_pair(sent, sent_in_english)
+  expect tab.texts(css("#report-title, #tree-title")) == ["1 thing to fix", "9 sentences"]
+  expect tab.texts(css("[aria-level='1'] .key")) == ["female", "male → other", "other"]
+  tab.click("He sent a video")
+  expect tried(tab) == ["video → other", "أرسل ملفًا", "He sent a video"]
+
+  tab.click("Add video")
+  expect pair_in(tab)
+    == (sent.replace(`other {ملفًا}`, `video {ملفًا} other {ملفًا}`), sent_in_english)
+}
+
+test "after three, a row's English folds away, except for the one that's being tried" {
+  tab = open_pair("أرسل ملفًا", sent_in_english)
+  expect tab.texts(css(".line .english"))
+    == ["She sent a photo", "She sent a video", "She sent a file"]
+  tab.click("and 6 more")
+  expect tab.count(css(".line .english")) == 9
+  tab.click(css(".line .english", text: "They sent a video"))
+  tab.click("Show fewer")
+  expect tried(tab) == ["أرسل ملفًا", "g = anything else, t = video", "They sent a video"]
+  expect tab.count(css(".line .english")) == 4 and tab.is_visible("and 5 more")
+}
+
+test "an Arabic ordinal's one row has each English ending" {
+  tab = open_pair(place, place_in_english)
+  expect tab.count(css(".finding")) == 0 and tab.count(css(".line")) == 1
+  expect tab.texts(css(".line .english")) == ["0th place", "1st place", "2nd place", "3rd place"]
 }

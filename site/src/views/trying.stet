@@ -103,7 +103,7 @@ view WordPicker(variable: Str, offered: [Value]) {
           aria-pressed={value_of(session.values, variable) == choice}
           on.click={session.pick(variable, choice)}
         >
-          if choice is :word(word) { "{word}" } else { "anything else" }
+          {choice.label()}
         </button>
       }
     </div>
