@@ -96,3 +96,23 @@ test "both editors and the first finding are in sight, and a pair fits a phone" 
   tab.resize(390, 800)
   expect not tab.overflows_horizontally(css("html, .field, [role=tree]"))
 }
+
+test "tags are drawn whole and in reading order, beside a Latin word too" {
+  set_time_limit(120s)
+  name = each(`{name}`, "Google")
+  tab = open_with("")
+  tab.resize(1280, 900)
+  tab.paste("Message source", "\{n, plural, other \{أضافت <b>{name}</b> # صورة}}")
+  tab.type("n", "100")
+  expect tab.texts(css(".sentence")) == ["أضافت <b>{name}</b> 100 صورة"]
+  expect tab.texts(css(".sentence .markup > [dir=ltr]")) == ["<b>", "</b>"]
+
+  whole = tab.bounding_box(css(".sentence"))
+  opening = tab.bounding_box(css(".sentence .markup > bdi", text: "<b>"))
+  closing = tab.bounding_box(css(".sentence .markup > bdi", text: "</b>"))
+  count = tab.bounding_box(css(".sentence .count"))
+
+  // From the right, there's room for the verb before the first tag, and for the name after it.
+  expect opening.x + opening.width + 40.0 < whole.x + whole.width
+  expect closing.x + closing.width + 40.0 < opening.x and count.x + count.width < closing.x
+}

@@ -16,6 +16,18 @@
 
 .fault { background: var(--destructive-soft); color: var(--destructive) }
 
+.markup > bdi {
+  display: inline-block;
+  max-width: 100%;
+  color: var(--muted-foreground);
+  font: 0.72em var(--mono);
+}
+
+.markup .slot { font-size: 1em }
+
+/* An Arabic letter mark on each side keeps a tag in its place between Latin words or digits too. */
+[dir="rtl"] > .markup::before, [dir="rtl"] > .markup::after { content: "\61c" }
+
 .key {
   padding: 0.1rem 0.5rem;
   border: 1px solid transparent;

@@ -3,6 +3,7 @@ import storage
 import unicode
 import ../rules/choosing { Key }
 import ../rules/digits
+import ../rules/markup
 import ../rules/outline { Standing, key_text }
 import ../rules/plurals { Language }
 import ../rules/reading { Piece }
@@ -24,18 +25,28 @@ pub view Wording(pieces: [Piece], language: Language = :arabic) {
     lang={if @is_rtl { "ar" } else { "en" }}
   >
     if pieces.is_empty() { <i class="muted">"empty"</i> }
-    for i, piece in pieces key i {
-      match piece {
-        :text(text) => "{text}"
-        :number(_, shown) => <b class="count">
-          {digits.write(shown, is_eastern: @is_eastern)}
-        </b>
-        :slot(name) => <bdi class="slot">"\{{name}}"</bdi>
-        :stray_sign => <b class="fault">"#"</b>
-        :gap => <bdi class="fault">"no wording"</bdi>
+    for i, run in markup.runs_of(pieces) key i {
+      if run.is_tag {
+        <span class="markup"><bdi dir="ltr"><Pieces pieces={run.pieces} is_eastern={@is_eastern}/></bdi></span>
+      } else {
+        <Pieces pieces={run.pieces} is_eastern={@is_eastern}/>
       }
     }
   </span>
+}
+
+view Pieces(pieces: [Piece], is_eastern: Bool) {
+  for i, piece in pieces key i {
+    match piece {
+      :text(text) => "{text}"
+      :number(_, shown) => <b class="count">
+        {digits.write(shown, is_eastern: is_eastern)}
+      </b>
+      :slot(name) => <bdi class="slot">"\{{name}}"</bdi>
+      :stray_sign => <b class="fault">"#"</b>
+      :gap => <bdi class="fault">"no wording"</bdi>
+    }
+  }
 }
 
 pub view DigitsSwitch() {
