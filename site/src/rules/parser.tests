@@ -232,3 +232,8 @@ test "a style is refused just where it would multiply the count that picks a bra
 
   for place in harmless_places { expect refusal(place.replace("@", placeholder)) == ("", "") }
 }
+
+test "a name or a word may have underscores" {
+  expect parse(`{user_name}`).parts == [:placeholder("user_name", true)]
+  expect keys_of(`{_type, select, voice_note {} other {}}`) == [:word("voice_note"), other]
+}

@@ -52,7 +52,7 @@ pub fn read_symbol(edit input: Scanner, symbol: Str, wanted: Str) {
 
 pub fn read_name(edit input: Scanner, wanted: Str) -> Text {
   skip_spaces(edit input)
-  name = input.eat_chars_while(unicode.is_word_char)
+  name = input.eat_chars_while(c => unicode.is_word_char(c) or c == '_')
   if name.is_empty() { fail unexpected(input, wanted) }
   name
 }
