@@ -27,7 +27,8 @@ pub live values = if @outcome is :reviewed(it) {
 
 pub live reading = if @outcome is :reviewed(it) { follow(it.message, @values) } else { Reading {} }
 
-pub live english_reading: Reading? = if @outcome is :reviewed(it) and it.english_message() is some(english) {
+pub live english_reading: Reading? = if @outcome is :reviewed(it)
+    and it.english_message() is some(english) {
   follow(english, @values)
 } else {
   none
@@ -50,7 +51,8 @@ pub live spans: List<Span> = match @outcome {
 
 pub live english_spans: List<Span> = match @outcome {
   :reviewed(it) if it.english is :refused(refusal) and refusal.span is some(span) => [span]
-  :reviewed(it) if it.english_message() is some(english) and @dead_branch is none => spans_of(english, follow(english, @values))
+  :reviewed(it) if it.english_message() is some(english) and @dead_branch is none =>
+    spans_of(english, follow(english, @values))
   else => []
 }
 

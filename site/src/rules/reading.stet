@@ -118,6 +118,48 @@ pub proof fn starts_are_paths(message: Message, steps: [Step], size: Int) {
   if size < steps.size { starts_are_paths(message, steps[..steps.size - 1], size) }
 }
 
+// Whether these values enter the branch of each step, by the same route or by another.
+pub spec fn takes_branches(message: Message, values: Values, steps: [Step]) -> Bool {
+  every step in steps {
+    message.choices.get(step.choice) is some(choice)
+      and choice.rule.route(value_of(values, choice.variable)).branch() == step.route.branch()
+  }
+}
+
+// Whether two paths enter the same branches in the same order, and so have the same wording.
+pub spec fn have_same_branches(a: [Step], b: [Step]) -> Bool {
+  a.size == b.size and every at in 0..a.size {
+    a[at].choice == b[at].choice and a[at].route.branch() == b[at].route.branch()
+  }
+}
+
+// Values that take the branches of a path begin their own path with them.
+pub proof fn branches_agree(message: Message, values: Values, start: [Step], whole: [Step]) {
+  require is_path(message, start) and takes_branches(message, values, start)
+  require is_whole_path(message, values, whole)
+  claim start.size <= whole.size and have_same_branches(start, whole[..start.size])
+  claim waiting(message, whole[..start.size]) == waiting(message, start)
+  claim if waiting(message, start).is_empty() { have_same_branches(start, whole) }
+
+  if start.size > 0 {
+    branches_agree(message, values, start[..start.size - 1], whole)
+    starts_are_paths(message, whole, start.size)
+  }
+
+  if start.size < whole.size { starts_are_paths(message, whole, start.size + 1) }
+}
+
+// A message has the same paths, whatever English is beside it.
+pub proof fn partners_change_no_path(alone: Message, beside: Message, steps: [Step]) {
+  require alone.parts == beside.parts and alone.choices == beside.choices
+  claim waiting(alone, steps) == waiting(beside, steps)
+  claim is_path(alone, steps) == is_path(beside, steps)
+
+  if steps.size > 0 {
+    partners_change_no_path(alone, beside, steps[..steps.size - 1])
+  }
+}
+
 fn piece_for(message: Message, part: Part, values: Values) -> Piece {
   match part {
     :text(text) => :text(text)

@@ -1,6 +1,6 @@
 // All that the page knows about one message, and its English if it has any.
 import ./choosing { counts_below_zero }
-import ./comparison { Comparison, Refusal, compare }
+import ./comparison { Comparison, Refusal, compare, is_comparison }
 import ./coverage { DeadBranch, is_dead, is_entered, lists }
 import ./differences { differences }
 import ./findings {
@@ -10,7 +10,10 @@ import ./genders { Pair }
 import ./message { BranchId, Message }
 import ./parser
 import ./placeholders { uneven_placeholders }
-import ./reading { Step, Values, is_whole_path, paths_agree, value_of }
+import ./reading {
+  Step, Values, branches_agree, follow, have_same_branches, is_whole_path, partners_change_no_path,
+  paths_agree, takes_branches, value_of,
+}
 import ./tokens { Mistake }
 import ./unfolding {
   TooTangled, Unfolding, are_possible, arrives, fits, has_limbs, is_complete, is_true, is_true_limb,
@@ -27,6 +30,7 @@ pub type Review {
   pub readonly findings: List<Finding>,
 }
   claim is_true(@message, @unfolding) and is_complete(@message, @unfolding)
+  claim if @english is :compared(it) { is_comparison(@message, @unfolding.sentences, it) }
   claim every id: BranchId {
     lists(@dead, id) == is_dead(@message, steps_in(@unfolding), id)
   }
@@ -64,6 +68,12 @@ pub fn review(source: Str, english: Str = "") -> Outcome {
 
 // Unfolds the Arabic beside the English, or alone if that's blank or refused.
 fn unfold_with(arabic: Message, english: Str) -> (Message, Unfolding, English) fails TooTangled {
+  claim if succeeds {
+    result.0.parts == arabic.parts and result.0.choices == arabic.choices
+  }
+
+  claim if succeeds and result.2 is not :compared(_) { result.0 == arabic }
+
   if english.is_blank() { return (arabic, unfold(arabic), :blank) }
   (message, unfolding, comparison) = compare(arabic, english) catch refusal {
     return (arabic, unfold(arabic), :refused(refusal))
@@ -194,4 +204,56 @@ pub proof fn other_wording_has_an_example(found: Review, id: BranchId) {
   claim any limb in found.unfolding.limbs {
     is_true_limb(found.message, limb) and is_entered(limb.steps, id)
   }
+}
+
+// The harm to rule out is a reviewer who never sees some English that her Arabic has to say.
+// Whatever an app passes, its English wording is under the Arabic sentence that it reaches.
+pub proof fn no_english_is_left_out(
+  found: Review,
+  comparison: Comparison,
+  values: Values,
+  arabic: [Step],
+  english: [Step],
+) {
+  require identical(found.english, English.compared(comparison))
+    and are_possible(found.message, values)
+  require is_whole_path(found.message, values, arabic)
+  require is_whole_path(comparison.english, values, english)
+  claim any at in 0..found.unfolding.sentences.size {
+    found.unfolding.sentences[at].reading.steps == arabic
+      and any it in comparison.pairings[at] { have_same_branches(it.english.steps, english) }
+  }
+
+  no_step_is_left_out(found, values, arabic)
+  prove every at in 0..comparison.pairings.size {
+    every it in comparison.pairings[at] {
+      if takes_branches(comparison.english, values, it.english.steps) {
+        have_same_branches(it.english.steps, english)
+      }
+    }
+  } by {
+    branches_agree(comparison.english, values, it.english.steps, english)
+  }
+}
+
+// The opposite harm is Arabic that's judged by English which none of its readers would get.
+pub proof fn no_english_is_made_up(found: Review, comparison: Comparison, at: Size) {
+  require identical(found.english, English.compared(comparison)) and at < comparison.pairings.size
+  claim every it in comparison.pairings[at] {
+    are_possible(found.message, it.example)
+      and it.english == follow(comparison.english, it.example)
+      and is_whole_path(found.message, it.example, found.unfolding.sentences[at].reading.steps)
+  }
+}
+
+// Any values at all take the same Arabic steps, with the English beside it or without.
+pub proof fn english_changes_no_wording(
+  arabic: Message,
+  english: Message,
+  values: Values,
+  steps: [Step],
+) {
+  claim is_whole_path(arabic.beside(english), values, steps) == is_whole_path(arabic, values, steps)
+
+  partners_change_no_path(arabic, arabic.beside(english), steps)
 }

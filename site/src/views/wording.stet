@@ -27,7 +27,9 @@ pub view Wording(pieces: [Piece], language: Language = :arabic) {
     if pieces.is_empty() { <i class="muted">"empty"</i> }
     for i, run in markup.runs_of(pieces) key i {
       if run.is_tag {
-        <span class="markup"><bdi dir="ltr"><Pieces pieces={run.pieces} is_eastern={@is_eastern}/></bdi></span>
+        <span class="markup">
+          <bdi dir="ltr"><Pieces pieces={run.pieces} is_eastern={@is_eastern}/></bdi>
+        </span>
       } else {
         <Pieces pieces={run.pieces} is_eastern={@is_eastern}/>
       }
@@ -39,9 +41,7 @@ view Pieces(pieces: [Piece], is_eastern: Bool) {
   for i, piece in pieces key i {
     match piece {
       :text(text) => "{text}"
-      :number(_, shown) => <b class="count">
-        {digits.write(shown, is_eastern: is_eastern)}
-      </b>
+      :number(_, shown) => <b class="count">{digits.write(shown, is_eastern: is_eastern)}</b>
       :slot(name) => <bdi class="slot">"\{{name}}"</bdi>
       :stray_sign => <b class="fault">"#"</b>
       :gap => <bdi class="fault">"no wording"</bdi>
