@@ -1,16 +1,42 @@
 // Finds where the Arabic's placeholders and choices differ from the English's.
-import ./comparison { Comparison }
+import ./comparison { Comparison, is_comparison }
 import ./message { Message }
-import ./pairing { Pairing }
+import ./pairing { Pairing, is_pairing_for }
 import ./placeholders { Oddity, Uneven }
-import ./reading { Reading, Values, value_of }
-import ./unfolding { Sentence }
+import ./reading {
+  Reading, Step, Values, branches_agree, is_shown, is_whole_path, same_branches_show_alike,
+  value_of,
+}
+import ./unfolding { Sentence, are_possible }
+
+pub spec fn calls_lost(found: [Uneven], name: Str, sentence: Size) -> Bool {
+  any it in found {
+    it.oddity == :lost and it.name == name and it.odd.has(sentence)
+  }
+}
+
+// Whether a placeholder is called lost from just the sentences that have a pairing which loses it.
+pub spec fn has_just_the_losses(
+  sentences: [Sentence],
+  comparison: Comparison,
+  found: [Uneven],
+) -> Bool {
+  sentences.size == comparison.pairings.size and every name: Text {
+    every at in 0..sentences.size {
+      calls_lost(found, name, at)
+        == any it in comparison.pairings[at] { loses(sentences[at], it, name) }
+    }
+  }
+}
 
 pub fn differences(
   message: Message,
   sentences: [Sentence],
   comparison: Comparison,
 ) -> List<Uneven> {
+  proved require sentences.size == comparison.pairings.size
+  claim has_just_the_losses(sentences, comparison, result)
+
   found = losses(sentences, comparison)
     + differing_counts(message, comparison)
     + unknown_names(message, comparison)
@@ -26,6 +52,8 @@ fn search(
   oddity: Oddity,
   is_odd: fn(Size, Pairing) -> Bool,
 ) -> Uneven {
+  claim result.name == name and result.oddity == oddity
+
   var examples = Map<Size, Values>()
   for at, pairings in comparison.pairings {
     if pairings.first_where(pairing => is_odd(at, pairing)) is some(it) {
@@ -41,28 +69,66 @@ fn gather(comparison: Comparison, names_in: fn(Pairing) -> List<Text>) -> Set<Te
 }
 
 fn losses(sentences: [Sentence], comparison: Comparison) -> List<Uneven> {
+  proved require sentences.size == comparison.pairings.size
+  claim has_just_the_losses(sentences, comparison, result)
+
   var found = List<Uneven>()
-  for name in gather(comparison, it => it.english.placeholders()) {
-    found.push(search(comparison, name, :lost, (at, it) => {
-      it.english.shows(name) and lacks(it.arabic, name) and not is_one_number(sentences[at], name)
-    }))
+  names = shown_in_english(comparison)
+  for name in names {
+    invariant every it in found { is_whole_loss(sentences, comparison, it) }
+    invariant every done in names {
+      _rest.has(done) or any it in found { it.name == done }
+    }
+
+    found.push(loss_of(sentences, comparison, name))
   }
 
   found
 }
 
-// A sentence with a gap has a worse fault, and what it would have shown is unknown.
-fn lacks(reading: Reading, name: Str) -> Bool {
-  not reading.shows(name) and not reading.pieces.has(:gap)
+fn shown_in_english(comparison: Comparison) -> Set<Text> {
+  claim every name: Text {
+    every pairings in comparison.pairings {
+      every it in pairings {
+        if it.english.shows(name) { result.has(name) }
+      }
+    }
+  }
+
+  gather(comparison, it => it.english.placeholders())
 }
 
-fn is_one_number(sentence: Sentence, name: Str) -> Bool {
+spec fn is_whole_loss(sentences: [Sentence], comparison: Comparison, loss: Uneven) -> Bool {
+  loss.oddity == :lost
+    and sentences.size == comparison.pairings.size
+    and every at in 0..sentences.size {
+      loss.odd.has(at) == any it in comparison.pairings[at] { loses(sentences[at], it, loss.name) }
+    }
+}
+
+fn loss_of(sentences: [Sentence], comparison: Comparison, name: Str) -> Uneven {
+  proved require sentences.size == comparison.pairings.size
+  claim result.name == name and is_whole_loss(sentences, comparison, result)
+
+  search(comparison, name, :lost, (at, it) => loses(sentences[at], it, name))
+}
+
+fn loses(sentence: Sentence, pairing: Pairing, name: Str) -> Bool {
+  pairing.english.shows(name) and lacks(pairing.arabic, name) and not is_one_number(sentence, name)
+}
+
+// A sentence with a gap has a worse fault, and what it would have shown is unknown.
+fn lacks(reading: Reading, name: Str) -> Bool { not reading.shows(name) and not reading.has_gap() }
+
+pub fn is_one_number(sentence: Sentence, name: Str) -> Bool {
   value_of(sentence.example, name) is :number(_) and not sentence.varying.has(name)
 }
 
 // Each number that's shown is the count less some offset. So if a pairing's example has its numbers
 // differ, all of its values do.
 fn differing_counts(message: Message, comparison: Comparison) -> List<Uneven> {
+  claim every it in result { it.oddity == :differs }
+
   message.variables().map(name => search(comparison, name, :differs, (_, it) => differs(it, name)))
 }
 
@@ -83,6 +149,8 @@ fn numbers_shown(reading: Reading, name: Str, count: Int) -> List<Int> {
 }
 
 fn unknown_names(message: Message, comparison: Comparison) -> List<Uneven> {
+  claim every it in result { it.oddity == :unknown }
+
   known = comparison.english.names()
   var found = List<Uneven>()
   for name in gather(comparison, it => it.arabic.placeholders() + it.arabic.chosen_on(message)) {
@@ -96,6 +164,8 @@ fn unknown_names(message: Message, comparison: Comparison) -> List<Uneven> {
 }
 
 fn unmade_choices(message: Message, comparison: Comparison) -> List<Uneven> {
+  claim every it in result { it.oddity == :not_chosen_on }
+
   english = comparison.english
   made = gather(comparison, it => it.arabic.chosen_on(message))
   var found = List<Uneven>()
@@ -115,6 +185,8 @@ fn chooses_on(message: Message, reading: Reading, name: Str) -> Bool {
 
 // The sentences that lack a placeholder which others show, though they haven't lost it.
 fn harmless_absences(sentences: [Sentence], comparison: Comparison) -> List<Uneven> {
+  claim every it in result { it.oddity is :spelled_out | :left_out }
+
   known = comparison.english.names()
   var found = List<Uneven>()
   for name in gather(comparison, it => it.arabic.placeholders()) {
@@ -130,4 +202,67 @@ fn harmless_absences(sentences: [Sentence], comparison: Comparison) -> List<Unev
   }
 
   found
+}
+
+// Whether the wording on the English path has a placeholder that the Arabic sentence's lacks, with
+// no excuse.
+pub spec fn is_loss(
+  message: Message,
+  sentence: Sentence,
+  english: Message,
+  path: [Step],
+  name: Str,
+) -> Bool {
+  is_shown(english, path, name)
+    and not is_shown(message, sentence.reading.steps, name)
+    and not is_one_number(sentence, name)
+    and every step in sentence.reading.steps { step.route.landing != :nowhere }
+}
+
+// The harm to rule out is a translation that's signed off though some reader loses a placeholder.
+// Whatever an app passes, what those values lose is called lost from the sentence that they reach.
+pub proof fn no_loss_goes_unreported(
+  message: Message,
+  sentences: [Sentence],
+  comparison: Comparison,
+  found: [Uneven],
+  at: Size,
+  values: Values,
+  path: [Step],
+  name: Text,
+) {
+  require is_comparison(message, sentences, comparison)
+  require has_just_the_losses(sentences, comparison, found) and at < sentences.size
+  require are_possible(message, values)
+    and is_whole_path(message, values, sentences[at].reading.steps)
+  require is_whole_path(comparison.english, values, path)
+  require is_loss(message, sentences[at], comparison.english, path, name)
+  claim calls_lost(found, name, at)
+
+  prove every it in comparison.pairings[at] {
+    if is_pairing_for(message, comparison.english, it, values) { loses(sentences[at], it, name) }
+  } by {
+    branches_agree(comparison.english, values, it.english.steps, path)
+    same_branches_show_alike(comparison.english, it.english.steps, path, name)
+  }
+}
+
+// The opposite harm is a translator who's sent after a loss that no reader would meet.
+pub proof fn no_loss_is_made_up(
+  message: Message,
+  sentences: [Sentence],
+  comparison: Comparison,
+  found: [Uneven],
+  at: Size,
+  name: Text,
+) {
+  require is_comparison(message, sentences, comparison)
+  require has_just_the_losses(sentences, comparison, found) and at < sentences.size
+  require calls_lost(found, name, at)
+  claim any it in comparison.pairings[at] {
+    are_possible(message, it.example)
+      and is_whole_path(message, it.example, sentences[at].reading.steps)
+      and is_whole_path(comparison.english, it.example, it.english.steps)
+      and is_loss(message, sentences[at], comparison.english, it.english.steps, name)
+  }
 }

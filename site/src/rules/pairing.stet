@@ -4,7 +4,7 @@ import ./choosing { Route, Rule, Value }
 import ./message { Message }
 import ./plurals { Language }
 import ./reading {
-  Reading, Step, Values, follow, is_whole_path, takes_all, takes_branches, value_of,
+  Reading, Step, Values, follow, is_whole_path, shows_its_own, takes_all, takes_branches, value_of,
 }
 import ./samples { go_alike, is_possible, sample_values, stand_for }
 import ./unfolding { Reaches, are_possible, first_of_each }
@@ -26,6 +26,8 @@ pub spec fn is_true_pairing(message: Message, english: Message, pairing: Pairing
     and pairing.english == follow(english, pairing.example)
     and is_whole_path(message, pairing.example, pairing.arabic.steps)
     and is_whole_path(english, pairing.example, pairing.english.steps)
+    and shows_its_own(message, pairing.arabic)
+    and shows_its_own(english, pairing.english)
 }
 
 pub spec fn is_pairing_for(

@@ -29,7 +29,7 @@ pub fn uneven_placeholders(message: Message, sentences: [Sentence]) -> List<Unev
     var having = List<Size>(), lacking = List<Size>()
     for position, sentence in sentences {
       // A sentence with a gap has a worse fault, and what it would have shown is unknown.
-      if sentence.reading.pieces.has(:gap) { continue }
+      if sentence.reading.has_gap() { continue }
       if shown[position].has(name) { having.push(position) } else { lacking.push(position) }
     }
 

@@ -64,8 +64,39 @@ pub spec fn is_whole_path(message: Message, values: Values, steps: [Step]) -> Bo
     and waiting(message, steps).is_empty()
 }
 
+spec fn stands_for(message: Message, part: Part, name: Str) -> Bool {
+  match part {
+    :placeholder(it, _) => it == name
+    :count_sign(position) => message.choices.get(position) is some(it) and it.variable == name
+    else => false
+  }
+}
+
+spec fn is_among(message: Message, parts: [Part], name: Str) -> Bool {
+  any part in parts { stands_for(message, part, name) }
+}
+
+spec fn is_in_branch(message: Message, step: Step, name: Str) -> Bool {
+  choice = message.choices.get(step.choice) else return false
+  (:own(at) | :fallback(at)) = step.route.landing else return false
+  choice.branches.get(at) is some(branch) and is_among(message, branch.parts, name)
+}
+
+// Whether a placeholder, or a # for it, is in the wording that these steps go through.
+pub spec fn is_shown(message: Message, steps: [Step], name: Str) -> Bool {
+  is_among(message, message.parts, name) or any step in steps { is_in_branch(message, step, name) }
+}
+
+// Whether a reading shows just the placeholders that its steps go through.
+pub spec fn shows_its_own(message: Message, reading: Reading) -> Bool {
+  every name: Text {
+    reading.shows(name) == is_shown(message, reading.steps, name)
+  }
+}
+
 pub fn follow(message: Message, values: Values) -> Reading {
   claim is_whole_path(message, values, result.steps)
+  claim shows_its_own(message, result)
 
   var reading = Reading {}
   reading.add(message, message.parts, values)
@@ -78,10 +109,24 @@ fn Reading.add(edit self, message: Message, parts: [Part], values: Values) {
   proved require choices_in(parts).is_prefix_of(waiting(message, @steps))
   claim takes_all(message, values, @steps) and is_path(message, @steps)
   claim waiting(message, @steps) == later
+  claim (old @steps).is_prefix_of(@steps)
+  claim every name: Text {
+    @shows(name)
+      == ((old self).shows(name)
+        or is_among(message, parts, name)
+        or any i in old @steps.size..@steps.size { is_in_branch(message, @steps[i], name) })
+  }
 
   for at, part in parts {
     invariant takes_all(message, values, @steps) and is_path(message, @steps)
     invariant waiting(message, @steps) == choices_in(parts[at..]) + later
+    invariant (old @steps).is_prefix_of(@steps)
+    invariant every name: Text {
+      @shows(name)
+        == ((old self).shows(name)
+          or is_among(message, parts[..at], name)
+          or any i in old @steps.size..@steps.size { is_in_branch(message, @steps[i], name) })
+    }
 
     :choice(position) = part else {
       @pieces.push(piece_for(message, part, values))
@@ -149,6 +194,10 @@ pub proof fn branches_agree(message: Message, values: Values, start: [Step], who
   if start.size < whole.size { starts_are_paths(message, whole, start.size + 1) }
 }
 
+pub proof fn same_branches_show_alike(message: Message, a: [Step], b: [Step], name: Text) {
+  claim if have_same_branches(a, b) { is_shown(message, a, name) == is_shown(message, b, name) }
+}
+
 // A message has the same paths, whatever English is beside it.
 pub proof fn partners_change_no_path(alone: Message, beside: Message, steps: [Step]) {
   require alone.parts == beside.parts and alone.choices == beside.choices
@@ -200,6 +249,8 @@ pub fn Reading.placeholders(self) -> List<Text> {
     else => none
   })
 }
+
+pub fn Reading.has_gap(self) -> Bool { @steps.any(step => step.route.landing == :nowhere) }
 
 pub fn Reading.shows(self, name: Str) -> Bool {
   @pieces.any(piece => piece is :number(it, _) | :slot(it) and it == name)
