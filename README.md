@@ -1,17 +1,18 @@
 # Plural Message Explorer
 
-A page for reviewing Arabic translations. Paste one message in ICU MessageFormat, and it unfolds the nested plural and gender branches into a tree of whole sentences. It shows which numbers reach each one, and which of Arabic's six forms are missing. It runs in the browser, and the message is sent nowhere.
+A page for reviewing Arabic translations. Paste one message in ICU MessageFormat, and it unfolds the nested plural and gender branches into a tree of whole sentences. It shows which numbers reach each one, and which of Arabic's six forms are missing. Paste its English too, and it compares the two. It runs in the browser, and the message is sent nowhere.
 
 It's written in Stet, whose pages are experimental. It has only been tried in Chromium.
 
 ## Using it
 
 - **Paste a message,** or pick one from Examples. Long lines wrap on the screen, which doesn't change the text. Tidy puts each branch on a line of its own.
-- **Read the tree.** Each row has its branch, the numbers that reach it, and its sentence for the first of them.
-- **Click a number in the strip,** or type any other, to see its sentence and why it goes that way. The field takes up to 15 digits, from 0 to 9 or ٠ to ٩ in any mix, and the up and down arrow keys step it. The editor marks the wording that was used. With two counts, the strip follows the field that you used last.
-- **Work through the findings:** missing forms, counts below zero, wording that nothing reaches, and placeholders that vanish from some sentences. Each leads to its row. Add starts a missing form as a copy of `other`, and a copied category or feminine stays listed while it's the same as `other`.
-- **Send it on** with Copy findings, or with Copy link, which holds the message after the address's `#`.
-- **Come back to it.** A reload keeps each tab's own message, and a new visit starts with the last that you wrote in this browser. Looking at an example or a link doesn't replace that. Undo brings back a message that was replaced, pasted over or cleared.
+- **Paste its English,** if you have it. Orders, Guests and Book basket come with theirs. Tidy and Add change only the Arabic.
+- **Read the tree.** Each row has its branch, the numbers that reach it, and its sentence for the first of them. Its English sentences are under that, and a click tries one. Of five or more, all but three fold away, except the one that's being tried.
+- **Click a number in the strip,** or type any other, to see its sentence and why it goes that way. The field takes up to 15 digits, from 0 to 9 or ٠ to ٩ in any mix, and the up and down arrow keys step it. Each editor marks the wording that was used. With two counts, the strip follows the field that you used last.
+- **Work through the findings:** missing forms, counts below zero, wording that nothing reaches, and placeholders that vanish from some sentences or differ from the English. Each leads to its row. Add starts a missing form as a copy of `other`, and a copied category or feminine stays listed while it's the same as `other`.
+- **Send it on** with Copy findings, or with Copy link, which holds the message and its English after the address's `#`.
+- **Come back to it.** A reload keeps each tab's own message, and a new visit starts with the last that you wrote in this browser. Looking at an example or a link doesn't replace that. Undo brings back a message that was replaced, pasted over or cleared. All of these keep the English with its Arabic.
 
 To run it, with Node 22.15 or later:
 
@@ -22,11 +23,11 @@ To run it, with Node 22.15 or later:
 
 ## The rules that it keeps
 
-The proofs start from a message that has been parsed and isn't refused as too tangled, and they're about calls that return. They stop before anything is drawn. "Any values" means any whole number for each count, and for each select a word that the message lists, the feminine of a masculine word that it lists, or "anything else". It's proved that every other word gets the same branch as that.
+The proofs start from a message that has been parsed and isn't refused as too tangled, and they're about calls that return. They stop before anything is drawn. "Any values" means any whole number for each count, and for each select a word that the message or its English lists, the feminine of a masculine word that either lists, or "anything else". It's proved that every other word gets the same branch as that.
 
 | Rule | Proved | Only tested |
 |-|-|-|
-| Few is every number that ends in 03 to 10, and many 11 to 99, in every hundred. | The category of every whole number, once the offset is taken off. Every ordinal is other. | The words that explain a number's category. |
+| Few is every number that ends in 03 to 10, and many 11 to 99, in every hundred. | The category of every whole number, once the offset is taken off. Every Arabic ordinal is other. English's plurals and ordinals have the categories given below. | The words that explain a number's category. |
 | An exact-number branch always beats a category. | For every number and every order of branches. | |
 | Each example really selects its branch. | The formatter makes each choice that it meets, in order, and skips none. A branch's example takes every step on the way to it, and so does each number that's listed for it, including those inside a range. Each sentence is what the formatter makes of its example. A cell of the strip has just the steps that its number takes. | That the formatter joins the right words, and that each sentence goes on the right row. That a list such as "3–10, 103–110, …" is printed rightly, starts at the first number, skips none, and trails off just if it's endless. |
 | The tree is whole. | Any values have their sentence in it, and a branch for each step on the way. A branch goes without a row only if it repeats an earlier key of the same variable, and isn't a fallback. | That no two branches share a row, the rows' order and nesting, and the rows of dead wording. |
@@ -34,10 +35,14 @@ The proofs start from a message that has been parsed and isn't refused as too ta
 | A feminine word that falls back to other is shown, and is a thing to fix. | A pair's feminine is among the values wherever its masculine is listed. If a select gets it and has no branch for it, that step is in the tree, its row is marked, and a thing to fix names the word. | That the six pairs are spelled rightly. Try it, Add and "same as other". |
 | Every number that counts below zero is named, and no other is. | If any values bring such a number to a choice, it's among the numbers of a thing to fix about that choice. Each number that's listed for a choice takes every step on some way to it, and counts below zero there. | That the title prints those numbers, with runs as ranges. That a choice has just one such finding, and where it leads. |
 | Wording is called unreachable just when nothing reaches it. | No values reach a branch that's listed as dead, and each such branch has a finding, which is a thing to fix unless the branch is an `other`. Every other branch has an example that reaches it, unless the branch around it has none either. | The reason that's given, and the parser's record of which branch is inside which. |
+| Each row has just the English that its values get. | Any values have an English sentence with their branches among those of the Arabic sentence that they reach. Each English sentence is what the formatter makes of values that reach its Arabic one. | That they're drawn on that sentence's row, with none twice. Their order and labels, and that their values are the first. |
+| A placeholder is called lost just when some values lose it. | If any values show it in the English and not in the Arabic, their sentence is listed as losing it, unless it has a gap or is recorded as being for one number of that count. Each sentence that's listed has values that lose it. | That the record of one number is right. The finding that's made from the list, with its title, its tags and where it leads. |
+| The English never changes which Arabic wording any values get. | The Arabic keeps its wording and choices, and any values take the same steps through them, with the English or without. | |
+| A word that only the English lists is a thing to fix. | If an Arabic select gets such a word, its fallback is in the tree, and a thing to fix names it, unless it's a pair's masculine. | That a masculine is only a note. |
 
-Parsing, the refusal of a percent, the size limits, the placeholder findings, the number field, the editor's marks, Tidy and Add are only tested. Generated messages have up to two counts and two selects, with ordinals, offsets, odd keys and several placeholders. Their sentences, rows, numbers, cells, dead branches, missing feminines, counts below zero and placeholder findings are compared with a plain model, which shares no logic with the page and tries each number below 620. Page tests read back the tree, the strip, the reasons and the findings.
+Parsing, the refusal of a percent or of the English, the size limits, the other placeholder findings, tags, the number field, the editors' marks, Tidy and Add are only tested. Generated messages have up to two counts and two selects, with ordinals, offsets, odd keys and several placeholders. Their sentences, rows, numbers, cells, dead branches, missing feminines, counts below zero and placeholder findings are compared with a plain model, which shares no logic with the page and tries each number below 620. So are the English sentences and the differences of generated pairs. Page tests read back the tree, the strip, the reasons and the findings.
 
-Keeping messages and Undo are only tested, with random doings in one or two tabs. The scripts in site/test open the built site in Chromium. They check that links work from any folder, that fallbacks are painted with stripes and dashes, that each kind of key has its own color, and that the caret lands on the drawn text however lines wrap. They don't judge whether an eye can tell the colors apart.
+Keeping messages and Undo are only tested, with random doings in one or two tabs, and set cases for a pair. The scripts in site/test open the built site in Chromium. They check that links work from any folder, that fallbacks are painted with stripes and dashes, that each kind of key has its own color, and that the caret lands on the drawn text however lines wrap. They don't judge whether an eye can tell the colors apart.
 
 ## Rules that the brief doesn't give
 
@@ -59,7 +64,7 @@ While the English is blank or refused, the Arabic is reviewed alone.
 
 - **The English has its own categories,** after the offset. In a plural, 1 and -1 are one. In a selectordinal, last digits 1, 2 and 3 are one, two and few, except for the endings 11, 12 and 13. Its own forms get no findings.
 - **It's refused for whatever the Arabic would be,** which includes the size of the tree that it would make alone. It's also refused if a choice has no `other`, if one message counts a variable that the other selects on, or if the Arabic's tree would pass its limits or hold over 5,000 English sentences. That's one thing to fix.
-- **A row has an English sentence for each set of English branches that its values reach,** with its own example first. Values that fall back to `other` share its sentence.
+- **A row has an English sentence for each set of English branches that its values reach,** with its own example first. Values that fall back to `other` share its sentence. The English always has Western digits.
 - **A word that the English lists counts as listed in the Arabic,** so an English `male` asks for `female` too. If the Arabic lists it nowhere for that variable, its fallback is a thing to fix, unless it's the masculine of a pair.
 - **A placeholder is lost** from an Arabic sentence that lacks it, if any of that row's English sentences shows it. A count may still be left out where just one number reaches the row. A sentence with a gap, for want of an `other`, still isn't compared.
 - **A count differs** if both sentences show it, and the Arabic shows a number for it that the English doesn't. One with a format, such as `{n, spellout}`, is taken to show the count with no offset.
@@ -68,9 +73,9 @@ While the English is blank or refused, the Arabic is reviewed alone.
 
 ## The code
 
-site/src/rules has plain functions with no page in them. A message goes through `parser`, `unfolding`, `findings` and `outline`, and every branch is picked by `Rule.route` in `choosing`. site/src/session.stet has the values that are being tried, and site/src/views draws it all.
+site/src/rules has plain functions with no page in them. A message goes through `parser`, `unfolding`, `findings` and `outline`, and every branch is picked by `Rule.route` in `choosing`. Its English goes through `comparison`, `pairing` and `differences`. site/src/session.stet has the values that are being tried, and site/src/views draws it all.
 
-The proved rules about a whole message are at the end of site/src/rules/review.stet. Beside it, drafts.tests generates messages, and plain.tests and plain_tree.tests are their model.
+The proved rules about a whole message are at the end of site/src/rules/review.stet, and those about losses at the end of differences.stet. Beside them, drafts.tests generates messages, and plain.tests and plain_tree.tests are their model.
 
 The page uses Stet's look, tree view, code field, menu, tooltips, toasts, icons and undo history. It leaves out these parts:
 
