@@ -110,7 +110,14 @@ fn loss_of(sentences: [Sentence], comparison: Comparison, name: Str) -> Uneven {
   proved require sentences.size == comparison.pairings.size
   claim result.name == name and is_whole_loss(sentences, comparison, result)
 
-  search(comparison, name, :lost, (at, it) => loses(sentences[at], it, name))
+  loss = search(comparison, name, :lost, (at, it) => loses(sentences[at], it, name))
+
+  // The search is by `name`, and the claim is by the result's copy of it.
+  prove every at in 0..sentences.size {
+    loss.odd.has(at) == any it in comparison.pairings[at] { loses(sentences[at], it, name) }
+  }
+
+  loss
 }
 
 fn loses(sentence: Sentence, pairing: Pairing, name: Str) -> Bool {

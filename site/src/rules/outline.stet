@@ -80,8 +80,6 @@ pub fn outline_of(review: Review) -> Outline {
   var fork_sizes = Map<Text, Int>()
   for limb in review.unfolding.limbs { fork_sizes.get_or_insert(fork_of(limb), 0) += 1 }
   for limb in review.unfolding.limbs {
-    invariant outline.has_true_ids()
-
     outline.add_limb(review, limb, fork_sizes[fork_of(limb)] == 1)
   }
 

@@ -165,6 +165,14 @@ fn explore(edit pairings: List<Pairing>, message: Message, english: Message, edi
   }
 
   arriving = replace(edit reaches[split.variable], [])
+
+  // Some choice is on the variable, so all values that come here have a sample of it.
+  prove every values: Values {
+    if are_within(message, old reaches, values) {
+      stand_for(message, split.variable, arriving, value_of(values, split.variable))
+    }
+  }
+
   for at, share in split.shares {
     invariant every name: Text {
       name == split.variable or reaches.get(name) == (old reaches).get(name)

@@ -120,7 +120,6 @@ fn Reading.add(edit self, message: Message, parts: [Part], values: Values) {
   for at, part in parts {
     invariant takes_all(message, values, @steps) and is_path(message, @steps)
     invariant waiting(message, @steps) == choices_in(parts[at..]) + later
-    invariant (old @steps).is_prefix_of(@steps)
     invariant every name: Text {
       @shows(name)
         == ((old self).shows(name)
@@ -196,17 +195,6 @@ pub proof fn branches_agree(message: Message, values: Values, start: [Step], who
 
 pub proof fn same_branches_show_alike(message: Message, a: [Step], b: [Step], name: Text) {
   claim if have_same_branches(a, b) { is_shown(message, a, name) == is_shown(message, b, name) }
-}
-
-// A message has the same paths, whatever English is beside it.
-pub proof fn partners_change_no_path(alone: Message, beside: Message, steps: [Step]) {
-  require alone.parts == beside.parts and alone.choices == beside.choices
-  claim waiting(alone, steps) == waiting(beside, steps)
-  claim is_path(alone, steps) == is_path(beside, steps)
-
-  if steps.size > 0 {
-    partners_change_no_path(alone, beside, steps[..steps.size - 1])
-  }
 }
 
 fn piece_for(message: Message, part: Part, values: Values) -> Piece {

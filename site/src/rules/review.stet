@@ -11,8 +11,8 @@ import ./message { BranchId, Message }
 import ./parser
 import ./placeholders { uneven_placeholders }
 import ./reading {
-  Step, Values, branches_agree, follow, have_same_branches, is_whole_path, partners_change_no_path,
-  paths_agree, takes_branches, value_of,
+  Step, Values, branches_agree, follow, have_same_branches, is_whole_path, paths_agree,
+  takes_branches, value_of,
 }
 import ./tokens { Mistake }
 import ./unfolding {
@@ -254,6 +254,4 @@ pub proof fn english_changes_no_wording(
   steps: [Step],
 ) {
   claim is_whole_path(arabic.beside(english), values, steps) == is_whole_path(arabic, values, steps)
-
-  partners_change_no_path(arabic, arabic.beside(english), steps)
 }

@@ -132,6 +132,8 @@ fn Unfolding.explore(edit self, message: Message, edit reaches: Reaches, path: [
 
   example = first_of_each(reaches)
   reading = follow(message, example)
+
+  // The example takes the steps so far, so its own path begins with them.
   proof example_takes_path(message, path, reaches, example)
   proof paths_agree(message, example, path, reading.steps)
   if @limbs.size >= max_limbs or reading.steps.size > max_steps { fail TooTangled {} }
