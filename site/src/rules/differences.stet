@@ -110,11 +110,16 @@ fn loss_of(sentences: [Sentence], comparison: Comparison, name: Str) -> Uneven {
   proved require sentences.size == comparison.pairings.size
   claim result.name == name and is_whole_loss(sentences, comparison, result)
 
-  loss = search(comparison, name, :lost, (at, it) => loses(sentences[at], it, name))
+  var loss = Uneven { name, oddity: :lost, odd: [] }
+  for at, pairings in comparison.pairings {
+    invariant every done: Size {
+      loss.odd.has(done)
+        == (done < at and any it in comparison.pairings[done] { loses(sentences[done], it, name) })
+    }
 
-  // The search is by `name`, and the claim is by the result's copy of it.
-  prove every at in 0..sentences.size {
-    loss.odd.has(at) == any it in comparison.pairings[at] { loses(sentences[at], it, name) }
+    first = pairings.find_where(it => loses(sentences[at], it, name)) else continue
+    loss.odd.push(at)
+    loss.examples[at] = pairings[first].example
   }
 
   loss
