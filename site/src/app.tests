@@ -116,3 +116,19 @@ test "tags are drawn whole and in reading order, beside a Latin word too" {
   expect opening.x + opening.width + 40.0 < whole.x + whole.width
   expect closing.x + closing.width + 40.0 < opening.x and count.x + count.width < closing.x
 }
+
+test "a pair near the limit is compared whole, and a loss leads to its row however far down" {
+  set_time_limit(120s)
+  plurals = List.filled_by(4, i => "\{n{i}, plural, few \{# كتب} other \{# كتاب}}")
+  tab = open_pair(
+    `{g, select, female {هي} male {هو} other {هم}} ` + plurals.join(" "),
+    `{g, select, male {{n0, plural, =1250 {{plan}} other {#}}} other {{n0}}} {n1} {n2} {n3}`,
+  )
+  tab.resize(1280, 900)
+  expect tab.texts(css(".finding:nth-child(5) h3")) == [`{plan} is lost from 216 of 3888 sentences`]
+  tab.click(css(".finding:nth-child(5) .spot"))
+  expect tab.texts(css("[aria-current=true] :is(.wording, .english)"))
+    == ["هو 11 كتاب 0 كتاب 0 كتاب 0 كتاب", "11 0 0 0", `{plan} 0 0 0`]
+  row = tab.bounding_box(css("[aria-current=true]"))
+  expect 0.0 <= row.y and row.y + row.height < 901.0
+}
