@@ -70,6 +70,15 @@ While the English is blank or refused, the Arabic is reviewed alone.
 - **A count differs** if both sentences show it, and the Arabic shows a number for it that the English doesn't. One with a format, such as `{n, spellout}`, is taken to show the count with no offset.
 - **A name that's nowhere in the English** is a thing to fix if the Arabic shows it or chooses on it, and gets no other placeholder finding. So is a variable that only the English chooses on. Wording that nothing reaches shows nothing and chooses on nothing, though a name there is still in the English.
 - **Any other absence is a note,** if other Arabic sentences show the placeholder. These findings replace "vanishes from" and "is only in".
+- **"Same as other" names any word that the English lists for that variable,** unless it's the masculine of a pair. That's always a note, even for a select's word that's spelled `two` or `few`.
+
+### With sample text
+
+- **A sample never changes a finding, a row's tags or either source,** and clearing the samples brings back just the sentences that were there before.
+- **There's one field for each name that some sentence draws in braces.** They're in the order that those braces are written, the Arabic's first. Wording that nothing reaches gets no field and shows no sample, and English that's refused gets no field.
+- **A count that's drawn as a number stays one.** A count with a format, such as `{n, spellout}`, is drawn in braces, and so is a select's `{g}`. Each gets a field, whose sample picks no branch.
+- **A sample is shown just as typed,** spaces and digits included, in its own direction and with the placeholder's tint. It's never read as syntax or as a tag, though it fills a placeholder inside a tag. One that has only spaces or invisible marks is blank, and leaves the braces.
+- **Samples stay with their names until a reload,** whatever the message. They aren't saved, linked or undone.
 
 ## The code
 
