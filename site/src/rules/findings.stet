@@ -4,7 +4,7 @@ import ./choosing { Key, counts_below_zero, other }
 import ./comparison { Refusal }
 import ./coverage { DeadBranch }
 import ./genders { Pair, is_feminine, is_masculine }
-import ./message { BranchId, Message }
+import ./message { Message }
 import ./reading { Step }
 import ./placeholders { Uneven }
 import ./samples { Listing, list_all }
@@ -248,24 +248,37 @@ fn below_zero(message: Message, unfolding: Unfolding, position: Size) -> List<Fi
 // A form that was copied from `other` and never reworded hides a fallback.
 fn copied_forms(message: Message, sentences: [Sentence], position: Size) -> List<Finding> {
   claim every finding in result { finding.below_zero is none }
+  claim message.choices[position].takes_number() or every it in result { it.severity == :note }
 
   choice = message.choices[position]
   original = choice.rule.keys.find(other) else return []
   wording = message.text_of(choice.branches[original].wording)
-  var spots = List<Spot>(), paths = List<Text>(), labels = List<Text>()
+  var copies = Map<Size, List<Size>>()
   for branch, key in choice.rule.keys {
-    if not (key is :category(_) or is_feminine(key)) or key == other { continue }
     if message.text_of(choice.branches[branch].wording) != wording { continue }
-    id = BranchId { choice: position, branch }
-    through = sentences.filter(it => it.reading.steps.any(step => step.branch() == id))
+    if should_differ(message, choice.variable, key) { copies[branch] = [] }
+  }
+
+  if copies.is_empty() { return [] }
+  for at, sentence in sentences {
+    step = sentence.reading.steps.first_where(it => it.choice == position) else continue
+    branch = step.route.branch() else continue
+    if edit copies.get(branch) is some(through) { through.push(at) }
+  }
+
+  var spots = List<Spot>(), paths = List<Text>(), labels = List<Text>()
+  for branch, through in copies {
     first = through.first() else continue
-    labels.push(key.label())
-    spots.push(Spot { label: key.label(), target: :sentence(first.example) })
-    paths.append(through.map(it => it.path()))
+    label = choice.rule.keys[branch].label()
+    labels.push(label)
+    spots.push(Spot { label, target: :sentence(sentences[first].example) })
+    paths.append(through.map(at => sentences[at].path()))
   }
 
   if spots.is_empty() { return [] }
-  needs_own_noun = labels.has("two") or labels.has("few")
+
+  // A select's word may be spelled like a category.
+  needs_own_noun = choice.takes_number() and (labels.has("two") or labels.has("few"))
   [
     Finding {
       severity: if needs_own_noun { :warning } else { :note },
@@ -280,6 +293,13 @@ fn copied_forms(message: Message, sentences: [Sentence], position: Size) -> List
       paths,
     },
   ]
+}
+
+// Whether a branch is expected to be worded unlike `other`, which serves as the masculine.
+fn should_differ(message: Message, variable: Str, key: Key) -> Bool {
+  if key is :category(_) { return key != other }
+  is_in_english = message.partners.any(it => it.variable == variable and it.rule.keys.has(key))
+  is_feminine(key) or (key is :word(_) and is_in_english and not is_masculine(key))
 }
 
 fn unreachable(message: Message, dead: DeadBranch) -> Finding {

@@ -164,3 +164,33 @@ test "English that's refused is one thing to fix, which points at its mistake" {
   tab.type(english_field, "")
   expect tab.texts(css("#report-title")) == ["Nothing to fix"]
 }
+
+test "a word that Add has copied is noted, until it's reworded or the English is cleared" {
+  set_time_limit(120s)
+  tab = open_pair(
+    `{t, select, photo {صورة} other {ملف}}`,
+    `{t, select, photo {photo} video {video} other {file}}`,
+  )
+  report = css("#report-title, .finding h3")
+  tab.click("Add video")
+  expect tab.texts(report) == ["Nothing to fix", "Same as other: video in t"]
+  expect tab.texts(css(".line:has(.tag) :is(.key, .tag)")) == ["video", "same as other"]
+  tab.click(css(".spot", text: "video"))
+  expect tab.texts(css("[aria-current=true] .key")) == ["video"]
+
+  copied = tab.value("Message source")
+  tab.type("Message source", copied.replace(`video {ملف}`, `video {فيديو}`))
+  expect tab.texts(report) == ["Nothing to fix"]
+  tab.type("Message source", copied)
+  expect tab.count(css(".finding")) == 1
+  tab.type(english_field, "")
+  expect tab.texts(report) == ["Nothing to fix"]
+}
+
+test "a masculine may be the same as other, though the English tells them apart" {
+  tab = open_pair(
+    `{g, select, female {أرسلت} male {أرسل} other {أرسل}}`,
+    `{g, select, female {She sent} male {He sent} other {They sent}}`,
+  )
+  expect tab.texts(css("#report-title, .finding h3")) == ["Nothing to fix"]
+}
