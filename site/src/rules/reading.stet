@@ -197,7 +197,7 @@ pub proof fn same_branches_show_alike(message: Message, a: [Step], b: [Step], na
   claim if have_same_branches(a, b) { is_shown(message, a, name) == is_shown(message, b, name) }
 }
 
-fn piece_for(message: Message, part: Part, values: Values) -> Piece {
+pub fn piece_for(message: Message, part: Part, values: Values) -> Piece {
   match part {
     :text(text) => :text(text)
     :stray_sign => :stray_sign

@@ -1,0 +1,46 @@
+import ../helpers { files }
+import ./drafts
+import ./plain
+import ./review { review }
+
+fn names_of(arabic: Str, english: Str = "") -> List<Text> {
+  :reviewed(found) = review(arabic, english: english) else panic("the Arabic should be readable")
+  names_in_braces(found)
+}
+
+test "each name comes once, in the order that it's written, and the Arabic's are first" {
+  expect names_of(`{z} {n, plural, other {{c} {z}} one {{b}}} {a}`, english: `{y} {a} {x}`)
+    == ["z", "c", "b", "a", "y", "x"]
+}
+
+test "a name is in braces whatever its format, unless it's quoted or drawn as a number" {
+  expect names_of(`{price, number, ::currency/JOD} {size, number} {day, date} '{album}'`)
+    == ["price", "size", "day"]
+  expect names_of(files + `{n} {n, number, integer}`) == []
+  expect names_of(files + `{n, spellout} {g, select, other {{g}}}`) == ["n", "g"]
+}
+
+test "a count that either message chooses on is a number in both" {
+  expect names_of(`{n}`) == ["n"]
+  expect names_of(`{n}`, english: `{n, plural, other {#}}`) == []
+  expect names_of(files, english: `{n}`) == []
+}
+
+test "wording that nothing reaches, and English that's refused, draw nothing" {
+  expect names_of(
+    `{n, plural, =1 {} one {{a} {b} {c}} other {{d} {b}}}`,
+    english: `{n, plural, few {{e}} =1250 {{f} {a}} other {}}`,
+  ) == ["d", "b", "f", "a"]
+  expect names_of(`{a}`, english: `{b} {g, select, male {}}`) == ["a"]
+}
+
+test "the names are those that trying every value finds in braces" (seed: u32) {
+  (arabic, english) = drafts.grow_pair(seed)
+  trials = plain.pair_trials(arabic, english)
+  names: List<Text> = ["g", "n", "name", "place"]
+  in_arabic = names.filter(name => trials.any(it => it.arabic.text.contains("\{{name}}")))
+  in_english = names.filter(name => trials.any(it => it.english.text.contains("\{{name}}")))
+  found = names_of(drafts.write(arabic), english: drafts.write(english))
+  expect found[..in_arabic.size].sorted() == in_arabic
+  expect found[in_arabic.size..].sorted() == in_english.filter(name => not in_arabic.has(name))
+}
