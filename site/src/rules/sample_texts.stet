@@ -1,8 +1,43 @@
 // Text that the reviewer types to stand in for a placeholder. It's only looked up as a sentence is
 // drawn, so no review ever holds any.
+import unicode
 import ./message { BranchId, Message, Part }
 import ./reading { Values, piece_for }
 import ./review { Review }
+
+pub type SampleTexts { by_name: Map<Text, Text> = Map() }
+
+pub fn SampleTexts.new() -> SampleTexts {
+  claim every name: Text { result.shown(name) is none }
+
+  SampleTexts {}
+}
+
+// What's in a name's field.
+pub fn SampleTexts.typed(self, name: Str) -> Str { @by_name.get(name) else "" }
+
+pub fn SampleTexts.set(edit self, name: Str, text: Str) {
+  claim @typed(name) == text
+  claim every other: Text { other == name or @typed(other) == old @typed(other) }
+
+  @by_name[name] = text
+}
+
+// What's drawn in place of a name in braces, if anything is.
+pub fn SampleTexts.shown(self, name: Str) -> Str? {
+  claim if result is some(text) { text == @typed(name) }
+  claim (result is none) == looks_blank(@typed(name))
+
+  // The harm to rule out is a sample that lingers once its field has been cleared.
+  claim if @typed(name).is_empty() { result is none }
+
+  if looks_blank(@typed(name)) { none } else { @typed(name) }
+}
+
+// Pasted Arabic often brings direction marks, which stay behind when its letters are erased.
+fn looks_blank(text: Str) -> Bool {
+  text.chars.all(c => c.is_space() or unicode.is_default_ignorable(c))
+}
 
 // The names that some sentence draws in braces, in the order that they're written, the Arabic's
 // first.

@@ -44,3 +44,16 @@ test "the names are those that trying every value finds in braces" (seed: u32) {
   expect found[..in_arabic.size].sorted() == in_arabic
   expect found[in_arabic.size..].sorted() == in_english.filter(name => not in_arabic.has(name))
 }
+
+test "a sample is shown as it's typed, unless there's nothing in it to see" {
+  var samples = SampleTexts()
+  for text in [" a  b ", "0", "\u{200F}ليلى", "❤\u{FE0F}"] {
+    samples.set("name", text)
+    expect samples.shown("name") == text and samples.shown("Name") is none
+  }
+
+  for blank in ["", " ", "\t\u{A0}\u{2003}", "\u{200F} \u{61C}"] {
+    samples.set("name", blank)
+    expect samples.shown("name") is none and samples.typed("name") == blank
+  }
+}

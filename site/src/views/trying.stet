@@ -11,6 +11,7 @@ import ../rules/samples { sample_values }
 import ../rules/trial
 import ../session
 import ./numbers { NumberStrip }
+import ./sampling { SampleFields }
 import ./wording { Chip, Wording }
 
 // A browser's numbers are only exact up to about this many digits.
@@ -52,6 +53,7 @@ pub view Trial(review: Review) {
     if @stripped is some(variable) and value_of(session.values, variable) is :number(count) {
       <NumberStrip key={variable} message={review.message} variable={variable} count={count}/>
     }
+    <SampleFields review={review}/>
     <div class="verdict" aria-live="polite">
       if review.dead.first_where(it => it.id == session.dead_branch) is some(dead) {
         <DeadVerdict message={review.message} dead={dead}/>

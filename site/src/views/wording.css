@@ -14,6 +14,17 @@
 
 .slot { background: var(--secondary); color: var(--muted-foreground) }
 
+/* As a box of its own, a sample can't reorder the sentence even if it holds direction controls. */
+.sample {
+  display: inline-block;
+  max-width: 100%;
+  padding: 0 0.2em;
+  font: inherit;
+  text-align: start;
+  vertical-align: baseline;
+  white-space: break-spaces;
+}
+
 .fault { background: var(--destructive-soft); color: var(--destructive) }
 
 .markup > bdi {

@@ -7,6 +7,7 @@ import ../rules/markup
 import ../rules/outline { Standing, key_text }
 import ../rules/plurals { Language }
 import ../rules/reading { Piece }
+import ./sampling
 
 live uses_eastern_digits = storage.slot("eastern_digits", false)
 
@@ -42,6 +43,8 @@ view Pieces(pieces: [Piece], is_eastern: Bool) {
     match piece {
       :text(text) => "{text}"
       :number(_, shown) => <b class="count">{digits.write(shown, is_eastern: is_eastern)}</b>
+      :slot(name) if sampling.samples.shown(name) is some(text) =>
+        <bdi class="slot sample">{text}</bdi>
       :slot(name) => <bdi class="slot">"\{{name}}"</bdi>
       :stray_sign => <b class="fault">"#"</b>
       :gap => <bdi class="fault">"no wording"</bdi>

@@ -1,0 +1,116 @@
+import test_tabs { BrowserTab, css, open_tab }
+import ../helpers { files, files_in_folder, open_pair, open_with, sentence }
+
+with test_tabs
+
+fn fields(tab: BrowserTab) -> List<Text> { tab.texts(css(".samples label")) }
+
+test "a sample stands in for its placeholder in Try it and in the tree, until it's blank" {
+  tab = open_tab("/")
+  expect fields(tab) == ["name"] and tab.value("name") == ""
+  tab.type("name", "ليلى")
+  expect sentence(tab) == "شاركت ليلى 103 صورةٍ"
+  expect tab.texts(css(".line:has([data-tone=two]) .wording"))
+    == ["شاركت ليلى صورتين", "شارك ليلى صورتين"]
+  expect tab.texts(css(".line:has(.tag) :is(.key, .tag, .wording)"))
+    == ["many", `no {name}`, "شارك 11 صورةً"]
+  expect tab.texts(css("#report-title")) == ["3 things to fix"]
+
+  tab.type("name", " ")
+  expect sentence(tab) == `شاركت {name} 103 صورةٍ` and tab.count(css(".sample")) == 0
+}
+
+test "unreachable wording stays as it's written" {
+  tab = open_tab("/")
+  tab.click("female › one")
+  tab.type("name", "ليلى")
+  expect tab.texts(css(".line[data-standing=dead] .wording")) == [`شاركت {name} صورة`]
+  expect sentence(tab) == `شاركت {name} صورة` and tab.count(css(".line .sample")) == 11
+}
+
+test "a sample is in the English too, and the digits switch leaves it alone" {
+  tab = open_pair(files + ` في {folder}`, files_in_folder)
+  few = css(".line:has([data-tone=few]) :is(.wording, .english)")
+  expect fields(tab) == ["folder"]
+  tab.type("folder", "2027")
+  expect tab.texts(few) == ["3 ملفات في 2027", "3 files in 2027"]
+  tab.click("Arabic-Indic digits")
+  expect tab.texts(few) == ["٣ ملفات في 2027", "3 files in 2027"]
+  expect tab.texts(css(".said > p")) == ["١٠٣ ملفات في 2027", "103 files in 2027"]
+}
+
+test "a misspelled name has a field of its own, and filling both hides no finding" {
+  tab = open_pair(`حُفظ في {foldr}`, `Saved in {folder}`)
+  row = css(".line :is(.wording, .english)")
+  expect fields(tab) == ["foldr", "folder"]
+  tab.click("Copy findings")
+  before = tab.copied() else ""
+  expect before.lines().size == 2
+
+  tab.type("foldr", "صور")
+  expect tab.texts(row) == ["حُفظ في صور", `Saved in {folder}`]
+  tab.type("folder", "صور")
+  expect tab.texts(row) == ["حُفظ في صور", "Saved in صور"]
+  expect tab.texts(css("#report-title")) == ["2 things to fix"]
+  tab.click("Copy link")
+  tab.click("Copy findings")
+  expect tab.copied() == before
+}
+
+test "a sample is never read as syntax or as a tag" {
+  tab = open_with(`مرحبًا {name}، لديك {price, number, ::currency/JOD} في '{album}'`)
+  expect fields(tab) == ["name", "price"]
+  tab.type("name", `<b>{price}</b> #`)
+  tab.type("price", "12.500 JOD")
+  expect sentence(tab) == `مرحبًا <b>{price}</b> #، لديك 12.500 JOD في {album}`
+  expect tab.count(css(".markup, .sample *, .finding")) == 0
+}
+
+test "a sample fills a placeholder inside a tag, and neither ends that tag nor makes another" {
+  tab = open_with(`<a href="{url}">ع</a> <{who}>`)
+  tab.type("url", `x">y`)
+  tab.type("who", "b")
+  expect tab.texts(css(".sentence .markup > bdi")) == [`<a href="x">y">`, "</a>"]
+  expect sentence(tab) == `<a href="x">y">ع</a> <b>`
+}
+
+test "the sample of a variable that's chosen on picks no branch, and leaves its number alone" {
+  tab = open_with(`{g, select, female {هي} other {هو}} {g} {n, plural, other {# {n, spellout}}}`)
+  expect fields(tab) == ["g", "n"]
+  tab.type(css(".samples label:first-child input"), "other")
+  tab.type(css(".samples label:last-child input"), "1")
+  expect sentence(tab) == "هي other 103 1"
+}
+
+test "a sample stays with its name until a reload, and isn't linked" {
+  set_time_limit(120s)
+  tab = open_tab("/")
+  tab.click("Copy link")
+  link = tab.copied() else panic("the link should be copied")
+  tab.type("name", "ليلى")
+  tab.click("Copy findings")
+  tab.click("Copy link")
+  expect tab.copied() == link and tab.is_disabled("Undo")
+
+  tab.click("Examples")
+  tab.click("Book basket")
+  expect tab.count(css(".samples")) == 0
+  tab.click("Examples")
+  tab.click("Shared photos")
+  expect tab.value("name") == "ليلى" and sentence(tab) == "شاركت ليلى 103 صورةٍ"
+
+  tab.reload()
+  expect tab.value("name") == "" and sentence(tab) == `شاركت {name} 103 صورةٍ`
+}
+
+test "a sample follows its name through an edit that can't be read, and Undo leaves it" {
+  tab = open_with(`{name}!`)
+  tab.type("name", "ليلى")
+  tab.type("Message source", `{first} {name`)
+  tab.type("Message source", `{first} {name}`)
+  expect tab.value("first") == "" and sentence(tab) == `{first} ليلى`
+  tab.type("name", "Sam")
+  tab.click("Undo")
+  tab.click("Undo")
+  expect tab.value("name") == "Sam" and sentence(tab) == "Sam!"
+}
