@@ -1,5 +1,6 @@
 #!/usr/bin/env python3
-"""A fallback looks unlike a branch of its own, and each kind of key has its own color."""
+"""A fallback looks unlike a branch of its own, each kind of key has its own color, and a sample
+has its placeholder's tint."""
 import sys
 from urllib.parse import quote
 
@@ -48,6 +49,15 @@ def check(tab, site, has_colors):
             fills |= shared
 
 
+def check_sample(tab, site):
+    show(tab, site, "{a} {b}")
+    tint = paints(tab, ".slot")
+    tab.evaluate("document.querySelector('.samples input').focus()")
+    tab.call("Input.insertText", text="ليلى")
+    tab.wait_for("!!document.querySelector('.sample')")
+    assert paints(tab, ".sample") == tint != paints(tab, ".wording"), "a sample has lost its tint"
+
+
 with Tab() as tab:
     site = serve("/")
     tab.call("Emulation.setDeviceMetricsOverride", width=1280, height=1200, deviceScaleFactor=1, mobile=False)
@@ -59,3 +69,4 @@ with Tab() as tab:
         print(f"{name}: {value}")
         tab.call("Emulation.setEmulatedMedia", features=[{"name": name, "value": value}])
         check(tab, site, has_colors=name != "forced-colors")
+        check_sample(tab, site)

@@ -1,5 +1,6 @@
 import test_tabs { BrowserTab, css, open_tab }
 import ../helpers { files, files_in_folder, open_pair, open_with, sentence }
+import ../rules/plurals { Category }
 
 with test_tabs
 
@@ -113,4 +114,92 @@ test "a sample follows its name through an edit that can't be read, and Undo lea
   tab.click("Undo")
   tab.click("Undo")
   expect tab.value("name") == "Sam" and sentence(tab) == "Sam!"
+}
+
+fn is_left_of(tab: BrowserTab, a: Str, b: Str) -> Bool {
+  left = tab.bounding_box(css(a))
+  left.x + left.width <= tab.bounding_box(css(b)).x
+}
+
+test "a sample runs in its own direction, and the sentence keeps its own" {
+  set_time_limit(120s)
+
+  // The last would close an isolate early, and then turn the rest of the sentence around.
+  name = each("Sam", "ليلى", "\u{2069}\u{202D}a\u{2069}\u{202E}")
+  tab = open_pair(`أضاف {name} {title}`, `{name} added {title}`)
+  tab.resize(1280, 900)
+  tab.type("name", name)
+  tab.type("title", "Q3 (draft)")
+  expect is_left_of(tab, ".sentence .sample:last-of-type", ".sentence .sample:first-of-type")
+  expect is_left_of(tab, ".original .sample:first-of-type", ".original .sample:last-of-type")
+  expect tab.count(css(".sample:last-of-type:dir(ltr)")) == 4
+  expect tab.count(css(".sample:dir(rtl)")) == if name == "ليلى" { 4 } else { 0 }
+
+  // There's room for the verb at the right.
+  whole = tab.bounding_box(css(".sentence"))
+  first = tab.bounding_box(css(".sentence .sample:first-of-type"))
+  expect first.x + first.width + 40.0 < whole.x + whole.width
+}
+
+test "an Arabic sample doesn't turn a sentence that has no Arabic of its own" {
+  tab = open_with(`{name} {title}`)
+  tab.resize(1280, 900)
+  tab.type("name", "ليلى")
+  tab.type("title", "صور")
+  expect is_left_of(tab, ".sentence .sample:first-of-type", ".sentence .sample:last-of-type")
+}
+
+test "a sample keeps its spaces" {
+  tab = open_with(`{a}{b}`)
+  tab.type("a", "x y")
+  tab.type("b", "x    y")
+  narrow = tab.bounding_box(css(".sentence .sample:first-of-type"))
+  expect tab.bounding_box(css(".sentence .sample:last-of-type")).width > narrow.width + 10.0
+}
+
+// Whether the elements are all inside their frame, and clear of each other.
+fn are_laid_out(tab: BrowserTab, frame: Str, selectors: [Text]) -> Bool {
+  outer = tab.bounding_box(css(frame))
+  boxes = selectors.map(selector => tab.bounding_box(css("{frame} {selector}")))
+  for at, a in boxes {
+    if a.x < outer.x or a.x + a.width > outer.x + outer.width { return false }
+    if a.y < outer.y or a.y + a.height > outer.y + outer.height { return false }
+    for b in boxes[..at] {
+      across = min(a.x + a.width, b.x + b.width) - max(a.x, b.x)
+      down = min(a.y + a.height, b.y + b.height) - max(a.y, b.y)
+      if across > 0.0 and down > 0.0 { return false }
+    }
+  }
+
+  true
+}
+
+test "eight fields and a sample of 200 letters fit a desk and a phone" {
+  set_time_limit(120s)
+  letter = each("x", "ش")
+  tab = open_with(`{a} {b} {c} {d} {e} {f} {g} {h}`)
+  expect fields(tab) == ["a", "b", "c", "d", "e", "f", "g", "h"]
+  tab.paste("a", letter.repeat(200))
+  labels = List.filled_by(8, i => "label:nth-of-type({i + 1})")
+  slots = List.filled_by(8, i => ".slot:nth-of-type({i + 1})")
+  for width in [1280, 390] {
+    tab.resize(width, 900)
+    expect not tab.overflows_horizontally(css("html, .panel, [role=tree], .line"))
+    expect are_laid_out(tab, ".trial", labels + slots) and are_laid_out(tab, ".line", slots)
+  }
+}
+
+test "a long sample makes each row taller, with its English and inside a tag too" {
+  set_time_limit(120s)
+  tab = open_pair(files + ` في <a href="{folder}">{folder}</a>`, files_in_folder)
+  tab.paste("folder", "x".repeat(200))
+  parts = Category.all.flat_map(it => {
+    [".wording", ".english"].map(part => ".line:has([data-tone={it.name}]) {part}")
+  })
+
+  for width in [1280, 390] {
+    tab.resize(width, 900)
+    expect not tab.overflows_horizontally(css("html, .panel, [role=tree], .line"))
+    expect are_laid_out(tab, ".sentences", parts)
+  }
 }
