@@ -1,5 +1,7 @@
 import test_tabs { BrowserTab, css, open_tab }
-import ../helpers { files, files_in_folder, open_pair, open_with, sentence }
+import ../helpers { files, files_in_folder, open_pair, open_with, pair_in, sentence }
+import ../rules/drafts
+import ../rules/plain
 import ../rules/plurals { Category }
 
 with test_tabs
@@ -202,4 +204,60 @@ test "a long sample makes each row taller, with its English and inside a tag too
     expect not tab.overflows_horizontally(css("html, .panel, [role=tree], .line"))
     expect are_laid_out(tab, ".sentences", parts)
   }
+}
+
+// All that a sample has to leave alone.
+fn review_in(tab: BrowserTab) -> (List<Text>, (Text, Text), List<Text?>) {
+  (
+    tab.texts(css("#report-title, .finding, .line :is(.key, .tag), [data-standing=dead] .wording")),
+    pair_in(tab),
+    [tab.stored(:local, "message"), tab.stored(:session, "tab_message")],
+  )
+}
+
+test "in a generated pair, samples change just their braces, and clearing them puts those back" {
+  set_time_limit(120s)
+  sentences = css(":is(.said, .line:not([data-standing=dead])) :is(.wording, .english)")
+  texts: List<Text> = ["<b>", "}#'", "ليلى", "103"]
+  var seed: u32 = 0, tried = 0
+  while tried < 6 {
+    seed += 1
+    (arabic, english) = drafts.grow_pair(seed)
+    trials = plain.pair_trials(arabic, english)
+    if trials.size > 20 or not trials.any(it => it.arabic.shown.has("name")) { continue }
+    tried += 1
+
+    tab = open_pair(drafts.write(arabic), drafts.write(english))
+    found = review_in(tab)
+    before = tab.texts(sentences)
+    inputs = List.filled_by(fields(tab).size, at => ".samples label:nth-child({at + 1}) input")
+    var expected = copy before
+    for at, name in fields(tab) {
+      tab.paste(css(inputs[at]), texts[at])
+      expected = expected.map(it => it.replace("\{{name}}", texts[at]))
+      expect tab.texts(sentences) == expected and review_in(tab) == found
+    }
+
+    expect expected != before and not expected.any(it => it.has('{'))
+    for input in inputs { tab.type(css(input), "") }
+    expect tab.texts(sentences) == before and review_in(tab) == found
+    tab.close()
+  }
+}
+
+test "a finding still leads to its row in a tree near the limit, once a sample has grown the rows" {
+  set_time_limit(120s)
+  plurals = List.filled_by(4, i => "\{n{i}, plural, few \{# كتب} other \{# كتاب}}")
+  tab = open_pair(
+    `{name} {g, select, female {هي} male {هو} other {هم}} ` + plurals.join(" "),
+    `{name} {g, select, male {{n0, plural, =1250 {{plan}} other {#}}} other {{n0}}} {n1} {n2} {n3}`,
+  )
+  tab.resize(1280, 900)
+  name = "ش".repeat(200)
+  tab.paste("name", name)
+  tab.click(css(".finding:nth-child(5) .spot"))
+  expect tab.texts(css("[aria-current=true] .wording"))
+    == ["{name} هو 11 كتاب 0 كتاب 0 كتاب 0 كتاب"]
+  row = tab.bounding_box(css("[aria-current=true]"))
+  expect 0.0 <= row.y and row.y + row.height < 901.0
 }
