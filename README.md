@@ -10,7 +10,8 @@ It's written in Stet, whose pages are experimental. It has only been tried in Ch
 - **Paste its English,** if you have it. Orders, Guests and Book basket come with theirs. Tidy and Add change only the Arabic.
 - **Read the tree.** Each row has its branch, the numbers that reach it, and its sentence for the first of them. Its English sentences are under that, and a click tries one. Of five or more, all but three fold away, except the one that's being tried.
 - **Click a number in the strip,** or type any other, to see its sentence and why it goes that way. The field takes up to 15 digits, from 0 to 9 or ٠ to ٩ in any mix, and the up and down arrow keys step it. Each editor marks the wording that was used. With two counts, the strip follows the field that you used last.
-- **Work through the findings:** missing forms, counts below zero, wording that nothing reaches, and placeholders that vanish from some sentences or differ from the English. Each leads to its row. Add starts a missing form as a copy of `other`, and a copied category or feminine stays listed while it's the same as `other`.
+- **Type sample text** for a placeholder in Try it, such as a real name or price. It stands in for the braces in every sentence, Arabic and English.
+- **Work through the findings:** missing forms, counts below zero, wording that nothing reaches, and placeholders that vanish from some sentences or differ from the English. Each leads to its row. Add starts a missing form as a copy of `other`, and a copied category, feminine or word of the English stays listed while it's the same as `other`.
 - **Send it on** with Copy findings, or with Copy link, which holds the message and its English after the address's `#`.
 - **Come back to it.** A reload keeps each tab's own message, and a new visit starts with the last that you wrote in this browser. Looking at an example or a link doesn't replace that. Undo brings back a message that was replaced, pasted over or cleared. All of these keep the English with its Arabic.
 
@@ -39,10 +40,14 @@ The proofs start from a message that has been parsed and isn't refused as too ta
 | A placeholder is called lost just when some values lose it. | If any values show it in the English and not in the Arabic, their sentence is listed as losing it, unless it has a gap or is recorded as being for one number of that count. Each sentence that's listed has values that lose it. | That the record of one number is right. The finding that's made from the list, with its title, its tags and where it leads. |
 | The English never changes which Arabic wording any values get. | The Arabic keeps its wording and choices, and any values take the same steps through them, with the English or without. | |
 | A word that only the English lists is a thing to fix. | If an Arabic select gets such a word, its fallback is in the tree, and a thing to fix names it, unless it's a pair's masculine. | That a masculine is only a note. |
+| A select's copied word is only a note. | The "Same as other" that's made for a select is a note. | Which branches it names. |
+| Clearing the samples brings back the braces. | The sample that's looked up for a name is just what was last typed for it, and there's none if that's empty or nothing has been typed. Typing for one name changes no other's. | That the sentences draw it, and are as they were once it's cleared. What else counts as blank, and which names get fields. |
 
-Parsing, the refusal of a percent or of the English, the size limits, the other placeholder findings, tags, the number field, the editors' marks, Tidy and Add are only tested. Generated messages have up to two counts and two selects, with ordinals, offsets, odd keys and several placeholders. Their sentences, rows, numbers, cells, dead branches, missing feminines, counts below zero and placeholder findings are compared with a plain model, which shares no logic with the page and tries each number below 620. So are the English sentences and the differences of generated pairs. Page tests read back the tree, the strip, the reasons and the findings.
+Parsing, the refusal of a percent or of the English, the size limits, the other placeholder findings, tags, the number field, the editors' marks, Tidy and Add are only tested. Generated messages have up to two counts and two selects, with ordinals, offsets, odd keys and several placeholders. Their sentences, rows, numbers, cells, dead branches, missing feminines, counts below zero and placeholder findings are compared with a plain model, which shares no logic with the page and tries each number below 620. So are the English sentences, the differences, the copied branches and the sample fields of generated pairs. Page tests read back the tree, the strip, the reasons and the findings.
 
-Keeping messages and Undo are only tested, with random doings in one or two tabs, and set cases for a pair. The scripts in site/test open the built site in Chromium. They check that links work from any folder, that fallbacks are painted with stripes and dashes, that each kind of key has its own color, and that the caret lands on the drawn text however lines wrap. They don't judge whether an eye can tell the colors apart.
+That a sample changes no finding, tag or source is only tested, on generated pairs, though the review is never given the samples. Page tests also measure a sample's direction and fit.
+
+Keeping messages and Undo are only tested, with random doings in one or two tabs, and set cases for a pair. The scripts in site/test open the built site in Chromium. They check that links work from any folder, that fallbacks are painted with stripes and dashes, that each kind of key has its own color, that a sample keeps its placeholder's tint, and that the caret lands on the drawn text however lines wrap. They don't judge whether an eye can tell the colors apart.
 
 ## Rules that the brief doesn't give
 
@@ -82,7 +87,7 @@ While the English is blank or refused, the Arabic is reviewed alone.
 
 ## The code
 
-site/src/rules has plain functions with no page in them. A message goes through `parser`, `unfolding`, `findings` and `outline`, and every branch is picked by `Rule.route` in `choosing`. Its English goes through `comparison`, `pairing` and `differences`. site/src/session.stet has the values that are being tried, and site/src/views draws it all.
+site/src/rules has plain functions with no page in them. A message goes through `parser`, `unfolding`, `findings` and `outline`, and every branch is picked by `Rule.route` in `choosing`. Its English goes through `comparison`, `pairing` and `differences`. site/src/session.stet has the values that are being tried, and site/src/views draws it all. Sample text has its rules in `sample_texts`, and is kept in site/src/views/sampling.stet.
 
 The proved rules about a whole message are at the end of site/src/rules/review.stet, and those about losses at the end of differences.stet. Beside them, drafts.tests generates messages, and plain.tests and plain_tree.tests are their model.
 
