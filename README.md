@@ -24,30 +24,38 @@ To run it, with Node 22.15 or later:
 
 ## The rules that it keeps
 
-The proofs start from a message that has been parsed and isn't refused as too tangled, and they're about calls that return. They stop before anything is drawn. "Any values" means any whole number for each count, and for each select a word that the message or its English lists, the feminine of a masculine word that either lists, or "anything else". It's proved that every other word gets the same branch as that.
+The proofs cover what the page works out from a message, once it has read and accepted it. "Any values" means any whole number from 0 up for each count, and any word for each select. The page tries "anything else" for the words that neither message lists, and it's proved that they all get the same branch as that. The proofs don't cover fractions or negative numbers, and don't rule out a crash or a hang.
+
+Three things are only tested, for every rule below:
+
+- **Reading the message,** which includes which branch is inside which, and whether to refuse it.
+- **Showing the answer.** That's the words and numbers that go into a sentence, the row that it's put on, the marks and tags on rows, the explanations, and all drawing.
+- **Where a click leads,** on a row or a finding.
 
 | Rule | Proved | Only tested |
 |-|-|-|
-| Few is every number that ends in 03 to 10, and many 11 to 99, in every hundred. | The category of every whole number, once the offset is taken off. Every Arabic ordinal is other. English's plurals and ordinals have the categories given below. | The words that explain a number's category. |
-| An exact-number branch always beats a category. | For every number and every order of branches. | |
-| Each example really selects its branch. | The formatter makes each choice that it meets, in order, and skips none. A branch's example takes every step on the way to it, and so does each number that's listed for it, including those inside a range. Each sentence is what the formatter makes of its example. A cell of the strip has just the steps that its number takes. | That the formatter joins the right words, and that each sentence goes on the right row. That a list such as "3–10, 103–110, …" is printed rightly, starts at the first number, skips none, and trails off just if it's endless. |
-| The tree is whole. | Any values have their sentence in it, and a branch for each step on the way. A branch goes without a row only if it repeats an earlier key of the same variable, and isn't a fallback. | That no two branches share a row, the rows' order and nesting, and the rows of dead wording. |
-| Falling back to other is always visible. | A number that isn't recorded as lacking its branch gets one that was written for that number or its category. A fallback that any values meet is in the tree, the row that's made for it is marked, and a finding about its choice names the missing key. For a count, that's a thing to fix and never just a note. Every choice that has no `other` is an error. A cell goes by a fallback if any of its steps is one, and its caption names each, as in `few → other`. | That the tree, the strip's labels and tooltips, the reasons and the findings then show it. That a finding names no form that isn't missing. |
-| A feminine word that falls back to other is shown, and is a thing to fix. | A pair's feminine is among the values wherever its masculine is listed. If a select gets it and has no branch for it, that step is in the tree, its row is marked, and a thing to fix names the word. | That the six pairs are spelled rightly. Try it, Add and "same as other". |
-| Every number that counts below zero is named, and no other is. | If any values bring such a number to a choice, it's among the numbers of a thing to fix about that choice. Each number that's listed for a choice takes every step on some way to it, and counts below zero there. | That the title prints those numbers, with runs as ranges. That a choice has just one such finding, and where it leads. |
-| Wording is called unreachable just when nothing reaches it. | No values reach a branch that's listed as dead, and each such branch has a finding, which is a thing to fix unless the branch is an `other`. Every other branch has an example that reaches it, unless the branch around it has none either. | The reason that's given, and the parser's record of which branch is inside which. |
-| Each row has just the English that its values get. | Any values have an English sentence with their branches among those of the Arabic sentence that they reach. Each English sentence is what the formatter makes of values that reach its Arabic one. | That they're drawn on that sentence's row, with none twice. Their order and labels, and that their values are the first. |
-| A placeholder is called lost just when some values lose it. | If any values show it in the English and not in the Arabic, their sentence is listed as losing it, unless it has a gap or is recorded as being for one number of that count. Each sentence that's listed has values that lose it. | That the record of one number is right. The finding that's made from the list, with its title, its tags and where it leads. |
-| The English never changes which Arabic wording any values get. | The Arabic keeps its wording and choices, and any values take the same steps through them, with the English or without. | |
-| A word that only the English lists is a thing to fix. | If an Arabic select gets such a word, its fallback is in the tree, and a thing to fix names it, unless it's a pair's masculine. | That a masculine is only a note. |
-| A select's copied word is only a note. | The "Same as other" that's made for a select is a note. | Which branches it names. |
-| Clearing the samples brings back the braces. | The sample that's looked up for a name is just what was last typed for it, and there's none if that's empty or nothing has been typed. Typing for one name changes no other's. | That the sentences draw it, and are as they were once it's cleared. What else counts as blank, and which names get fields. |
+| Few is every number that ends in 03 to 10, and many 11 to 99, in every hundred. | Every whole number gets the right category once the offset is taken off. That holds for plurals and ordinals, in Arabic and English. | |
+| An exact-number branch always beats a category. | It does so for every number, whatever the order of the branches. | |
+| Each example really selects its branch. | A branch's example reaches it, and so does every number that's listed for it, even inside a range. Each sentence is made from its own example. Each number in the strip has just the branches that it takes. | That a list such as "3–10, 103–110, …" is printed rightly, starts at the first number, skips none, and trails off only if it's endless. |
+| The tree is whole. | Any values have their sentence in the tree. Each branch on the way has a row, unless it repeats an earlier key of the same variable. A fallback always has a row. | That no two branches share a row, the rows' order and nesting, and the rows of unreachable wording. |
+| Falling back to other is always visible. | Whenever a count or a listed word has no branch of its own, a finding names the missing key. For a count, that's a thing to fix, and the strip's caption for that number names the fallback, as in `few → other`. A choice with no `other` is an error. | That a finding names no form that isn't missing. |
+| A missing feminine is a thing to fix. | Wherever one of the six masculine words is listed, its feminine is tried too. If that reaches a select with no branch for it, a thing to fix names the word. | That the six pairs are spelled rightly. |
+| Every number that counts below zero is named, and no other is. | A thing to fix holds just the numbers that reach a choice and count below zero there. | That its title prints those numbers, and that a choice has just one such finding. |
+| Wording is called unreachable just when nothing reaches it. | No values reach a branch that's called unreachable. Each such branch has a finding, which is a thing to fix unless the branch is an `other`. Every other branch has an example, unless it's inside one that nothing reaches. | |
+| Each Arabic sentence has just the English that its values get. | Any values that reach an Arabic sentence have their English listed with it, and no other English is listed there. | That none is there twice, their order and labels, and that each uses its first values. |
+| A placeholder is called lost just when some values show it in the English and not in the Arabic. | The page finds every such sentence and no others, with two exceptions. It skips a sentence that has a gap for want of an `other`, and it lets a sentence for a single number leave out that count. | Which sentences are for a single number, and that the loss then becomes a finding. |
+| The English never changes which Arabic wording any values get. | Any values take the same Arabic branches, with the English or without. | |
+| A word that only the English lists is a thing to fix. | If it reaches an Arabic select, a thing to fix names it, unless it's the masculine of a pair. | That a masculine is only a note. |
+| A select's copied word is only a note. | "Same as other" is never a thing to fix for a select. | Which branches count as copies. |
+| Clearing the samples brings back the braces. | An empty field gives no sample. Any sample is just what was typed for its name, and typing for one name changes no other's. | That the sentences use the sample, and are as they were once it's cleared. What else counts as blank, and which names get fields. |
 
-Parsing, the refusal of a percent or of the English, the size limits, the other placeholder findings, tags, the number field, the editors' marks, Tidy and Add are only tested. Generated messages have up to two counts and two selects, with ordinals, offsets, odd keys and several placeholders. Their sentences, rows, numbers, cells, dead branches, missing feminines, counts below zero and placeholder findings are compared with a plain model, which shares no logic with the page and tries each number below 620. So are the English sentences, the differences, the copied branches and the sample fields of generated pairs. Page tests read back the tree, the strip, the reasons and the findings.
+Everything else is only tested. That includes placeholders that vanish from a message with no English, the other placeholder findings, markup tags, the number field, the editors' marks, Tidy and Add.
+
+Generated messages have up to two counts and two selects, with ordinals, offsets, odd keys and several placeholders. Their sentences, rows, numbers, cells, dead branches, missing feminines, counts below zero and placeholder findings are compared with a plain model, which shares no logic with the page and tries each number below 620. So are the English sentences, the differences, the copied branches and the sample fields of generated pairs. Page tests read back the tree, the strip, the reasons and the findings.
 
 That a sample changes no finding, tag or source is only tested, on generated pairs, though the review is never given the samples. Page tests also measure a sample's direction and fit.
 
-Keeping messages and Undo are only tested, with random doings in one or two tabs, and set cases for a pair. The scripts in site/test open the built site in Chromium. They check that links work from any folder, that fallbacks are painted with stripes and dashes, that each kind of key has its own color, that a sample keeps its placeholder's tint, and that the caret lands on the drawn text however lines wrap. They don't judge whether an eye can tell the colors apart.
+Keeping messages and Undo are only tested, with random doings in one or two tabs, and set cases for a pair. REVIEWS.md has three known bugs in them. The scripts in site/test open the built site in Chromium. They check that links work from any folder, that fallbacks are painted with stripes and dashes, that each kind of key has its own color, that a sample keeps its placeholder's tint, and that the caret lands on the drawn text however lines wrap. They don't judge whether an eye can tell the colors apart.
 
 ## Rules that the brief doesn't give
 
