@@ -13,6 +13,16 @@ pub fn open_pair(arabic: Str, english: Str) -> BrowserTab {
   tab
 }
 
+pub fn paste_over(tab: BrowserTab, field: Str, text: Str) {
+  tab.press_in(field, "ctrl+a")
+  tab.paste(field, text)
+}
+
+pub fn clear(tab: BrowserTab, field: Str) {
+  tab.press_in(field, "ctrl+a")
+  tab.press("backspace")
+}
+
 pub const english_field = role(:field, "English")
 
 pub fn pair_in(tab: BrowserTab) -> (Text, Text) {
@@ -36,6 +46,9 @@ pub const nested = `
 pub const you_and_others = `{n, plural, offset:1 =1 {أنت فقط} one {أنت و# آخر} two {أنت وشخصان} few {أنت و# أشخاص} many {أنت و# شخصًا} other {أنت و# شخص}}`
 
 pub const files = `{n, plural, zero {لا ملفات} one {ملف واحد} two {ملفان} few {# ملفات} many {# ملفًا} other {# ملف}}`
+
+pub const two_forms = `{n, plural, one {ملف} other {# ملف}}`
+pub const two_forms_in_english = `{n, plural, one {# file} other {# files}}`
 
 // A select that has this many ways out, one of which is its other.
 pub fn select_with(variable: Str, ways: Size) -> Text {
