@@ -1,4 +1,5 @@
 // What Undo and Redo give, and what counts as one step.
+import random
 import test_tabs { BrowserTab, open_tab }
 import ../examples
 import ../helpers { clear, english_field, pair_in, paste_over, two_forms, two_forms_in_english }
@@ -54,4 +55,72 @@ test "Undo brings back what was pasted and then cleared, or erased a letter at a
   expect tab.value(source) == ""
   expect after_clicking(tab, "Undo") == "وصل الملف"
   expect after_clicking(tab, "Undo") == two_forms
+}
+
+type Pair = (Text, Text)
+type Doing = paste_over | paste_at_end | clear | cut_all | type_letter | erase_letter | type_over
+
+// They're alike and they recur, so a step can't be told by comparing texts.
+const texts: List<Text> = ["ع", "عب", "عبد", `{n,plural,other{عب}}`]
+
+// `pairs` has all that the editors have held. `steps` has the pair before and after each doing that
+// must be a step of its own.
+data Past { pairs: Set<Pair>, steps: List<(Pair, Pair)> = [] }
+
+fn Past.do_something(edit self, tab: BrowserTab, edit rng: random.Rng) {
+  before = pair_in(tab)
+  field = if rng.below(2) == 0 { source } else { english_field }
+  text = texts[rng.below(texts.size)]
+  doing = Doing.all[rng.below(Doing.all.size)]
+  at_end = doing is :paste_at_end | :type_letter | :erase_letter
+  tab.press_in(field, if at_end { "ctrl+end" } else { "ctrl+a" })
+  match doing {
+    :paste_over | :paste_at_end => tab.paste(field, text)
+    :clear | :erase_letter => tab.press("backspace")
+    :cut_all => tab.press("ctrl+x")
+    :type_letter | :type_over => tab.press("x")
+  }
+
+  after = pair_in(tab)
+  @pairs.add(after)
+  if doing is :paste_over | :paste_at_end or (doing is :clear | :cut_all and after != before) {
+    @steps.push((before, after))
+  }
+}
+
+// The pair that's there, and then each that the button gives.
+fn trail_of(tab: BrowserTab, button: Str) -> List<Pair> {
+  var trail: List<Pair> = [pair_in(tab)]
+  while tab.is_enabled(button) {
+    tab.click(button)
+    trail.push(pair_in(tab))
+  }
+
+  trail
+}
+
+test "whatever she does around it, each paste and each clearing is one step of Undo and of Redo" {
+  set_time_limit(120s)
+  var rng = random.new(u32(each(0..4)))
+  tab = open_tab("/")
+  var past = Past { pairs: Set.of([pair_in(tab)]) }
+  for _ in 0..20 { past.do_something(tab, edit rng) }
+
+  trail = trail_of(tab, "Undo")
+  expect trail.all(pair => past.pairs.has(pair))
+  for at in 1..trail.size {
+    if past.steps.last() == (trail[at], trail[at - 1]) { _ = past.steps.pop() }
+  }
+
+  expect past.steps == []
+  expect trail_of(tab, "Redo") == trail.reversed()
+}
+
+test "Undo goes back 100 steps" {
+  set_time_limit(120s)
+  tab = open_tab("/")
+  clear(tab, source)
+  for _ in 0..102 { tab.paste(source, "x") }
+  for _ in 0..100 { tab.click("Undo") }
+  expect tab.value(source) == "xx" and tab.is_disabled("Undo")
 }
