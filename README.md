@@ -69,6 +69,7 @@ Keeping messages and Undo are only tested, with random doings in one or two tabs
 - **It's stricter than ICU about spelling.** It refuses, and points at, a stray `}`, a keyword with capitals, a name with anything but letters, digits and `_`, numbers such as `=+1` and `=1e3`, and the old `choice` format. But it checks only the braces and quotes of a format's style, so it passes a misspelled `::percent`, which ICU refuses.
 - **It refuses a plural whose `other` shows its own count as a percent,** and points at the placeholder, since ICU can then pick the category from the multiplied number. That's the style `percent`, in any case, or a pattern with an unquoted `%` or `‰`. A percent in another branch, in a nested choice or in a selectordinal is drawn. So is any style that begins with `::`. The page doesn't read those and goes by the count, so if one scales the number, ICU may pick a different branch.
 - **One message outlasts the browser:** the last that was written. A change to an example or a link's message counts, even Tidy. Undo reaches the earlier ones until the tab is reloaded or closed.
+- **Undo goes back 100 steps,** and each brings back the pair as it stood just before. Every paste is a step of its own, even one that changes nothing, and so is deleting a selection that's the whole text. So are Add, Tidy, an example and a link. The typing in between is one step, until it moves to the other editor, replaces the whole text or erases more than a letter at once.
 - **It refuses, and says why,** a variable that's both counted and selected on, an offset over 1,000, an exact number of over 12 digits, choices nested over 30 deep, and a tree of over 5,000 branches or 100 choices to a sentence.
 
 ### With English

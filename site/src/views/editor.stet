@@ -54,23 +54,34 @@ var history = undo.History<Sources>.new(max_steps: 100)
 // The pair as the history last saw it. The typing since then counts as one step.
 var settled: Sources = @pair
 
-// The pair before its latest change.
+// The pair before the edit that she's making, and whether that edit replaces all of its text.
 var previous: Sources = @pair
+var replaces_all = false
 
 live has_typed = @pair != @settled
 
-task watch_typing {
-  restart on @pair
+fn before_edit(event: TextEvent, text: Str) {
+  @replaces_all = not text.is_empty() and event.selection == (0, text.size)
+}
 
-  if @has_typed
-      and @previous != @settled
-      and (starts_step(@settled.arabic, @previous.arabic, @pair.arabic)
-        or starts_step(@settled.english, @previous.english, @pair.english)) {
-    @history.record(@settled)
-    @settled = @previous
+// A paste is a step of its own, and so is deleting a selection that's the whole text.
+fn after_edit(event: TextEvent) {
+  is_own_step = event.input_type == "insertFromPaste"
+    or (@replaces_all and event.input_type.starts_with("delete"))
+  if is_own_step
+      or @replaces_all
+      or starts_step(@settled.arabic, @previous.arabic, @pair.arabic)
+      or starts_step(@settled.english, @previous.english, @pair.english) {
+    settle(@previous)
+  }
+
+  if is_own_step {
+    @history.record(@previous)
+    @settled = @pair
   }
 
   @previous = @pair
+  @replaces_all = false
 }
 
 // Typing that erases more than a character starts a new step, so that Undo can bring that back. So
@@ -91,16 +102,22 @@ live tidied = if session.outcome is :reviewed(it) {
   @pair.arabic
 }
 
-fn settle() {
-  if @pair != @settled { @history.record(@settled) }
-  @settled = @pair
+// Ends the step that led to this pair.
+fn settle(reached: Sources) {
+  if reached != @settled { @history.record(@settled) }
+  @settled = reached
 }
 
 // Swaps in another pair, as a step that can be undone.
 pub fn swap_in(sources: Sources) {
-  settle()
-  @pair = sources
-  settle()
+  settle(@pair)
+  settle(sources)
+  show_settled()
+}
+
+fn show_settled() {
+  @pair = @settled
+  @previous = @settled
 }
 
 pub fn rewrite(arabic: Str) { swap_in(Sources { ..@pair, arabic }) }
@@ -112,15 +129,15 @@ pub fn receive(sources: Sources) {
 }
 
 fn step_back() {
-  settle()
-  @history.undo(edit @pair)
-  @settled = @pair
+  settle(@pair)
+  @history.undo(edit @settled)
+  show_settled()
 }
 
 fn step_forward() {
-  settle()
-  @history.redo(edit @pair)
-  @settled = @pair
+  settle(@pair)
+  @history.redo(edit @settled)
+  show_settled()
 }
 
 pub fn put_caret_at(language: Language, offset: Size) {
@@ -168,7 +185,13 @@ pub view Editor() {
         "Tidy"
       </button>
     </header>
-    <SourceField language={:arabic} value={edit @pair.arabic} spans={session.spans}/>
+    <SourceField
+      language={:arabic}
+      value={edit @pair.arabic}
+      spans={session.spans}
+      on.beforeinput={before_edit(event, value)}
+      on.input={after_edit(event)}
+    />
   </section>
 }
 
@@ -184,6 +207,12 @@ pub view EnglishEditor() {
       <h2 id="english-title">"English"</h2>
       <small class="muted">"optional"</small>
     </header>
-    <SourceField language={:english} value={edit @pair.english} spans={session.english_spans}/>
+    <SourceField
+      language={:english}
+      value={edit @pair.english}
+      spans={session.english_spans}
+      on.beforeinput={before_edit(event, value)}
+      on.input={after_edit(event)}
+    />
   </section>
 }

@@ -51,7 +51,7 @@ test "typing and correcting a letter are one step" {
   tab = open_with("first")
   tab.type("Message source", "كتاب")
   tab.press("backspace")
-  tab.paste("Message source", "بان")
+  for letter in ["ب", "ا", "ن"] { tab.press(letter) }
   expect tab.value("Message source") == "كتابان"
   tab.click("Undo")
   expect tab.value("Message source") == "first"

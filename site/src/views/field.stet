@@ -12,7 +12,7 @@ pub table field_id(language: Language) -> Literal {
 // Stet's code field does the editing, in a textarea whose text is clear. Its own rows are hidden,
 // since it leaves out those that are far off and takes each to be one line high. These rows are all
 // drawn, so they wrap just as the textarea does.
-pub view SourceField(language: Language, edit value: Text, spans: [Span]) {
+pub view SourceField(language: Language, edit value: Text, spans: [Span], ...textarea) {
   live lines = marked_lines(@value, spans)
 
   <div class="field" translate="no">
@@ -42,6 +42,7 @@ pub view SourceField(language: Language, edit value: Text, spans: [Span]) {
             }
           }
           value={edit @value}
+          ...
         />
       </div>
     </div>
