@@ -57,6 +57,67 @@ test "Undo brings back what was pasted and then cleared, or erased a letter at a
   expect after_clicking(tab, "Undo") == two_forms
 }
 
+fn after_pressing(tab: BrowserTab, key: Str) -> Text {
+  tab.press(key)
+  tab.value(source)
+}
+
+fn pick(tab: BrowserTab, example: Str) {
+  tab.click("Examples")
+  tab.click(example)
+}
+
+test "Ctrl+Z takes back an Add, a Tidy or some typing, and Ctrl+Shift+Z redoes it" {
+  set_time_limit(120s)
+  tab = open_tab("/")
+  paste_over(tab, source, two_forms)
+  six_forms = after_clicking(tab, "Add zero, two, few and many")
+  expect six_forms != two_forms and after_pressing(tab, "ctrl+z") == two_forms
+  expect after_pressing(tab, "ctrl+shift+z") == six_forms
+  tab.press("ctrl+z")
+  tab.reload()
+  expect tab.value(source) == two_forms
+
+  expect after_clicking(tab, "Tidy") != two_forms and after_pressing(tab, "ctrl+z") == two_forms
+  tab.press_in(source, "ctrl+end")
+  expect after_pressing(tab, "x") == two_forms + "x" and after_pressing(tab, "ctrl+z") == two_forms
+}
+
+test "Ctrl+Z takes back an example, and a reload then has her own pair" {
+  tab = open_tab("/")
+  paste_over(tab, source, two_forms)
+  tab.paste(english_field, two_forms_in_english)
+  pick(tab, "Orders")
+  tab.press("ctrl+z")
+  expect pair_in(tab) == (two_forms, two_forms_in_english)
+  tab.reload()
+  expect pair_in(tab) == (two_forms, two_forms_in_english)
+}
+
+test "in a field of Try it, the keys undo that field and leave both sources alone" {
+  set_time_limit(120s)
+  (field, typed, before) = each(("name", "ليلى", ""), ("count", "7", "103"))
+  tab = open_tab("/")
+  paste_over(tab, source, two_forms)
+  tab.paste(english_field, two_forms_in_english)
+  pick(tab, "Shared photos")
+  tab.type(field, typed)
+  for (key, left) in [("ctrl+z", before), ("ctrl+shift+z", typed)] {
+    for _ in 0..10 { tab.press(key) }
+    expect pair_in(tab) == (examples.all[0].sources.arabic, "")
+    expect tab.value(field) == left and tab.is_focused(field)
+  }
+}
+
+test "Ctrl+Z doesn't join an earlier number onto one that was clicked in the strip" {
+  tab = open_tab("/")
+  clear(tab, "count")
+  tab.press("5")
+  tab.click("11: many")
+  tab.press_in("count", "ctrl+z")
+  expect tab.value("count") == "11"
+}
+
 type Pair = (Text, Text)
 type Doing = paste_over | paste_at_end | clear | cut_all | type_letter | erase_letter | type_over
 
