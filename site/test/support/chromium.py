@@ -10,6 +10,8 @@ import tempfile
 import threading
 import time
 
+CTRL, META, SHIFT = 2, 4, 8
+
 
 def serve(folder):
     """Serves the site from one folder, on the loopback address, and returns that folder's address."""
@@ -79,9 +81,15 @@ class Tab:
                 return reply["result"]
 
     def evaluate(self, expression):
-        reply = self.call("Runtime.evaluate", expression=expression, returnByValue=True)
+        reply = self.call("Runtime.evaluate", expression=expression, returnByValue=True, awaitPromise=True, userGesture=True)
         assert "exceptionDetails" not in reply, reply
         return reply["result"].get("value")
+
+    def press(self, key, code, number, modifiers=0, **more):
+        """Presses a real key. `code` and `number` name it, whatever the layout makes it type."""
+        named = {"key": key, "code": code, "windowsVirtualKeyCode": number, "modifiers": modifiers}
+        self.call("Input.dispatchKeyEvent", type="keyDown", **named, **more)
+        self.call("Input.dispatchKeyEvent", type="keyUp", **named)
 
     def wait_for(self, expression):
         deadline = time.monotonic() + 30
