@@ -13,7 +13,7 @@ It's written in Stet, whose pages are experimental. It has only been tried in Ch
 - **Type sample text** for a placeholder in Try it, such as a real name or price. It stands in for the braces in every sentence, Arabic and English.
 - **Work through the findings:** missing forms, counts below zero, wording that nothing reaches, and placeholders that vanish from some sentences or differ from the English. Each leads to its row. Add starts a missing form as a copy of `other`, and a copied category, feminine or word of the English stays listed while it's the same as `other`.
 - **Send it on** with Copy findings, or with Copy link, which holds the message and its English after the address's `#`.
-- **Come back to it.** A reload keeps each tab's own message, and a new visit starts with the last that you wrote in this browser. Looking at an example or a link doesn't replace that. Undo brings back a message that was replaced, pasted over or cleared. All of these keep the English with its Arabic.
+- **Come back to it.** A reload keeps each tab's own message, and a new visit starts with the last that you wrote in this browser. Looking at an example or a link doesn't replace that. Undo, or Ctrl+Z, brings back a message that was replaced, pasted over or cleared. All of these keep the English with its Arabic.
 
 To run it, with Node 22.15 or later:
 
@@ -55,7 +55,7 @@ Generated messages have up to two counts and two selects, with ordinals, offsets
 
 That a sample changes no finding, tag or source is only tested, on generated pairs, though the review is never given the samples. Page tests also measure a sample's direction and fit.
 
-Keeping messages and Undo are only tested, with random doings in one or two tabs, and set cases for a pair. REVIEWS.md has three known bugs in them. The scripts in site/test open the built site in Chromium. They check that links work from any folder, that fallbacks are painted with stripes and dashes, that each kind of key has its own color, that a sample keeps its placeholder's tint, and that the caret lands on the drawn text however lines wrap. They don't judge whether an eye can tell the colors apart.
+Keeping messages and Undo are only tested, with random doings in one or two tabs and in both editors. One known bug is open, the third of the first review in REVIEWS.md: a change to an example or a link's message comes back on a reload or a new visit, though she took it back. The scripts in site/test open the built site in Chromium. They check that undoing by button, key or menu only gives a field a text that it had, that links work from any folder, that fallbacks are painted with stripes and dashes, that each kind of key has its own color, that a sample keeps its placeholder's tint, and that the caret lands on the drawn text however lines wrap. They don't judge whether an eye can tell the colors apart.
 
 ## Rules that the brief doesn't give
 
@@ -70,6 +70,7 @@ Keeping messages and Undo are only tested, with random doings in one or two tabs
 - **It refuses a plural whose `other` shows its own count as a percent,** and points at the placeholder, since ICU can then pick the category from the multiplied number. That's the style `percent`, in any case, or a pattern with an unquoted `%` or `‰`. A percent in another branch, in a nested choice or in a selectordinal is drawn. So is any style that begins with `::`. The page doesn't read those and goes by the count, so if one scales the number, ICU may pick a different branch.
 - **One message outlasts the browser:** the last that was written. A change to an example or a link's message counts, even Tidy. Undo reaches the earlier ones until the tab is reloaded or closed.
 - **Undo goes back 100 steps,** and each brings back the pair as it stood just before. Every paste is a step of its own, even one that changes nothing, and so is deleting a selection that's the whole text. So are Add, Tidy, an example and a link. The typing in between is one step, until it moves to the other editor, replaces the whole text or erases more than a letter at once.
+- **Ctrl+Z is the Undo button, and Ctrl+Shift+Z or Ctrl+Y is Redo,** on an Arabic keyboard too, and ⌘ serves for Ctrl with Z. The browser's menu takes the same steps, when the browser offers them. In a field of Try it they change neither source, and only take back the typing in Try it. A number goes back no further than what it was when she began to type there.
 - **It refuses, and says why,** a variable that's both counted and selected on, an offset over 1,000, an exact number of over 12 digits, choices nested over 30 deep, and a tree of over 5,000 branches or 100 choices to a sentence.
 
 ### With English
@@ -100,10 +101,11 @@ site/src/rules has plain functions with no page in them. A message goes through 
 
 The proved rules about a whole message are at the end of site/src/rules/review.stet, and those about losses at the end of differences.stet. Beside them, drafts.tests generates messages, and plain.tests and plain_tree.tests are their model.
 
-The page uses Stet's look, tree view, code field, menu, tooltips, toasts, icons and undo history. It leaves out these parts:
+The page uses Stet's look, tree view, code field, menu, tooltips, toasts, icons, undo history and names for shortcuts. It leaves out these parts:
 
 - **extra/panes,** since panes fill their parent, and this page scrolls as a whole and becomes one column on a phone.
 - **widgets/list_keys,** since it moves along one axis, and the strip's arrows move along two.
+- **The shortcuts' listener,** since it leaves Ctrl+Z to a text field, and the editors need it.
 - **widgets/tabs,** since the number fields already say which count the strip shows.
 - **The code field's own rows,** since they don't wrap. Restyled to wrap, they drift from the caret in a long message, where only some are drawn. The field still does the editing, over the rows in site/src/views/field.stet.
 - **The tree view's own selection,** since it scrolls to the selected row, which would take the strip out of sight at each click.

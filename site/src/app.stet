@@ -8,12 +8,13 @@ import ./views/report { Report }
 import ./views/sharing { Toolbar }
 import ./views/tree { SentenceTree }
 import ./views/trying { Trial }
+import ./views/undoing
 
 // The built page works from any folder.
 const config = site.Config { base: "./" }
 
 view Page() {
-  <div class="page">
+  <div class="page" on.keydown={undoing.hear_key(event)} on.beforeinput={undoing.hear_menu(event)}>
     <header class="masthead">
       <span class="logo" aria-hidden="true" lang="ar">"\{٦}"</span>
       <hgroup>

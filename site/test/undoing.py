@@ -86,8 +86,8 @@ def work_at_random(tab, seed):
         had.update([state["pair"], *state["fields"]])
         return state
 
-    look()
     for _ in range(25):
+        look()
         for _ in range(rng.randint(1, 3)):
             rng.choice([edit, edit, have_the_page_write])(tab, rng)
             look()

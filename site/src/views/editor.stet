@@ -8,7 +8,7 @@ import ../rules/plurals { Language }
 import ../rules/rewriting
 import ../session
 import ../sources { Sources, from_saved, to_saved }
-import ./field { SourceField, field_id }
+import ./field { SourceField, field_id, has_focus }
 
 // The last pair that she wrote in any tab, which a new visit starts with.
 live saved =
@@ -49,6 +49,13 @@ fn keep() {
   if not @received.value.has(@pair) { @saved.set(@pair) }
 }
 
+// Clearing the English can leave just an example's text, and that isn't a mere look at one.
+fn keep_english(before: Sources) {
+  if before.arabic == @pair.arabic and before.english != @pair.english and is_editing(:english) { keep() }
+}
+
+fn is_editing(language: Language) -> Bool { has_focus("#{field_id(language)}") }
+
 var history = undo.History<Sources>.new(max_steps: 100)
 
 // The pair as the history last saw it. The typing since then counts as one step.
@@ -60,12 +67,20 @@ var replaces_all = false
 
 live has_typed = @pair != @settled
 
+// The browser's own undo knows nothing of what the page writes, and would join old text onto it. So
+// it's refused, and taken back if the browser goes ahead anyway.
 fn before_edit(event: TextEvent, text: Str) {
+  if event.input_type.starts_with("history") { event.prevent_default() }
   @replaces_all = not text.is_empty() and event.selection == (0, text.size)
 }
 
 // A paste is a step of its own, and so is deleting a selection that's the whole text.
 fn after_edit(event: TextEvent) {
+  if event.input_type.starts_with("history") {
+    @pair = @previous
+    return
+  }
+
   is_own_step = event.input_type == "insertFromPaste"
     or (@replaces_all and event.input_type.starts_with("delete"))
   if is_own_step
@@ -80,6 +95,7 @@ fn after_edit(event: TextEvent) {
     @settled = @pair
   }
 
+  keep_english(@previous)
   @previous = @pair
   @replaces_all = false
 }
@@ -128,16 +144,28 @@ pub fn receive(sources: Sources) {
   swap_in(sources)
 }
 
-fn step_back() {
-  settle(@pair)
-  @history.undo(edit @settled)
+pub type Direction = undo | redo
+
+pub fn take_step(direction: Direction) {
+  before = @pair
+  settle(before)
+  match direction {
+    :undo => @history.undo(edit @settled)
+    :redo => @history.redo(edit @settled)
+  }
+
   show_settled()
+  keep_english(before)
+  follow_change(:arabic, before.arabic, @pair.arabic)
+  follow_change(:english, before.english, @pair.english)
 }
 
-fn step_forward() {
-  settle(@pair)
-  @history.redo(edit @settled)
-  show_settled()
+// Writing in a field would send its caret to the end, so the one that she's using goes to the
+// change.
+fn follow_change(language: Language, before: Str, after: Str) {
+  if before == after or not is_editing(language) { return }
+  start = after.common_prefix(before).size
+  Window.place_caret(field_id(language), after[..start + erased(after, before).size])
 }
 
 pub fn put_caret_at(language: Language, offset: Size) {
@@ -162,7 +190,7 @@ pub view Editor() {
         aria-label="Undo"
         data-tip="Undo"
         disabled={not (@has_typed or @history.can_undo())}
-        on.click={step_back()}
+        on.click={take_step(:undo)}
       >
         <Icon name={icons.undo_2}/>
       </button>
@@ -171,7 +199,7 @@ pub view Editor() {
         aria-label="Redo"
         data-tip="Redo"
         disabled={@has_typed or not @history.can_redo()}
-        on.click={step_forward()}
+        on.click={take_step(:redo)}
       >
         <Icon name={icons.redo_2}/>
       </button>
@@ -200,8 +228,6 @@ pub view EnglishEditor() {
     class="panel editor english-editor"
     class.is-broken={session.outcome is :reviewed(it) and it.english is :refused(_)}
     aria-labelledby="english-title"
-    // Clearing the English can leave just an example's text, and that isn't a mere look at one.
-    on.input={keep()}
   >
     <header>
       <h2 id="english-title">"English"</h2>

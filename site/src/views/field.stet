@@ -9,6 +9,10 @@ pub table field_id(language: Language) -> Literal {
   :english => "english"
 }
 
+pub fn has_focus(selector: Str) -> Bool {
+  Window.find(selector, "").any(((_, is_focused)) => is_focused)
+}
+
 // Stet's code field does the editing, in a textarea whose text is clear. Its own rows are hidden,
 // since it leaves out those that are far off and takes each to be one line high. These rows are all
 // drawn, so they wrap just as the textarea does.

@@ -109,6 +109,14 @@ test "English that's cleared from an example stays cleared" {
   expect pair_in(tab).1 == "" and pair_in(open_tab("/")).1 == ""
 }
 
+test "English that Ctrl+Z takes back from an example stays cleared too" {
+  tab = open_tab("/")
+  tab.paste(english_field, "photos")
+  tab.press("ctrl+z")
+  tab.reload()
+  expect pair_in(tab).1 == "" and pair_in(open_tab("/")).1 == ""
+}
+
 test "a pair's link that was cut short says so, and replaces nothing" {
   tab = open_pair("ع", "e")
   tab.visit("/#pair=%7B%22arabic%22%3A%22x")

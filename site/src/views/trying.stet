@@ -67,9 +67,23 @@ pub view Trial(review: Review) {
 view NumberField(variable: Str, count: Count, is_on_strip: Bool, on.use) {
   var entry = Entry { count }
 
+  // The text that her typing began from. The page may have written that, so the browser's undo has
+  // to stop there, or it would join an earlier number onto it.
+  var typed_over: Text? = none
+
+  fn before_edit(event: TextEvent, text: Str) {
+    if not event.input_type.starts_with("history") {
+      if @typed_over is none { @typed_over = text }
+    } else if @typed_over is none or (event.input_type == "historyUndo" and @typed_over == text) {
+      event.prevent_default()
+    }
+  }
+
   // The number also changes by a click in the strip or the tree.
   task follow_count {
     restart on count
+
+    if @entry.count != count { @typed_over = none }
     @entry = Entry { count }
   }
 
@@ -87,6 +101,8 @@ view NumberField(variable: Str, count: Count, is_on_strip: Bool, on.use) {
       aria-valuemin="0"
       aria-valuenow={count}
       value={edit @entry}
+      on.beforeinput={before_edit(event, value)}
+      on.blur={@typed_over = none}
       on.input={session.pick(variable, :number(@entry.count))}
       on.keydown.up.prevent={step(1)}
       on.keydown.down.prevent={step(-1)}
