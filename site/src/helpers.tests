@@ -50,6 +50,9 @@ pub const files = `{n, plural, zero {لا ملفات} one {ملف واحد} two 
 pub const two_forms = `{n, plural, one {ملف} other {# ملف}}`
 pub const two_forms_in_english = `{n, plural, one {# file} other {# files}}`
 
+// Only the masculine has a plural, so every woman gets the one form.
+pub const plural_for_men = `{g, select, female {لديها {n} ملف} other {{n, plural, zero {لا ملفات لديه} one {لديه ملف واحد} two {لديه ملفان} few {لديه # ملفات} many {لديه # ملفًا} other {لديه # ملف}}}}`
+
 // A select that has this many ways out, one of which is its other.
 pub fn select_with(variable: Str, ways: Size) -> Text {
   "\{{variable}, select, {List.filled_by(ways - 1, i => "w{i} \{}").join(" ")} other \{}}"

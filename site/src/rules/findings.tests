@@ -255,3 +255,17 @@ test "the rows that are tagged as copies are those that trying every value finds
   tagged = found.findings.filter(it => it.tag == "same as other").flat_map(it => it.paths)
   expect tagged.sorted() == expected.keys().map(it => it.0).sorted()
 }
+
+test "a count needs no plural around it, so long as its sentence chooses on it" {
+  expect summary(
+    `{n} {n, plural, zero {ملفات} one {ملف} two {ملفان} few {ملفات} many {ملفًا} other {ملفٍ}}`
+  ) == []
+}
+
+test "a plural is only dropped if some Arabic sentence has one" {
+  :reviewed(found) = review(`لديها {n} ملف`, english: `{n, plural, one {# file} other {# files}}`)
+    else panic("it should be readable")
+  expect found.findings.map(it => it.title) == ["Only the English chooses on n"]
+  expect summary(`{g, select, other {{n}} other {{n, selectordinal, other {#}}}}`)
+    == ["warning: Unreachable: other [other]"]
+}

@@ -1,6 +1,7 @@
 import test_tabs { css, open_tab, role }
 import ../helpers {
-  english_field, files, open_pair, open_with, selected_sentence, sentence, you_and_others,
+  english_field, files, open_pair, open_with, plural_for_men, selected_sentence, sentence,
+  you_and_others,
 }
 
 with test_tabs
@@ -193,4 +194,23 @@ test "a masculine may be the same as other, though the English tells them apart"
     `{g, select, female {She sent} male {He sent} other {They sent}}`,
   )
   expect tab.texts(css("#report-title, .finding h3")) == ["Nothing to fix"]
+}
+
+test "a plural that one gender drops is a thing to fix, whatever its format or its English" {
+  set_time_limit(120s)
+  english_plural =
+    `{g, select, female {She has} other {They have}} {n, plural, one {# file} other {# files}}`
+  (count, english) = each((`{n}`, ""), (`{n, number}`, ""), (`{n}`, english_plural))
+  tab = open_pair(plural_for_men.replace(`{n}`, count), english)
+  expect tab.texts(css("#report-title")) == ["1 thing to fix"]
+  expect tab.texts(css(".finding h3"))
+    == ["No plural on n in 1 of 7 sentences", `{n} isn't shown in 3 of 7 sentences`]
+  expect tab.texts(css(".line:has(.tag) :is(.key, .tag)")) == ["female", "no plural on n"]
+
+  tab.click("anything else")
+  tab.click(css(".finding:first-child .spot"))
+  expect tab.texts(css("[aria-current=true] .key")) == ["female"]
+  tab.click("Copy findings")
+  expect (tab.copied() else "").lines()[0]
+    == "- No plural on n in 1 of 7 sentences. Other sentences choose a form for it, but here every number gets the same wording. See: female"
 }
