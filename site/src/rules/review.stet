@@ -11,7 +11,7 @@ import ./message { BranchId, Message }
 import ./parser
 import ./placeholders { uneven_placeholders }
 import ./reading {
-  Step, Values, branches_agree, follow, have_same_branches, is_whole_path, paths_agree,
+  Step, Values, branches_agree, follow, have_same_branches, is_shown, is_whole_path, paths_agree,
   takes_branches, value_of,
 }
 import ./tokens { Mistake }
@@ -131,6 +131,41 @@ pub proof fn no_feminine_goes_unreported(found: Review, values: Values, steps: [
   }
 
   no_step_is_left_out(found, values, steps)
+}
+
+// The harm to rule out is a message that's signed off though some readers get one form for every
+// number. If any values meet a choice on a count, any others that show it and meet none have their
+// sentence named by a thing to fix, unless it has a gap.
+pub proof fn no_dropped_plural_goes_unreported(
+  found: Review,
+  values: Values,
+  steps: [Step],
+  counted_values: Values,
+  counted_steps: [Step],
+  at: Int,
+) {
+  require are_possible(found.message, values) and is_whole_path(found.message, values, steps)
+  require are_possible(found.message, counted_values)
+    and is_whole_path(found.message, counted_values, counted_steps)
+  require 0 <= at < counted_steps.size
+
+  spec choice = found.message.choices[counted_steps[at].choice]
+
+  require choice.rule.kind != :select and is_shown(found.message, steps, choice.variable)
+  require every step in steps {
+    found.message.choices[step.choice].variable != choice.variable and step.route.landing != :nowhere
+  }
+
+  claim any sentence in found.unfolding.sentences {
+    sentence.reading.steps == steps and any finding in found.findings {
+      finding.severity == :warning
+        and finding.title.starts_with("No plural on {choice.variable} in ")
+        and finding.paths.has(sentence.path())
+    }
+  }
+
+  no_step_is_left_out(found, values, steps)
+  no_step_is_left_out(found, counted_values, counted_steps)
 }
 
 // The harm to rule out is a reader who's told of "-1 others". Whatever an app passes, a number that
