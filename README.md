@@ -11,7 +11,7 @@ It's written in Stet, whose pages are experimental. It has only been tried in Ch
 - **Read the tree.** Each row has its branch, the numbers that reach it, and its sentence for the first of them. Its English sentences are under that, and a click tries one. Of five or more, all but three fold away, except the one that's being tried.
 - **Click a number in the strip,** or type any other, to see its sentence and why it goes that way. The field takes up to 15 digits, from 0 to 9 or ٠ to ٩ in any mix, and the up and down arrow keys step it. Each editor marks the wording that was used. With two counts, the strip follows the field that you used last.
 - **Type sample text** for a placeholder in Try it, such as a real name or price. It stands in for the braces in every sentence, Arabic and English.
-- **Work through the findings:** missing forms, counts below zero, wording that nothing reaches, and placeholders that vanish from some sentences or differ from the English. Each leads to its row. Add starts a missing form as a copy of `other`, and a copied category, feminine or word of the English stays listed while it's the same as `other`.
+- **Work through the findings:** missing forms, plurals that some sentences drop, counts below zero, wording that nothing reaches, and placeholders that vanish from some sentences or differ from the English. Each leads to its row. Add starts a missing form as a copy of `other`, and a copied category, feminine or word of the English stays listed while it's the same as `other`.
 - **Send it on** with Copy findings, or with Copy link, which holds the message and its English after the address's `#`.
 - **Come back to it.** A reload keeps each tab's own message, and a new visit starts with the last that you wrote in this browser. Looking at an example or a link doesn't replace that. Undo, or Ctrl+Z, brings back a message that was replaced, pasted over or cleared. All of these keep the English with its Arabic.
 
@@ -40,6 +40,7 @@ Three things are only tested, for every rule below:
 | The tree is whole. | Any values have their sentence in the tree. Each branch on the way has a row, unless it repeats an earlier key of the same variable. A fallback always has a row. | That no two branches share a row, the rows' order and nesting, and the rows of unreachable wording. |
 | Falling back to other is always visible. | Whenever a count or a listed word has no branch of its own, a finding names the missing key. For a count, that's a thing to fix, and the strip's caption for that number names the fallback, as in `few → other`. A choice with no `other` is an error. | That a finding names no form that isn't missing. |
 | A missing feminine is a thing to fix. | Wherever one of the six masculine words is listed, its feminine is tried too. If that reaches a select with no branch for it, a thing to fix names the word. | That the six pairs are spelled rightly. |
+| A plural that some sentences drop is a thing to fix. | If any values meet a choice on a count, and others show that count and meet none, a thing to fix names the count and marks their sentence. It skips a sentence that has a gap. That holds with the English or without. | That it marks no other sentence, that a count has just one such finding, and the numbers in its title. |
 | Every number that counts below zero is named, and no other is. | A thing to fix holds just the numbers that reach a choice and count below zero there. | That its title prints those numbers, and that a choice has just one such finding. |
 | Wording is called unreachable just when nothing reaches it. | No values reach a branch that's called unreachable. Each such branch has a finding, which is a thing to fix unless the branch is an `other`. Every other branch has an example, unless it's inside one that nothing reaches. | |
 | Each Arabic sentence has just the English that its values get. | Any values that reach an Arabic sentence have their English listed with it, and no other English is listed there. | That none is there twice, their order and labels, and that each uses its first values. |
@@ -51,7 +52,7 @@ Three things are only tested, for every rule below:
 
 Everything else is only tested. That includes placeholders that vanish from a message with no English, the other placeholder findings, markup tags, the number field, the editors' marks, Tidy and Add.
 
-Generated messages have up to two counts and two selects, with ordinals, offsets, odd keys and several placeholders. Their sentences, rows, numbers, cells, dead branches, missing feminines, counts below zero and placeholder findings are compared with a plain model, which shares no logic with the page and tries each number below 620. So are the English sentences, the differences, the copied branches and the sample fields of generated pairs. Page tests read back the tree, the strip, the reasons and the findings.
+Generated messages have up to two counts and two selects, with ordinals, offsets, odd keys and several placeholders. Their sentences, rows, numbers, cells, dead branches, missing feminines, counts below zero, dropped plurals and placeholder findings are compared with a plain model, which shares no logic with the page and tries each number below 620. So are the English sentences, the differences, the copied branches and the sample fields of generated pairs. Page tests read back the tree, the strip, the reasons and the findings.
 
 That a sample changes no finding, tag or source is only tested, on generated pairs, though the review is never given the samples. Page tests also measure a sample's direction and fit.
 
@@ -62,6 +63,7 @@ Keeping messages and Undo are only tested, with random doings in one or two tabs
 - **Only whole numbers from 0 up are tried,** so `=1.5` and `=-1` are reported as unreachable, though an app that passed 1.5 would reach the first.
 - **A category isn't missing if exact branches take all of its numbers,** as `=2` does for two.
 - **A count below zero is a thing to fix,** whether or not the wording shows it. That's a number that reaches a choice, is less than its offset, and has no exact branch there. Each such choice has one finding, which names those numbers and leads to the first one's row. Like other findings, it says where the choice is by the keys around it, as in `Below zero: 0 in =7 › n`. The numbers still take the branches that ICU gives them.
+- **If some Arabic sentence chooses on a count, each other that shows it must too,** with a format or without, and whatever the English does. A plural or a selectordinal anywhere in the sentence will do. Each count has one finding, as in `No plural on n in 1 of 7 sentences`. A sentence with a gap is never flagged, though its choices count. The page can't tell a label from a phrase, so `الملفات: {n}` in such a branch is flagged too, though it's right for every number.
 - **A count may be left out of a sentence that just one number reaches,** as in رسالتان. That's a note, and not a thing to fix, for `=250` as for two.
 - **Placeholders are compared by whole sentence,** and not by branch, since Arabic may rightly move a name. So nothing is flagged in `{who}: {g, select, female {{who}} other {x}}`. A placeholder that under a quarter of the sentences have is reported where it appears, since it's probably misspelled.
 - **A select that has a masculine word is expected to have its feminine.** There are six pairs: `male` and `female`, `Male` and `Female`, `MALE` and `FEMALE`, and the same three spellings of `masculine` and `feminine`. Values match keys exactly, so `Female` isn't the partner of `male`. A select that has only the feminine and `other` is complete, since the masculine serves as other. No guess is made about any other word, so `m` or `femal` beside `other` gets no finding.
@@ -83,7 +85,7 @@ While the English is blank or refused, the Arabic is reviewed alone.
 - **A word that the English lists counts as listed in the Arabic,** so an English `male` asks for `female` too. If the Arabic lists it nowhere for that variable, its fallback is a thing to fix, unless it's the masculine of a pair.
 - **A placeholder is lost** from an Arabic sentence that lacks it, if any of that row's English sentences shows it. A count may still be left out where just one number reaches the row. A sentence with a gap, for want of an `other`, still isn't compared.
 - **A count differs** if both sentences show it, and the Arabic shows a number for it that the English doesn't. One with a format, such as `{n, spellout}`, is taken to show the count with no offset.
-- **A name that's nowhere in the English** is a thing to fix if the Arabic shows it or chooses on it, and gets no other placeholder finding. So is a variable that only the English chooses on. Wording that nothing reaches shows nothing and chooses on nothing, though a name there is still in the English.
+- **A name that's nowhere in the English** is a thing to fix if the Arabic shows it or chooses on it, and gets no other placeholder finding, apart from a dropped plural. So is a variable that only the English chooses on. Wording that nothing reaches shows nothing and chooses on nothing, though a name there is still in the English.
 - **Any other absence is a note,** if other Arabic sentences show the placeholder. These findings replace "vanishes from" and "is only in".
 - **"Same as other" names any word that the English lists for that variable,** unless it's the masculine of a pair. That's always a note, even for a select's word that's spelled `two` or `few`.
 

@@ -168,7 +168,7 @@ fn unknown_names(message: Message, comparison: Comparison) -> List<Uneven> {
   for name in gather(comparison, it => it.arabic.placeholders() + it.arabic.chosen_on(message)) {
     if known.has(name) { continue }
     found.push(search(comparison, name, :unknown, (_, it) => {
-      it.arabic.shows(name) or chooses_on(message, it.arabic, name)
+      it.arabic.shows(name) or it.arabic.chooses_on(message, name)
     }))
   }
 
@@ -184,15 +184,11 @@ fn unmade_choices(message: Message, comparison: Comparison) -> List<Uneven> {
   for name in gather(comparison, it => it.english.chosen_on(english)) {
     if made.has(name) { continue }
     found.push(
-      search(comparison, name, :not_chosen_on, (_, it) => chooses_on(english, it.english, name))
+      search(comparison, name, :not_chosen_on, (_, it) => it.english.chooses_on(english, name))
     )
   }
 
   found
-}
-
-fn chooses_on(message: Message, reading: Reading, name: Str) -> Bool {
-  reading.steps.any(step => message.choices[step.choice].variable == name)
 }
 
 // The sentences that lack a placeholder which others show, though they haven't lost it.

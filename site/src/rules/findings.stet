@@ -95,6 +95,12 @@ pub spec fn checks_offset(
   }
 }
 
+pub spec fn names_dropped_plural(finding: Finding, name: Str, sentence: Sentence) -> Bool {
+  finding.severity == :warning
+    and finding.title.starts_with("No plural on {name} in ")
+    and finding.paths.has(sentence.path())
+}
+
 pub fn findings_for(
   message: Message,
   unfolding: Unfolding,
@@ -113,6 +119,15 @@ pub fn findings_for(
   }
 
   claim every branch in dead { is_flagged(message, result, branch) }
+  claim every it in uneven {
+    every at in 0..unfolding.sentences.size {
+      if it.oddity == :no_plural and it.odd.has(at) {
+        any finding in result {
+          names_dropped_plural(finding, it.name, unfolding.sentences[at])
+        }
+      }
+    }
+  }
 
   steps = unfolding.steps()
   sentences = unfolding.sentences
@@ -331,6 +346,11 @@ pub fn explain(message: Message, dead: DeadBranch) -> Text {
 
 fn uneven_placeholder(message: Message, sentences: [Sentence], uneven: Uneven) -> Finding {
   claim result.below_zero is none
+  claim every at in 0..sentences.size {
+    if uneven.oddity == :no_plural and uneven.odd.has(at) {
+      names_dropped_plural(result, uneven.name, sentences[at])
+    }
+  }
 
   name = "\{{uneven.name}}"
   share = "{uneven.odd.size} of {sentences.size} sentences"
@@ -348,6 +368,12 @@ fn uneven_placeholder(message: Message, sentences: [Sentence], uneven: Uneven) -
       "{name} isn't shown in {share}",
       "Each is for just one number, which Arabic often spells out.",
       "",
+    )
+    :no_plural => (
+      :warning,
+      "No plural on {uneven.name} in {share}",
+      "Other sentences choose a form for it, but here every number gets the same wording.",
+      "no plural on {uneven.name}",
     )
     :lost => (
       :warning,

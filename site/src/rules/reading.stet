@@ -230,6 +230,16 @@ pub fn Reading.chosen_on(self, message: Message) -> List<Text> {
   @steps.map(step => message.choices[step.choice].variable)
 }
 
+pub spec fn is_chosen_on(message: Message, steps: [Step], name: Str) -> Bool {
+  any step in steps { message.choices.get(step.choice)?.variable == name }
+}
+
+pub fn Reading.chooses_on(self, message: Message, name: Str) -> Bool {
+  claim result == is_chosen_on(message, @steps, name)
+
+  @steps.any(step => message.choices[step.choice].variable == name)
+}
+
 // The placeholders that the sentence shows. A # counts as its plural's variable.
 pub fn Reading.placeholders(self) -> List<Text> {
   @pieces.filter_map(piece => match piece {

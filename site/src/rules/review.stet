@@ -5,14 +5,15 @@ import ./coverage { DeadBranch, is_dead, is_entered, lists }
 import ./differences { differences }
 import ./findings {
   Finding, checks_offset, checks_other, is_flagged, is_reported, names_below_zero,
+  names_dropped_plural,
 }
 import ./genders { Pair }
 import ./message { BranchId, Message }
 import ./parser
-import ./placeholders { uneven_placeholders }
+import ./placeholders { dropped_plurals, drops_plural, uneven_placeholders }
 import ./reading {
-  Step, Values, branches_agree, follow, have_same_branches, is_shown, is_whole_path, paths_agree,
-  takes_branches, value_of,
+  Step, Values, branches_agree, follow, have_same_branches, is_chosen_on, is_shown, is_whole_path,
+  paths_agree, takes_branches, value_of,
 }
 import ./tokens { Mistake }
 import ./unfolding {
@@ -42,6 +43,15 @@ pub type Review {
     checks_offset(@message, @unfolding, @findings, position)
   }
   claim every branch in @dead { is_flagged(@message, @findings, branch) }
+  claim every name: Text {
+    every at in 0..@unfolding.sentences.size {
+      if drops_plural(@message, @unfolding.sentences, at, name) {
+        any finding in @findings {
+          names_dropped_plural(finding, name, @unfolding.sentences[at])
+        }
+      }
+    }
+  }
 
 pub fn Review.english_message(self) -> read Message? {
   :compared(comparison) = @english else return none
@@ -61,7 +71,8 @@ pub fn review(source: Str, english: Str = "") -> Outcome {
     uneven_placeholders(message, unfolding.sentences)
   }
 
-  var found = findings.findings_for(message, unfolding, dead, uneven)
+  dropped = dropped_plurals(message, unfolding.sentences)
+  var found = findings.findings_for(message, unfolding, dead, dropped + uneven)
   if beside is :refused(refusal) { found.insert(0, findings.refused(english, refusal)) }
   :reviewed(Review { message, english: beside, unfolding, dead, findings: found })
 }
@@ -72,6 +83,7 @@ fn unfold_with(arabic: Message, english: Str) -> (Message, Unfolding, English) f
     result.0.parts == arabic.parts and result.0.choices == arabic.choices
   }
 
+  claim if succeeds { is_true(result.0, result.1) }
   claim if succeeds and result.2 is not :compared(_) { result.0 == arabic }
 
   if english.is_blank() { return (arabic, unfold(arabic), :blank) }
@@ -153,19 +165,33 @@ pub proof fn no_dropped_plural_goes_unreported(
 
   require choice.rule.kind != :select and is_shown(found.message, steps, choice.variable)
   require every step in steps {
-    found.message.choices[step.choice].variable != choice.variable and step.route.landing != :nowhere
+    found.message.choices[step.choice].variable != choice.variable
+      and step.route.landing != :nowhere
   }
 
-  claim any sentence in found.unfolding.sentences {
-    sentence.reading.steps == steps and any finding in found.findings {
-      finding.severity == :warning
-        and finding.title.starts_with("No plural on {choice.variable} in ")
-        and finding.paths.has(sentence.path())
+  spec sentences = found.unfolding.sentences
+
+  claim any sentence in sentences { sentence.reading.steps == steps }
+  claim every row in 0..sentences.size {
+    if sentences[row].reading.steps == steps and sentences[row].path() returns _ {
+      any finding in found.findings {
+        names_dropped_plural(finding, choice.variable, sentences[row])
+      }
     }
   }
 
   no_step_is_left_out(found, values, steps)
   no_step_is_left_out(found, counted_values, counted_steps)
+  prove found.message.is_number(choice.variable)
+  prove any it in sentences {
+    is_chosen_on(found.message, it.reading.steps, choice.variable)
+  }
+
+  prove every row in 0..sentences.size {
+    if sentences[row].reading.steps == steps {
+      drops_plural(found.message, sentences, row, choice.variable)
+    }
+  }
 }
 
 // The harm to rule out is a reader who's told of "-1 others". Whatever an app passes, a number that

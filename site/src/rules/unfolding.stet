@@ -3,7 +3,8 @@
 import ./choosing { Key, Route, Rule, Value }
 import ./message { Message }
 import ./reading {
-  Reading, Step, Values, follow, is_path, is_whole_path, paths_agree, takes_all, value_of, waiting,
+  Reading, Step, Values, follow, is_path, is_whole_path, paths_agree, shows_its_own, takes_all,
+  value_of, waiting,
 }
 import ./samples { is_below_offset, is_possible, sample_values, stand_for }
 
@@ -79,6 +80,7 @@ pub spec fn is_true(message: Message, unfolding: Unfolding) -> Bool {
     and (every sentence in unfolding.sentences {
       are_possible(message, sentence.example)
         and sentence.reading == follow(message, sentence.example)
+        and shows_its_own(message, sentence.reading)
         and has_limbs(unfolding.limbs, sentence.reading.steps)
     })
 }

@@ -51,7 +51,9 @@ fn keep() {
 
 // Clearing the English can leave just an example's text, and that isn't a mere look at one.
 fn keep_english(before: Sources) {
-  if before.arabic == @pair.arabic and before.english != @pair.english and is_editing(:english) { keep() }
+  if before.arabic == @pair.arabic and before.english != @pair.english and is_editing(:english) {
+    keep()
+  }
 }
 
 fn is_editing(language: Language) -> Bool { has_focus("#{field_id(language)}") }
