@@ -1,5 +1,7 @@
 import test_tabs { BrowserTab, css, open_tab }
-import ../helpers { files, files_in_folder, open_pair, open_with, pair_in, sentence }
+import ../helpers {
+  clear, english_field, files, files_in_folder, open_pair, open_with, pair_in, paste_over, sentence,
+}
 import ../rules/drafts
 import ../rules/plain
 import ../rules/plurals { Category }
@@ -83,6 +85,32 @@ test "the sample of a variable that's chosen on picks no branch, and leaves its 
   tab.type(css(".samples label:first-child input"), "other")
   tab.type(css(".samples label:last-child input"), "1")
   expect sentence(tab) == "هي other 103 1"
+}
+
+test "a name that's counted has no field, and doesn't show a sample that was typed earlier" {
+  tab = open_with(`لديك {n}`)
+  tab.type("n", "ثلاثة")
+  paste_over(
+    tab,
+    "Message source",
+    `{n, plural, few {{n, spellout} ملفات} other {{n, spellout} ملف}} في {folder}`,
+  )
+  expect fields(tab) == ["folder"]
+  tab.type("folder", "صور")
+  expect tab.texts(css(".line:has([data-tone=few]) .wording")) == [`{n} ملفات في صور`]
+  expect tab.count(css(".wording"), showing: "ثلاثة") == 0
+  paste_over(tab, "Message source", `لديك {n}`)
+  expect sentence(tab) == "لديك ثلاثة"
+}
+
+test "a name has no sample while the English selects on it" {
+  tab = open_with(`صورة {t}`)
+  expect fields(tab) == ["t"]
+  tab.type("t", "video")
+  tab.paste(english_field, `{t, select, photo {photo} other {file}}`)
+  expect fields(tab) == [] and sentence(tab) == `صورة {t}`
+  clear(tab, english_field)
+  expect fields(tab) == ["t"] and sentence(tab) == "صورة video"
 }
 
 test "a sample stays with its name until a reload, and isn't linked" {
