@@ -42,6 +42,8 @@ fn looks_blank(text: Str) -> Bool {
 // The names that some sentence draws in braces, in the order that they're written, the Arabic's
 // first.
 pub fn names_in_braces(review: Review) -> List<Text> {
+  claim every choice in review.message.all_choices() { not result.has(choice.variable) }
+
   // Any values will do, since they all give numbers to the same variables.
   values = review.unfolding.sentences[0].example
   var names = Set<Text>()

@@ -273,6 +273,36 @@ test "in a generated pair, samples change just their braces, and clearing them p
   }
 }
 
+test "whatever samples were typed earlier, none stands for a name that a generated pair chooses on" {
+  set_time_limit(120s)
+  sentences = css(":is(.said, .line:not([data-standing=dead])) :is(.wording, .english)")
+  names: List<Text> = ["g", "n", "name", "place"]
+  tab = open_with("")
+  tab.paste("Message source", names.map(name => "\{{name}}").join(" "))
+  for name in names { tab.paste(name, "[{name}]") }
+
+  var seed: u32 = 0, tried = 0
+  while tried < 8 {
+    seed += 1
+    (arabic, english) = drafts.grow_pair(seed)
+    trials = plain.pair_trials(arabic, english)
+    if trials.size > 20 { continue }
+    tried += 1
+
+    // With a format, a count is drawn in braces too.
+    paste_over(tab, "Message source", drafts.write(arabic) + `{g} {n, spellout} {name}`)
+    paste_over(tab, english_field, drafts.write(english) + `{g} {n, spellout} {name}`)
+    ending = ["g", "n", "name"]
+      .map(name => if trials[0].values.has(name) { "\{{name}}" } else { "[{name}]" })
+      .join(" ")
+    shown = tab.texts(sentences)
+    expect shown.size >= 4 and shown.all(it => it.ends_with(ending))
+    for name in trials[0].values.keys() {
+      expect not fields(tab).has(name) and not shown.any(it => it.contains("[{name}]"))
+    }
+  }
+}
+
 test "a finding still leads to its row in a tree near the limit, once a sample has grown the rows" {
   set_time_limit(120s)
   plurals = List.filled_by(4, i => "\{n{i}, plural, few \{# كتب} other \{# كتاب}}")
