@@ -10,7 +10,7 @@ It's written in Stet, whose pages are experimental. It has only been tried in Ch
 - **Paste its English,** if you have it. Orders, Guests and Book basket come with theirs. Tidy and Add change only the Arabic.
 - **Read the tree.** Each row has its branch, the numbers that reach it, and its sentence for the first of them. Its English sentences are under that, and a click tries one. Of five or more, all but three fold away, except the one that's being tried.
 - **Click a number in the strip,** or type any other, to see its sentence and why it goes that way. The field takes up to 15 digits, from 0 to 9 or ٠ to ٩ in any mix, and the up and down arrow keys step it. Each editor marks the wording that was used. With two counts, the strip follows the field that you used last.
-- **Type sample text** for a placeholder in Try it, such as a real name or price. It stands in for the braces in every sentence, Arabic and English.
+- **Type sample text** for a placeholder in Try it, such as a real name or price. It stands in for the braces in every sentence, Arabic and English. A name that's counted or selected on has none.
 - **Work through the findings:** missing forms, plurals that some sentences drop, counts below zero, wording that nothing reaches, and placeholders that vanish from some sentences or differ from the English. Each leads to its row. Add starts a missing form as a copy of `other`, and a copied category, feminine or word of the English stays listed while it's the same as `other`.
 - **Send it on** with Copy findings, or with Copy link, which holds the message and its English after the address's `#`.
 - **Come back to it.** A reload keeps each tab's own message, and a new visit starts with the last that you wrote in this browser. Looking at an example or a link doesn't replace that. Undo, or Ctrl+Z, brings back a message that was replaced, pasted over or cleared. All of these keep the English with its Arabic.
@@ -48,7 +48,8 @@ Three things are only tested, for every rule below:
 | The English never changes which Arabic wording any values get. | Any values take the same Arabic branches, with the English or without. | |
 | A word that only the English lists is a thing to fix. | If it reaches an Arabic select, a thing to fix names it, unless it's the masculine of a pair. | That a masculine is only a note. |
 | A select's copied word is only a note. | "Same as other" is never a thing to fix for a select. | Which branches count as copies. |
-| Clearing the samples brings back the braces. | An empty field gives no sample. Any sample is just what was typed for its name, and typing for one name changes no other's. | That the sentences use the sample, and are as they were once it's cleared. What else counts as blank, and which names get fields. |
+| No sample stands in a row that it doesn't select. | A name that's counted or selected on, in the Arabic or in the English that's compared with it, is given no field and no sample, whatever was typed. | That each sentence asks for its samples with the present message. |
+| Clearing the samples brings back the braces. | An empty field gives no sample. Any sample is just what was typed for its name, and typing for one name changes no other's. | That the sentences use the sample, and are as they were once it's cleared. What else counts as blank, and which other names get fields. |
 
 Everything else is only tested. That includes placeholders that vanish from a message with no English, the other placeholder findings, markup tags, the number field, the editors' marks, Tidy and Add.
 
@@ -92,8 +93,8 @@ While the English is blank or refused, the Arabic is reviewed alone.
 ### With sample text
 
 - **A sample never changes a finding, a row's tags or either source,** and clearing the samples brings back just the sentences that were there before.
-- **There's one field for each name that some sentence draws in braces.** They're in the order that those braces are written, the Arabic's first. Wording that nothing reaches gets no field and shows no sample, and English that's refused gets no field.
-- **A count that's drawn as a number stays one.** A count with a format, such as `{n, spellout}`, is drawn in braces, and so is a select's `{g}`. Each gets a field, whose sample picks no branch.
+- **There's one field for each name that some sentence draws in braces,** unless it's a variable. They're in the order that those braces are written, the Arabic's first. Wording that nothing reaches gets no field and shows no sample, and English that's refused gets no field.
+- **A name that either message counts or selects on has no field, and shows no sample,** since that would stand in rows that it doesn't select. It keeps its number, or its braces as `{n, spellout}` and a select's `{g}` do. A sample that was typed earlier comes back once neither message chooses on the name. English that's refused chooses on nothing.
 - **A sample is shown just as typed,** spaces and digits included, in its own direction and with the placeholder's tint. It's never read as syntax or as a tag, though it fills a placeholder inside a tag. One that has only spaces or invisible marks is blank, and leaves the braces.
 - **Samples stay with their names until a reload,** whatever the message. They aren't saved, linked or undone.
 

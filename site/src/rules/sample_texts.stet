@@ -8,7 +8,7 @@ import ./review { Review }
 pub type SampleTexts { by_name: Map<Text, Text> = Map() }
 
 pub fn SampleTexts.new() -> SampleTexts {
-  claim every name: Text { result.shown(name) is none }
+  claim every name: Text { result.typed(name).is_empty() }
 
   SampleTexts {}
 }
@@ -23,15 +23,23 @@ pub fn SampleTexts.set(edit self, name: Str, text: Str) {
   @by_name[name] = text
 }
 
-// What's drawn in place of a name in braces, if anything is.
-pub fn SampleTexts.shown(self, name: Str) -> Str? {
+// What's drawn in place of a name in braces in this message, if anything is.
+pub fn SampleTexts.shown(self, message: Message, name: Str) -> Str? {
   claim if result is some(text) { text == @typed(name) }
-  claim (result is none) == looks_blank(@typed(name))
+  claim (result is none)
+    == (looks_blank(@typed(name))
+      or any choice in message.all_choices() { choice.variable == name })
 
   // The harm to rule out is a sample that lingers once its field has been cleared.
   claim if @typed(name).is_empty() { result is none }
 
-  if looks_blank(@typed(name)) { none } else { @typed(name) }
+  if looks_blank(@typed(name)) or is_variable(message, name) { none } else { @typed(name) }
+}
+
+// A variable's value picks the row, so any other text for it would stand in rows that it doesn't
+// select.
+fn is_variable(message: Message, name: Str) -> Bool {
+  message.choices.any(it => it.variable == name) or message.partners.any(it => it.variable == name)
 }
 
 // Pasted Arabic often brings direction marks, which stay behind when its letters are erased.
@@ -39,9 +47,9 @@ fn looks_blank(text: Str) -> Bool {
   text.chars.all(c => c.is_space() or unicode.is_default_ignorable(c))
 }
 
-// The names that some sentence draws in braces, in the order that they're written, the Arabic's
-// first.
-pub fn names_in_braces(review: Review) -> List<Text> {
+// The names that some sentence draws in braces and neither message chooses on, in the order that
+// they're written, the Arabic's first.
+pub fn names_to_sample(review: Review) -> List<Text> {
   claim every choice in review.message.all_choices() { not result.has(choice.variable) }
 
   // Any values will do, since they all give numbers to the same variables.
@@ -55,7 +63,7 @@ pub fn names_in_braces(review: Review) -> List<Text> {
     add_names(edit names, english, english.parts, Set.of(branches), values)
   }
 
-  names.keys()
+  names.keys().filter(name => not is_variable(review.message, name))
 }
 
 fn add_names(

@@ -1,12 +1,18 @@
 // The fields for sample text, and what has been typed in them.
 import ../rules/review { Review }
-import ../rules/sample_texts { SampleTexts, names_in_braces }
+import ../rules/sample_texts { SampleTexts, names_to_sample }
+import ../session
 
 // They're kept by name, so they outlast a change of message.
-pub var samples = SampleTexts()
+var samples = SampleTexts()
+
+pub fn sample_for(name: Str) -> Text? {
+  :reviewed(review) = session.outcome else return none
+  @samples.shown(review.message, name)
+}
 
 pub view SampleFields(review: Review) {
-  live names = names_in_braces(review)
+  live names = names_to_sample(review)
 
   if @names.is_empty() { return }
 

@@ -79,12 +79,9 @@ test "a sample fills a placeholder inside a tag, and neither ends that tag nor m
   expect sentence(tab) == `<a href="x">y">ع</a> <b>`
 }
 
-test "the sample of a variable that's chosen on picks no branch, and leaves its number alone" {
+test "a variable that's chosen on has no field, and keeps its braces or its number" {
   tab = open_with(`{g, select, female {هي} other {هو}} {g} {n, plural, other {# {n, spellout}}}`)
-  expect fields(tab) == ["g", "n"]
-  tab.type(css(".samples label:first-child input"), "other")
-  tab.type(css(".samples label:last-child input"), "1")
-  expect sentence(tab) == "هي other 103 1"
+  expect fields(tab) == [] and sentence(tab) == `هي {g} 103 {n}`
 }
 
 test "a name that's counted has no field, and doesn't show a sample that was typed earlier" {
@@ -266,7 +263,9 @@ test "in a generated pair, samples change just their braces, and clearing them p
       expect tab.texts(sentences) == expected and review_in(tab) == found
     }
 
-    expect expected != before and not expected.any(it => it.has('{'))
+    // Only a select's own word keeps its braces.
+    kept = if trials[0].values.has("g") { `{g}` } else { `{}` }
+    expect expected != before and not expected.any(it => it.replace(kept, "").has('{'))
     for input in inputs { tab.type(css(input), "") }
     expect tab.texts(sentences) == before and review_in(tab) == found
     tab.close()

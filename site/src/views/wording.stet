@@ -43,7 +43,7 @@ view Pieces(pieces: [Piece], is_eastern: Bool) {
     match piece {
       :text(text) => "{text}"
       :number(_, shown) => <b class="count">{digits.write(shown, is_eastern: is_eastern)}</b>
-      :slot(name) => if sampling.samples.shown(name) is some(text) {
+      :slot(name) => if sampling.sample_for(name) is some(text) {
         <bdi class="slot sample">{text}</bdi>
       } else {
         <bdi class="slot">"\{{name}}"</bdi>
