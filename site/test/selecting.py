@@ -66,11 +66,32 @@ def select_field(tab, selector):
     tab.press("a", "KeyA", 65, CTRL)
 
 
-def check_editors(tab):
-    for editor in [".arabic-editor", ".english-editor"]:
-        assert tab.evaluate(f"!!document.querySelector('{editor} .marked')")
-        boxes = tab.evaluate(f"({WORDS})('{editor} .source-line')")
-        check(tab, editor, boxes, lambda: select_field(tab, f"{editor} textarea"))
+def check_editor(tab, editor):
+    assert tab.evaluate(f"!!document.querySelector('{editor} .marked')")
+    boxes = tab.evaluate(f"({WORDS})('{editor} .source-line')")
+    check(tab, editor, boxes, lambda: select_field(tab, f"{editor} textarea"))
+
+
+def check_the_rest(tab):
+    for field in ["[role=spinbutton]", ".samples input"]:
+        select_field(tab, field)
+        tab.call("Input.insertText", text="88888")
+        boxes = tab.evaluate(f"""(it => [[it.x + 12, it.y + it.height / 2 - 6, 30, 12]])(
+            document.querySelector({field!r}).getBoundingClientRect())""")
+        check(tab, field, boxes, lambda: select_field(tab, field))
+
+    for text in [".sentence", ".original", ".finding:first-child h3"]:
+        boxes = tab.evaluate(f"({WORDS})({text!r})")
+        check(tab, text, boxes, lambda: tab.evaluate(f"getSelection().selectAllChildren(document.querySelector({text!r}))"))
+
+
+def check_broken_editors(tab):
+    """A mistake is marked in another color."""
+    for editor in [".english-editor", ".arabic-editor"]:
+        select_field(tab, f"{editor} textarea")
+        tab.call("Input.insertText", text="رسالة {orders, plurl, other {طلبات}}")
+        tab.wait_for(f"!!document.querySelector('{editor}.is-broken')")
+        check_editor(tab, editor)
 
 
 def show_orders(tab):
@@ -84,9 +105,12 @@ def show_orders(tab):
 with Tab() as tab:
     tab.call("Emulation.setFocusEmulationEnabled", enabled=True)
     # At this scale, most of a letter's pixels have its full color.
-    tab.call("Emulation.setDeviceMetricsOverride", width=1280, height=700, deviceScaleFactor=3, mobile=False)
+    tab.call("Emulation.setDeviceMetricsOverride", width=1280, height=900, deviceScaleFactor=3, mobile=False)
     for scheme in ["light", "dark"]:
         print(scheme)
         tab.call("Emulation.setEmulatedMedia", features=[{"name": "prefers-color-scheme", "value": scheme}])
         show_orders(tab)
-        check_editors(tab)
+        check_editor(tab, ".arabic-editor")
+        check_editor(tab, ".english-editor")
+        check_the_rest(tab)
+        check_broken_editors(tab)
