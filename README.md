@@ -57,7 +57,7 @@ Generated messages have up to two counts and two selects, with ordinals, offsets
 
 That a sample changes no finding, tag or source is only tested, on generated pairs, though the review is never given the samples. Page tests also measure a sample's direction and fit.
 
-Keeping messages and Undo are only tested, with random doings in one or two tabs and in both editors. One known bug is open, the third of the first review in REVIEWS.md: a change to an example or a link's message comes back on a reload or a new visit, though she took it back. The scripts in site/test open the built site in Chromium. They check that undoing by button, key or menu only gives a field a text that it had, that links work from any folder, that fallbacks are painted with stripes and dashes, that each kind of key has its own color, that a sample keeps its placeholder's tint, and that the caret lands on the drawn text however lines wrap. They don't judge whether an eye can tell the colors apart.
+Keeping messages and Undo are only tested, with random doings in one or two tabs and in both editors. One known bug is open, the third of the first review in REVIEWS.md: a change to an example or a link's message comes back on a reload or a new visit, though she took it back. The scripts in site/test open the built site in Chromium. They check that undoing by button, key or menu only gives a field a text that it had, that links work from any folder, that fallbacks are painted with stripes and dashes, that each kind of key has its own color, that a sample keeps its placeholder's tint, that selected text has a contrast of 4.5 to 1 in light and dark mode, and that the caret lands on the drawn text however lines wrap. They don't judge whether an eye can tell the colors apart.
 
 ## Rules that the brief doesn't give
 

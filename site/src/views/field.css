@@ -38,3 +38,6 @@
 .typing :global(code) { display: none }
 
 .field .typing :global(textarea:focus) { box-shadow: none }
+
+/* The look gives selected letters the color that goes on this ground, and the code field's is paler. */
+.field .typing :global(textarea::selection) { background: var(--primary); color: var(--primary-foreground) }
