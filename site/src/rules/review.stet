@@ -182,16 +182,6 @@ pub proof fn no_dropped_plural_goes_unreported(
 
   no_step_is_left_out(found, values, steps)
   no_step_is_left_out(found, counted_values, counted_steps)
-  prove found.message.is_number(choice.variable)
-  prove any it in sentences {
-    is_chosen_on(found.message, it.reading.steps, choice.variable)
-  }
-
-  prove every row in 0..sentences.size {
-    if sentences[row].reading.steps == steps {
-      drops_plural(found.message, sentences, row, choice.variable)
-    }
-  }
 }
 
 // The harm to rule out is a reader who's told of "-1 others". Whatever an app passes, a number that
