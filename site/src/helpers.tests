@@ -23,6 +23,11 @@ pub fn clear(tab: BrowserTab, field: Str) {
   tab.press("backspace")
 }
 
+pub fn pick(tab: BrowserTab, example: Str) {
+  tab.click("Examples")
+  tab.click(example)
+}
+
 pub const english_field = role(:field, "English")
 
 pub fn pair_in(tab: BrowserTab) -> (Text, Text) {

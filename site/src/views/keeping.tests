@@ -2,6 +2,7 @@
 import random
 import test_tabs { BrowserTab, open_tab }
 import ../examples
+import ../helpers { clear, english_field, pair_in, paste_over, pick, two_forms }
 
 with test_tabs
 
@@ -97,4 +98,19 @@ test "Undo goes back through every message that was swept away, and Redo returns
   expect swept == []
   while tab.is_enabled("Redo") { tab.click("Redo") }
   expect tab.value("Message source") == newest
+}
+
+test "an example is only kept once she changes it, as by clearing its English" {
+  set_time_limit(120s)
+  tab = open_tab("/")
+  paste_over(tab, "Message source", two_forms)
+  pick(tab, "Orders")
+  tab.reload()
+  expect pair_in(tab) == (two_forms, "")
+
+  pick(tab, "Orders")
+  clear(tab, english_field)
+  tab.reload()
+  orders = examples.all.first_where(it => it.title == "Orders") else panic("it's an example")
+  expect pair_in(tab) == (orders.sources.arabic, "") and pair_in(open_tab("/")) == pair_in(tab)
 }

@@ -1,5 +1,5 @@
-import test_tabs { css, role }
-import ../helpers { nested, open_with, sentence }
+import test_tabs { css, open_tab, role }
+import ../helpers { nested, open_with, paste_over, sentence, two_forms }
 import ../rules/drafts
 import ../rules/plain
 
@@ -106,4 +106,17 @@ test "the strip shows where each number goes with the other count as it stands" 
   tab.type("a", "5")
   tab.focus("b")
   expect tab.is_visible("3: few")
+}
+
+test "the down arrow moves by one row of the strip, which is shorter on a phone" {
+  set_time_limit(120s)
+  (width, below) = each((390, 21), (1280, 31))
+  tab = open_tab("/")
+  tab.resize(width, 800)
+  paste_over(tab, "Message source", two_forms)
+  tab.click("11: many → other")
+  tab.press("down")
+  expect tab.value("n") == "{below}"
+  tab.press("right")
+  expect tab.value("n") == "{below + 1}" and sentence(tab) == "{below + 1} ملف"
 }

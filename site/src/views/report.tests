@@ -214,3 +214,62 @@ test "a plural that one gender drops is a thing to fix, whatever its format or i
   expect (tab.copied() else "").lines()[0]
     == "- No plural on n in 1 of 7 sentences. Other sentences choose a form for it, but here every number gets the same wording. See: female"
 }
+
+test "a dropped plural comes before a placeholder that vanishes, and a bare # after both" {
+  tab = open_pair(
+    `{g, select, female {لديها {n} ملف} other {{name}: {n, selectordinal, other {# {k, select, a {#} other {}}}}}}`,
+    "",
+  )
+  expect tab.texts(css("#report-title, .finding h3")) == [
+    "3 things to fix",
+    "No plural on n in 1 of 3 sentences",
+    `{name} vanishes from 1 of 3 sentences`,
+    "A # is printed as it is",
+  ]
+  expect tab.texts(css(".line:has(.tag) :is(.key, .tag)"))
+    == ["female", "no plural on n", `no {name}`, "a", "bare #"]
+}
+
+test "each kind of difference from the English has its own words" {
+  tab = open_pair(
+    `{n, selectordinal, offset:1 =0 {{n}} other {#}} {x}`,
+    `{n, selectordinal, other {#}} {g, select, female {she} other {they}}`,
+  )
+  expect tab.texts(css(".line:has(.tag) :is(.key, .tag)")) == ["other", `{n} differs`]
+  expect tab.texts(css(".finding :is(h3, p)")) == [
+    `{n} differs from the English in 1 of 2 sentences`,
+    "The Arabic shows a number that the English doesn't. Compare their offsets.",
+    `{x} isn't in the English`,
+    "It may be misspelled, and the app may not pass it.",
+    "Only the English chooses on g",
+    "The Arabic has the same wording whatever its value.",
+  ]
+}
+
+test "unreachable wording is listed as it's written, each with its reason" {
+  tab = open_pair(`{n, selectordinal, =1 {أ} =1 {ب} =1.5 {ج} two {د} fiew {ه} other {و}}`, "")
+  expect tab.texts(css("#report-title, .finding :is(h3, p)")) == [
+    "4 things to fix",
+    "Unreachable: =1",
+    "An earlier branch is also called =1, and the first one wins.",
+    "Unreachable: =1.5",
+    "No whole number from 0 up matches =1.5.",
+    "Unreachable: two",
+    "Every Arabic ordinal is in the category other.",
+    "Unreachable: fiew",
+    "“fiew” isn't zero, one, two, few, many or other.",
+  ]
+}
+
+test "a finding has buttons for its first eight places, and is copied with all of them" {
+  tab = open_pair(
+    `{k, select, a {} b {} c {} d {} e {} f {} g {} h {} i {} j {} other {}}`,
+    `{name} {k, select, other {}}`,
+  )
+  expect tab.count(css(".finding")) == 1
+  expect tab.texts(css(".spots > button")) == ["a", "b", "c", "d", "e", "f", "g", "h"]
+  expect tab.texts(css(".spots > span")) == ["and 3 more"]
+  tab.click("Copy findings")
+  expect tab.copied()
+    == `- {name} is lost from 11 of 11 sentences. The English shows it for the same values. See: a; b; c; d; e; f; g; h; i; j; other`
+}

@@ -1,6 +1,6 @@
-import test_tabs { open_tab }
+import test_tabs { css, open_tab }
 import ../helpers {
-  countless, english_field, files_in_folder, open_pair, open_with, pair_in, sentence,
+  clear, countless, english_field, files_in_folder, open_pair, open_with, pair_in, sentence,
 }
 
 with test_tabs
@@ -122,4 +122,16 @@ test "a pair's link that was cut short says so, and replaces nothing" {
   tab.visit("/#pair=%7B%22arabic%22%3A%22x")
   expect tab.is_visible("This link can't be read. It may have been cut short.")
   expect pair_in(tab) == ("ع", "e")
+}
+
+test "a link needs some text in either editor, and Copy findings needs a finding" {
+  tab = open_tab("/")
+  clear(tab, "Message source")
+  expect tab.is_disabled("Copy link")
+  tab.paste(english_field, "Hello")
+  expect tab.is_enabled("Copy link") and tab.is_visible("Paste a message to unfold it")
+
+  clear(tab, english_field)
+  tab.paste("Message source", "مرحبًا")
+  expect tab.is_disabled("Copy findings")
 }

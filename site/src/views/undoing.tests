@@ -2,7 +2,9 @@
 import random
 import test_tabs { BrowserTab, open_tab }
 import ../examples
-import ../helpers { clear, english_field, pair_in, paste_over, two_forms, two_forms_in_english }
+import ../helpers {
+  clear, english_field, pair_in, paste_over, pick, two_forms, two_forms_in_english,
+}
 
 with test_tabs
 
@@ -60,11 +62,6 @@ test "Undo brings back what was pasted and then cleared, or erased a letter at a
 fn after_pressing(tab: BrowserTab, key: Str) -> Text {
   tab.press(key)
   tab.value(source)
-}
-
-fn pick(tab: BrowserTab, example: Str) {
-  tab.click("Examples")
-  tab.click(example)
 }
 
 test "Ctrl+Z takes back an Add, a Tidy or some typing, and Ctrl+Shift+Z redoes it" {
@@ -184,4 +181,19 @@ test "Undo goes back 100 steps" {
   for _ in 0..102 { tab.paste(source, "x") }
   for _ in 0..100 { tab.click("Undo") }
   expect tab.value(source) == "xx" and tab.is_disabled("Undo")
+}
+
+test "typing over a word is one step, and typing after Undo leaves nothing to redo" {
+  set_time_limit(120s)
+  tab = open_tab("/")
+  paste_over(tab, source, "وصل الملف")
+  for _ in 0..5 { tab.press("shift+left") }
+  for letter in "الكتاب".chars { tab.press("{letter}") }
+  expect tab.value(source) == "وصل الكتاب"
+  expect after_pressing(tab, "ctrl+z") == "وصل الملف" and tab.is_enabled("Redo")
+
+  tab.press("ctrl+end")
+  expect after_pressing(tab, "x") == "وصل الملفx" and tab.is_disabled("Redo")
+  expect after_pressing(tab, "ctrl+y") == "وصل الملفx"
+  expect after_pressing(tab, "ctrl+z") == "وصل الملف"
 }
