@@ -1,6 +1,7 @@
 import site
 import widgets/toasts { ToastList }
 import widgets/tooltips { Tooltips }
+import ./editing
 import ./session
 import ./views/editor { Editor, EnglishEditor }
 import ./views/notices
@@ -8,13 +9,17 @@ import ./views/report { Report }
 import ./views/sharing { Toolbar }
 import ./views/tree { SentenceTree }
 import ./views/trying { Trial }
-import ./views/undoing
+import ./views/undo_controls
 
 // The built page works from any folder.
 const config = site.Config { base: "./" }
 
 view Page() {
-  <div class="page" on.keydown={undoing.hear_key(event)} on.beforeinput={undoing.hear_menu(event)}>
+  <div
+    class="page"
+    on.keydown={undo_controls.hear_key(event)}
+    on.beforeinput={undo_controls.hear_menu(event)}
+  >
     <header class="masthead">
       <span class="logo" aria-hidden="true" lang="ar">"\{٦}"</span>
       <hgroup>
@@ -33,7 +38,7 @@ view Page() {
         match session.outcome {
           :blank => <notices.Blank/>
           :unreadable(mistake) => <notices.Unreadable
-            source={editor.pair.arabic}
+            source={editing.sources.arabic}
             mistake={mistake}
           />
           :too_tangled => <notices.TooTangled/>

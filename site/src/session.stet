@@ -1,4 +1,5 @@
 // What follows from the messages in the editors, and from the values that the reviewer is trying.
+import ./editing
 import ./rules/choosing { Value }
 import ./rules/spots { Target }
 import ./rules/message { BranchId, Span }
@@ -6,7 +7,6 @@ import ./rules/reading { Reading, Values, follow }
 import ./rules/review { review }
 import ./rules/source_spans { spans_of }
 import ./rules/trial
-import ./views/editor
 
 var picked = Values()
 
@@ -17,7 +17,7 @@ var pinned: (Text, BranchId)? = none
 // Counts the times that she has asked to be taken to a row of the tree.
 pub var visits = 0
 
-pub live outcome = review(editor.pair.arabic, english: editor.pair.english)
+pub live outcome = review(editing.sources.arabic, english: editing.sources.english)
 
 pub live values = if @outcome is :reviewed(it) {
   trial.values_for(it.message, @picked)
@@ -35,7 +35,7 @@ pub live english_reading: Reading? = if @outcome is :reviewed(it)
 }
 
 pub live dead_branch: BranchId? = if @pinned is some((source, id))
-    and source == editor.pair.arabic {
+    and source == editing.sources.arabic {
   id
 } else {
   none
@@ -63,7 +63,7 @@ pub fn pick(variable: Str, value: Value) {
 
 pub fn go_to(target: Target) {
   match target {
-    :dead(id) => @pinned = (editor.pair.arabic, id)
+    :dead(id) => @pinned = (editing.sources.arabic, id)
     :sentence(example) => for name, value in example { pick(name, value) }
     :english_source(_) => panic("a place in the source has no row")
   }

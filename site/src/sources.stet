@@ -1,8 +1,20 @@
 // The text of both editors, which is kept, sent and undone as one.
 import json { Json }
+import ./rules/plurals { Language }
 
 pub data Sources { arabic: Text, english: Text = "" }
 pub Sources is Json
+
+pub fn Sources.text_in(self, language: Language) -> Str {
+  if language == :arabic { @arabic } else { @english }
+}
+
+pub fn Sources.with_text(self, language: Language, text: Str) -> Sources {
+  match language {
+    :arabic => Sources { ..self, arabic: text }
+    :english => Sources { ..self, english: text }
+  }
+}
 
 // Arabic alone is saved as a plain string, as it was before there was any English.
 pub fn to_saved(sources: Sources) -> Text {

@@ -57,11 +57,6 @@ test "typing and correcting a letter are one step" {
   expect tab.value("Message source") == "first"
 }
 
-test "what an edit erases is found between the parts that stay" {
-  expect erased("كتاب واحد", "كتب واحد") == "ا" and erased("aaa", "a") == "aa"
-  expect erased("ab", "axb") == "" and erased("one book", "two book") == "one"
-}
-
 test "a long line is wrapped on the screen, and stays one line of the message" {
   set_time_limit(120s)
   for width in [1280, 390] {

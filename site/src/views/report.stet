@@ -1,5 +1,6 @@
 // The list of findings.
 import icons { Icon }
+import ../editing
 import ../rules/choosing { Key }
 import ../rules/findings { Finding, Severity, listed }
 import ../rules/rewriting
@@ -17,7 +18,7 @@ fn tally(findings: [Finding]) -> Text {
 
 fn fill_in(choice: Size, keys: [Key]) {
   :reviewed(review) = session.outcome else return
-  editor.rewrite(rewriting.add_branches(review.message, choice, keys))
+  editing.rewrite(rewriting.add_branches(review.message, choice, keys))
 }
 
 fn go_to(target: Target) {

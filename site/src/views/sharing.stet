@@ -5,10 +5,10 @@ import icons { Icon }
 import router
 import widgets/menus
 import widgets/toasts
+import ../editing
 import ../examples
 import ../rules/findings { Finding }
 import ../sources { from_fragment, pair_prefix, to_fragment }
-import ./editor
 
 task open_link {
   restart on router.fragment()
@@ -22,7 +22,7 @@ task open_link {
     return
   }
 
-  editor.receive(pair)
+  editing.receive(pair)
 
   // Otherwise a reload would put the link's message back over the edits made since. The rest of
   // the address has to stay, since the site may be in any folder.
@@ -41,7 +41,7 @@ action put_on_clipboard(text: Text, confirmation: Text) {
 
 fn copy_link() {
   address = window.location.href
-  put_on_clipboard("{address.cut('#').0}#{to_fragment(editor.pair)}", "Link copied")
+  put_on_clipboard("{address.cut('#').0}#{to_fragment(editing.sources)}", "Link copied")
 }
 
 fn as_bullet(finding: Finding) -> Text {
@@ -62,13 +62,13 @@ pub view Toolbar() {
         <Icon name={icons.chevron_down}/>
       }
       for example in examples.all key example.title {
-        <menus.MenuItem aria-label={example.title} on.click={editor.swap_in(example.sources)}>
+        <menus.MenuItem aria-label={example.title} on.click={editing.swap_in(example.sources)}>
           <span class="example">{example.title}<small class="muted">{example.lesson}</small></span>
         </menus.MenuItem>
       }
     </menus.Menu>
     <button
-      disabled={editor.pair.arabic.is_blank() and editor.pair.english.is_blank()}
+      disabled={editing.sources.arabic.is_blank() and editing.sources.english.is_blank()}
       on.click={copy_link()}
     >
       <Icon name={icons.link}/>

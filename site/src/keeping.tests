@@ -1,8 +1,8 @@
 // Which messages come back after a reload, a new visit or Undo, whatever was done meanwhile.
 import random
 import test_tabs { BrowserTab, open_tab }
-import ../examples
-import ../helpers { clear, english_field, pair_in, paste_over, pick, two_forms }
+import ./examples
+import ./helpers { clear, english_field, pair_in, paste_over, pick, two_forms }
 
 with test_tabs
 

@@ -1,8 +1,8 @@
 // What Undo and Redo give, and what counts as one step.
 import random
 import test_tabs { BrowserTab, open_tab }
-import ../examples
-import ../helpers {
+import ./examples
+import ./helpers {
   clear, english_field, pair_in, paste_over, pick, two_forms, two_forms_in_english,
 }
 
@@ -196,4 +196,9 @@ test "typing over a word is one step, and typing after Undo leaves nothing to re
   expect after_pressing(tab, "x") == "وصل الملفx" and tab.is_disabled("Redo")
   expect after_pressing(tab, "ctrl+y") == "وصل الملفx"
   expect after_pressing(tab, "ctrl+z") == "وصل الملف"
+}
+
+test "what an edit erases is found between the parts that stay" {
+  expect erased("كتاب واحد", "كتب واحد") == "ا" and erased("aaa", "a") == "aa"
+  expect erased("ab", "axb") == "" and erased("one book", "two book") == "one"
 }
