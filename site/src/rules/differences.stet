@@ -1,17 +1,17 @@
 // Finds where the Arabic's placeholders and choices differ from the English's.
 import ./comparison { Comparison, is_comparison }
+import ./discrepancies { Discrepancy, DiscrepancyKind }
 import ./message { Message }
 import ./pairing { Pairing, is_pairing_for }
-import ./placeholders { Oddity, Uneven }
 import ./reading {
   Reading, Step, Values, branches_agree, is_shown, is_whole_path, same_branches_show_alike,
   value_of,
 }
 import ./unfolding { Sentence, are_possible }
 
-pub spec fn calls_lost(found: [Uneven], name: Str, sentence: Size) -> Bool {
+pub spec fn calls_lost(found: [Discrepancy], name: Str, sentence: Size) -> Bool {
   any it in found {
-    it.oddity == :lost and it.name == name and it.odd.has(sentence)
+    it.kind == :lost and it.name == name and it.odd.has(sentence)
   }
 }
 
@@ -19,7 +19,7 @@ pub spec fn calls_lost(found: [Uneven], name: Str, sentence: Size) -> Bool {
 pub spec fn has_just_the_losses(
   sentences: [Sentence],
   comparison: Comparison,
-  found: [Uneven],
+  found: [Discrepancy],
 ) -> Bool {
   sentences.size == comparison.pairings.size and every name: Text {
     every at in 0..sentences.size {
@@ -33,7 +33,7 @@ pub fn differences(
   message: Message,
   sentences: [Sentence],
   comparison: Comparison,
-) -> List<Uneven> {
+) -> List<Discrepancy> {
   proved require sentences.size == comparison.pairings.size
   claim has_just_the_losses(sentences, comparison, result)
 
@@ -42,17 +42,17 @@ pub fn differences(
     + unknown_names(message, comparison)
     + unmade_choices(message, comparison)
     + harmless_absences(sentences, comparison)
-  found.filter(uneven => not uneven.odd.is_empty())
+  found.filter(it => not it.odd.is_empty())
 }
 
 // Finds the sentences that have an odd pairing, and keeps the values of the first in each.
 fn search(
   comparison: Comparison,
   name: Str,
-  oddity: Oddity,
+  kind: DiscrepancyKind,
   is_odd: fn(Size, Pairing) -> Bool,
-) -> Uneven {
-  claim result.name == name and result.oddity == oddity
+) -> Discrepancy {
+  claim result.name == name and result.kind == kind
 
   var examples = Map<Size, Values>()
   for at, pairings in comparison.pairings {
@@ -61,18 +61,18 @@ fn search(
     }
   }
 
-  Uneven { name, oddity, odd: examples.keys(), examples }
+  Discrepancy { name, kind, odd: examples.keys(), examples }
 }
 
 fn gather(comparison: Comparison, names_in: fn(Pairing) -> List<Text>) -> Set<Text> {
   Set.of(comparison.pairings.flat_map(pairings => pairings.flat_map(it => names_in(it))))
 }
 
-fn losses(sentences: [Sentence], comparison: Comparison) -> List<Uneven> {
+fn losses(sentences: [Sentence], comparison: Comparison) -> List<Discrepancy> {
   proved require sentences.size == comparison.pairings.size
   claim has_just_the_losses(sentences, comparison, result)
 
-  var found = List<Uneven>()
+  var found = List<Discrepancy>()
   names = shown_in_english(comparison)
   for name in names {
     invariant every it in found { is_whole_loss(sentences, comparison, it) }
@@ -98,19 +98,19 @@ fn shown_in_english(comparison: Comparison) -> Set<Text> {
   gather(comparison, it => it.english.placeholders())
 }
 
-spec fn is_whole_loss(sentences: [Sentence], comparison: Comparison, loss: Uneven) -> Bool {
-  loss.oddity == :lost
+spec fn is_whole_loss(sentences: [Sentence], comparison: Comparison, loss: Discrepancy) -> Bool {
+  loss.kind == :lost
     and sentences.size == comparison.pairings.size
     and every at in 0..sentences.size {
       loss.odd.has(at) == any it in comparison.pairings[at] { loses(sentences[at], it, loss.name) }
     }
 }
 
-fn loss_of(sentences: [Sentence], comparison: Comparison, name: Str) -> Uneven {
+fn loss_of(sentences: [Sentence], comparison: Comparison, name: Str) -> Discrepancy {
   proved require sentences.size == comparison.pairings.size
   claim result.name == name and is_whole_loss(sentences, comparison, result)
 
-  var loss = Uneven { name, oddity: :lost, odd: [] }
+  var loss = Discrepancy { name, kind: :lost, odd: [] }
   for at, pairings in comparison.pairings {
     invariant every done: Size {
       loss.odd.has(done)
@@ -138,8 +138,8 @@ pub fn is_one_number(sentence: Sentence, name: Str) -> Bool {
 
 // Each number that's shown is the count less some offset. So if a pairing's example has its numbers
 // differ, all of its values do.
-fn differing_counts(message: Message, comparison: Comparison) -> List<Uneven> {
-  claim every it in result { it.oddity == :differs }
+fn differing_counts(message: Message, comparison: Comparison) -> List<Discrepancy> {
+  claim every it in result { it.kind == :differs }
 
   message.variables().map(name => search(comparison, name, :differs, (_, it) => differs(it, name)))
 }
@@ -160,11 +160,11 @@ fn numbers_shown(reading: Reading, name: Str, count: Int) -> List<Int> {
   })
 }
 
-fn unknown_names(message: Message, comparison: Comparison) -> List<Uneven> {
-  claim every it in result { it.oddity == :unknown }
+fn unknown_names(message: Message, comparison: Comparison) -> List<Discrepancy> {
+  claim every it in result { it.kind == :unknown }
 
   known = comparison.english.names()
-  var found = List<Uneven>()
+  var found = List<Discrepancy>()
   for name in gather(comparison, it => it.arabic.placeholders() + it.arabic.chosen_on(message)) {
     if known.has(name) { continue }
     found.push(search(comparison, name, :unknown, (_, it) => {
@@ -175,12 +175,12 @@ fn unknown_names(message: Message, comparison: Comparison) -> List<Uneven> {
   found
 }
 
-fn unmade_choices(message: Message, comparison: Comparison) -> List<Uneven> {
-  claim every it in result { it.oddity == :not_chosen_on }
+fn unmade_choices(message: Message, comparison: Comparison) -> List<Discrepancy> {
+  claim every it in result { it.kind == :not_chosen_on }
 
   english = comparison.english
   made = gather(comparison, it => it.arabic.chosen_on(message))
-  var found = List<Uneven>()
+  var found = List<Discrepancy>()
   for name in gather(comparison, it => it.english.chosen_on(english)) {
     if made.has(name) { continue }
     found.push(
@@ -192,11 +192,11 @@ fn unmade_choices(message: Message, comparison: Comparison) -> List<Uneven> {
 }
 
 // The sentences that lack a placeholder which others show, though they haven't lost it.
-fn harmless_absences(sentences: [Sentence], comparison: Comparison) -> List<Uneven> {
-  claim every it in result { it.oddity is :spelled_out | :left_out }
+fn harmless_absences(sentences: [Sentence], comparison: Comparison) -> List<Discrepancy> {
+  claim every it in result { it.kind is :spelled_out | :left_out }
 
   known = comparison.english.names()
-  var found = List<Uneven>()
+  var found = List<Discrepancy>()
   for name in gather(comparison, it => it.arabic.placeholders()) {
     if not known.has(name) { continue }
     found.push(search(comparison, name, :spelled_out, (at, it) => {
@@ -233,7 +233,7 @@ pub proof fn no_loss_goes_unreported(
   message: Message,
   sentences: [Sentence],
   comparison: Comparison,
-  found: [Uneven],
+  found: [Discrepancy],
   at: Size,
   values: Values,
   path: [Step],
@@ -260,7 +260,7 @@ pub proof fn no_loss_is_made_up(
   message: Message,
   sentences: [Sentence],
   comparison: Comparison,
-  found: [Uneven],
+  found: [Discrepancy],
   at: Size,
   name: Text,
 ) {

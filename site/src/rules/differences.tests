@@ -85,14 +85,14 @@ test "a name that the English only shows may be chosen on, and one that it lacks
 }
 
 // What the ticket's words make of one name, for one trial among those of its row.
-fn oddities(name: Text, trial: PairTrial, row: [PairTrial], whole: Whole) -> List<Oddity> {
+fn kinds_of(name: Text, trial: PairTrial, row: [PairTrial], whole: Whole) -> List<DiscrepancyKind> {
   (arabic, english) = (trial.arabic, trial.english)
   if not whole.english.contains("\{{name}}") and not whole.english.contains("\{{name},") {
     is_used = arabic.shown.has(name) or arabic.turns.any(turn => turn.variable == name)
     return if is_used { [:unknown] } else { [] }
   }
 
-  var found = List<Oddity>()
+  var found = List<DiscrepancyKind>()
   if english.turns.any(turn => turn.variable == name) and not whole.chosen_on.has(name) {
     found.push(:not_chosen_on)
   }
@@ -128,12 +128,12 @@ test "the differences are those that trying every value finds, and their values 
     chosen_on: Set.of(trials.flat_map(it => it.arabic.turns.map(turn => turn.variable))),
   }
 
-  var expected = Map<(Text, Oddity, Text), List<Values>>()
+  var expected = Map<(Text, DiscrepancyKind, Text), List<Values>>()
   for path, row in trials.group_by(trial => trial.row) {
     for trial in row {
       for name in ["name", "place", "n", "m", "g", "h"] {
-        for oddity in oddities(name, trial, row, whole) {
-          expected.get_or_insert((name, oddity, path), []).push(trial.values)
+        for kind in kinds_of(name, trial, row, whole) {
+          expected.get_or_insert((name, kind, path), []).push(trial.values)
         }
       }
     }
@@ -141,11 +141,11 @@ test "the differences are those that trying every value finds, and their values 
 
   (message, unfolding, comparison) = compare(parse(drafts.write(arabic)), whole.english)
   found = differences(message, unfolding.sentences, comparison)
-  expect found.sum(uneven => Int(uneven.odd.size)) == expected.size
-  for uneven in found {
-    for at in uneven.odd {
-      expect expected[(uneven.name, uneven.oddity, unfolding.sentences[at].path())].has(
-        uneven.examples[at]
+  expect found.sum(it => Int(it.odd.size)) == expected.size
+  for discrepancy in found {
+    for at in discrepancy.odd {
+      expect expected[(discrepancy.name, discrepancy.kind, unfolding.sentences[at].path())].has(
+        discrepancy.examples[at]
       )
     }
   }

@@ -3,10 +3,10 @@ import scan
 import ./choosing { Key, counts_below_zero, other }
 import ./comparison { Refusal }
 import ./coverage { DeadBranch }
+import ./discrepancies { Discrepancy }
 import ./genders { Pair, is_feminine, is_masculine }
 import ./message { Message }
 import ./reading { Step }
-import ./placeholders { Uneven }
 import ./samples { Listing, list_all }
 import ./spots { Spot, name_of, spots_for }
 import ./unfolding { Sentence, Unfolding, arrives, steps_in }
@@ -105,7 +105,7 @@ pub fn findings_for(
   message: Message,
   unfolding: Unfolding,
   dead: [DeadBranch],
-  uneven: [Uneven],
+  discrepancies: [Discrepancy],
 ) -> List<Finding> {
   claim every step in steps_in(unfolding) {
     if step.choice < message.choices.size and step.route.landing is not :own(_) {
@@ -119,9 +119,9 @@ pub fn findings_for(
   }
 
   claim every branch in dead { is_flagged(message, result, branch) }
-  claim every it in uneven {
+  claim every it in discrepancies {
     every at in 0..unfolding.sentences.size {
-      if it.oddity == :no_plural and it.odd.has(at) {
+      if it.kind == :no_plural and it.odd.has(at) {
         any finding in result {
           names_dropped_plural(finding, it.name, unfolding.sentences[at])
         }
@@ -152,7 +152,7 @@ pub fn findings_for(
   }
 
   findings.append(dead.map(branch => unreachable(message, branch)))
-  for it in uneven { findings.push(uneven_placeholder(message, sentences, it)) }
+  for it in discrepancies { findings.push(finding_of(message, sentences, it)) }
 
   findings.append(stray_signs(message, sentences))
   findings.sorted_by(finding => Int(finding.severity))
@@ -344,17 +344,17 @@ pub fn explain(message: Message, dead: DeadBranch) -> Text {
   }
 }
 
-fn uneven_placeholder(message: Message, sentences: [Sentence], uneven: Uneven) -> Finding {
+fn finding_of(message: Message, sentences: [Sentence], discrepancy: Discrepancy) -> Finding {
   claim result.below_zero is none
   claim every at in 0..sentences.size {
-    if uneven.oddity == :no_plural and uneven.odd.has(at) {
-      names_dropped_plural(result, uneven.name, sentences[at])
+    if discrepancy.kind == :no_plural and discrepancy.odd.has(at) {
+      names_dropped_plural(result, discrepancy.name, sentences[at])
     }
   }
 
-  name = "\{{uneven.name}}"
-  share = "{uneven.odd.size} of {sentences.size} sentences"
-  (severity, title, detail, tag) = match uneven.oddity {
+  name = "\{{discrepancy.name}}"
+  share = "{discrepancy.odd.size} of {sentences.size} sentences"
+  (severity, title, detail, tag) = match discrepancy.kind {
     :vanishes =>
       (Severity.warning, "{name} vanishes from {share}", "Other sentences show it.", "no {name}")
     :rare => (
@@ -371,9 +371,9 @@ fn uneven_placeholder(message: Message, sentences: [Sentence], uneven: Uneven) -
     )
     :no_plural => (
       :warning,
-      "No plural on {uneven.name} in {share}",
+      "No plural on {discrepancy.name} in {share}",
       "Other sentences choose a form for it, but here every number gets the same wording.",
-      "no plural on {uneven.name}",
+      "no plural on {discrepancy.name}",
     )
     :lost => (
       :warning,
@@ -395,7 +395,7 @@ fn uneven_placeholder(message: Message, sentences: [Sentence], uneven: Uneven) -
     )
     :not_chosen_on => (
       :warning,
-      "Only the English chooses on {uneven.name}",
+      "Only the English chooses on {discrepancy.name}",
       "The Arabic has the same wording whatever its value.",
       "",
     )
@@ -407,9 +407,9 @@ fn uneven_placeholder(message: Message, sentences: [Sentence], uneven: Uneven) -
     severity,
     title,
     detail,
-    spots: spots_for(message, sentences, uneven.odd, examples: uneven.examples),
+    spots: spots_for(message, sentences, discrepancy.odd, examples: discrepancy.examples),
     tag,
-    paths: uneven.odd.map(at => sentences[at].path()),
+    paths: discrepancy.odd.map(at => sentences[at].path()),
   }
 }
 

@@ -1,13 +1,14 @@
+import ./discrepancies { DiscrepancyKind }
 import ./drafts
 import ./parser { parse }
 import ./plain
 import ./unfolding { unfold }
 
-fn uneven_in(source: Str) -> List<(Text, Oddity, List<Text>)> {
+fn uneven_in(source: Str) -> List<(Text, DiscrepancyKind, List<Text>)> {
   message = parse(source)
   sentences = unfold(message).sentences
   uneven_placeholders(message, sentences)
-    .map(uneven => (uneven.name, uneven.oddity, uneven.odd.map(at => sentences[at].path())))
+    .map(it => (it.name, it.kind, it.odd.map(at => sentences[at].path())))
 }
 
 test "a name that one branch drops is found" {
@@ -57,7 +58,7 @@ test "the uneven placeholders are those that trying every value finds" (seed: u3
     is_rare = not is_count and having.size * 4 < ways.size
     for path, trials in ways {
       if having.has(path) != is_rare { continue }
-      oddity: Oddity = if is_rare {
+      kind: DiscrepancyKind = if is_rare {
         :rare
       } else if is_count and Set.of(trials.flat_map(trial => trial.alike[name])).size == 1 {
         :spelled_out
@@ -65,12 +66,12 @@ test "the uneven placeholders are those that trying every value finds" (seed: u3
         :vanishes
       }
 
-      expected.push((name, Int(oddity), path))
+      expected.push((name, Int(kind), path))
     }
   }
 
   found = uneven_in(drafts.write(draft))
-    .flat_map(((name, oddity, paths)) => paths.map(path => (name, Int(oddity), path)))
+    .flat_map(((name, kind, paths)) => paths.map(path => (name, Int(kind), path)))
   expect found.sorted() == expected.sorted()
 }
 

@@ -3,6 +3,7 @@ import ./choosing { counts_below_zero }
 import ./comparison { Comparison, Refusal, compare, is_comparison }
 import ./coverage { DeadBranch, is_dead, is_entered, lists }
 import ./differences { differences }
+import ./dropped_plurals { dropped_plurals, drops_plural }
 import ./findings {
   Finding, checks_offset, checks_other, is_flagged, is_reported, names_below_zero,
   names_dropped_plural,
@@ -10,7 +11,7 @@ import ./findings {
 import ./genders { Pair }
 import ./message { BranchId, Message }
 import ./parser
-import ./placeholders { dropped_plurals, drops_plural, uneven_placeholders }
+import ./placeholders { uneven_placeholders }
 import ./reading {
   Step, Values, branches_agree, follow, have_same_branches, is_chosen_on, is_shown, is_whole_path,
   paths_agree, takes_branches, value_of,
@@ -65,14 +66,14 @@ pub fn review(source: Str, english: Str = "") -> Outcome {
   arabic = parser.parse(source) catch mistake { return :unreadable(mistake) }
   (message, unfolding, beside) = unfold_with(arabic, english) catch _ { return :too_tangled }
   dead = coverage.dead_branches(message, unfolding.steps())
-  uneven = if beside is :compared(comparison) {
+  discrepancies = if beside is :compared(comparison) {
     differences(message, unfolding.sentences, comparison)
   } else {
     uneven_placeholders(message, unfolding.sentences)
   }
 
   dropped = dropped_plurals(message, unfolding.sentences)
-  var found = findings.findings_for(message, unfolding, dead, dropped + uneven)
+  var found = findings.findings_for(message, unfolding, dead, dropped + discrepancies)
   if beside is :refused(refusal) { found.insert(0, findings.refused(english, refusal)) }
   :reviewed(Review { message, english: beside, unfolding, dead, findings: found })
 }
