@@ -53,15 +53,23 @@ fn search(
   is_odd: fn(Size, Pairing) -> Bool,
 ) -> Discrepancy {
   claim result.name == name and result.kind == kind
-
-  var examples = Map<Size, Values>()
-  for at, pairings in comparison.pairings {
-    if pairings.first_where(pairing => is_odd(at, pairing)) is some(it) {
-      examples[at] = it.example
-    }
+  claim every at in 0..comparison.pairings.size {
+    result.odd.has(at) == any it in comparison.pairings[at] { is_odd(at, it) }
   }
 
-  Discrepancy { name, kind, odd: examples.keys(), examples }
+  var found = Discrepancy { name, kind, odd: [] }
+  for at, pairings in comparison.pairings {
+    invariant every done: Size {
+      found.odd.has(done)
+        == (done < at and any it in comparison.pairings[done] { is_odd(done, it) })
+    }
+
+    first = pairings.find_where(it => is_odd(at, it)) else continue
+    found.odd.push(at)
+    found.examples[at] = pairings[first].example
+  }
+
+  found
 }
 
 fn gather(comparison: Comparison, names_in: fn(Pairing) -> List<Text>) -> Set<Text> {
@@ -80,7 +88,7 @@ fn losses(sentences: [Sentence], comparison: Comparison) -> List<Discrepancy> {
       _rest.has(done) or any it in found { it.name == done }
     }
 
-    found.push(loss_of(sentences, comparison, name))
+    found.push(search(comparison, name, :lost, (at, it) => loses(sentences[at], it, name)))
   }
 
   found
@@ -106,34 +114,10 @@ spec fn is_whole_loss(sentences: [Sentence], comparison: Comparison, loss: Discr
     }
 }
 
-fn loss_of(sentences: [Sentence], comparison: Comparison, name: Str) -> Discrepancy {
-  proved require sentences.size == comparison.pairings.size
-  claim result.name == name and is_whole_loss(sentences, comparison, result)
-
-  var loss = Discrepancy { name, kind: :lost, odd: [] }
-  for at, pairings in comparison.pairings {
-    invariant every done: Size {
-      loss.odd.has(done)
-        == (done < at and any it in comparison.pairings[done] { loses(sentences[done], it, name) })
-    }
-
-    first = pairings.find_where(it => loses(sentences[at], it, name)) else continue
-    loss.odd.push(at)
-    loss.examples[at] = pairings[first].example
-  }
-
-  loss
-}
-
 fn loses(sentence: Sentence, pairing: Pairing, name: Str) -> Bool {
-  pairing.english.shows(name) and lacks(pairing.arabic, name) and not is_one_number(sentence, name)
-}
-
-// A sentence with a gap has a worse fault, and what it would have shown is unknown.
-fn lacks(reading: Reading, name: Str) -> Bool { not reading.shows(name) and not reading.has_gap() }
-
-pub fn is_one_number(sentence: Sentence, name: Str) -> Bool {
-  value_of(sentence.example, name) is :number(_) and not sentence.varying.has(name)
+  pairing.english.shows(name)
+    and pairing.arabic.lacks(name)
+    and not sentence.is_for_one_number(name)
 }
 
 // Each number that's shown is the count less some offset. So if a pairing's example has its numbers
@@ -200,12 +184,12 @@ fn harmless_absences(sentences: [Sentence], comparison: Comparison) -> List<Disc
   for name in gather(comparison, it => it.arabic.placeholders()) {
     if not known.has(name) { continue }
     found.push(search(comparison, name, :spelled_out, (at, it) => {
-      lacks(it.arabic, name) and is_one_number(sentences[at], name)
+      it.arabic.lacks(name) and sentences[at].is_for_one_number(name)
     }))
 
     is_in_english = comparison.pairings.map(pairings => pairings.any(it => it.english.shows(name)))
     found.push(search(comparison, name, :left_out, (at, it) => {
-      lacks(it.arabic, name) and not is_one_number(sentences[at], name) and not is_in_english[at]
+      it.arabic.lacks(name) and not sentences[at].is_for_one_number(name) and not is_in_english[at]
     }))
   }
 
@@ -223,7 +207,7 @@ pub spec fn is_loss(
 ) -> Bool {
   is_shown(english, path, name)
     and not is_shown(message, sentence.reading.steps, name)
-    and not is_one_number(sentence, name)
+    and not sentence.is_for_one_number(name)
     and every step in sentence.reading.steps { step.route.landing != :nowhere }
 }
 

@@ -8,16 +8,19 @@ pub fn uneven_placeholders(message: Message, sentences: [Sentence]) -> List<Disc
   var found = List<Discrepancy>()
   for name in Set.of(shown.flat_map(names => names)) {
     var having = List<Size>(), lacking = List<Size>()
-    for position, sentence in sentences {
-      // A sentence with a gap has a worse fault, and what it would have shown is unknown.
-      if sentence.reading.has_gap() { continue }
-      if shown[position].has(name) { having.push(position) } else { lacking.push(position) }
+    for at, sentence in sentences {
+      // Most sentences show most names, and `shown` is the quicker way to see that.
+      if not shown[at].has(name) and sentence.reading.lacks(name) {
+        lacking.push(at)
+      } else if not sentence.reading.has_gap() {
+        having.push(at)
+      }
     }
 
     if having.is_empty() { continue }
     if message.is_number(name) {
-      vague = lacking.filter(at => sentences[at].varying.has(name))
-      definite = lacking.filter(at => not sentences[at].varying.has(name))
+      vague = lacking.filter(at => not sentences[at].is_for_one_number(name))
+      definite = lacking.filter(at => sentences[at].is_for_one_number(name))
       found.push(Discrepancy { name, kind: :vanishes, odd: vague })
       found.push(Discrepancy { name, kind: :spelled_out, odd: definite })
     } else if having.size * 3 < lacking.size {

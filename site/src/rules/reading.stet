@@ -254,6 +254,9 @@ pub fn Reading.shows(self, name: Str) -> Bool {
   @pieces.any(piece => piece is :number(it, _) | :slot(it) and it == name)
 }
 
+// A sentence with a gap has a worse fault, and what it would have shown is unknown.
+pub fn Reading.lacks(self, name: Str) -> Bool { not @shows(name) and not @has_gap() }
+
 pub fn Reading.text(self) -> Text {
   @pieces
     .map(piece => match piece {

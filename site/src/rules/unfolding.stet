@@ -256,6 +256,11 @@ pub fn path_of(steps: [Step]) -> Text {
 
 pub fn Sentence.path(self) -> Text { path_of(@reading.steps) }
 
+// Whether the name is a count, and just one number brings it here.
+pub fn Sentence.is_for_one_number(self, name: Str) -> Bool {
+  value_of(@example, name) is :number(_) and not @varying.has(name)
+}
+
 pub fn Limb.step(self) -> Step { @steps[@steps.size - 1] }
 
 pub spec fn steps_in(unfolding: Unfolding) -> [Step] {
