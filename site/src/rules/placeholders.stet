@@ -1,4 +1,4 @@
-// Finds the placeholders that some sentences show and others don't.
+// Finds the placeholders that some sentences show and others don't, and each # that shows no count.
 import ./discrepancies { Discrepancy }
 import ./message { Message }
 import ./unfolding { Sentence }
@@ -31,4 +31,14 @@ pub fn uneven_placeholders(message: Message, sentences: [Sentence]) -> List<Disc
   }
 
   found.filter(it => not it.odd.is_empty())
+}
+
+// The positions of the sentences that print a # as it is.
+pub fn with_stray_sign(sentences: [Sentence]) -> List<Size> {
+  var odd = List<Size>()
+  for at, sentence in sentences {
+    if sentence.reading.pieces.has(:stray_sign) { odd.push(at) }
+  }
+
+  odd
 }
