@@ -2,7 +2,7 @@
 import ./choosing { Key, Rule, counts_below_zero }
 import ./message { BranchId, Message }
 import ./reading { Step, enters }
-import ./samples { sample_values }
+import ./representatives { representatives_of }
 import ./unfolding { Unfolding, arrives }
 
 pub type Reason =
@@ -41,7 +41,7 @@ pub fn numbers_below_zero(unfolding: Unfolding, position: Size, rule: Rule) -> L
 
   if rule.offset == 0 { return [] }
   limbs = unfolding.limbs.filter(limb => limb.step().choice == position)
-  arriving = Set.of(limbs.flat_map(limb => limb.samples))
+  arriving = Set.of(limbs.flat_map(limb => limb.representatives))
   var numbers = List<Int>()
   for count in 0..rule.offset {
     if arriving.has(:number(count)) and not rule.keys.has(:exact(count)) { numbers.push(count) }
@@ -111,6 +111,6 @@ fn reason_for(message: Message, id: BranchId) -> Reason {
 // Whether some value would take the branch if no other choice stood in the way.
 fn is_reached_alone(message: Message, id: BranchId) -> Bool {
   choice = message.choices[id.choice]
-  sample_values(message, choice.variable)
+  representatives_of(message, choice.variable)
     .any(value => choice.rule.route(value).branch() == id.branch)
 }

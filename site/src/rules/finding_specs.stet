@@ -48,7 +48,8 @@ pub spec fn names_below_zero(finding: Finding, position: Int, count: Int) -> Boo
   finding.choice == position and finding.below_zero is some(numbers) and numbers.shows(count)
 }
 
-// Whether the findings name just the samples that count below zero in a choice, as a thing to fix.
+// Whether the findings name just the representatives that count below zero in a choice, as a thing
+// to fix.
 pub spec fn checks_offset(
   message: Message,
   unfolding: Unfolding,

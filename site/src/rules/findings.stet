@@ -7,10 +7,10 @@ import ./copies { copies_in }
 import ./coverage { DeadBranch }
 import ./discrepancies { Discrepancy }
 import ./genders { Pair, is_feminine, is_masculine }
+import ./listing { Listing, list_all }
 import ./message { Message }
 import ./placeholders { with_stray_sign }
 import ./reading { Step }
-import ./samples { Listing, list_all }
 import ./spots { Spot, name_of, spots_for }
 import ./unfolding { Sentence, Unfolding, arrives, steps_in }
 

@@ -1,11 +1,12 @@
 // The rows of the tree, as they're drawn.
 import ./choosing { Key, Route }
-import ./spots { Target }
+import ./listing { Listing, list_represented }
 import ./message { BranchId, Message }
 import ./pairing { Pairing }
 import ./reading { Piece, Reading, Step, Values }
+import ./representatives { horizon_of }
 import ./review { Review }
-import ./samples { Listing, horizon_of }
+import ./spots { Target }
 import ./unfolding { Limb, Sentence, fits, is_true_limb, path_of }
 
 pub type Standing = direct | falls_back | stranded | dead
@@ -168,7 +169,7 @@ fn is_repeat(review: Review, limb: Limb) -> Bool {
 
 fn reach_of(message: Message, limb: Limb) -> Text {
   if message.choices[limb.step().choice].takes_number() { return numbers_of(message, limb).text() }
-  if limb.samples.has(:unlisted) { "any other value" } else { "" }
+  if limb.representatives.has(:unlisted) { "any other value" } else { "" }
 }
 
 // The numbers beside a row are examples too, so each of them has to take every step on the way
@@ -184,8 +185,9 @@ fn numbers_of(message: Message, limb: Limb) -> Listing {
   }
 
   variable = message.choices[limb.step().choice].variable
-  numbers = limb.samples.filter_map(value => if value is :number(n) { some(n) } else { none })
-  horizon_of(message.rules_for(variable)).list(numbers)
+  numbers =
+    limb.representatives.filter_map(value => if value is :number(n) { some(n) } else { none })
+  list_represented(horizon_of(message.rules_for(variable)), numbers)
 }
 
 fn originals_of(review: Review, sentence: Size) -> List<Original> {

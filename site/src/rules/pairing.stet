@@ -6,7 +6,7 @@ import ./plurals { Language }
 import ./reading {
   Reading, Step, Values, follow, is_whole_path, shows_its_own, takes_all, takes_branches, value_of,
 }
-import ./samples { go_alike, is_possible, sample_values, stand_for }
+import ./representatives { go_alike, is_possible, representatives_of, stand_for }
 import ./unfolding { Reaches, are_possible, first_of_each }
 
 pub const max_pairings = 5000
@@ -16,7 +16,7 @@ pub type TooMany {}
 // `example` has the first values that take these Arabic steps and these English branches.
 pub data Pairing { example: Values, arabic: Reading, english: Reading }
 
-// The samples of one variable, shared out among the ways that they go at some choice.
+// The representatives of one variable, shared out among the ways that they go at some choice.
 data Split { variable: Text, shares: List<List<Value>> }
 
 // Nothing in a pairing is made up.
@@ -49,35 +49,35 @@ pub spec fn has_pairing_for(
   any pairing in pairings { is_pairing_for(message, english, pairing, values) }
 }
 
-spec fn are_samples(message: Message, reaches: Reaches) -> Bool {
+spec fn are_representatives(message: Message, reaches: Reaches) -> Bool {
   every choice in message.all_choices() {
-    reaches.get(choice.variable) is some(samples)
-      and every sample in samples { is_possible(message, choice.variable, sample) }
+    reaches.get(choice.variable) is some(representatives)
+      and every it in representatives { is_possible(message, choice.variable, it) }
   }
 }
 
-// Whether each of the values has a sample in `reaches` that stands for it.
+// Whether each of the values has a representative in `reaches` that stands for it.
 spec fn are_within(message: Message, reaches: Reaches, values: Values) -> Bool {
   every choice in message.all_choices() {
-    reaches.get(choice.variable) is some(samples)
-      and stand_for(message, choice.variable, samples, value_of(values, choice.variable))
+    reaches.get(choice.variable) is some(representatives)
+      and stand_for(message, choice.variable, representatives, value_of(values, choice.variable))
   }
 }
 
-// Whether all of the samples go the way of each step.
+// Whether all of the representatives go the way of each step.
 spec fn go_one_way(message: Message, language: Language, steps: [Step], reaches: Reaches) -> Bool {
   every step in steps {
     message.choices.get(step.choice) is some(choice)
-      and reaches.get(choice.variable) is some(samples)
-      and every it in samples {
+      and reaches.get(choice.variable) is some(representatives)
+      and every it in representatives {
         way_of(choice.rule.route(it), language) == way_of(step.route, language)
       }
   }
 }
 
 spec fn shares_out(split: Split, reaches: Reaches) -> Bool {
-  reaches.get(split.variable) is some(samples) and every sample: Value {
-    samples.has(sample) == any share in split.shares { share.has(sample) }
+  reaches.get(split.variable) is some(representatives) and every it: Value {
+    representatives.has(it) == any share in split.shares { share.has(it) }
   }
 }
 
@@ -96,37 +96,37 @@ pub fn pair_up(message: Message, english: Message) -> List<Pairing> fails TooMan
   }
 
   var reaches = Reaches()
-  for name in message.variables() { reaches[name] = distinct_samples(message, name) }
+  for name in message.variables() { reaches[name] = distinct_representatives(message, name) }
 
   var pairings = List<Pairing>()
   explore(edit pairings, message, english, edit reaches)
   pairings
 }
 
-// Of the samples that neither message tells apart, only the first is needed.
-fn distinct_samples(message: Message, variable: Str) -> List<Value> {
-  claim every sample in result { is_possible(message, variable, sample) }
+// Of the representatives that neither message tells apart, only the first is needed.
+fn distinct_representatives(message: Message, variable: Str) -> List<Value> {
+  claim every it in result { is_possible(message, variable, it) }
   claim every value: Value {
     if is_possible(message, variable, value) { stand_for(message, variable, result, value) }
   }
 
   rules = message.rules_for(variable)
   var seen = Set<List<Route>>(), kept = List<Value>()
-  samples = sample_values(message, variable)
-  for at, sample in samples {
+  representatives = representatives_of(message, variable)
+  for at, representative in representatives {
     invariant every routes in seen {
       any it in kept { are_routes(rules, it, routes) }
     }
 
-    invariant every done in samples[..at] {
+    invariant every done in representatives[..at] {
       any it in kept { go_alike(rules, it, done) }
     }
 
-    routes = rules.map(rule => rule.route(sample))
-    prove are_routes(rules, sample, routes)
+    routes = rules.map(rule => rule.route(representative))
+    prove are_routes(rules, representative, routes)
     if seen.has(routes) { continue }
     seen.add(routes)
-    kept.push(sample)
+    kept.push(representative)
   }
 
   prove every choice in message.all_choices() {
@@ -143,7 +143,7 @@ spec fn are_routes(rules: [Rule], value: Value, routes: [Route]) -> Bool {
 // Splits the values in `reaches` until all of them go the way of the first.
 fn explore(edit pairings: List<Pairing>, message: Message, english: Message, edit reaches: Reaches)
     fails TooMany {
-  proved require message.partners == english.choices and are_samples(message, reaches)
+  proved require message.partners == english.choices and are_representatives(message, reaches)
   proved require every it in pairings { is_true_pairing(message, english, it) }
   claim every it in pairings { is_true_pairing(message, english, it) }
   claim (old pairings).is_prefix_of(pairings)
@@ -166,7 +166,7 @@ fn explore(edit pairings: List<Pairing>, message: Message, english: Message, edi
 
   arriving = replace(edit reaches[split.variable], [])
 
-  // Some choice is on the variable, so all values that come here have a sample of it.
+  // Some choice is on the variable, so all values that come here have a representative of it.
   prove every values: Values {
     if are_within(message, old reaches, values) {
       stand_for(message, split.variable, arriving, value_of(values, split.variable))
@@ -193,7 +193,7 @@ fn explore(edit pairings: List<Pairing>, message: Message, english: Message, edi
 
   reaches[split.variable] = arriving
 
-  // The sample that stands for a value is in one of the shares.
+  // The representative that stands for a value is in one of the shares.
   prove every values: Values {
     if are_within(message, old reaches, values) {
       any share in split.shares {
@@ -208,7 +208,7 @@ fn next_split(message: Message, english: Message, pairing: Pairing, reaches: Rea
   split_in(english, :english, pairing.english.steps, reaches)
 }
 
-// Finds the first of the steps at which the samples part ways.
+// Finds the first of the steps at which the representatives part ways.
 fn split_in(message: Message, language: Language, steps: [Step], reaches: Reaches) -> Split? {
   claim if result is some(split) {
     shares_out(split, reaches)
@@ -222,10 +222,10 @@ fn split_in(message: Message, language: Language, steps: [Step], reaches: Reache
 
   for step in steps {
     choice = message.choices[step.choice]
-    samples = reaches[choice.variable]
+    representatives = reaches[choice.variable]
     taken = way_of(step.route, language)
-    if samples.all(it => way_of(choice.rule.route(it), language) == taken) { continue }
-    shares = samples.group_by(it => way_of(choice.rule.route(it), language)).values()
+    if representatives.all(it => way_of(choice.rule.route(it), language) == taken) { continue }
+    shares = representatives.group_by(it => way_of(choice.rule.route(it), language)).values()
     return Split { variable: choice.variable, shares }
   }
 

@@ -1,5 +1,5 @@
-// These are the integer samples that CLDR publishes for Arabic, and the ends of each range.
-test "CLDR's samples have their categories" {
+// These are the whole numbers that CLDR publishes for Arabic, and the ends of each range.
+test "CLDR's numbers have their categories" {
   expect [0, 1, 2].map(category_of) == [:zero, :one, :two]
   for n in [3, 10, 103, 110, 1003] { expect category_of(n) == :few }
   for n in [11, 26, 99, 111, 199, 1011] { expect category_of(n) == :many }

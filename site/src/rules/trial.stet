@@ -4,7 +4,7 @@ import ./choosing { Route, Rule, Value, other }
 import ./message { Message }
 import ./plurals { category_of }
 import ./reading { Values }
-import ./samples { sample_values }
+import ./representatives { representatives_of }
 
 // The first number that most people expect to be many, and isn't.
 const first_number = 103
@@ -20,7 +20,7 @@ fn value_for(message: Message, variable: Str, picked: Value?) -> Value {
     return if picked is some(:number(count)) { :number(count) } else { :number(first_number) }
   }
 
-  offered = sample_values(message, variable)
+  offered = representatives_of(message, variable)
   if picked is some(value) and offered.has(value) { value } else { offered[0] }
 }
 

@@ -6,7 +6,7 @@ import ./reading {
   Reading, Step, Values, follow, is_path, is_whole_path, paths_agree, shows_its_own, takes_all,
   value_of, waiting,
 }
-import ./samples { is_below_offset, is_possible, sample_values, stand_for }
+import ./representatives { is_below_offset, is_possible, representatives_of, stand_for }
 
 part unfolding_proofs
 
@@ -16,9 +16,9 @@ pub const max_steps = 100
 
 pub type TooTangled {}
 
-// One way out of one choice, after the steps that led to that choice. `samples` are the values of
-// the choice's variable that take all of those steps.
-pub data Limb { steps: List<Step>, samples: List<Value>, example: Values }
+// One way out of one choice, after the steps that led to that choice. `representatives` are the
+// values of the choice's variable that take all of those steps.
+pub data Limb { steps: List<Step>, representatives: List<Value>, example: Values }
 
 // `varying` names the variables that more than one value brings here.
 pub data Sentence { reading: Reading, example: Values, varying: List<Text> }
@@ -26,10 +26,10 @@ pub data Sentence { reading: Reading, example: Values, varying: List<Text> }
 // Each limb comes before those that grow from it.
 pub data Unfolding { limbs: List<Limb> = [], sentences: List<Sentence> = [] }
 
-// For each variable, the samples that are still possible.
+// For each variable, the representatives that are still possible.
 pub type Reaches = Map<Text, List<Value>>
 
-data Share { route: Route, samples: List<Value> }
+data Share { route: Route, representatives: List<Value> }
 
 pub spec fn are_possible(message: Message, values: Values) -> Bool {
   every choice in message.all_choices() {
@@ -45,15 +45,20 @@ pub spec fn fits(message: Message, steps: [Step], variable: Str, value: Value) -
   }
 }
 
-// Whether the samples all come this way, and stand for every value that does.
-pub spec fn is_reach(message: Message, steps: [Step], variable: Str, samples: [Value]) -> Bool {
-  (every sample in samples {
-    is_possible(message, variable, sample) and fits(message, steps, variable, sample)
+// Whether the representatives all come this way, and stand for every value that does.
+pub spec fn is_reach(
+  message: Message,
+  steps: [Step],
+  variable: Str,
+  representatives: [Value],
+) -> Bool {
+  (every it in representatives {
+    is_possible(message, variable, it) and fits(message, steps, variable, it)
   })
     and (every value: Value {
       if is_possible(message, variable, value) and fits(message, steps, variable, value) {
-        stand_for(message, variable, samples, value)
-          and (samples.has(value) or not is_below_offset(message, variable, value))
+        stand_for(message, variable, representatives, value)
+          and (representatives.has(value) or not is_below_offset(message, variable, value))
       }
     })
 }
@@ -64,7 +69,7 @@ pub spec fn is_true_limb(message: Message, limb: Limb) -> Bool {
     and is_path(message, limb.steps)
     and are_possible(message, limb.example)
     and takes_all(message, limb.example, limb.steps)
-    and is_reach(message, limb.steps, choice.variable, limb.samples)
+    and is_reach(message, limb.steps, choice.variable, limb.representatives)
 }
 
 // Whether there's a limb for each step on the way.
@@ -103,10 +108,10 @@ pub fn unfold(message: Message) -> Unfolding fails TooTangled {
   names = message.variables()
   for at, name in names {
     invariant every done in names[..at] {
-      reaches.get(done) is some(samples) and is_reach(message, [], done, samples)
+      reaches.get(done) is some(representatives) and is_reach(message, [], done, representatives)
     }
 
-    reaches[name] = sample_values(message, name)
+    reaches[name] = representatives_of(message, name)
   }
 
   var unfolding = Unfolding {}
@@ -142,7 +147,7 @@ fn Unfolding.explore(edit self, message: Message, edit reaches: Reaches, path: [
   if path.last() is some(last) {
     @limbs.push(Limb {
       steps: path,
-      samples: reaches[message.choices[last.choice].variable],
+      representatives: reaches[message.choices[last.choice].variable],
       example,
     })
   }
@@ -176,14 +181,14 @@ fn Unfolding.explore(edit self, message: Message, edit reaches: Reaches, path: [
     }
 
     step = Step { choice: next.choice, route: share.route }
-    reaches[choice.variable] = share.samples
+    reaches[choice.variable] = share.representatives
     proof reaches_narrow(message, path, step, old reaches, reaches)
     @explore(message, edit reaches, path + [step])
   }
 
   reaches[choice.variable] = arriving
 
-  // Every value that came here goes the way of some sample, and so of some share.
+  // Every value that came here goes the way of some representative, and so of some share.
   prove every values: Values {
     if are_possible(message, values) and takes_all(message, values, path) {
       any share in shares {
@@ -196,12 +201,12 @@ fn Unfolding.explore(edit self, message: Message, edit reaches: Reaches, path: [
 }
 
 pub fn first_of_each(reaches: Reaches) -> Values {
-  claim every name, samples in reaches {
-    result.get(name) is some(value) and samples.first() == value
+  claim every name, representatives in reaches {
+    result.get(name) is some(value) and representatives.first() == value
   }
 
   var values = Values()
-  for name, samples in reaches { values[name] = samples[0] }
+  for name, representatives in reaches { values[name] = representatives[0] }
   values
 }
 
@@ -209,28 +214,28 @@ fn varying_in(reaches: Reaches) -> List<Text> {
   reaches.keys().filter(name => reaches[name].size > 1)
 }
 
-// Shares out the samples by the route that each takes.
-fn split(rule: Rule, samples: [Value]) -> List<Share> {
+// Shares out the representatives by the route that each takes.
+fn split(rule: Rule, representatives: [Value]) -> List<Share> {
   claim every share in result {
-    every sample: Value {
-      share.samples.has(sample) == (samples.has(sample) and rule.route(sample) == share.route)
+    every it: Value {
+      share.representatives.has(it) == (representatives.has(it) and rule.route(it) == share.route)
     }
   }
 
-  claim every sample in samples {
-    any share in result { share.samples.has(sample) }
+  claim every it in representatives {
+    any share in result { share.representatives.has(it) }
   }
 
   var shares = List<Share>()
-  for done, sample in samples {
+  for done, representative in representatives {
     invariant every share in shares {
       every value: Value {
-        share.samples.has(value)
-          == (samples[..done].has(value) and rule.route(value) == share.route)
+        share.representatives.has(value)
+          == (representatives[..done].has(value) and rule.route(value) == share.route)
       }
     }
 
-    invariant every value in samples[..done] {
+    invariant every value in representatives[..done] {
       any share in shares { share.route == rule.route(value) }
     }
 
@@ -238,11 +243,11 @@ fn split(rule: Rule, samples: [Value]) -> List<Share> {
       every j in 0..i { shares[i].route != shares[j].route }
     }
 
-    route = rule.route(sample)
+    route = rule.route(representative)
     if shares.find_where(share => share.route == route) is some(at) {
-      shares[at].samples.push(sample)
+      shares[at].representatives.push(representative)
     } else {
-      shares.push(Share { route, samples: [sample] })
+      shares.push(Share { route, representatives: [representative] })
     }
   }
 
@@ -274,16 +279,18 @@ pub fn Unfolding.steps(self) -> List<Step> {
   @limbs.map(limb => limb.step())
 }
 
-// Whether a number is among the samples that come to a choice.
+// Whether a number is among the representatives that come to a choice.
 pub spec fn arrives(unfolding: Unfolding, position: Int, count: Int) -> Bool {
   any limb in unfolding.limbs {
-    limb.steps.last()?.choice == position and limb.samples.has(:number(count))
+    limb.steps.last()?.choice == position and limb.representatives.has(:number(count))
   }
 }
 
 // Values that bring a number to a choice, which some limb has to do.
 pub fn Unfolding.example_with(self, choice: Size, variable: Str, count: Int) -> Values {
-  at = @limbs.find_where(limb => limb.step().choice == choice and limb.samples.has(:number(count)))
+  at = @limbs.find_where(
+    limb => limb.step().choice == choice and limb.representatives.has(:number(count))
+  )
   var values = @limbs[at else panic("no limb has the number")].example
   values[variable] = :number(count)
   values

@@ -74,8 +74,11 @@ test "each number that's listed for a limb takes all of its steps" (seed: u32) {
   message = parse(drafts.write(draft))
   for limb in unfold(message).limbs {
     var values = copy limb.example
-    for sample in [limb.samples[limb.samples.size / 2], limb.samples[limb.samples.size - 1]] {
-      values[message.choices[limb.step().choice].variable] = sample
+    for representative in [
+      limb.representatives[limb.representatives.size / 2],
+      limb.representatives[limb.representatives.size - 1],
+    ] {
+      values[message.choices[limb.step().choice].variable] = representative
       expect follow(message, values).steps[..limb.steps.size] == limb.steps
     }
   }

@@ -1,10 +1,10 @@
-// Why the samples that `explore` hands down are always those that come its way.
+// Why the representatives that `explore` hands down are always those that come its way.
 part of unfolding
 
 spec fn are_reaches(message: Message, path: [Step], reaches: Reaches) -> Bool {
   every choice in message.all_choices() {
-    reaches.get(choice.variable) is some(samples)
-      and is_reach(message, path, choice.variable, samples)
+    reaches.get(choice.variable) is some(representatives)
+      and is_reach(message, path, choice.variable, representatives)
   }
 }
 
@@ -16,14 +16,15 @@ proof fn taking_is_fitting(message: Message, values: Values, path: [Step], varia
 proof fn example_takes_path(message: Message, path: [Step], reaches: Reaches, example: Values) {
   require are_reaches(message, path, reaches)
   require every step in path { step.choice < message.choices.size }
-  require every name, samples in reaches {
-    example.get(name) is some(value) and samples.first() == value
+  require every name, representatives in reaches {
+    example.get(name) is some(value) and representatives.first() == value
   }
 
   claim are_possible(message, example) and takes_all(message, example, path)
 }
 
-// One more step keeps the samples of its variable that take it, and all those of the others.
+// One more step keeps the representatives of its variable that take it, and all those of the
+// others.
 proof fn reaches_narrow(
   message: Message,
   path: [Step],
@@ -39,9 +40,10 @@ proof fn reaches_narrow(
     name == choice.variable or after.get(name) == before.get(name)
   }
 
-  require after.get(choice.variable) is some(kept) and every sample: Value {
-    kept.has(sample)
-      == (before[choice.variable].has(sample) and choice.rule.route(sample) == step.route)
+  require after.get(choice.variable) is some(kept) and every representative: Value {
+    kept.has(representative)
+      == (before[choice.variable].has(representative)
+        and choice.rule.route(representative) == step.route)
   }
 
   claim are_reaches(message, path + [step], after)

@@ -6,8 +6,8 @@ import ../rules/findings
 import ../rules/message { Message }
 import ../rules/outline { standing_of }
 import ../rules/reading { Step, value_of }
+import ../rules/representatives { representatives_of }
 import ../rules/review { Review }
-import ../rules/samples { sample_values }
 import ../rules/trial
 import ../session
 import ./numbers { NumberStrip }
@@ -46,7 +46,7 @@ pub view Trial(review: Review) {
             on.use={@last_used = variable}
           />
         } else {
-          <WordPicker variable={variable} offered={sample_values(review.message, variable)}/>
+          <WordPicker variable={variable} offered={representatives_of(review.message, variable)}/>
         }
       }
     </header>

@@ -1,12 +1,13 @@
+// A representative is a value that the page tries in place of all those that go the same way.
 // There's no end to the whole numbers, but a few hundred of them can stand for all the rest. Past
 // the offsets and the exact keys, a number's route depends on its last two digits alone.
 import ./choosing { Key, Rule, Value }
 import ./genders { Pair }
 import ./message { Message }
 
-// The samples are every number below `dense_end`, each exact key, and the next two numbers that end
-// as that key does, since they may be the first to go where the key would have gone.
-pub type Horizon { dense_end: Int, exacts: List<Int> }
+// The representatives are every number below `dense_end`, each exact key, and the next two numbers
+// that end as that key does, since they may be the first to go where the key would have gone.
+pub type Horizon { pub readonly dense_end: Int, pub readonly exacts: List<Int> }
   claim @dense_end >= 300
 
 pub fn horizon_of(rules: [Rule]) -> Horizon {
@@ -26,7 +27,7 @@ fn exact_number(key: Key) -> Int? {
   if key is :exact(number) { number } else { none }
 }
 
-// The samples, in rising order.
+// The representatives, in rising order.
 pub fn Horizon.numbers(self) -> List<Int> {
   claim every n in 0..@dense_end { result.has(n) }
   claim every n in @exacts {
@@ -55,20 +56,18 @@ pub spec fn go_alike(rules: [Rule], a: Value, b: Value) -> Bool {
   every rule in rules { rule.route(a) == rule.route(b) }
 }
 
-// Every whole number has a sample that takes the same route as it does, in all of its variable's
-// plurals at once. So what no sample reaches, no number does.
-pub proof fn samples_stand_for_all(rules: [Rule], count: Int) {
+// Every whole number has a representative that takes the same route as it does, in all of its
+// variable's plurals at once. So what no representative reaches, no number does.
+pub proof fn representatives_stand_for_all(rules: [Rule], count: Int) {
   require count >= 0
   decreases count
 
   spec horizon = horizon_of(rules)
 
-  // The sample is never the larger, so the first sample that goes some way is the first number to.
-  claim any sample in horizon.numbers() {
-    sample <= count and go_alike(rules, :number(sample), :number(count))
-  }
+  // The representative is never the larger, so the first that goes some way is the first number to.
+  claim any it in horizon.numbers() { it <= count and go_alike(rules, :number(it), :number(count)) }
 
-  // A sample that's alone in going its way really is the only number to.
+  // A representative that's alone in going its way really is the only number to.
   claim horizon.numbers().has(count) or any first in horizon.numbers() {
     any second in horizon.numbers() {
       first < second < count
@@ -80,8 +79,8 @@ pub proof fn samples_stand_for_all(rules: [Rule], count: Int) {
   if not horizon.numbers().has(count) {
     prove go_alike(rules, :number(count - 100), :number(count))
     prove go_alike(rules, :number(count - 200), :number(count))
-    samples_stand_for_all(rules, count - 100)
-    samples_stand_for_all(rules, count - 200)
+    representatives_stand_for_all(rules, count - 100)
+    representatives_stand_for_all(rules, count - 200)
   }
 }
 
@@ -109,16 +108,21 @@ pub spec fn is_possible(message: Message, variable: Str, value: Value) -> Bool {
   }
 }
 
-// Whether no choice on the variable can tell the value from one of the samples.
-pub spec fn stand_for(message: Message, variable: Str, samples: [Value], value: Value) -> Bool {
-  any sample in samples {
+// Whether no choice on the variable can tell the value from one of the representatives.
+pub spec fn stand_for(
+  message: Message,
+  variable: Str,
+  representatives: [Value],
+  value: Value,
+) -> Bool {
+  any it in representatives {
     every choice in message.all_choices() {
-      choice.variable != variable or choice.rule.route(sample) == choice.rule.route(value)
+      choice.variable != variable or choice.rule.route(it) == choice.rule.route(value)
     }
   }
 }
 
-// A number below an offset has to be a sample itself, since a finding may have to name it.
+// A number below an offset has to be a representative itself, since a finding may have to name it.
 pub spec fn is_below_offset(message: Message, variable: Str, value: Value) -> Bool {
   value is :number(count) and any choice in message.all_choices() {
     choice.variable == variable and count < choice.rule.offset
@@ -126,8 +130,8 @@ pub spec fn is_below_offset(message: Message, variable: Str, value: Value) -> Bo
 }
 
 // For a select, these are the words that any select on the variable lists, and one that none does.
-pub fn sample_values(message: Message, variable: Str) -> List<Value> {
-  claim every sample in result { is_possible(message, variable, sample) }
+pub fn representatives_of(message: Message, variable: Str) -> List<Value> {
+  claim every it in result { is_possible(message, variable, it) }
   claim every value: Value {
     if is_possible(message, variable, value) { stand_for(message, variable, result, value) }
   }
@@ -143,14 +147,14 @@ pub fn sample_values(message: Message, variable: Str) -> List<Value> {
     choice.variable != variable or rules.has(choice.rule)
   }
 
-  if message.is_number(variable) { return sample_numbers(rules) }
-  sample_words(rules)
+  if message.is_number(variable) { return representative_numbers(rules) }
+  representative_words(rules)
 }
 
-fn sample_numbers(rules: [Rule]) -> List<Value> {
-  claim every sample in result { sample is :number(n) and n >= 0 }
+fn representative_numbers(rules: [Rule]) -> List<Value> {
+  claim every it in result { it is :number(n) and n >= 0 }
   claim every count: Int {
-    count < 0 or any sample in result { go_alike(rules, sample, :number(count)) }
+    count < 0 or any it in result { go_alike(rules, it, :number(count)) }
   }
 
   claim every count: Int {
@@ -163,15 +167,15 @@ fn sample_numbers(rules: [Rule]) -> List<Value> {
       any n in numbers { go_alike(rules, :number(n), :number(count)) }
     }
   } by {
-    samples_stand_for_all(rules, count)
+    representatives_stand_for_all(rules, count)
   }
 
   numbers.map(n => Value.number(n))
 }
 
-fn sample_words(rules: [Rule]) -> List<Value> {
+fn representative_words(rules: [Rule]) -> List<Value> {
   claim result.has(:unlisted)
-  claim every sample in result { sample is not :number(_) }
+  claim every it in result { it is not :number(_) }
   claim every word: Text {
     result.has(:word(word)) == any rule in rules {
       rule.keys.has(:word(word)) or any pair: Pair {
@@ -206,80 +210,4 @@ fn sample_words(rules: [Rule]) -> List<Value> {
 
   values.push(:unlisted)
   values
-}
-
-data Run { first: Int, last: Int }
-
-// Some numbers as a reader sees them. `goes_on` says that there are more, without end.
-pub type Listing { runs: List<Run>, pub readonly goes_on: Bool }
-
-spec fn covers(runs: [Run], number: Int) -> Bool {
-  any run in runs { run.first <= number <= run.last }
-}
-
-pub spec fn Listing.shows(self, number: Int) -> Bool { covers(@runs, number) }
-
-const runs_shown = 2
-
-// Lists all the numbers that some samples stand for, or the first few if they never end.
-pub fn Horizon.list(self, samples: [Int]) -> Listing {
-  claim every n: Int {
-    if result.shows(n) { samples.has(n) }
-  }
-
-  claim result.goes_on or every n in samples { result.shows(n) }
-  claim samples.is_empty() or not result.runs.is_empty()
-
-  goes_on = samples.any(n => n >= @dense_end - 100 and not @exacts.has(n))
-  if not goes_on { return Listing { runs: runs_of(samples), goes_on } }
-
-  // A run that touches the end of the dense samples may go on, so it can't be given an end.
-  runs = runs_of(samples).filter(run => run.last < @dense_end - 1)
-  if not runs.is_empty() {
-    return Listing { runs: runs.first_items(runs_shown), goes_on }
-  }
-
-  // Past the dense samples, numbers that weren't tried may lie between one sample and the next.
-  firsts = samples[..samples.count(n => n < @dense_end).clamp(1, 3)]
-  Listing { runs: firsts.map(n => Run { first: n, last: n }), goes_on }
-}
-
-// Lists some numbers in full.
-pub fn list_all(numbers: [Int]) -> Listing {
-  claim every n: Int { result.shows(n) == numbers.has(n) }
-
-  Listing { runs: runs_of(numbers), goes_on: false }
-}
-
-fn runs_of(numbers: [Int]) -> List<Run> {
-  claim every n: Int { covers(result, n) == numbers.has(n) }
-
-  var runs = List<Run>()
-  for n in numbers {
-    invariant every run in runs { run.first <= run.last }
-
-    if runs.last()?.last == n - 1 {
-      runs[runs.size - 1].last = n
-    } else {
-      runs.push(Run { first: n, last: n })
-    }
-  }
-
-  runs
-}
-
-pub fn Listing.ranges(self) -> List<Text> { @runs.map(run => run.text()) }
-
-// As in "3–10, 103–110, …".
-pub fn Listing.text(self) -> Text {
-  listed = @ranges().join(", ")
-  if @goes_on { "{listed}, …" } else { listed }
-}
-
-fn Run.text(self) -> Text {
-  if @first == @last {
-    @first.with_commas()
-  } else {
-    "{@first.with_commas()}–{@last.with_commas()}"
-  }
 }

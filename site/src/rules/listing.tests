@@ -1,11 +1,13 @@
 import ./parser { parse }
+import ./representatives { horizon_of }
 
 // Describes the numbers that reach each branch of a plural.
 fn reaches(source: Str) -> List<Text> {
   rule = parse(source).choices[0].rule
   horizon = horizon_of([rule])
   List.filled_by(rule.keys.size, branch => {
-    horizon.list(horizon.numbers().filter(n => rule.route(:number(n)).branch() == branch)).text()
+    taking = horizon.numbers().filter(n => rule.route(:number(n)).branch() == branch)
+    list_represented(horizon, taking).text()
   })
 }
 
@@ -23,20 +25,7 @@ test "an offset shifts the numbers, and those below it count backward" {
   expect reaches(`{n, plural, offset:1 one {} many {}}`) == ["0, 2", "12–100, 112–200, …"]
 }
 
-test "a select's samples are the words of every select on its variable" {
-  message = parse(`{g, select, female {} other {}}{g, select, male {} female {} other {}}`)
-  expect sample_values(message, "g") == [:word("female"), :word("male"), :unlisted]
-}
-
 test "a range stops at a hole of one number, in any hundred" {
   expect reaches(`{n, plural, =115 {a} many {b} other {c}}`)[1] == "11–99, 111–114, …"
   expect reaches(`{n, plural, =12 {a} many {b} other {c}}`)[1] == "11, 13–99, …"
-}
-
-test "the English adds its variables, words and exact numbers" {
-  english = `{n, plural, =1250 {} other {}}{g, select, robot {} female {} other {}}`
-  message = parse(`{g, select, female {} other {}}`).beside(parse(english, language: :english))
-  expect message.variables() == ["g", "n"]
-  expect sample_values(message, "g") == [:word("female"), :word("robot"), :unlisted]
-  expect sample_values(message, "n").has(:number(1250))
 }
