@@ -1,5 +1,5 @@
 import test_tabs { css, open_tab }
-import ./helpers { countless, files_in_folder, open_pair, open_with }
+import ./helpers { countless, files_in_folder, open_both, open_with }
 
 with test_tabs
 
@@ -84,8 +84,8 @@ test "a message near the limit is unfolded whole" {
   expect tab.texts(css("[aria-current=true] .wording")) == ["هي 0 كتاب 0 كتاب 0 كتاب 11 كتاب"]
 }
 
-test "both editors and the first finding are in sight, and a pair fits a phone" {
-  tab = open_pair(countless, files_in_folder)
+test "both editors and the first finding are in sight, and they fit a phone" {
+  tab = open_both(countless, files_in_folder)
   tab.resize(1280, 900)
   tab.reload()
   for part in ["h1", ".arabic-editor", ".english-editor", ".finding:first-child"] {
@@ -117,10 +117,10 @@ test "tags are drawn whole and in reading order, beside a Latin word too" {
   expect closing.x + closing.width + 40.0 < opening.x and count.x + count.width < closing.x
 }
 
-test "a pair near the limit is compared whole, and a loss leads to its row however far down" {
+test "a message near the limit is compared whole with its English, and a loss leads to its row however far down" {
   set_time_limit(120s)
   plurals = List.filled_by(4, i => "\{n{i}, plural, few \{# كتب} other \{# كتاب}}")
-  tab = open_pair(
+  tab = open_both(
     `{g, select, female {هي} male {هو} other {هم}} ` + plurals.join(" "),
     `{g, select, male {{n0, plural, =1250 {{plan}} other {#}}} other {{n0}}} {n1} {n2} {n3}`,
   )

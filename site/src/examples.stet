@@ -26,4 +26,4 @@ fn example(title: Str, lesson: Str, arabic: Str, english: Str = "") -> Example {
   Example { title, lesson, sources: Sources { arabic: arabic.trim(), english: english.trim() } }
 }
 
-pub fn is_example(pair: Sources) -> Bool { all.any(it => it.sources == pair) }
+pub fn is_example(shown: Sources) -> Bool { all.any(it => it.sources == shown) }

@@ -1,10 +1,10 @@
 import ./rules/review { review }
 
 fn problems_in(title: Str, is_compared: Bool = false) -> List<Text> {
-  pair = all.first_where(it => it.title == title)?.sources else panic("there's no such example")
-  english = if is_compared { pair.english } else { "" }
+  chosen = all.first_where(it => it.title == title)?.sources else panic("there's no such example")
+  english = if is_compared { chosen.english } else { "" }
   :reviewed(found) =
-    review(pair.arabic, english: english) else panic("every example should be readable")
+    review(chosen.arabic, english: english) else panic("every example should be readable")
   found.findings.filter(it => it.severity != :note).map(it => it.title)
 }
 

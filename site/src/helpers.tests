@@ -6,7 +6,7 @@ pub fn open_with(source: Str) -> BrowserTab {
   tab
 }
 
-pub fn open_pair(arabic: Str, english: Str) -> BrowserTab {
+pub fn open_both(arabic: Str, english: Str) -> BrowserTab {
   tab = open_with("")
   tab.paste("Message source", arabic)
   tab.paste(english_field, english)
@@ -30,7 +30,7 @@ pub fn pick(tab: BrowserTab, example: Str) {
 
 pub const english_field = role(:field, "English")
 
-pub fn pair_in(tab: BrowserTab) -> (Text, Text) {
+pub fn sources_in(tab: BrowserTab) -> (Text, Text) {
   (tab.value("Message source"), tab.value(english_field))
 }
 
@@ -63,7 +63,7 @@ pub fn select_with(variable: Str, ways: Size) -> Text {
   "\{{variable}, select, {List.filled_by(ways - 1, i => "w{i} \{}").join(" ")} other \{}}"
 }
 
-// This pair's Arabic has lost its count everywhere, and misspelled the folder.
+// This Arabic has lost its count everywhere, and misspelled the folder.
 pub const countless = `{n, plural, zero {لا ملفات} one {ملف واحد} two {ملفان} few {ملفات} many {ملفًا} other {ملف}} في {foldr}`
 pub const files_in_folder = `{n, plural, one {# file} other {# files}} in {folder}`
 

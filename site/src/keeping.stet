@@ -19,11 +19,11 @@ live in_tab = storage.slot(
 )
 
 // What links have brought to this tab. `messages` has those from before there was any English.
-data Received { messages: List<Text> = [], pairs: List<Sources> = [] }
-Received is Json
+data Received { messages: List<Text> = [], sources: List<Sources> = [] }
+Received is Json { sources as "pairs" }
 
 fn Received.has(self, sources: Sources) -> Bool {
-  @pairs.has(sources) or (sources.english.is_empty() and @messages.has(sources.arabic))
+  @sources.has(sources) or (sources.english.is_empty() and @messages.has(sources.arabic))
 }
 
 live received = storage.slot("received", Received {}, area: :session)
@@ -36,7 +36,7 @@ task start_tab {
 }
 
 // A link's sources are someone else's, so they're kept for a reload and not for a new visit.
-pub fn note_link(sources: Sources) { @received.change(it => it.pairs.push(sources)) }
+pub fn note_link(sources: Sources) { @received.change(it => it.sources.push(sources)) }
 
 // `editor` is the one that she made the change in, if any.
 pub fn keep_change(before: Sources, after: Sources, editor: Language?) {

@@ -2,7 +2,7 @@
 import random
 import test_tabs { BrowserTab, open_tab }
 import ./examples
-import ./helpers { clear, english_field, pair_in, paste_over, pick, two_forms }
+import ./helpers { clear, english_field, sources_in, paste_over, pick, two_forms }
 
 with test_tabs
 
@@ -106,11 +106,12 @@ test "an example is only kept once she changes it, as by clearing its English" {
   paste_over(tab, "Message source", two_forms)
   pick(tab, "Orders")
   tab.reload()
-  expect pair_in(tab) == (two_forms, "")
+  expect sources_in(tab) == (two_forms, "")
 
   pick(tab, "Orders")
   clear(tab, english_field)
   tab.reload()
   orders = examples.all.first_where(it => it.title == "Orders") else panic("it's an example")
-  expect pair_in(tab) == (orders.sources.arabic, "") and pair_in(open_tab("/")) == pair_in(tab)
+  expect sources_in(tab) == (orders.sources.arabic, "")
+    and sources_in(open_tab("/")) == sources_in(tab)
 }

@@ -26,26 +26,27 @@ pub fn from_saved(text: Str) -> Sources? {
   json.try_decode<Sources>(text)
 }
 
-// Everything after the first prefix is the Arabic, whatever it holds, so a pair needs another.
+// Everything after the first prefix is the Arabic, whatever it holds, so a link with English needs
+// another.
 const arabic_prefix = "message="
-pub const pair_prefix = "pair="
+pub const both_prefix = "pair="
 
 // What a link has after its #.
 pub fn to_fragment(sources: Sources) -> Text {
   if sources.english.is_empty() { return "{arabic_prefix}{sources.arabic.percent_encode()}" }
-  "{pair_prefix}{json.encode(sources).percent_encode()}"
+  "{both_prefix}{json.encode(sources).percent_encode()}"
 }
 
 // Reads a fragment whose percent escapes have been decoded.
 pub fn from_fragment(fragment: Str) -> Sources? {
   if fragment.strip_prefix(arabic_prefix) is some(arabic) { return Sources { arabic } }
-  json.try_decode<Sources>(try fragment.strip_prefix(pair_prefix))
+  json.try_decode<Sources>(try fragment.strip_prefix(both_prefix))
 }
 
 expect from_saved(`"ع"`) == Sources { arabic: "ع" }
 expect from_fragment(`message=a&pair={}`) == Sources { arabic: `a&pair={}` }
 
-test "any pair comes back whole from storage and from a link" (sources: Sources) {
+test "any sources come back whole from storage and from a link" (sources: Sources) {
   expect from_saved(to_saved(sources)) == sources
   expect to_fragment(sources).percent_decode() is some(it) and from_fragment(it) == sources
 }

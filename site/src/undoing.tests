@@ -3,7 +3,7 @@ import random
 import test_tabs { BrowserTab, open_tab }
 import ./examples
 import ./helpers {
-  clear, english_field, pair_in, paste_over, pick, two_forms, two_forms_in_english,
+  clear, english_field, sources_in, paste_over, pick, two_forms, two_forms_in_english,
 }
 
 with test_tabs
@@ -42,9 +42,9 @@ test "Undo brings back what was pasted and then cleared, or erased a letter at a
   tab.paste(english_field, two_forms_in_english)
   clear(tab, english_field)
   tab.click("Undo")
-  expect pair_in(tab) == (two_forms, two_forms_in_english)
+  expect sources_in(tab) == (two_forms, two_forms_in_english)
   tab.click("Undo")
-  expect pair_in(tab) == (two_forms, "")
+  expect sources_in(tab) == (two_forms, "")
 
   clear(tab, source)
   tab.reload()
@@ -80,15 +80,15 @@ test "Ctrl+Z takes back an Add, a Tidy or some typing, and Ctrl+Shift+Z redoes i
   expect after_pressing(tab, "x") == two_forms + "x" and after_pressing(tab, "ctrl+z") == two_forms
 }
 
-test "Ctrl+Z takes back an example, and a reload then has her own pair" {
+test "Ctrl+Z takes back an example, and a reload then has her own sources" {
   tab = open_tab("/")
   paste_over(tab, source, two_forms)
   tab.paste(english_field, two_forms_in_english)
   pick(tab, "Orders")
   tab.press("ctrl+z")
-  expect pair_in(tab) == (two_forms, two_forms_in_english)
+  expect sources_in(tab) == (two_forms, two_forms_in_english)
   tab.reload()
-  expect pair_in(tab) == (two_forms, two_forms_in_english)
+  expect sources_in(tab) == (two_forms, two_forms_in_english)
 }
 
 test "in a field of Try it, the keys undo that field and leave both sources alone" {
@@ -101,7 +101,7 @@ test "in a field of Try it, the keys undo that field and leave both sources alon
   tab.type(field, typed)
   for (key, left) in [("ctrl+z", before), ("ctrl+shift+z", typed)] {
     for _ in 0..10 { tab.press(key) }
-    expect pair_in(tab) == (examples.all[0].sources.arabic, "")
+    expect sources_in(tab) == (examples.all[0].sources.arabic, "")
     expect tab.value(field) == left and tab.is_focused(field)
   }
 }
@@ -115,18 +115,18 @@ test "Ctrl+Z doesn't join an earlier number onto one that was clicked in the str
   expect tab.value("count") == "11"
 }
 
-type Pair = (Text, Text)
+type Both = (Text, Text)
 type Doing = paste_over | paste_at_end | clear | cut_all | type_letter | erase_letter | type_over
 
 // They're alike and they recur, so a step can't be told by comparing texts.
 const texts: List<Text> = ["ع", "عب", "عبد", `{n,plural,other{عب}}`]
 
-// `pairs` has all that the editors have held. `steps` has the pair before and after each doing that
-// must be a step of its own.
-data Past { pairs: Set<Pair>, steps: List<(Pair, Pair)> = [] }
+// `held` has all that the editors have held. `steps` has the sources before and after each doing
+// that must be a step of its own.
+data Past { held: Set<Both>, steps: List<(Both, Both)> = [] }
 
 fn Past.do_something(edit self, tab: BrowserTab, edit rng: random.Rng) {
-  before = pair_in(tab)
+  before = sources_in(tab)
   field = if rng.below(2) == 0 { source } else { english_field }
   text = texts[rng.below(texts.size)]
   doing = Doing.all[rng.below(Doing.all.size)]
@@ -139,19 +139,19 @@ fn Past.do_something(edit self, tab: BrowserTab, edit rng: random.Rng) {
     :type_letter | :type_over => tab.press("x")
   }
 
-  after = pair_in(tab)
-  @pairs.add(after)
+  after = sources_in(tab)
+  @held.add(after)
   if doing is :paste_over | :paste_at_end or (doing is :clear | :cut_all and after != before) {
     @steps.push((before, after))
   }
 }
 
-// The pair that's there, and then each that the button gives.
-fn trail_of(tab: BrowserTab, button: Str) -> List<Pair> {
-  var trail: List<Pair> = [pair_in(tab)]
+// The sources that are there, and then each time what the button gives.
+fn trail_of(tab: BrowserTab, button: Str) -> List<Both> {
+  var trail: List<Both> = [sources_in(tab)]
   while tab.is_enabled(button) {
     tab.click(button)
-    trail.push(pair_in(tab))
+    trail.push(sources_in(tab))
   }
 
   trail
@@ -161,11 +161,11 @@ test "whatever she does around it, each paste and each clearing is one step of U
   set_time_limit(120s)
   var rng = random.new(u32(each(0..4)))
   tab = open_tab("/")
-  var past = Past { pairs: Set.of([pair_in(tab)]) }
+  var past = Past { held: Set.of([sources_in(tab)]) }
   for _ in 0..20 { past.do_something(tab, edit rng) }
 
   trail = trail_of(tab, "Undo")
-  expect trail.all(pair => past.pairs.has(pair))
+  expect trail.all(it => past.held.has(it))
   for at in 1..trail.size {
     if past.steps.last() == (trail[at], trail[at - 1]) { _ = past.steps.pop() }
   }

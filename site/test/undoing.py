@@ -11,7 +11,7 @@ TRY_IT = ["[role=spinbutton]", ".samples input"]
 MESSAGES = ["{name} {count, plural, one {ملف} other {# ملف}}", "{count,plural,other{#}} {name}"]
 
 STATE = """new Promise(done => setTimeout(() => done({
-    pair: JSON.stringify([source.value, english.value]),
+    sources: JSON.stringify([source.value, english.value]),
     saved: localStorage.getItem('message'),
     fields: [...document.querySelectorAll('input')].map(it => `${it.labels[0].innerText.split(/\\s/)[0]}=${it.value}`),
     is_trying: document.activeElement.matches('input'),
@@ -83,7 +83,7 @@ def work_at_random(tab, seed):
 
     def look():
         state = tab.evaluate(STATE)
-        had.update([state["pair"], *state["fields"]])
+        had.update([state["sources"], *state["fields"]])
         return state
 
     for _ in range(25):
@@ -99,8 +99,8 @@ def work_at_random(tab, seed):
             WAYS[way](tab)
             after = tab.evaluate(STATE)
             told = f"with seed {seed}, {way} took {before} to {after}"
-            assert after["pair"] in had, f"she never had that pair: {told}"
-            if after["pair"] == before["pair"]:
+            assert after["sources"] in had, f"she never had those sources: {told}"
+            if after["sources"] == before["sources"]:
                 assert after["saved"] == before["saved"], f"something else was saved: {told}"
                 assert had >= set(after["fields"]), f"a field never had that text: {told}"
             else:
@@ -116,17 +116,17 @@ def check_each_way(tab):
     first_visit(tab)
     focus(tab, "#source")
     paste_over(tab, MESSAGES[0])
-    pasted = tab.evaluate(STATE)["pair"]
+    pasted = tab.evaluate(STATE)["sources"]
     click(tab, "Tidy")
-    tidied = tab.evaluate(STATE)["pair"]
+    tidied = tab.evaluate(STATE)["sources"]
     assert tidied != pasted
     for place in ["#source", "#english", ".cell"]:
         assert focus(tab, place)
         for undo, redo in zip(UNDO, [*REDO] * 2):
             WAYS[undo](tab)
-            assert tab.evaluate(STATE)["pair"] == pasted, f"{undo} didn't undo in {place}"
+            assert tab.evaluate(STATE)["sources"] == pasted, f"{undo} didn't undo in {place}"
             WAYS[redo](tab)
-            assert tab.evaluate(STATE)["pair"] == tidied, f"{redo} didn't redo in {place}"
+            assert tab.evaluate(STATE)["sources"] == tidied, f"{redo} didn't redo in {place}"
 
 
 def check_unasked_undo(tab):

@@ -62,7 +62,7 @@ test "Arabic that's too tangled alone isn't blamed on the English" {
 }
 
 test "a refusal is one more finding, and the Arabic is reviewed alone" (seed: u32) {
-  (arabic, english) = drafts.grow_pair(seed)
+  (arabic, english) = drafts.grow_both(seed)
   alone = reviewed(drafts.write(arabic), " \n")
   refused = reviewed(drafts.write(arabic), drafts.write(english) + `{z, select, a {}}`)
   expect refused.findings[0].title == "The English can't be compared"
@@ -70,7 +70,7 @@ test "a refusal is one more finding, and the Arabic is reviewed alone" (seed: u3
 }
 
 test "the English changes no wording that's reached, and none that's dead" (seed: u32) {
-  (arabic, english) = drafts.grow_pair(seed)
+  (arabic, english) = drafts.grow_both(seed)
   alone = reviewed(drafts.write(arabic), "")
   compared = reviewed(drafts.write(arabic), drafts.write(english))
   expect compared.english is :compared(_) and compared.dead == alone.dead

@@ -5,7 +5,7 @@ import ../helpers {
 import ./comparison { compare }
 import ./drafts
 import ./parser { parse }
-import ./plain { PairTrial }
+import ./plain { PairingTrial }
 import ./review { review }
 
 fn summary(arabic: Str, english: Str) -> List<Text> {
@@ -85,7 +85,12 @@ test "a name that the English only shows may be chosen on, and one that it lacks
 }
 
 // What the ticket's words make of one name, for one trial among those of its row.
-fn kinds_of(name: Text, trial: PairTrial, row: [PairTrial], whole: Whole) -> List<DiscrepancyKind> {
+fn kinds_of(
+  name: Text,
+  trial: PairingTrial,
+  row: [PairingTrial],
+  whole: Whole,
+) -> List<DiscrepancyKind> {
   (arabic, english) = (trial.arabic, trial.english)
   if not whole.english.contains("\{{name}}") and not whole.english.contains("\{{name},") {
     is_used = arabic.shown.has(name) or arabic.turns.any(turn => turn.variable == name)
@@ -120,8 +125,8 @@ data Whole { english: Text, shown: Set<Text>, chosen_on: Set<Text> }
 test "the differences are those that trying every value finds, and their values show them" (
   seed: u32,
 ) {
-  (arabic, english) = drafts.grow_pair(seed)
-  trials = plain.pair_trials(arabic, english)
+  (arabic, english) = drafts.grow_both(seed)
+  trials = plain.pairing_trials(arabic, english)
   whole = Whole {
     english: drafts.write(english),
     shown: Set.of(trials.flat_map(it => it.arabic.shown)),

@@ -38,7 +38,7 @@ pub fn grow(seed: u32, offset_step: Int = 1) -> List<Draft> {
 
 // An Arabic message, and an English one that has some keys of its own and never lacks an `other`.
 // They're shallower than a message alone, since the model multiplies their values.
-pub fn grow_pair(seed: u32) -> (List<Draft>, List<Draft>) {
+pub fn grow_both(seed: u32) -> (List<Draft>, List<Draft>) {
   var grower = grower_for(seed, 1)
   arabic = grower.wording(2)
   grower.is_english = true
@@ -54,7 +54,7 @@ fn grower_for(seed: u32, offset_step: Int) -> Grower {
   exacts: List<Text> = ["=0", "=2", "=103", "=411", "={rng.below(412)}"]
   (masculine, feminine) = genders[rng.below(genders.size)]
 
-  // The fourth word may belong to another pair, or only look as if it belonged to one.
+  // The fourth word may be another spelling of a gender, or only look like one.
   strays: List<Text> = ["few", "femal", "mALE", "Male", "FEMININE"]
   select_keys: List<Text> = [feminine, masculine, "other", strays[rng.below(strays.size)]]
   Grower { rng, has_second_variables, exacts, select_keys, offset_step }

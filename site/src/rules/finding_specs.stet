@@ -18,10 +18,11 @@ pub spec fn reports(finding: Finding, message: Message, position: Size, key: Key
 
 // A feminine never may. Nor may a word that only the English lists, unless it's a masculine.
 pub spec fn may_fall_back(message: Message, variable: Str, key: Key) -> Bool {
-  (every pair: Pair { key != :word(pair.feminine) })
-    and ((any pair: Pair { key == :word(pair.masculine) }) or any choice in message.choices {
-      choice.variable == variable and choice.rule.keys.has(key)
-    })
+  (every words: GenderWords { key != :word(words.feminine) })
+    and ((any words: GenderWords { key == :word(words.masculine) })
+      or any choice in message.choices {
+        choice.variable == variable and choice.rule.keys.has(key)
+      })
 }
 
 pub spec fn is_reported(message: Message, findings: [Finding], step: Step) -> Bool {

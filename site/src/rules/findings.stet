@@ -6,7 +6,7 @@ import ./comparison { Refusal }
 import ./copies { copies_in }
 import ./coverage { DeadBranch }
 import ./discrepancies { Discrepancy }
-import ./genders { Pair, is_feminine, is_masculine }
+import ./genders { GenderWords, is_feminine, is_masculine }
 import ./listing { Listing, list_all }
 import ./message { Message }
 import ./placeholders { with_stray_sign }

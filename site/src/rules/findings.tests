@@ -91,7 +91,7 @@ test "a masculine word asks for the feminine that's spelled as it is" {
     == ["warning: Missing female in g [female]"]
 }
 
-test "the masculine may be left to other, and no guess is made about a word outside the pairs" {
+test "the masculine may be left to other, and no guess is made about any other word" {
   expect summary(`{g, select, FEMALE {أرسلت} other {أرسل}}`) == []
   for word in ["m", "femal", "mALE", "males"] {
     expect summary("\{g, select, {word} \{أرسل} other \{أُرسل}}") == []
@@ -108,7 +108,7 @@ test "a word that a select lacks is a thing to fix just if it's feminine" (seed:
       .filter(turn => turn.fork == fork.position and turn.taken != turn.wanted)
       .map(turn => turn.wanted)
     to_fix = findings.filter(it => it.choice == fork.position and it.severity == :warning)
-    feminines = genders.map(pair => pair.1).filter(word => lacked.has(word))
+    feminines = genders.map(it => it.1).filter(word => lacked.has(word))
     expect to_fix.size == min(1, feminines.size)
     expect feminines.all(word => to_fix[0].lacks.has(:word(word)))
   }
@@ -226,11 +226,11 @@ fn with_copies(wording: [Draft]) -> List<Draft> {
 }
 
 test "the rows that are tagged as copies are those that trying every value finds" (seed: u32) {
-  (grown, english) = drafts.grow_pair(seed)
+  (grown, english) = drafts.grow_both(seed)
   arabic = with_copies(grown)
   forks = plain.forks_in(arabic)
   var expected = Set<(Text, Size)>()
-  for trial in plain.pair_trials(arabic, english) {
+  for trial in plain.pairing_trials(arabic, english) {
     for turn in trial.arabic.turns {
       fork = forks[turn.fork]
       arm = fork.arms[turn.arm else continue]
@@ -274,7 +274,7 @@ test "a plural is only dropped if some Arabic sentence has one" {
 // A generated message seldom has a plural in just some of its sentences, so this puts one beside
 // wording that has its own choices and shows a count.
 fn with_bare_count(arabic: List<Draft>, seed: u32) -> List<Draft> {
-  (bare, _) = drafts.grow_pair(seed +% 1)
+  (bare, _) = drafts.grow_both(seed +% 1)
   arms = [
     Arm { key: "bare", wording: bare + [Draft.placeholder(if seed % 3 == 0 { "m" } else { "n" })] },
     Arm { key: "other", wording: arabic },
@@ -287,10 +287,10 @@ test "the dropped plurals are those that trying every value finds, with English 
   has_english: Bool,
   has_format: Bool,
 ) {
-  (grown, grown_english) = drafts.grow_pair(seed)
+  (grown, grown_english) = drafts.grow_both(seed)
   arabic = with_bare_count(grown, seed)
   english: List<Draft> = if has_english { grown_english } else { [] }
-  rows = plain.pair_trials(arabic, english).group_by(trial => trial.row)
+  rows = plain.pairing_trials(arabic, english).group_by(trial => trial.row)
   var expected = List<(Text, List<Text>)>()
   for name in ["m", "n"] {
     without = rows.keys().filter(row => rows[row][0].arabic.turns.all(it => it.variable != name))

@@ -1,20 +1,22 @@
 // The words that apps pass for a gender. Arabic's masculine serves as `other`, but its feminine has
-// to be written out, so a select that has the first word of a pair needs the second.
+// to be written out, so a select that has a masculine word needs its feminine.
 import ./choosing { Key }
 
-pub table Pair | masculine: Str | feminine: Str {
-  short_lower  | "male"         | "female"
-  short_title  | "Male"         | "Female"
-  short_upper  | "MALE"         | "FEMALE"
-  long_lower   | "masculine"    | "feminine"
-  long_title   | "Masculine"    | "Feminine"
-  long_upper   | "MASCULINE"    | "FEMININE"
+pub table GenderWords | masculine: Str | feminine: Str {
+  short_lower         | "male"         | "female"
+  short_title         | "Male"         | "Female"
+  short_upper         | "MALE"         | "FEMALE"
+  long_lower          | "masculine"    | "feminine"
+  long_title          | "Masculine"    | "Feminine"
+  long_upper          | "MASCULINE"    | "FEMININE"
 }
 
-pub fn is_paired(word: Str) -> Bool {
-  Pair.all.any(pair => word == pair.masculine or word == pair.feminine)
+pub fn is_gender_word(word: Str) -> Bool {
+  GenderWords.all.any(words => word == words.masculine or word == words.feminine)
 }
 
-pub fn is_feminine(key: Key) -> Bool { Pair.all.any(pair => key == :word(pair.feminine)) }
+pub fn is_feminine(key: Key) -> Bool { GenderWords.all.any(words => key == :word(words.feminine)) }
 
-pub fn is_masculine(key: Key) -> Bool { Pair.all.any(pair => key == :word(pair.masculine)) }
+pub fn is_masculine(key: Key) -> Bool {
+  GenderWords.all.any(words => key == :word(words.masculine))
+}

@@ -8,17 +8,19 @@ fn pairings_of(arabic: Str, english: Str) -> List<Pairing> {
   pair_up(parse(arabic).beside(source), source)
 }
 
-fn pairs_in(arabic: Str, english: Str) -> List<Text> {
+fn english_by_row(arabic: Str, english: Str) -> List<Text> {
   pairings_of(arabic, english).map(it => "{path_of(it.arabic.steps)} {it.english.text()}")
 }
 
 test "an English exact branch is found under its row, however large its number" {
-  expect pairs_in(`{n, plural, other {#}}`, `{n, plural, =999999999903 {far} =11 {near} other {#}}`)
-    == ["/zero 0", "/one 1", "/two 2", "/few 3", "/few far", "/many near", "/many 12", "/other 100"]
+  expect english_by_row(
+    `{n, plural, other {#}}`,
+    `{n, plural, =999999999903 {far} =11 {near} other {#}}`,
+  ) == ["/zero 0", "/one 1", "/two 2", "/few 3", "/few far", "/many near", "/many 12", "/other 100"]
 }
 
 test "an English fallback shares the sentence of its other" {
-  expect pairs_in("x", `{n, selectordinal, two {#nd} other {#th}}`) == ["/ 0th", "/ 2nd"]
+  expect english_by_row("x", `{n, selectordinal, two {#nd} other {#th}}`) == ["/ 0th", "/ 2nd"]
 }
 
 test "a count that only the English chooses on is given to the Arabic too" {
@@ -27,8 +29,8 @@ test "a count that only the English chooses on is given to the Arabic too" {
 }
 
 test "each row has the English that trying every value finds, for the first values" (seed: u32) {
-  (arabic, english) = drafts.grow_pair(seed)
-  expected = plain.pair_trials(arabic, english)
+  (arabic, english) = drafts.grow_both(seed)
+  expected = plain.pairing_trials(arabic, english)
     .group_by(it => (it.row, it.english.turns.map(turn => (turn.fork, turn.arm))))
     .values()
     .map(trials => trials[0])
@@ -43,7 +45,7 @@ test "each row has the English that trying every value finds, for the first valu
 }
 
 test "a row's own example comes first" (seed: u32) {
-  (arabic, english) = drafts.grow_pair(seed)
+  (arabic, english) = drafts.grow_both(seed)
   source = parse(drafts.write(english), language: :english)
   message = parse(drafts.write(arabic)).beside(source)
   pairings = pair_up(message, source)

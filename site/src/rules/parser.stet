@@ -121,7 +121,7 @@ fn Parser.unclosed_before(self, brace: Size, place: Place) -> Mistake? {
   if place.parent is none { return none }
   before = @input.text[..brace].trim_end()
   word = try before.words().list().last()
-  if Category.from_name(word) is none and not genders.is_paired(word) { return none }
+  if Category.from_name(word) is none and not genders.is_gender_word(word) { return none }
   Mistake {
     reason: "The branch before “{word}” has no closing }.",
     span: Span { start: before.size - word.size, end: before.size },

@@ -150,7 +150,7 @@ pub fn trials(drafts: [Draft]) -> List<Trial> {
 }
 
 // What two messages make of the same values. `row` is the path of the Arabic sentence.
-pub data PairTrial {
+pub data PairingTrial {
   values: Values,
   alike: Map<Text, List<Value>>,
   row: Text,
@@ -158,10 +158,10 @@ pub data PairTrial {
   english: Saying,
 }
 
-pub fn pair_trials(arabic: List<Draft>, english: List<Draft>) -> List<PairTrial> {
+pub fn pairing_trials(arabic: List<Draft>, english: List<Draft>) -> List<PairingTrial> {
   trials(arabic + english).map(trial => {
     saying = say(arabic, trial.values)
-    PairTrial {
+    PairingTrial {
       values: trial.values,
       alike: trial.alike,
       row: "/" + saying.turns.map(turn => turn.wanted).join("/"),

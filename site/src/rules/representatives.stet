@@ -2,7 +2,7 @@
 // There's no end to the whole numbers, but a few hundred of them can stand for all the rest. Past
 // the offsets and the exact keys, a number's route depends on its last two digits alone.
 import ./choosing { Key, Rule, Value }
-import ./genders { Pair }
+import ./genders { GenderWords }
 import ./message { Message }
 
 // The representatives are every number below `dense_end`, each exact key, and the next two numbers
@@ -91,7 +91,7 @@ spec fn lists_word(message: Message, variable: Str, word: Str) -> Bool {
 }
 
 // What an app can pass: any whole number for a count, and for a select, a word that the message
-// or its English lists, or else `unlisted`. A pair's feminine counts as listed wherever its
+// or its English lists, or else `unlisted`. A feminine counts as listed wherever its
 // masculine is.
 pub spec fn is_possible(message: Message, variable: Str, value: Value) -> Bool {
   is_count = any choice in message.all_choices() {
@@ -101,8 +101,8 @@ pub spec fn is_possible(message: Message, variable: Str, value: Value) -> Bool {
   match value {
     :number(count) => is_count and count >= 0
     :word(word) => not is_count
-      and (lists_word(message, variable, word) or any pair: Pair {
-        word == pair.feminine and lists_word(message, variable, pair.masculine)
+      and (lists_word(message, variable, word) or any words: GenderWords {
+        word == words.feminine and lists_word(message, variable, words.masculine)
       })
     :unlisted => not is_count
   }
@@ -178,8 +178,8 @@ fn representative_words(rules: [Rule]) -> List<Value> {
   claim every it in result { it is not :number(_) }
   claim every word: Text {
     result.has(:word(word)) == any rule in rules {
-      rule.keys.has(:word(word)) or any pair: Pair {
-        word == pair.feminine and rule.keys.has(:word(pair.masculine))
+      rule.keys.has(:word(word)) or any words: GenderWords {
+        word == words.feminine and rule.keys.has(:word(words.masculine))
       }
     }
   }
@@ -196,16 +196,16 @@ fn representative_words(rules: [Rule]) -> List<Value> {
     if key is :word(word) and not values.has(:word(word)) { values.push(:word(word)) }
   }
 
-  for at, pair in Pair.all {
+  for at, words in GenderWords.all {
     invariant every word: Text {
       values.has(:word(word))
-        == (keys.has(:word(word)) or any done in Pair.all[..at] {
+        == (keys.has(:word(word)) or any done in GenderWords.all[..at] {
           word == done.feminine and keys.has(:word(done.masculine))
         })
     }
 
-    feminine = Value.word(pair.feminine)
-    if keys.has(:word(pair.masculine)) and not values.has(feminine) { values.push(feminine) }
+    feminine = Value.word(words.feminine)
+    if keys.has(:word(words.masculine)) and not values.has(feminine) { values.push(feminine) }
   }
 
   values.push(:unlisted)

@@ -8,7 +8,7 @@ import ./findings {
   Finding, checks_offset, checks_other, is_flagged, is_reported, names_below_zero,
   names_dropped_plural,
 }
-import ./genders { Pair }
+import ./genders { GenderWords }
 import ./message { BranchId, Message }
 import ./parser
 import ./placeholders { uneven_placeholders }
@@ -129,16 +129,21 @@ pub proof fn no_fallback_goes_unreported(found: Review, values: Values, steps: [
 
 // The harm to rule out is a message that's signed off with no wording for women. A select that gets
 // a feminine word either has a branch for it, or has a row in the tree and a thing to fix.
-pub proof fn no_feminine_goes_unreported(found: Review, values: Values, steps: [Step], pair: Pair) {
+pub proof fn no_feminine_goes_unreported(
+  found: Review,
+  values: Values,
+  steps: [Step],
+  words: GenderWords,
+) {
   require are_possible(found.message, values) and is_whole_path(found.message, values, steps)
   claim every step in steps {
     choice = found.message.choices[step.choice]
-    if value_of(values, choice.variable) == :word(pair.feminine)
-        and not choice.rule.keys.has(:word(pair.feminine)) {
+    if value_of(values, choice.variable) == :word(words.feminine)
+        and not choice.rule.keys.has(:word(words.feminine)) {
       steps_in(found.unfolding).has(step) and any finding in found.findings {
         finding.severity == :warning
           and finding.choice == step.choice
-          and finding.title.contains(pair.feminine)
+          and finding.title.contains(words.feminine)
       }
     }
   }

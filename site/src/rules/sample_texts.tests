@@ -42,8 +42,8 @@ test "wording that nothing reaches, and English that's refused, draw nothing" {
 }
 
 test "the names are those that trying every value finds in braces, less the variables" (seed: u32) {
-  (arabic, english) = drafts.grow_pair(seed)
-  trials = plain.pair_trials(arabic, english)
+  (arabic, english) = drafts.grow_both(seed)
+  trials = plain.pairing_trials(arabic, english)
   written: List<Text> = ["g", "n", "name", "place"]
   names = written.filter(name => not trials[0].values.has(name))
   in_arabic = names.filter(name => trials.any(it => it.arabic.text.contains("\{{name}}")))

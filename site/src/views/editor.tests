@@ -1,5 +1,5 @@
 import test_tabs { css, open_tab }
-import ../helpers { english_field, open_pair, open_with, pair_in, you_and_others }
+import ../helpers { english_field, open_both, open_with, sources_in, you_and_others }
 
 with test_tabs
 
@@ -89,12 +89,12 @@ test "Tab indents a line, and Enter keeps the indent" {
 }
 
 test "Undo takes back the typing in one editor at a time" {
-  tab = open_pair("كتاب", "a book")
+  tab = open_both("كتاب", "a book")
   tab.type(english_field, "two pens")
   tab.click("Undo")
-  expect pair_in(tab) == ("كتاب", "a book")
+  expect sources_in(tab) == ("كتاب", "a book")
   tab.click("Undo")
-  expect pair_in(tab) == ("كتاب", "")
+  expect sources_in(tab) == ("كتاب", "")
   tab.click("Redo")
-  expect pair_in(tab) == ("كتاب", "a book")
+  expect sources_in(tab) == ("كتاب", "a book")
 }

@@ -1,6 +1,6 @@
 import test_tabs { css, open_tab, role }
 import ../helpers {
-  english_field, files, open_pair, open_with, plural_for_men, selected_sentence, sentence,
+  english_field, files, open_both, open_with, plural_for_men, selected_sentence, sentence,
   you_and_others,
 }
 
@@ -153,7 +153,7 @@ test "English that's refused is one thing to fix, which points at its mistake" {
     ),
   )
 
-  tab = open_pair(files, english)
+  tab = open_both(files, english)
   expect tab.texts(css("#report-title")) == ["1 thing to fix"]
   expect tab.texts(css("[data-severity=error] :is(h3, p)"))
     == ["The English can't be compared", reason]
@@ -168,7 +168,7 @@ test "English that's refused is one thing to fix, which points at its mistake" {
 
 test "a word that Add has copied is noted, until it's reworded or the English is cleared" {
   set_time_limit(120s)
-  tab = open_pair(
+  tab = open_both(
     `{t, select, photo {صورة} other {ملف}}`,
     `{t, select, photo {photo} video {video} other {file}}`,
   )
@@ -189,7 +189,7 @@ test "a word that Add has copied is noted, until it's reworded or the English is
 }
 
 test "a masculine may be the same as other, though the English tells them apart" {
-  tab = open_pair(
+  tab = open_both(
     `{g, select, female {أرسلت} male {أرسل} other {أرسل}}`,
     `{g, select, female {She sent} male {He sent} other {They sent}}`,
   )
@@ -201,7 +201,7 @@ test "a plural that one gender drops is a thing to fix, whatever its format or i
   english_plural =
     `{g, select, female {She has} other {They have}} {n, plural, one {# file} other {# files}}`
   (count, english) = each((`{n}`, ""), (`{n, number}`, ""), (`{n}`, english_plural))
-  tab = open_pair(plural_for_men.replace(`{n}`, count), english)
+  tab = open_both(plural_for_men.replace(`{n}`, count), english)
   expect tab.texts(css("#report-title")) == ["1 thing to fix"]
   expect tab.texts(css(".finding h3"))
     == ["No plural on n in 1 of 7 sentences", `{n} isn't shown in 3 of 7 sentences`]
@@ -216,7 +216,7 @@ test "a plural that one gender drops is a thing to fix, whatever its format or i
 }
 
 test "a dropped plural comes before a placeholder that vanishes, and a bare # after both" {
-  tab = open_pair(
+  tab = open_both(
     `{g, select, female {لديها {n} ملف} other {{name}: {n, selectordinal, other {# {k, select, a {#} other {}}}}}}`,
     "",
   )
@@ -231,7 +231,7 @@ test "a dropped plural comes before a placeholder that vanishes, and a bare # af
 }
 
 test "each kind of difference from the English has its own words" {
-  tab = open_pair(
+  tab = open_both(
     `{n, selectordinal, offset:1 =0 {{n}} other {#}} {x}`,
     `{n, selectordinal, other {#}} {g, select, female {she} other {they}}`,
   )
@@ -247,7 +247,7 @@ test "each kind of difference from the English has its own words" {
 }
 
 test "unreachable wording is listed as it's written, each with its reason" {
-  tab = open_pair(`{n, selectordinal, =1 {أ} =1 {ب} =1.5 {ج} two {د} fiew {ه} other {و}}`, "")
+  tab = open_both(`{n, selectordinal, =1 {أ} =1 {ب} =1.5 {ج} two {د} fiew {ه} other {و}}`, "")
   expect tab.texts(css("#report-title, .finding :is(h3, p)")) == [
     "4 things to fix",
     "Unreachable: =1",
@@ -262,7 +262,7 @@ test "unreachable wording is listed as it's written, each with its reason" {
 }
 
 test "a finding has buttons for its first eight places, and is copied with all of them" {
-  tab = open_pair(
+  tab = open_both(
     `{k, select, a {} b {} c {} d {} e {} f {} g {} h {} i {} j {} other {}}`,
     `{name} {k, select, other {}}`,
   )

@@ -1,6 +1,7 @@
 import test_tabs { BrowserTab, css, open_tab }
 import ../helpers {
-  clear, english_field, files, files_in_folder, open_pair, open_with, pair_in, paste_over, sentence,
+  clear, english_field, files, files_in_folder, open_both, open_with, sources_in, paste_over,
+  sentence,
 }
 import ../rules/drafts
 import ../rules/plain
@@ -34,7 +35,7 @@ test "unreachable wording stays as it's written" {
 }
 
 test "a sample is in the English too, and the digits switch leaves it alone" {
-  tab = open_pair(files + ` في {folder}`, files_in_folder)
+  tab = open_both(files + ` في {folder}`, files_in_folder)
   few = css(".line:has([data-tone=few]) :is(.wording, .english)")
   expect fields(tab) == ["folder"]
   tab.type("folder", "2027")
@@ -45,7 +46,7 @@ test "a sample is in the English too, and the digits switch leaves it alone" {
 }
 
 test "a misspelled name has a field of its own, and filling both hides no finding" {
-  tab = open_pair(`حُفظ في {foldr}`, `Saved in {folder}`)
+  tab = open_both(`حُفظ في {foldr}`, `Saved in {folder}`)
   row = css(".line :is(.wording, .english)")
   expect fields(tab) == ["foldr", "folder"]
   tab.click("Copy findings")
@@ -153,7 +154,7 @@ test "a sample runs in its own direction, and the sentence keeps its own" {
 
   // The last would close an isolate early, and then turn the rest of the sentence around.
   name = each("Sam", "ليلى", "\u{2069}\u{202D}a\u{2069}\u{202E}")
-  tab = open_pair(`أضاف {name} {title}`, `{name} added {title}`)
+  tab = open_both(`أضاف {name} {title}`, `{name} added {title}`)
   tab.resize(1280, 900)
   tab.type("name", name)
   tab.type("title", "Q3 (draft)")
@@ -218,7 +219,7 @@ test "eight fields and a sample of 200 letters fit a desk and a phone" {
 
 test "a long sample makes each row taller, with its English and inside a tag too" {
   set_time_limit(120s)
-  tab = open_pair(files + ` في <a href="{folder}">{folder}</a>`, files_in_folder)
+  tab = open_both(files + ` في <a href="{folder}">{folder}</a>`, files_in_folder)
   tab.paste("folder", "x".repeat(200))
   parts = Category.all.flat_map(it => {
     [".wording", ".english"].map(part => ".line:has([data-tone={it.name}]) {part}")
@@ -235,24 +236,24 @@ test "a long sample makes each row taller, with its English and inside a tag too
 fn review_in(tab: BrowserTab) -> (List<Text>, (Text, Text), List<Text?>) {
   (
     tab.texts(css("#report-title, .finding, .line :is(.key, .tag), [data-standing=dead] .wording")),
-    pair_in(tab),
+    sources_in(tab),
     [tab.stored(:local, "message"), tab.stored(:session, "tab_message")],
   )
 }
 
-test "in a generated pair, samples change just their braces, and clearing them puts those back" {
+test "in generated sources, samples change just their braces, and clearing them puts those back" {
   set_time_limit(120s)
   sentences = css(":is(.said, .line:not([data-standing=dead])) :is(.wording, .english)")
   texts: List<Text> = ["<b>", "}#'", "ليلى", "103"]
   var seed: u32 = 0, tried = 0
   while tried < 6 {
     seed += 1
-    (arabic, english) = drafts.grow_pair(seed)
-    trials = plain.pair_trials(arabic, english)
+    (arabic, english) = drafts.grow_both(seed)
+    trials = plain.pairing_trials(arabic, english)
     if trials.size > 20 or not trials.any(it => it.arabic.shown.has("name")) { continue }
     tried += 1
 
-    tab = open_pair(drafts.write(arabic), drafts.write(english))
+    tab = open_both(drafts.write(arabic), drafts.write(english))
     found = review_in(tab)
     before = tab.texts(sentences)
     inputs = List.filled_by(fields(tab).size, at => ".samples label:nth-child({at + 1}) input")
@@ -272,7 +273,7 @@ test "in a generated pair, samples change just their braces, and clearing them p
   }
 }
 
-test "whatever samples were typed earlier, none stands for a name that a generated pair chooses on" {
+test "whatever samples were typed earlier, none stands for a name that generated sources choose on" {
   set_time_limit(120s)
   sentences = css(":is(.said, .line:not([data-standing=dead])) :is(.wording, .english)")
   names: List<Text> = ["g", "n", "name", "place"]
@@ -283,8 +284,8 @@ test "whatever samples were typed earlier, none stands for a name that a generat
   var seed: u32 = 0, tried = 0
   while tried < 8 {
     seed += 1
-    (arabic, english) = drafts.grow_pair(seed)
-    trials = plain.pair_trials(arabic, english)
+    (arabic, english) = drafts.grow_both(seed)
+    trials = plain.pairing_trials(arabic, english)
     if trials.size > 20 { continue }
     tried += 1
 
@@ -305,7 +306,7 @@ test "whatever samples were typed earlier, none stands for a name that a generat
 test "a finding still leads to its row in a tree near the limit, once a sample has grown the rows" {
   set_time_limit(120s)
   plurals = List.filled_by(4, i => "\{n{i}, plural, few \{# كتب} other \{# كتاب}}")
-  tab = open_pair(
+  tab = open_both(
     `{name} {g, select, female {هي} male {هو} other {هم}} ` + plurals.join(" "),
     `{name} {g, select, male {{n0, plural, =1250 {{plan}} other {#}}} other {{n0}}} {n1} {n2} {n3}`,
   )

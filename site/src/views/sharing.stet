@@ -8,21 +8,21 @@ import widgets/toasts
 import ../editing
 import ../examples
 import ../rules/findings { Finding }
-import ../sources { from_fragment, pair_prefix, to_fragment }
+import ../sources { from_fragment, both_prefix, to_fragment }
 
 task open_link {
   restart on router.fragment()
 
   fragment = router.fragment()
-  pair = from_fragment(fragment) else {
-    if fragment.starts_with(pair_prefix) {
+  linked = from_fragment(fragment) else {
+    if fragment.starts_with(both_prefix) {
       toasts.show("This link can't be read. It may have been cut short.", kind: :error)
     }
 
     return
   }
 
-  editing.receive(pair)
+  editing.receive(linked)
 
   // Otherwise a reload would put the link's message back over the edits made since. The rest of
   // the address has to stay, since the site may be in any folder.

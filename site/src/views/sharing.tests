@@ -1,6 +1,6 @@
 import test_tabs { css, open_tab }
 import ../helpers {
-  clear, countless, english_field, files_in_folder, open_pair, open_with, pair_in, sentence,
+  clear, countless, english_field, files_in_folder, open_both, open_with, sources_in, sentence,
 }
 
 with test_tabs
@@ -73,32 +73,32 @@ test "a link's message is kept as hers once she changes it, and not for Undo or 
   expect open_tab("/").value("Message source") == "second, corrected"
 }
 
-test "a pair comes back whole by a reload, a new visit, its link and Undo" {
+test "both sources come back whole by a reload, a new visit, their link and Undo" {
   set_time_limit(120s)
-  pair: (Text, Text) = (countless, files_in_folder)
-  tab = open_pair(pair.0, pair.1)
+  both: (Text, Text) = (countless, files_in_folder)
+  tab = open_both(both.0, both.1)
   tab.reload()
-  expect pair_in(tab) == pair and pair_in(open_tab("/")) == pair
+  expect sources_in(tab) == both and sources_in(open_tab("/")) == both
 
   tab.click("Copy link")
   link = tab.copied() else ""
-  expect pair_in(open_tab("/#{link.cut('#').1 else ""}", browser: "colleague")) == pair
-  expect pair_in(open_tab("/", browser: "colleague")).1 == ""
+  expect sources_in(open_tab("/#{link.cut('#').1 else ""}", browser: "colleague")) == both
+  expect sources_in(open_tab("/", browser: "colleague")).1 == ""
 
   tab.click("Examples")
   tab.click("Trial period")
-  expect pair_in(tab).1 == ""
+  expect sources_in(tab).1 == ""
   tab.click("Undo")
-  expect pair_in(tab) == pair
+  expect sources_in(tab) == both
 
   tab.visit("/#message=%D8%B9")
-  expect pair_in(tab) == ("ع", "")
+  expect sources_in(tab) == ("ع", "")
 }
 
 test "a message that was saved before there was any English opens with none" {
-  tab = open_pair("جديد", "new")
+  tab = open_both("جديد", "new")
   tab.store(:local, "message", `"قديم"`)
-  expect pair_in(open_tab("/")) == ("قديم", "")
+  expect sources_in(open_tab("/")) == ("قديم", "")
 }
 
 test "English that's cleared from an example stays cleared" {
@@ -106,7 +106,7 @@ test "English that's cleared from an example stays cleared" {
   tab.paste(english_field, "photos")
   tab.type(english_field, "")
   tab.reload()
-  expect pair_in(tab).1 == "" and pair_in(open_tab("/")).1 == ""
+  expect sources_in(tab).1 == "" and sources_in(open_tab("/")).1 == ""
 }
 
 test "English that Ctrl+Z takes back from an example stays cleared too" {
@@ -114,14 +114,14 @@ test "English that Ctrl+Z takes back from an example stays cleared too" {
   tab.paste(english_field, "photos")
   tab.press("ctrl+z")
   tab.reload()
-  expect pair_in(tab).1 == "" and pair_in(open_tab("/")).1 == ""
+  expect sources_in(tab).1 == "" and sources_in(open_tab("/")).1 == ""
 }
 
-test "a pair's link that was cut short says so, and replaces nothing" {
-  tab = open_pair("ع", "e")
+test "a link with English that was cut short says so, and replaces nothing" {
+  tab = open_both("ع", "e")
   tab.visit("/#pair=%7B%22arabic%22%3A%22x")
   expect tab.is_visible("This link can't be read. It may have been cut short.")
-  expect pair_in(tab) == ("ع", "e")
+  expect sources_in(tab) == ("ع", "e")
 }
 
 test "a link needs some text in either editor, and Copy findings needs a finding" {

@@ -1,6 +1,6 @@
 import test_tabs { BrowserTab, css }
 import ../helpers {
-  countless, dozen, files, files_in_folder, limit_of_plan, open_pair, open_with, pair_in, place,
+  countless, dozen, files, files_in_folder, limit_of_plan, open_both, open_with, sources_in, place,
   place_in_english, sent, sent_in_english,
 }
 import ../rules/drafts
@@ -70,7 +70,7 @@ fn tried(tab: BrowserTab) -> List<Text> {
 }
 
 test "each row has its English, labeled if there are several, and a click tries one" {
-  tab = open_pair(files, dozen)
+  tab = open_both(files, dozen)
   expect tab.texts(css("#report-title, .finding h3"))
     == ["Nothing to fix", `{n} isn't shown in 3 of 6 sentences`]
   expect tab.texts(css(".line :is(.key, .values, .english)")) == [
@@ -91,7 +91,7 @@ test "each row has its English, labeled if there are several, and a click tries 
 }
 
 test "a row is tagged with each placeholder that it has lost" {
-  tab = open_pair(countless, files_in_folder)
+  tab = open_both(countless, files_in_folder)
   expect tab.texts(css("#report-title")) == ["3 things to fix"]
   expect tab.texts(css(".line:has([data-tone=few]) .tag")) == [`no {n}`, `no {folder}`]
   expect tab.texts(css(".line:has([data-tone=two]) .tag")) == [`no {folder}`]
@@ -104,26 +104,26 @@ test "a row is tagged with each placeholder that it has lost" {
 }
 
 test "a loss leads to the values that show it, and not to its row's example" {
-  tab = open_pair(files, limit_of_plan)
+  tab = open_both(files, limit_of_plan)
   tab.click(css(".spot", text: "many"))
   expect tab.value("n") == "1250"
   expect tried(tab) == ["many", "11 ملفًا", "n = 1,250", `1,250 files, the limit of {plan}`]
 }
 
 test "a word that only the English lists has a row, and Add changes only the Arabic" {
-  tab = open_pair(sent, sent_in_english)
+  tab = open_both(sent, sent_in_english)
   expect tab.texts(css("#report-title, #tree-title")) == ["1 thing to fix", "9 sentences"]
   expect tab.texts(css("[aria-level='1'] .key")) == ["female", "male → other", "other"]
   tab.click("He sent a video")
   expect tried(tab) == ["video → other", "أرسل ملفًا", "He sent a video"]
 
   tab.click("Add video")
-  expect pair_in(tab)
+  expect sources_in(tab)
     == (sent.replace(`other {ملفًا}`, `video {ملفًا} other {ملفًا}`), sent_in_english)
 }
 
 test "after three, a row's English folds away, except for the one that's being tried" {
-  tab = open_pair("أرسل ملفًا", sent_in_english)
+  tab = open_both("أرسل ملفًا", sent_in_english)
   expect tab.texts(css(".line .english"))
     == ["She sent a photo", "She sent a video", "She sent a file"]
   tab.click("and 6 more")
@@ -135,7 +135,7 @@ test "after three, a row's English folds away, except for the one that's being t
 }
 
 test "an Arabic ordinal's one row has each English ending" {
-  tab = open_pair(place, place_in_english)
+  tab = open_both(place, place_in_english)
   expect tab.count(css(".finding")) == 0 and tab.count(css(".line")) == 1
   expect tab.texts(css(".line .english")) == ["0th place", "1st place", "2nd place", "3rd place"]
 }

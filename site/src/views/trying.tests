@@ -1,7 +1,7 @@
 import random
 import test_tabs { css }
 import ../helpers {
-  dozen, files, guests, guests_in_english, nested, open_pair, open_with, place, place_in_english,
+  dozen, files, guests, guests_in_english, nested, open_both, open_with, place, place_in_english,
   selected_sentence, sent_in_english, sentence,
 }
 
@@ -147,7 +147,7 @@ test "the arrows stop at the ends of the range" {
 fn both(tab: test_tabs.BrowserTab) -> List<Text> { tab.texts(css(".said > p")) }
 
 test "both messages get the same values, and both editors are marked" {
-  tab = open_pair(files, dozen)
+  tab = open_both(files, dozen)
   tab.type("n", "112")
   expect both(tab) == ["112 ملفًا", "112 files"]
   tab.click("12: many")
@@ -160,13 +160,13 @@ test "both messages get the same values, and both editors are marked" {
 }
 
 test "the English has its own categories, after the offset" {
-  tab = open_pair(guests, guests_in_english)
+  tab = open_both(guests, guests_in_english)
   tab.type("n", "2")
   expect both(tab)[1] == `{name} and 1 other`
 }
 
 test "an English ordinal has its own ending" {
-  tab = open_pair(place, place_in_english)
+  tab = open_both(place, place_in_english)
   expect both(tab) == ["المركز 103", "103rd place"]
   tab.type("n", "111")
   expect both(tab)[1] == "111th place"
@@ -175,7 +175,7 @@ test "an English ordinal has its own ending" {
 }
 
 test "the variables and words of both messages are offered" {
-  tab = open_pair(
+  tab = open_both(
     `{t, select, song {أغنية} other {ملف}}`,
     sent_in_english + ` {n, plural, other {#}}`,
   )
@@ -187,7 +187,7 @@ test "the variables and words of both messages are offered" {
 }
 
 test "dead wording has no English" {
-  tab = open_pair(`{n, selectordinal, one {الأول} other {#}}`, place_in_english)
+  tab = open_both(`{n, selectordinal, one {الأول} other {#}}`, place_in_english)
   expect tab.count(css(".original, .english-editor .marked")) == 2
   tab.click(css(".spot", text: "one"))
   expect sentence(tab) == "الأول" and tab.count(css(".original, .english-editor .marked")) == 0
