@@ -1,5 +1,6 @@
 import test_tabs { css, open_tab }
-import ./helpers { countless, files_in_folder, open_both, open_with }
+import ./browsing { open_both, open_with }
+import ./rules/fixtures { countless, files_in_folder, near_limit, near_limit_in_english }
 
 with test_tabs
 
@@ -77,8 +78,7 @@ test "clicking and typing at random breaks nothing" {
 test "a message near the limit is unfolded whole" {
   set_time_limit(120s)
   tab = open_with("")
-  plurals = List.filled_by(4, i => "\{n{i}, plural, few \{# كتب} other \{# كتاب}}")
-  tab.paste("Message source", `{g, select, female {هي} male {هو} other {هم}} ` + plurals.join(" "))
+  tab.paste("Message source", near_limit)
   expect tab.texts(css("#tree-title")) == ["3,888 sentences"]
   tab.click(css(".finding:nth-child(4) .spot", text: "many"))
   expect tab.texts(css("[aria-current=true] .wording")) == ["هي 0 كتاب 0 كتاب 0 كتاب 11 كتاب"]
@@ -119,11 +119,7 @@ test "tags are drawn whole and in reading order, beside a Latin word too" {
 
 test "a message near the limit is compared whole with its English, and a loss leads to its row however far down" {
   set_time_limit(120s)
-  plurals = List.filled_by(4, i => "\{n{i}, plural, few \{# كتب} other \{# كتاب}}")
-  tab = open_both(
-    `{g, select, female {هي} male {هو} other {هم}} ` + plurals.join(" "),
-    `{g, select, male {{n0, plural, =1250 {{plan}} other {#}}} other {{n0}}} {n1} {n2} {n3}`,
-  )
+  tab = open_both(near_limit, near_limit_in_english)
   tab.resize(1280, 900)
   expect tab.texts(css(".finding:nth-child(5) h3")) == [`{plan} is lost from 216 of 3888 sentences`]
   tab.click(css(".finding:nth-child(5) .spot"))

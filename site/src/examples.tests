@@ -1,10 +1,9 @@
-import ./rules/review { review }
+import ./rules/helpers { reviewed }
 
 fn problems_in(title: Str, is_compared: Bool = false) -> List<Text> {
   chosen = all.first_where(it => it.title == title)?.sources else panic("there's no such example")
   english = if is_compared { chosen.english } else { "" }
-  :reviewed(found) =
-    review(chosen.arabic, english: english) else panic("every example should be readable")
+  found = reviewed(chosen.arabic, english: english)
   found.findings.filter(it => it.severity != :note).map(it => it.title)
 }
 

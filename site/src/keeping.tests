@@ -1,8 +1,9 @@
 // Which messages come back after a reload, a new visit or Undo, whatever was done meanwhile.
 import random
 import test_tabs { BrowserTab, open_tab }
+import ./browsing { clear, english_field, paste_over, pick, sources_in }
 import ./examples
-import ./helpers { clear, english_field, sources_in, paste_over, pick, two_forms }
+import ./rules/fixtures { two_forms }
 
 with test_tabs
 
@@ -35,10 +36,7 @@ fn work_at_random(seed: u32) {
         desk.tab.visit("/#message={text}")
         desk.message = text
       }
-      :look_at_example => {
-        desk.tab.click("Examples")
-        desk.tab.click("Book basket")
-      }
+      :look_at_example => pick(desk.tab, "Book basket")
       :reload => {
         desk.tab.reload()
         expect desk.tab.value("Message source") == desk.message
@@ -71,10 +69,7 @@ fn change_at_random(tab: BrowserTab, seed: u32) -> List<Text> {
       :type_over => tab.type("Message source", text)
       :clear => tab.press("backspace")
       :link => tab.visit("/#message={text}")
-      :example => {
-        tab.click("Examples")
-        tab.click("Book basket")
-      }
+      :example => pick(tab, "Book basket")
     }
 
     if change != :extend and before != "" and before != tab.value("Message source") {

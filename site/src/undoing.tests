@@ -1,10 +1,9 @@
 // What Undo and Redo give, and what counts as one step.
 import random
 import test_tabs { BrowserTab, open_tab }
+import ./browsing { clear, english_field, paste_over, pick, sources_in }
 import ./examples
-import ./helpers {
-  clear, english_field, sources_in, paste_over, pick, two_forms, two_forms_in_english,
-}
+import ./rules/fixtures { two_forms, two_forms_in_english }
 
 with test_tabs
 

@@ -1,9 +1,10 @@
-import ../helpers { files, select_with }
 import ./drafts
+import ./fixtures { files, select_with }
+import ./helpers { reviewed }
 import ./outline { outline_of }
 import ./parser { parse }
 import ./plain
-import ./review { Review, review }
+import ./review { review }
 
 // Returns the reason for refusing the English, and the part of it that's pointed at.
 fn refusal(arabic: Str, english: Str) -> (Text, Text) {
@@ -13,11 +14,6 @@ fn refusal(arabic: Str, english: Str) -> (Text, Text) {
   }
 
   ("", "")
-}
-
-fn reviewed(arabic: Str, english: Str) -> Review {
-  :reviewed(found) = review(arabic, english: english) else panic("the Arabic should be readable")
-  found
 }
 
 test "each refusal has its own reason, and points at its mistake" {
@@ -63,16 +59,16 @@ test "Arabic that's too tangled alone isn't blamed on the English" {
 
 test "a refusal is one more finding, and the Arabic is reviewed alone" (seed: u32) {
   (arabic, english) = drafts.grow_both(seed)
-  alone = reviewed(drafts.write(arabic), " \n")
-  refused = reviewed(drafts.write(arabic), drafts.write(english) + `{z, select, a {}}`)
+  alone = reviewed(drafts.write(arabic), english: " \n")
+  refused = reviewed(drafts.write(arabic), english: drafts.write(english) + `{z, select, a {}}`)
   expect refused.findings[0].title == "The English can't be compared"
   expect refused.findings[1..] == alone.findings and outline_of(refused) == outline_of(alone)
 }
 
 test "the English changes no wording that's reached, and none that's dead" (seed: u32) {
   (arabic, english) = drafts.grow_both(seed)
-  alone = reviewed(drafts.write(arabic), "")
-  compared = reviewed(drafts.write(arabic), drafts.write(english))
+  alone = reviewed(drafts.write(arabic))
+  compared = reviewed(drafts.write(arabic), english: drafts.write(english))
   expect compared.english is :compared(_) and compared.dead == alone.dead
   for sentence in compared.unfolding.sentences {
     expect sentence.reading.text() == plain.say(arabic, sentence.example).text

@@ -1,27 +1,21 @@
-import ../helpers {
+import ./comparison { compare }
+import ./drafts
+import ./fixtures {
   countless, dozen, files, files_in_folder, guests, guests_in_english, limit_of_plan, sent,
   sent_in_english,
 }
-import ./comparison { compare }
-import ./drafts
+import ./helpers { reviewed, summary }
 import ./parser { parse }
 import ./plain { PairingTrial }
-import ./review { review }
-
-fn summary(arabic: Str, english: Str) -> List<Text> {
-  :reviewed(found) = review(arabic, english: english) else panic("the Arabic should be readable")
-  found.findings.map(
-    it => "{it.severity.name}: {it.title} [{it.spots.map(spot => spot.label).join("; ")}]"
-  )
-}
 
 test "a count may be left out where just one number reaches the sentence" {
-  expect summary(files, dozen) == [`note: {n} isn't shown in 3 of 6 sentences [zero; one; two]`]
+  expect summary(files, english: dozen)
+    == [`note: {n} isn't shown in 3 of 6 sentences [zero; one; two]`]
 }
 
 test "what every sentence has lost is only found with the English" {
-  expect summary(countless, "") == []
-  expect summary(countless, files_in_folder) == [
+  expect summary(countless) == []
+  expect summary(countless, english: files_in_folder) == [
     `warning: {n} is lost from 3 of 6 sentences [few; many; other]`,
     `warning: {folder} is lost from 6 of 6 sentences [zero; one; two; few; many; other]`,
     `warning: {foldr} isn't in the English [zero; one; two; few; many; other]`,
@@ -29,15 +23,15 @@ test "what every sentence has lost is only found with the English" {
 }
 
 test "a name that the English leaves out too is only a note" {
-  expect summary(guests, "").count(it => it.starts_with("warning")) == 1
-  expect summary(guests, guests_in_english) == [
+  expect summary(guests).count(it => it.starts_with("warning")) == 1
+  expect summary(guests, english: guests_in_english) == [
     `note: {name} is left out of 1 of 7 sentences, as in the English [=0]`,
     `note: {n} isn't shown in 4 of 7 sentences [=0; =1; one; two]`,
   ]
 }
 
 test "a dropped offset makes the count differ" {
-  expect summary(guests.replace("offset:1 ", ""), guests_in_english)
+  expect summary(guests.replace("offset:1 ", ""), english: guests_in_english)
       .filter(it => not it.starts_with("note"))
     == [
       "warning: Unreachable: one [one]",
@@ -47,40 +41,40 @@ test "a dropped offset makes the count differ" {
 
 test "a count that has a format is the count itself" {
   english = `{n, selectordinal, other {{n, spellout}}}`
-  expect summary(`{n, selectordinal, other {#}}`, english) == []
-  expect summary(`{n, selectordinal, offset:1 =0 {{n}} other {#}}`, english)
+  expect summary(`{n, selectordinal, other {#}}`, english: english) == []
+  expect summary(`{n, selectordinal, offset:1 =0 {{n}} other {#}}`, english: english)
     == [`warning: {n} differs from the English in 1 of 2 sentences [other]`]
 }
 
 test "the words and the choices that only the English has are found" {
-  expect summary(sent, sent_in_english)
+  expect summary(sent, english: sent_in_english)
     == ["warning: Missing video in t [video]", "note: Missing male in g [male]"]
-  expect summary("أرسل ملفًا", sent_in_english) == [
+  expect summary("أرسل ملفًا", english: sent_in_english) == [
     "warning: Only the English chooses on g [the sentence]",
     "warning: Only the English chooses on t [the sentence]",
   ]
 }
 
 test "a placeholder is lost if just one number of the row loses it" {
-  expect summary(files, limit_of_plan) == [
+  expect summary(files, english: limit_of_plan) == [
     `warning: {plan} is lost from 1 of 6 sentences [many]`,
     `note: {n} isn't shown in 3 of 6 sentences [zero; one; two]`,
   ]
 
-  :reviewed(found) = review(files, english: limit_of_plan) else panic("it should be readable")
+  found = reviewed(files, english: limit_of_plan)
   expect found.findings[0].spots[0].target is :sentence(values) and values["n"] == :number(1250)
 }
 
 test "a count that the Arabic never chooses on can't be spelled out" {
-  expect summary("ملف", `{n, plural, one {# file} other {files}}`) == [
+  expect summary("ملف", english: `{n, plural, one {# file} other {files}}`) == [
     `warning: {n} is lost from 1 of 1 sentences [the sentence]`,
     "warning: Only the English chooses on n [the sentence]",
   ]
 }
 
 test "a name that the English only shows may be chosen on, and one that it lacks gets one finding" {
-  expect summary(files, `Files: {n}`).all(it => it.starts_with("note"))
-  expect summary(files, "Files")
+  expect summary(files, english: `Files: {n}`).all(it => it.starts_with("note"))
+  expect summary(files, english: "Files")
     == [`warning: {n} isn't in the English [zero; one; two; few; many; other]`]
 }
 

@@ -1,20 +1,10 @@
 import ./drafts { Arm, Draft, Fork, genders }
+import ./helpers { reviewed, summary }
 import ./parser { parse }
 import ./plain
 import ./plain_tree { numbers_in }
-import ./review { review }
 import ./reading
 import ./unfolding { path_of }
-
-fn findings_in(source: Str) -> List<Finding> {
-  :reviewed(found) = review(source) else panic("the message should be readable")
-  found.findings
-}
-
-fn summary(source: Str) -> List<Text> {
-  findings_in(source)
-    .map(it => "{it.severity.name}: {it.title} [{it.spots.map(spot => spot.label).join("; ")}]")
-}
 
 test "a complete message has no findings" {
   expect summary(`{n, plural, zero {# a} one {# b} two {# c} few {# d} many {# e} other {# f}}`)
@@ -53,7 +43,7 @@ test "a # inside a select is flagged" {
 }
 
 test "a number without its equals sign gets a hint" {
-  expect findings_in(`{n, selectordinal, 1 {a} other {b}}`).map(it => it.detail)
+  expect reviewed(`{n, selectordinal, 1 {a} other {b}}`).findings.map(it => it.detail)
     == ["An exact number needs an equals sign: =1."]
 }
 
@@ -63,7 +53,7 @@ test "an other that can't be reached is only a note, since it has to stay" {
 }
 
 test "a missing form's spot leads to a sentence that lacks that form" (seed: u32) {
-  :reviewed(found) = review(drafts.write(drafts.grow(seed))) else panic("drafts are readable")
+  found = reviewed(drafts.write(drafts.grow(seed)))
   for finding in found.findings {
     for at, key in finding.lacks {
       :sentence(values) = finding.spots[at].target else panic("a missing form has a sentence")
@@ -101,7 +91,7 @@ test "the masculine may be left to other, and no guess is made about any other w
 test "a word that a select lacks is a thing to fix just if it's feminine" (seed: u32) {
   draft = drafts.grow(seed)
   turns = plain.trials(draft).flat_map(trial => trial.saying.turns)
-  findings = findings_in(drafts.write(draft))
+  findings = reviewed(drafts.write(draft)).findings
   for fork in plain.forks_in(draft) {
     if fork.keyword != "select" { continue }
     lacked = turns
@@ -122,7 +112,7 @@ test "any feminine that only repeats other is noted, and no masculine is" {
 }
 
 fn below_zero_in(source: Str) -> List<Text> {
-  findings_in(source).map(it => it.title).filter(title => title.starts_with("Below zero"))
+  reviewed(source).findings.map(it => it.title).filter(title => title.starts_with("Below zero"))
 }
 
 test "a number that an enclosing choice has sent elsewhere doesn't count below zero" {
@@ -144,7 +134,8 @@ test "each choice's numbers below zero are the plain model's, and the first is t
 ) {
   draft = drafts.grow(seed, offset_step: 1 + Int(step) % 60)
   trials = plain.trials(draft)
-  findings = findings_in(drafts.write(draft)).filter(it => it.title.starts_with("Below zero: "))
+  findings =
+    reviewed(drafts.write(draft)).findings.filter(it => it.title.starts_with("Below zero: "))
   for fork in plain.forks_in(draft) {
     expected = plain.below_zero(trials, fork)
     about = findings.filter(it => it.choice == fork.position)
@@ -251,8 +242,7 @@ test "the rows that are tagged as copies are those that trying every value finds
     }
   }
 
-  :reviewed(found) =
-    review(drafts.write(arabic), english: drafts.write(english)) else panic("drafts are readable")
+  found = reviewed(drafts.write(arabic), english: drafts.write(english))
   tagged = found.findings.filter(it => it.tag == "same as other").flat_map(it => it.paths)
   expect tagged.sorted() == expected.keys().map(it => it.0).sorted()
 }
@@ -264,8 +254,7 @@ test "a count needs no plural around it, so long as its sentence chooses on it" 
 }
 
 test "a plural is only dropped if some Arabic sentence has one" {
-  :reviewed(found) = review(`لديها {n} ملف`, english: `{n, plural, one {# file} other {# files}}`)
-    else panic("it should be readable")
+  found = reviewed(`لديها {n} ملف`, english: `{n, plural, one {# file} other {# files}}`)
   expect found.findings.map(it => it.title) == ["Only the English chooses on n"]
   expect summary(`{g, select, other {{n}} other {{n, selectordinal, other {#}}}}`)
     == ["warning: Unreachable: other [other]"]
@@ -304,8 +293,7 @@ test "the dropped plurals are those that trying every value finds, with English 
   }
 
   source = drafts.write(arabic).replace(`{n}`, if has_format { `{n, spellout}` } else { `{n}` })
-  :reviewed(found) =
-    review(source, english: drafts.write(english)) else panic("it should be readable")
+  found = reviewed(source, english: drafts.write(english))
   dropped = found.findings.filter(it => it.title.starts_with("No plural"))
   expect dropped.map(it => (it.title, it.paths.sorted())).sorted() == expected
   for finding in dropped {

@@ -1,11 +1,6 @@
 import ./drafts { Arm, Draft, Fork }
+import ./helpers { reviewed }
 import ./plain_tree
-import ./review { review }
-
-fn reviewed(source: Str) -> Review {
-  :reviewed(found) = review(source) else panic("the message should be readable")
-  found
-}
 
 fn ids_in(source: Str) -> List<Text> { outline_of(reviewed(source)).rows.keys().sorted() }
 

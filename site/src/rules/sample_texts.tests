@@ -1,12 +1,11 @@
-import ../helpers { files }
 import ./drafts
+import ./fixtures { files }
+import ./helpers { reviewed }
 import ./parser { parse }
 import ./plain
-import ./review { review }
 
 fn names_of(arabic: Str, english: Str = "") -> List<Text> {
-  :reviewed(found) = review(arabic, english: english) else panic("the Arabic should be readable")
-  names_to_sample(found)
+  names_to_sample(reviewed(arabic, english: english))
 }
 
 test "each name comes once, in the order that it's written, and the Arabic's are first" {

@@ -1,5 +1,5 @@
-import ../helpers { select_with }
 import ./drafts
+import ./fixtures { select_with }
 import ./parser { parse }
 import ./plain
 

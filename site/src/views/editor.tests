@@ -1,5 +1,6 @@
 import test_tabs { css, open_tab }
-import ../helpers { english_field, open_both, open_with, sources_in, you_and_others }
+import ../browsing { english_field, open_both, open_with, sources_in }
+import ../rules/fixtures { you_and_others }
 
 with test_tabs
 

@@ -1,6 +1,7 @@
 import test_tabs { css, open_tab, role }
-import ../helpers { nested, open_with, paste_over, sentence, two_forms }
+import ../browsing { open_with, paste_over, sentence }
 import ../rules/drafts
+import ../rules/fixtures { nested, two_forms }
 import ../rules/plain
 
 with test_tabs

@@ -1,8 +1,6 @@
 import test_tabs { css, open_tab, role }
-import ../helpers {
-  english_field, files, open_both, open_with, plural_for_men, selected_sentence, sentence,
-  you_and_others,
-}
+import ../browsing { english_field, open_both, open_with, selected_sentence, sentence }
+import ../rules/fixtures { files, plural_for_men, you_and_others }
 
 with test_tabs
 

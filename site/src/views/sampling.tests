@@ -1,9 +1,9 @@
 import test_tabs { BrowserTab, css, open_tab }
-import ../helpers {
-  clear, english_field, files, files_in_folder, open_both, open_with, sources_in, paste_over,
-  sentence,
+import ../browsing {
+  clear, english_field, open_both, open_with, paste_over, pick, sentence, sources_in,
 }
 import ../rules/drafts
+import ../rules/fixtures { files, files_in_folder, near_limit, near_limit_in_english }
 import ../rules/plain
 import ../rules/plurals { Category }
 
@@ -121,11 +121,9 @@ test "a sample stays with its name until a reload, and isn't linked" {
   tab.click("Copy link")
   expect tab.copied() == link and tab.is_disabled("Undo")
 
-  tab.click("Examples")
-  tab.click("Book basket")
+  pick(tab, "Book basket")
   expect tab.count(css(".samples")) == 0
-  tab.click("Examples")
-  tab.click("Shared photos")
+  pick(tab, "Shared photos")
   expect tab.value("name") == "ليلى" and sentence(tab) == "شاركت ليلى 103 صورةٍ"
 
   tab.reload()
@@ -305,11 +303,7 @@ test "whatever samples were typed earlier, none stands for a name that generated
 
 test "a finding still leads to its row in a tree near the limit, once a sample has grown the rows" {
   set_time_limit(120s)
-  plurals = List.filled_by(4, i => "\{n{i}, plural, few \{# كتب} other \{# كتاب}}")
-  tab = open_both(
-    `{name} {g, select, female {هي} male {هو} other {هم}} ` + plurals.join(" "),
-    `{name} {g, select, male {{n0, plural, =1250 {{plan}} other {#}}} other {{n0}}} {n1} {n2} {n3}`,
-  )
+  tab = open_both(`{name} ` + near_limit, `{name} ` + near_limit_in_english)
   tab.resize(1280, 900)
   name = "ش".repeat(200)
   tab.paste("name", name)

@@ -1,14 +1,12 @@
 import test_tabs { css, open_tab }
-import ../helpers {
-  clear, countless, english_field, files_in_folder, open_both, open_with, sources_in, sentence,
-}
+import ../browsing { clear, english_field, open_both, open_with, pick, sentence, sources_in }
+import ../rules/fixtures { countless, files_in_folder }
 
 with test_tabs
 
 test "her message outlasts a reload, and a look at an example" {
   tab = open_with("رسالتي")
-  tab.click("Examples")
-  tab.click("Book basket")
+  pick(tab, "Book basket")
   expect sentence(tab) == "في سلّتك 103 كتب"
   tab.reload()
   expect tab.value("Message source") == "رسالتي"
@@ -85,8 +83,7 @@ test "both sources come back whole by a reload, a new visit, their link and Undo
   expect sources_in(open_tab("/#{link.cut('#').1 else ""}", browser: "colleague")) == both
   expect sources_in(open_tab("/", browser: "colleague")).1 == ""
 
-  tab.click("Examples")
-  tab.click("Trial period")
+  pick(tab, "Trial period")
   expect sources_in(tab).1 == ""
   tab.click("Undo")
   expect sources_in(tab) == both

@@ -1,9 +1,10 @@
 import test_tabs { BrowserTab, css }
-import ../helpers {
-  countless, dozen, files, files_in_folder, limit_of_plan, open_both, open_with, sources_in, place,
-  place_in_english, sent, sent_in_english,
-}
+import ../browsing { open_both, open_with, sources_in }
 import ../rules/drafts
+import ../rules/fixtures {
+  countless, dozen, files, files_in_folder, limit_of_plan, place, place_in_english, sent,
+  sent_in_english,
+}
 import ../rules/plain
 import ../rules/plain_tree
 

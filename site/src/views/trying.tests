@@ -1,8 +1,8 @@
 import random
 import test_tabs { css }
-import ../helpers {
-  dozen, files, guests, guests_in_english, nested, open_both, open_with, place, place_in_english,
-  selected_sentence, sent_in_english, sentence,
+import ../browsing { open_both, open_with, selected_sentence, sentence }
+import ../rules/fixtures {
+  dozen, files, guests, guests_in_english, nested, place, place_in_english, sent_in_english,
 }
 
 with test_tabs

@@ -1,44 +1,4 @@
-import test_tabs { BrowserTab, css, open_tab, role }
-
-pub fn open_with(source: Str) -> BrowserTab {
-  tab = open_tab("/")
-  tab.type("Message source", source)
-  tab
-}
-
-pub fn open_both(arabic: Str, english: Str) -> BrowserTab {
-  tab = open_with("")
-  tab.paste("Message source", arabic)
-  tab.paste(english_field, english)
-  tab
-}
-
-pub fn paste_over(tab: BrowserTab, field: Str, text: Str) {
-  tab.press_in(field, "ctrl+a")
-  tab.paste(field, text)
-}
-
-pub fn clear(tab: BrowserTab, field: Str) {
-  tab.press_in(field, "ctrl+a")
-  tab.press("backspace")
-}
-
-pub fn pick(tab: BrowserTab, example: Str) {
-  tab.click("Examples")
-  tab.click(example)
-}
-
-pub const english_field = role(:field, "English")
-
-pub fn sources_in(tab: BrowserTab) -> (Text, Text) {
-  (tab.value("Message source"), tab.value(english_field))
-}
-
-pub fn sentence(tab: BrowserTab) -> Text { tab.texts(css(".sentence")).join("|") }
-
-pub fn selected_sentence(tab: BrowserTab) -> Text {
-  tab.texts(css("[role=treeitem][aria-current=true] .wording")).join("|")
-}
+// Messages that several files of tests use.
 
 pub const nested = `
   {g, select,
@@ -80,3 +40,10 @@ pub const guests_in_english = `{n, plural, offset:1 =0 {Nobody} =1 {{name}} one 
 
 pub const place = `{n, selectordinal, other {المركز #}}`
 pub const place_in_english = `{n, selectordinal, one {#st} two {#nd} few {#rd} other {#th}} place`
+
+// This has 3,888 sentences, and its English shows {plan} in a few that are far down the tree.
+pub const near_limit: Text = `{g, select, female {هي} male {هو} other {هم}} `
+  + List.filled_by(4, i => "\{n{i}, plural, few \{# كتب} other \{# كتاب}}").join(" ")
+
+pub const near_limit_in_english =
+  `{g, select, male {{n0, plural, =1250 {{plan}} other {#}}} other {{n0}}} {n1} {n2} {n3}`
