@@ -1,9 +1,9 @@
 // What Undo and Redo give, and what counts as one step.
 import random
 import test_tabs { BrowserTab, open_tab }
-import ./browsing { clear, english_field, paste_over, pick, sources_in }
+import ./browsing { clear, english_field, open_both, open_with, paste_over, pick, sources_in }
 import ./examples
-import ./rules/fixtures { two_forms, two_forms_in_english }
+import ./rules/fixtures { countless, files_in_folder, two_forms, two_forms_in_english }
 
 with test_tabs
 
@@ -12,6 +12,52 @@ const source = "Message source"
 fn after_clicking(tab: BrowserTab, button: Str) -> Text {
   tab.click(button)
   tab.value(source)
+}
+
+test "Undo never loses what was typed" {
+  tab = open_tab("/")
+  first = tab.value(source)
+  expect tab.is_disabled("Undo")
+  tab.type(source, "mine")
+  tab.click("Undo")
+  expect tab.value(source) == first
+  tab.click("Redo")
+  expect tab.value(source) == "mine"
+}
+
+test "Undo brings back a message that was pasted over" {
+  tab = open_with("corrected")
+  tab.press_in(source, "ctrl+a")
+  tab.paste(source, "next")
+  expect tab.value(source) == "next"
+  tab.click("Undo")
+  expect tab.value(source) == "corrected"
+}
+
+test "typing and correcting a letter are one step" {
+  tab = open_with("first")
+  tab.type(source, "كتاب")
+  tab.press("backspace")
+  for letter in ["ب", "ا", "ن"] { tab.press(letter) }
+  expect tab.value(source) == "كتابان"
+  tab.click("Undo")
+  expect tab.value(source) == "first"
+}
+
+test "what an edit erases is found between the parts that stay" {
+  expect erased("كتاب واحد", "كتب واحد") == "ا" and erased("aaa", "a") == "aa"
+  expect erased("ab", "axb") == "" and erased("one book", "two book") == "one"
+}
+
+test "Undo takes back the typing in one editor at a time" {
+  tab = open_both("كتاب", "a book")
+  tab.type(english_field, "two pens")
+  tab.click("Undo")
+  expect sources_in(tab) == ("كتاب", "a book")
+  tab.click("Undo")
+  expect sources_in(tab) == ("كتاب", "")
+  tab.click("Redo")
+  expect sources_in(tab) == ("كتاب", "a book")
 }
 
 test "Undo brings back a message that its correction was pasted over" {
@@ -58,9 +104,57 @@ test "Undo brings back what was pasted and then cleared, or erased a letter at a
   expect after_clicking(tab, "Undo") == two_forms
 }
 
+test "Tidy can be undone and redone" {
+  tab = open_with(two_forms)
+  tidied = after_clicking(tab, "Tidy")
+  expect tidied != two_forms and after_clicking(tab, "Undo") == two_forms
+  expect after_clicking(tab, "Redo") == tidied and tab.is_disabled("Redo")
+}
+
+test "Undo brings back the message that a link replaced, and a reload then has it" {
+  tab = open_with("hers")
+  tab.visit("/#message=theirs")
+  expect tab.value(source) == "theirs" and after_clicking(tab, "Undo") == "hers"
+  tab.reload()
+  expect tab.value(source) == "hers"
+}
+
+test "Undo brings back both sources, which an example replaced after a reload" {
+  tab = open_both(countless, files_in_folder)
+  tab.reload()
+  pick(tab, "Trial period")
+  expect sources_in(tab).1 == ""
+  tab.click("Undo")
+  expect sources_in(tab) == (countless, files_in_folder)
+}
+
+test "Undo goes back 100 steps" {
+  set_time_limit(120s)
+  tab = open_tab("/")
+  clear(tab, source)
+  for _ in 0..102 { tab.paste(source, "x") }
+  for _ in 0..100 { tab.click("Undo") }
+  expect tab.value(source) == "xx" and tab.is_disabled("Undo")
+}
+
 fn after_pressing(tab: BrowserTab, key: Str) -> Text {
   tab.press(key)
   tab.value(source)
+}
+
+test "typing over a word is one step, and typing after Undo leaves nothing to redo" {
+  set_time_limit(120s)
+  tab = open_tab("/")
+  paste_over(tab, source, "وصل الملف")
+  for _ in 0..5 { tab.press("shift+left") }
+  for letter in "الكتاب".chars { tab.press("{letter}") }
+  expect tab.value(source) == "وصل الكتاب"
+  expect after_pressing(tab, "ctrl+z") == "وصل الملف" and tab.is_enabled("Redo")
+
+  tab.press("ctrl+end")
+  expect after_pressing(tab, "x") == "وصل الملفx" and tab.is_disabled("Redo")
+  expect after_pressing(tab, "ctrl+y") == "وصل الملفx"
+  expect after_pressing(tab, "ctrl+z") == "وصل الملف"
 }
 
 test "Ctrl+Z takes back an Add, a Tidy or some typing, and Ctrl+Shift+Z redoes it" {
@@ -173,31 +267,41 @@ test "whatever she does around it, each paste and each clearing is one step of U
   expect trail_of(tab, "Redo") == trail.reversed()
 }
 
-test "Undo goes back 100 steps" {
-  set_time_limit(120s)
-  tab = open_tab("/")
-  clear(tab, source)
-  for _ in 0..102 { tab.paste(source, "x") }
-  for _ in 0..100 { tab.click("Undo") }
-  expect tab.value(source) == "xx" and tab.is_disabled("Undo")
+type Change = extend | paste_over | type_over | clear | link | example
+
+// Returns the messages that were swept away, oldest first.
+fn change_at_random(tab: BrowserTab, seed: u32) -> List<Text> {
+  var rng = random.new(seed), swept = List<Text>()
+  for turn in 0..12 {
+    before = tab.value(source)
+    change = Change.all[rng.below(Change.all.size)]
+    text = "{turn} رسالة {turn}"
+    tab.press_in(source, if change == :extend { "end" } else { "ctrl+a" })
+    match change {
+      :extend | :paste_over => tab.paste(source, text)
+      :type_over => tab.type(source, text)
+      :clear => tab.press("backspace")
+      :link => tab.visit("/#message={text}")
+      :example => pick(tab, "Book basket")
+    }
+
+    if change != :extend and before != "" and before != tab.value(source) { swept.push(before) }
+  }
+
+  swept
 }
 
-test "typing over a word is one step, and typing after Undo leaves nothing to redo" {
+test "Undo goes back through every message that was swept away, and Redo returns" {
   set_time_limit(120s)
   tab = open_tab("/")
-  paste_over(tab, source, "وصل الملف")
-  for _ in 0..5 { tab.press("shift+left") }
-  for letter in "الكتاب".chars { tab.press("{letter}") }
-  expect tab.value(source) == "وصل الكتاب"
-  expect after_pressing(tab, "ctrl+z") == "وصل الملف" and tab.is_enabled("Redo")
+  var swept = change_at_random(tab, u32(each(0..4)))
+  newest = tab.value(source)
+  while tab.is_enabled("Undo") {
+    tab.click("Undo")
+    if swept.last() == tab.value(source) { _ = swept.pop() }
+  }
 
-  tab.press("ctrl+end")
-  expect after_pressing(tab, "x") == "وصل الملفx" and tab.is_disabled("Redo")
-  expect after_pressing(tab, "ctrl+y") == "وصل الملفx"
-  expect after_pressing(tab, "ctrl+z") == "وصل الملف"
-}
-
-test "what an edit erases is found between the parts that stay" {
-  expect erased("كتاب واحد", "كتب واحد") == "ا" and erased("aaa", "a") == "aa"
-  expect erased("ab", "axb") == "" and erased("one book", "two book") == "one"
+  expect swept == []
+  while tab.is_enabled("Redo") { tab.click("Redo") }
+  expect tab.value(source) == newest
 }

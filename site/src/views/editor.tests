@@ -1,61 +1,24 @@
-import test_tabs { css, open_tab }
-import ../browsing { english_field, open_both, open_with, sources_in }
+import test_tabs { css }
+import ../browsing { open_with }
 import ../rules/fixtures { you_and_others }
 
 with test_tabs
 
-test "Tidy lays out a pasted line, and can be undone and redone" {
-  pasted = `{n, plural, one {a} other {#}}`
-  laid_out = "\{n, plural,\n  one \{a}\n  other \{#}\n}"
-  tab = open_with(pasted)
+test "Tidy lays out a pasted line, and then has nothing to do" {
+  tab = open_with(`{n, plural, one {a} other {#}}`)
   tab.click("Tidy")
-  expect tab.value("Message source") == laid_out and tab.is_disabled("Tidy")
-  tab.click("Undo")
-  expect tab.value("Message source") == pasted
-  tab.click("Redo")
-  expect tab.value("Message source") == laid_out and tab.is_disabled("Redo")
+  expect tab.value("Message source") == "\{n, plural,\n  one \{a}\n  other \{#}\n}"
+  expect tab.is_disabled("Tidy")
 }
 
-test "Undo never loses what was typed" {
-  tab = open_tab("/")
-  first = tab.value("Message source")
-  expect tab.is_disabled("Undo")
-  tab.type("Message source", "mine")
-  tab.click("Undo")
-  expect tab.value("Message source") == first
-  tab.click("Redo")
-  expect tab.value("Message source") == "mine"
-}
-
-test "a form that's added stays flagged until it's reworded" {
-  tab = open_with(`{n, plural, zero {#a} one {#b} two {#c} many {#d} other {#e}}`)
-  tab.click("Add few")
-  expect tab.value("Message source")
-    == `{n, plural, zero {#a} one {#b} two {#c} few {#e} many {#d} other {#e}}`
-  expect tab.texts(css(".finding h3")) == ["Same as other: few in n"]
-  expect tab.texts(css(".line:has(.tag) .wording")) == ["3e"]
-
-  tab.type("Message source", tab.value("Message source").replace(`few {#e}`, `few {#f}`))
-  expect tab.texts(css("#report-title")) == ["Nothing to fix"] and tab.count(css(".finding")) == 0
-}
-
-test "Undo brings back a message that was pasted over" {
-  tab = open_with("corrected")
-  tab.press_in("Message source", "ctrl+a")
-  tab.paste("Message source", "next")
-  expect tab.value("Message source") == "next"
-  tab.click("Undo")
-  expect tab.value("Message source") == "corrected"
-}
-
-test "typing and correcting a letter are one step" {
-  tab = open_with("first")
-  tab.type("Message source", "كتاب")
-  tab.press("backspace")
-  for letter in ["ب", "ا", "ن"] { tab.press(letter) }
-  expect tab.value("Message source") == "كتابان"
-  tab.click("Undo")
-  expect tab.value("Message source") == "first"
+test "the editor marks the branches that the sentence is made of, or else the mistake" {
+  tab = open_with(`{g, select, female {{n, plural, one {a} other {# b}}} other {c}}`)
+  marked = css(".editor [class*=mark]")
+  expect tab.texts(marked) == ["female", `other {# b}`]
+  tab.click("1: one")
+  expect tab.texts(marked) == ["female", `one {a}`]
+  tab.type("Message source", `{n, plurl, other {x}}`)
+  expect tab.texts(marked) == ["plurl"]
 }
 
 test "a long line is wrapped on the screen, and stays one line of the message" {
@@ -87,15 +50,4 @@ test "Tab indents a line, and Enter keeps the indent" {
   for key in ["a", "enter", "b"] { tab.press(key) }
   expect tab.value("Message source") == "  a\n  b"
     and tab.count(css(".arabic-editor .source-line")) == 2
-}
-
-test "Undo takes back the typing in one editor at a time" {
-  tab = open_both("كتاب", "a book")
-  tab.type(english_field, "two pens")
-  tab.click("Undo")
-  expect sources_in(tab) == ("كتاب", "a book")
-  tab.click("Undo")
-  expect sources_in(tab) == ("كتاب", "")
-  tab.click("Redo")
-  expect sources_in(tab) == ("كتاب", "a book")
 }

@@ -45,16 +45,6 @@ test "a blank message and an enormous one each get an explanation" {
   expect tab.is_visible("This message is too tangled to unfold")
 }
 
-test "the editor marks the branches that the sentence is made of, or else the mistake" {
-  tab = open_with(`{g, select, female {{n, plural, one {a} other {# b}}} other {c}}`)
-  marked = css(".editor [class*=mark]")
-  expect tab.texts(marked) == ["female", `other {# b}`]
-  tab.click("1: one")
-  expect tab.texts(marked) == ["female", `one {a}`]
-  tab.type("Message source", `{n, plurl, other {x}}`)
-  expect tab.texts(marked) == ["plurl"]
-}
-
 test "a missing other is a thing to fix, and its numbers aren't shown as falling back" {
   tab = open_with(`{n, plural, zero {#} one {#} two {#} few {#} many {#}}`)
   expect tab.texts(css("#report-title")) == ["1 thing to fix"] and tab.count(css(".all-clear")) == 0
@@ -69,6 +59,18 @@ test "Add is only offered where there's an other to copy" {
   expect tab.texts(css(".finding button")) == ["other", "few"]
   tab.type("Message source", `{n, plural, zero {#a} one {#b} two {#c} many {#d} other {#e}}`)
   expect tab.texts(css(".finding button")) == ["few", "Add few"]
+}
+
+test "a form that's added stays flagged until it's reworded" {
+  tab = open_with(`{n, plural, zero {#a} one {#b} two {#c} many {#d} other {#e}}`)
+  tab.click("Add few")
+  expect tab.value("Message source")
+    == `{n, plural, zero {#a} one {#b} two {#c} few {#e} many {#d} other {#e}}`
+  expect tab.texts(css(".finding h3")) == ["Same as other: few in n"]
+  expect tab.texts(css(".line:has(.tag) .wording")) == ["3e"]
+
+  tab.type("Message source", tab.value("Message source").replace(`few {#e}`, `few {#f}`))
+  expect tab.texts(css("#report-title")) == ["Nothing to fix"] and tab.count(css(".finding")) == 0
 }
 
 test "a missing FEMALE is shown, flagged and added as a missing female is" {

@@ -1,10 +1,7 @@
 import test_tabs { BrowserTab, css }
 import ../browsing { open_both, open_with, sources_in }
 import ../rules/drafts
-import ../rules/fixtures {
-  countless, dozen, files, files_in_folder, limit_of_plan, place, place_in_english, sent,
-  sent_in_english,
-}
+import ../rules/fixtures { countless, dozen, files, files_in_folder, limit_of_plan, place, place_in_english, sent, sent_in_english }
 import ../rules/plain
 import ../rules/plain_tree
 
