@@ -209,18 +209,30 @@ test "Ctrl+Z doesn't join an earlier number onto one that was clicked in the str
 }
 
 type Both = (Text, Text)
-type Doing = paste_over | paste_at_end | clear | cut_all | type_letter | erase_letter | type_over
+
+type Doing =
+  | paste_over
+  | paste_at_end
+  | clear
+  | cut_all
+  | type_letter
+  | erase_letter
+  | type_letter_over
+  | type_message_over
+  | follow_link
+  | pick_example
 
 // They're alike and they recur, so a step can't be told by comparing texts.
 const texts: List<Text> = ["ع", "عب", "عبد", `{n,plural,other{عب}}`]
 
 // `held` has all that the editors have held. `steps` has the sources before and after each doing
-// that must be a step of its own.
-data Past { held: Set<Both>, steps: List<(Both, Both)> = [] }
+// that must be a step of its own, and `typed_over` has those that a new message was typed over.
+data Past { held: Set<Both>, steps: List<(Both, Both)> = [], typed_over: List<Both> = [] }
 
-fn Past.do_something(edit self, tab: BrowserTab, edit rng: random.Rng) {
+fn Past.do_something(edit self, tab: BrowserTab, turn: Int, edit rng: random.Rng) {
   before = sources_in(tab)
   field = if rng.below(2) == 0 { source } else { english_field }
+  was_empty = tab.value(field).is_empty()
   text = texts[rng.below(texts.size)]
   doing = Doing.all[rng.below(Doing.all.size)]
   at_end = doing is :paste_at_end | :type_letter | :erase_letter
@@ -229,17 +241,25 @@ fn Past.do_something(edit self, tab: BrowserTab, edit rng: random.Rng) {
     :paste_over | :paste_at_end => tab.paste(field, text)
     :clear | :erase_letter => tab.press("backspace")
     :cut_all => tab.press("ctrl+x")
-    :type_letter | :type_over => tab.press("x")
+    :type_letter | :type_letter_over => tab.press("x")
+    :type_message_over => tab.type(field, "{turn} رسالة {turn}")
+    :follow_link => tab.visit("/#message={text.percent_encode()}")
+    :pick_example => pick(tab, "Book basket")
   }
 
   after = sources_in(tab)
   @held.add(after)
-  if doing is :paste_over | :paste_at_end or (doing is :clear | :cut_all and after != before) {
-    @steps.push((before, after))
+  match doing {
+    :paste_over | :paste_at_end => @steps.push((before, after))
+    :clear | :cut_all | :follow_link | :pick_example => if after != before {
+      @steps.push((before, after))
+    }
+    :type_message_over => if not was_empty { @typed_over.push(before) }
+    :type_letter | :erase_letter | :type_letter_over => {}
   }
 }
 
-// The sources that are there, and then each time what the button gives.
+// The sources that are there, and then those that each click on the button gives.
 fn trail_of(tab: BrowserTab, button: Str) -> List<Both> {
   var trail: List<Both> = [sources_in(tab)]
   while tab.is_enabled(button) {
@@ -250,58 +270,20 @@ fn trail_of(tab: BrowserTab, button: Str) -> List<Both> {
   trail
 }
 
-test "whatever she does around it, each paste and each clearing is one step of Undo and of Redo" {
+test "whatever she does, Undo goes back through every step and all that was swept away, and Redo returns" {
   set_time_limit(120s)
-  var rng = random.new(u32(each(0..4)))
+  var rng = random.new(u32(each(0..8)))
   tab = open_tab("/")
   var past = Past { held: Set.of([sources_in(tab)]) }
-  for _ in 0..20 { past.do_something(tab, edit rng) }
+  for turn in 0..20 { past.do_something(tab, turn, edit rng) }
 
   trail = trail_of(tab, "Undo")
   expect trail.all(it => past.held.has(it))
   for at in 1..trail.size {
     if past.steps.last() == (trail[at], trail[at - 1]) { _ = past.steps.pop() }
+    if past.typed_over.last() == trail[at] { _ = past.typed_over.pop() }
   }
 
-  expect past.steps == []
+  expect past.steps == [] and past.typed_over == []
   expect trail_of(tab, "Redo") == trail.reversed()
-}
-
-type Change = extend | paste_over | type_over | clear | link | example
-
-// Returns the messages that were swept away, oldest first.
-fn change_at_random(tab: BrowserTab, seed: u32) -> List<Text> {
-  var rng = random.new(seed), swept = List<Text>()
-  for turn in 0..12 {
-    before = tab.value(source)
-    change = Change.all[rng.below(Change.all.size)]
-    text = "{turn} رسالة {turn}"
-    tab.press_in(source, if change == :extend { "end" } else { "ctrl+a" })
-    match change {
-      :extend | :paste_over => tab.paste(source, text)
-      :type_over => tab.type(source, text)
-      :clear => tab.press("backspace")
-      :link => tab.visit("/#message={text}")
-      :example => pick(tab, "Book basket")
-    }
-
-    if change != :extend and before != "" and before != tab.value(source) { swept.push(before) }
-  }
-
-  swept
-}
-
-test "Undo goes back through every message that was swept away, and Redo returns" {
-  set_time_limit(120s)
-  tab = open_tab("/")
-  var swept = change_at_random(tab, u32(each(0..4)))
-  newest = tab.value(source)
-  while tab.is_enabled("Undo") {
-    tab.click("Undo")
-    if swept.last() == tab.value(source) { _ = swept.pop() }
-  }
-
-  expect swept == []
-  while tab.is_enabled("Redo") { tab.click("Redo") }
-  expect tab.value(source) == newest
 }
