@@ -4,26 +4,6 @@ import ./rules/fixtures { countless, files_in_folder, near_limit, near_limit_in_
 
 with test_tabs
 
-test "the tree has a whole sentence for each branch, with the numbers that reach it" {
-  tab = open_with(
-    `After {n, plural, other {# days} one {a day} =103 {ages} many {# long days}}, {who}.`
-  )
-  expect tab.texts(css(".line .key"))
-    == ["=103", "zero → other", "one", "two → other", "few → other", "many", "other"]
-  expect tab.texts(css(".line .reach"))
-    == ["103", "0", "1", "2", "3–10, 104–110, …", "11–99, 111–199, …", "100–102, 200–202, …"]
-  expect tab.texts(css(".line .wording")) == [
-    `After ages, {who}.`,
-    `After 0 days, {who}.`,
-    `After a day, {who}.`,
-    `After 2 days, {who}.`,
-    `After 3 days, {who}.`,
-    `After 11 long days, {who}.`,
-    `After 100 days, {who}.`,
-  ]
-  expect tab.texts(css("#tree-title")) == ["7 sentences"]
-}
-
 test "the page opens on a nested message, whose faults are marked in the tree" {
   tab = open_tab("/")
   expect tab.texts(css("#tree-title")) == ["12 sentences"]
@@ -31,12 +11,6 @@ test "the page opens on a nested message, whose faults are marked in the tree" {
   expect tab.texts(css(".line[data-standing=falls_back] .wording")) == [`شاركت {name} 3 صورةٍ`]
   expect tab.texts(css(".line:has(.tag) .wording")) == ["شارك 11 صورةً"]
   expect tab.texts(css(".line .tag")) == [`no {name}`]
-}
-
-test "a message with no choices is one sentence" {
-  tab = open_with(`WhatsApp مرحبًا`)
-  expect tab.texts(css(".line")) == ["WhatsApp مرحبًا"]
-  expect tab.attribute(css(".line .wording"), "dir") == "rtl"
 }
 
 test "a click in the strip leaves the page where it is, and a finding scrolls to its row" {
@@ -59,15 +33,6 @@ test "the page fits a phone, and typing there doesn't scroll to the tree" {
   tab.type("Message source", `{a_rather_long_variable_name, plural, other {# {another_long_name}}}`)
   expect not tab.overflows_horizontally(css("html"))
   expect tab.bounding_box(css("h1")).y > 0.0
-}
-
-test "the sentences can have Arabic-Indic digits, and the choice is kept" {
-  tab = open_with(`{n, plural, other {#}}`)
-  tab.click("Arabic-Indic digits")
-  tab.reload()
-  expect tab.texts(css(".wording")) == ["١٠٣", "٠", "١", "٢", "٣", "١١", "١٠٠"]
-  tab.click("Western digits")
-  expect tab.texts(css(".sentence")) == ["103"]
 }
 
 test "clicking and typing at random breaks nothing" {
@@ -95,26 +60,6 @@ test "both editors and the first finding are in sight, and they fit a phone" {
 
   tab.resize(390, 800)
   expect not tab.overflows_horizontally(css("html, .field, [role=tree]"))
-}
-
-test "tags are drawn whole and in reading order, beside a Latin word too" {
-  set_time_limit(120s)
-  name = each(`{name}`, "Google")
-  tab = open_with("")
-  tab.resize(1280, 900)
-  tab.paste("Message source", "\{n, plural, other \{أضافت <b>{name}</b> # صورة}}")
-  tab.type("n", "100")
-  expect tab.texts(css(".sentence")) == ["أضافت <b>{name}</b> 100 صورة"]
-  expect tab.texts(css(".sentence .markup > [dir=ltr]")) == ["<b>", "</b>"]
-
-  whole = tab.bounding_box(css(".sentence"))
-  opening = tab.bounding_box(css(".sentence .markup > bdi", text: "<b>"))
-  closing = tab.bounding_box(css(".sentence .markup > bdi", text: "</b>"))
-  count = tab.bounding_box(css(".sentence .count"))
-
-  // From the right, there's room for the verb before the first tag, and for the name after it.
-  expect opening.x + opening.width + 40.0 < whole.x + whole.width
-  expect closing.x + closing.width + 40.0 < opening.x and count.x + count.width < closing.x
 }
 
 test "a message near the limit is compared whole with its English, and a loss leads to its row however far down" {

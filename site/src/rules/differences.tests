@@ -1,6 +1,9 @@
 import ./comparison { compare }
 import ./drafts
-import ./fixtures { countless, dozen, files, files_in_folder, guests, guests_in_english, limit_of_plan, sent, sent_in_english }
+import ./fixtures {
+  countless, dozen, files, files_in_folder, guests, guests_in_english, limit_of_plan, sent,
+  sent_in_english,
+}
 import ./helpers { reviewed, summary }
 import ./parser { parse }
 import ./plain { PairingTrial }

@@ -1,11 +1,40 @@
 import test_tabs { BrowserTab, css }
 import ../browsing { open_both, open_with, sources_in }
 import ../rules/drafts
-import ../rules/fixtures { countless, dozen, files, files_in_folder, limit_of_plan, place, place_in_english, sent, sent_in_english }
+import ../rules/fixtures {
+  countless, dozen, files, files_in_folder, limit_of_plan, place, place_in_english, sent,
+  sent_in_english,
+}
 import ../rules/plain
 import ../rules/plain_tree
 
 with test_tabs
+
+test "the tree has a whole sentence for each branch, with the numbers that reach it" {
+  tab = open_with(
+    `After {n, plural, other {# days} one {a day} =103 {ages} many {# long days}}, {who}.`
+  )
+  expect tab.texts(css(".line .key"))
+    == ["=103", "zero → other", "one", "two → other", "few → other", "many", "other"]
+  expect tab.texts(css(".line .reach"))
+    == ["103", "0", "1", "2", "3–10, 104–110, …", "11–99, 111–199, …", "100–102, 200–202, …"]
+  expect tab.texts(css(".line .wording")) == [
+    `After ages, {who}.`,
+    `After 0 days, {who}.`,
+    `After a day, {who}.`,
+    `After 2 days, {who}.`,
+    `After 3 days, {who}.`,
+    `After 11 long days, {who}.`,
+    `After 100 days, {who}.`,
+  ]
+  expect tab.texts(css("#tree-title")) == ["7 sentences"]
+}
+
+test "a message with no choices is one sentence" {
+  tab = open_with(`WhatsApp مرحبًا`)
+  expect tab.texts(css(".line")) == ["WhatsApp مرحبًا"]
+  expect tab.attribute(css(".line .wording"), "dir") == "rtl"
+}
 
 test "a choice on another variable is drawn, even where it has only one way out" {
   tab = open_with(`{g, select, female {{h, select, other {x}}} other {{h, select, other {y}}}}`)
