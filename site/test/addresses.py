@@ -10,7 +10,7 @@ SHOWS_MESSAGE = "document.getElementById('source').value == 'ع #' && !location.
 
 def copy_link(tab):
     tab.evaluate("navigator.clipboard.writeText = async text => { window.copied = text }")
-    tab.evaluate("[...document.querySelectorAll('button')].find(b => b.innerText == 'Copy link').click()")
+    tab.click("Copy link")
     tab.wait_for("!!window.copied")
     return tab.evaluate("window.copied")
 

@@ -2,7 +2,6 @@
 """A fallback looks unlike a branch of its own, each kind of key has its own color, and a sample
 has its placeholder's tint."""
 import sys
-from urllib.parse import quote
 
 sys.dont_write_bytecode = True
 from support.chromium import Tab, serve
@@ -22,20 +21,14 @@ def paints(tab, selector):
     return {tuple(paint) for paint in found}
 
 
-def show(tab, site, message):
-    tab.open(f"{site}#message={quote(message)}")
-    tab.wait_for(f"document.getElementById('source').value == {message!r}")
-    tab.wait_for("!!document.querySelector('.line') && !document.getAnimations().length")
-
-
 def check(tab, site, has_colors):
-    show(tab, site, "{n, plural, other {#}}")
+    tab.show(site, "{n, plural, other {#}}")
     for place in PLACES:
         for _, stripes, border in paints(tab, f"{place}[data-standing=falls_back]"):
             assert border == "dashed", f"a fallback's {place} isn't dashed"
             assert "repeating" in stripes or not has_colors, f"a fallback's {place} isn't striped"
 
-    show(tab, site, COMPLETE)
+    tab.show(site, COMPLETE)
     for place in PLACES:
         for _, stripes, border in paints(tab, place):
             assert stripes == "none" and border != "dashed", f"a sound {place} looks like a fallback"
@@ -50,9 +43,9 @@ def check(tab, site, has_colors):
 
 
 def check_sample(tab, site):
-    show(tab, site, "{a} {b}")
+    tab.show(site, "{a} {b}")
     tint = paints(tab, ".slot")
-    tab.evaluate("document.querySelector('.samples input').focus()")
+    assert tab.focus(".samples input")
     tab.call("Input.insertText", text="ليلى")
     tab.wait_for("!!document.querySelector('.sample')")
     assert paints(tab, ".sample") == tint != paints(tab, ".wording"), "a sample has lost its tint"
@@ -60,7 +53,7 @@ def check_sample(tab, site):
 
 with Tab() as tab:
     site = serve("/")
-    tab.call("Emulation.setDeviceMetricsOverride", width=1280, height=1200, deviceScaleFactor=1, mobile=False)
+    tab.resize(1280, 1200)
     for name, value in [
         ("prefers-color-scheme", "light"),
         ("prefers-color-scheme", "dark"),

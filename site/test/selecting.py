@@ -62,7 +62,7 @@ def check(tab, place, boxes, select):
 
 
 def select_field(tab, selector):
-    tab.evaluate(f"document.querySelector({selector!r}).focus()")
+    assert tab.focus(selector)
     tab.press("a", "KeyA", 65, CTRL)
 
 
@@ -96,16 +96,15 @@ def check_broken_editors(tab):
 
 def show_orders(tab):
     tab.open(serve("/"))
-    tab.evaluate("[...document.querySelectorAll('button')].find(it => it.innerText == 'Examples').click()")
-    tab.wait_for("!!document.querySelector('[aria-label=Orders]')")
-    tab.evaluate("document.querySelector('[aria-label=Orders]').click()")
+    tab.click("Examples")
+    tab.click("Orders")
     tab.wait_for("!!english.value && !document.getAnimations().length")
 
 
 with Tab() as tab:
     tab.call("Emulation.setFocusEmulationEnabled", enabled=True)
     # At this scale, most of a letter's pixels have its full color.
-    tab.call("Emulation.setDeviceMetricsOverride", width=1280, height=900, deviceScaleFactor=3, mobile=False)
+    tab.resize(1280, 900, scale=3)
     for scheme in ["light", "dark"]:
         print(scheme)
         tab.call("Emulation.setEmulatedMedia", features=[{"name": "prefers-color-scheme", "value": scheme}])

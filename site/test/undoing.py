@@ -18,15 +18,6 @@ STATE = """new Promise(done => setTimeout(() => done({
 })))"""
 
 
-def focus(tab, selector):
-    return tab.evaluate(f"(it => (it?.focus(), !!it))(document.querySelector({selector!r}))")
-
-
-def click(tab, label):
-    tab.evaluate(f"""(it => (it?.focus(), it?.click()))([...document.querySelectorAll('button, [role=menuitem]')]
-        .find(it => (it.ariaLabel ?? it.innerText).startsWith({label!r})))""")
-
-
 def paste_over(tab, text):
     tab.evaluate(f"navigator.clipboard.writeText({text!r})")
     tab.press("a", "KeyA", 65, CTRL)
@@ -55,15 +46,15 @@ REDO = {
 }
 WAYS = UNDO | REDO | {
     "the menu's Redo": lambda tab: use_menu(tab, "redo"),
-    "the Undo button": lambda tab: click(tab, "Undo"),
-    "the Redo button": lambda tab: click(tab, "Redo"),
+    "the Undo button": lambda tab: tab.click("Undo"),
+    "the Redo button": lambda tab: tab.click("Redo"),
 }
 
 
 def edit(tab, rng):
     field = rng.choice(SOURCES + TRY_IT + TRY_IT[:1])
-    if not focus(tab, field):
-        focus(tab, field := "#source")
+    if not tab.focus(field):
+        tab.focus(field := "#source")
     rng.choice([
         lambda: paste_over(tab, rng.choice(MESSAGES if field in SOURCES else ["24", "١١"])),
         lambda: clear(tab) if field != "#source" else paste_over(tab, rng.choice(MESSAGES)),
@@ -74,8 +65,8 @@ def edit(tab, rng):
 
 
 def have_the_page_write(tab, rng):
-    for label in rng.choice([["Tidy"], ["Add "], ["11:"], ["Examples", "Shared"], ["Examples", "Guests"]]):
-        click(tab, label)
+    for label in rng.choice([["Tidy"], ["Add .*"], ["11: .*"], ["Examples", "Shared photos"], ["Examples", "Guests"]]):
+        tab.click_if_there(label)
 
 
 def work_at_random(tab, seed):
@@ -92,7 +83,7 @@ def work_at_random(tab, seed):
             rng.choice([edit, edit, have_the_page_write])(tab, rng)
             look()
         if rng.random() < 0.5:
-            focus(tab, rng.choice(SOURCES + TRY_IT))
+            tab.focus(rng.choice(SOURCES + TRY_IT))
 
         for way in rng.choices(list(WAYS), k=3):
             before = look()
@@ -114,14 +105,14 @@ def first_visit(tab):
 
 def check_each_way(tab):
     first_visit(tab)
-    focus(tab, "#source")
+    tab.focus("#source")
     paste_over(tab, MESSAGES[0])
     pasted = tab.evaluate(STATE)["sources"]
-    click(tab, "Tidy")
+    tab.click("Tidy")
     tidied = tab.evaluate(STATE)["sources"]
     assert tidied != pasted
     for place in ["#source", "#english", ".cell"]:
-        assert focus(tab, place)
+        assert tab.focus(place)
         for undo, redo in zip(UNDO, [*REDO] * 2):
             WAYS[undo](tab)
             assert tab.evaluate(STATE)["sources"] == pasted, f"{undo} didn't undo in {place}"
@@ -133,10 +124,10 @@ def check_unasked_undo(tab):
     """An extension can have the browser undo without asking the page first."""
     first_visit(tab)
     for field in SOURCES:
-        focus(tab, field)
+        tab.focus(field)
         paste_over(tab, MESSAGES[0])
-    click(tab, "Examples")
-    click(tab, "Guests")
+    tab.click("Examples")
+    tab.click("Guests")
     before = tab.evaluate(STATE)
     for command in ["undo", "undo", "redo", "redo"]:
         tab.evaluate(f"document.execCommand({command!r})")
@@ -146,7 +137,7 @@ def check_unasked_undo(tab):
 def check_caret(tab):
     first_visit(tab)
     for field in SOURCES:
-        focus(tab, field)
+        tab.focus(field)
         paste_over(tab, "وصل الملف")
         tab.evaluate("document.activeElement.setSelectionRange(3, 3)")
         tab.press("5", "Digit5", 53, text="5")

@@ -1,7 +1,6 @@
 #!/usr/bin/env python3
 """However the editor's lines wrap, the caret goes where the text is drawn, and Go to line shows it."""
 import sys
-from urllib.parse import quote
 
 sys.dont_write_bytecode = True
 from support.chromium import Tab, serve
@@ -44,33 +43,22 @@ MARK_IN_SIGHT = """(() => {
 })()"""
 
 
-def resize(tab, width):
-    tab.call("Emulation.setDeviceMetricsOverride", width=width, height=900, deviceScaleFactor=1, mobile=False)
-    tab.wait_for(f"innerWidth == {width}")
-
-
-def show(tab, site, message):
-    tab.open(f"{site}#message={quote(message)}")
-    tab.wait_for(f"document.getElementById('source').value == {message!r}")
-
-
 with Tab() as tab:
     site = serve("/")
     for message, widths in [
         (f"{PLURAL}\n\n{UNBROKEN}\nend\n", [*range(320, 480, 7), 1280]),
         (f"{LONG}\n{PLURAL}", [390, 1280]),
     ]:
-        show(tab, site, message)
+        tab.show(site, message)
         for width in widths:
-            resize(tab, width)
+            tab.resize(width, 900)
             assert tab.evaluate(FITS), f"some text is out of sight at {width}"
             misplaced = tab.evaluate(MISPLACED)
             assert misplaced == [], f"at {width}, the caret misses: {misplaced}"
 
     before = f"{LONG}\n{PLURAL * 12}{{n, "
-    show(tab, site, f"{before}plurl}}\n{LONG}")
-    tab.wait_for("document.querySelector('.notice button')?.innerText.startsWith('Go to line 301,')")
+    tab.show(site, f"{before}plurl}}\n{LONG}")
     assert not tab.evaluate(MARK_IN_SIGHT)
-    tab.evaluate("document.querySelector('.notice button').click()")
+    tab.click("Go to line 301, .*")
     tab.wait_for(f"document.getElementById('source').selectionStart == {len(before)} && {MARK_IN_SIGHT}")
     assert tab.evaluate("document.querySelector('.marked').parentElement.dataset.line") == "301"

@@ -9,6 +9,7 @@ import subprocess
 import tempfile
 import threading
 import time
+from urllib.parse import quote
 
 CTRL, META, SHIFT = 2, 4, 8
 
@@ -38,6 +39,12 @@ def pipe():
     for end in ends:
         os.close(end)
     return moved
+
+
+def clicking(label):
+    """Returns an expression that clicks the first match, and says whether there was one."""
+    return f"""(it => (it?.focus(), it?.click(), !!it))([...document.querySelectorAll('button, [role=menuitem]')]
+        .find(it => new RegExp({f"^{label}$"!r}).test(it.ariaLabel ?? it.innerText)))"""
 
 
 class Tab:
@@ -103,3 +110,24 @@ class Tab:
         self.wait_for("location.href == 'about:blank'")
         self.call("Page.navigate", url=address)
         self.wait_for("!!document.getElementById('source')")
+
+    def show(self, site, message):
+        """Opens a message by its link, and waits until its tree or its notice is drawn and still."""
+        self.open(f"{site}#message={quote(message)}")
+        self.wait_for(f"document.getElementById('source').value == {message!r}")
+        self.wait_for("!!document.querySelector('.line, .notice') && !document.getAnimations().length")
+
+    def resize(self, width, height, scale=1):
+        self.call("Emulation.setDeviceMetricsOverride", width=width, height=height, deviceScaleFactor=scale, mobile=False)
+        self.wait_for(f"innerWidth == {width}")
+
+    def focus(self, selector):
+        """Returns whether there's such an element."""
+        return self.evaluate(f"(it => (it?.focus(), !!it))(document.querySelector({selector!r}))")
+
+    def click(self, label):
+        """Waits for the button or menu item whose whole label matches this pattern, and clicks it."""
+        self.wait_for(clicking(label))
+
+    def click_if_there(self, label):
+        self.evaluate(clicking(label))
