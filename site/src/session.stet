@@ -1,11 +1,11 @@
 // What follows from the messages in the editors, and from the values that the reviewer is trying.
 import ./editing
 import ./rules/choosing { Value }
-import ./rules/spots { Target }
 import ./rules/message { BranchId, Span }
 import ./rules/reading { Reading, Values, follow }
 import ./rules/review { review }
 import ./rules/source_spans { spans_of }
+import ./rules/spots { Target }
 import ./rules/trial
 
 var picked = Values()
@@ -51,8 +51,10 @@ pub live spans: List<Span> = match @outcome {
 
 pub live english_spans: List<Span> = match @outcome {
   :reviewed(it) if it.english is :refused(refusal) and refusal.span is some(span) => [span]
-  :reviewed(it) if it.english_message() is some(english) and @dead_branch is none =>
-    spans_of(english, follow(english, @values))
+  :reviewed(it)
+    if it.english_message() is some(english)
+      and @english_reading is some(followed)
+      and @dead_branch is none => spans_of(english, followed)
   else => []
 }
 
@@ -65,7 +67,6 @@ pub fn go_to(target: Target) {
   match target {
     :dead(id) => @pinned = (editing.sources.arabic, id)
     :sentence(example) => for name, value in example { pick(name, value) }
-    :english_source(_) => panic("a place in the source has no row")
   }
 }
 

@@ -1,6 +1,6 @@
 import ./drafts
 import ./fixtures { files, select_with }
-import ./helpers { reviewed }
+import ./helpers { as_text, reviewed }
 import ./outline { outline_of }
 import ./parser { parse }
 import ./plain
@@ -71,6 +71,6 @@ test "the English changes no wording that's reached, and none that's dead" (seed
   compared = reviewed(drafts.write(arabic), english: drafts.write(english))
   expect compared.english is :compared(_) and compared.dead == alone.dead
   for sentence in compared.unfolding.sentences {
-    expect sentence.reading.text() == plain.say(arabic, sentence.example).text
+    expect as_text(sentence.reading.pieces) == plain.say(arabic, sentence.example).text
   }
 }

@@ -62,7 +62,8 @@ test "a placeholder is lost if just one number of the row loses it" {
   ]
 
   found = reviewed(files, english: limit_of_plan)
-  expect found.findings[0].spots[0].target is :sentence(values) and values["n"] == :number(1250)
+  expect found.findings[0].spots[0].destination is :row(:sentence(values))
+    and values["n"] == :number(1250)
 }
 
 test "a count that the Arabic never chooses on can't be spelled out" {
@@ -78,7 +79,7 @@ test "a name that the English only shows may be chosen on, and one that it lacks
     == [`warning: {n} isn't in the English [zero; one; two; few; many; other]`]
 }
 
-// What the ticket's words make of one name, for one trial among those of its row.
+// What README.md's rules for English make of one name, for one trial among those of its row.
 fn kinds_of(
   name: Text,
   trial: PairingTrial,

@@ -56,7 +56,7 @@ test "the dropped plurals are those that trying every value finds, with English 
   for finding in dropped {
     expect finding.severity == :warning and not finding.spots.is_empty()
     for spot in finding.spots {
-      expect spot.target is :sentence(values)
+      expect spot.destination is :row(:sentence(values))
         and finding.paths.has(path_of(reading.follow(found.message, values).steps))
     }
   }

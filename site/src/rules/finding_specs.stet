@@ -39,7 +39,7 @@ pub spec fn checks_other(message: Message, findings: [Finding], position: Int) -
 // Only an `other`, which has to stay, may be a mere note.
 pub spec fn is_flagged(message: Message, findings: [Finding], dead: DeadBranch) -> Bool {
   any finding in findings {
-    finding.spots.any(spot => spot.target == :dead(dead.id))
+    finding.spots.any(spot => spot.destination == :row(:dead(dead.id)))
       and (finding.severity == :warning
         or message.choices.get(dead.id.choice)?.rule.keys.get(dead.id.branch) == other)
   }

@@ -70,7 +70,7 @@ fn missing_title(message: Message, position: Size, keys: [Key]) -> Text {
 fn spots_asking(unfolding: Unfolding, position: Size, keys: [Key]) -> List<Spot> {
   keys.map(key => Spot {
     label: key.label(),
-    target: :sentence(unfolding.example_for(position, key)),
+    destination: :row(:sentence(unfolding.example_for(position, key))),
   })
 }
 
@@ -94,7 +94,7 @@ fn below_zero(message: Message, unfolding: Unfolding, position: Size) -> List<Fi
       spots: [
         Spot {
           label: "{choice.variable} = {first}",
-          target: :sentence(unfolding.example_with(position, choice.variable, first)),
+          destination: :row(:sentence(unfolding.example_with(position, choice.variable, first))),
         },
       ],
       choice: position,
@@ -125,7 +125,7 @@ fn copied_forms(message: Message, sentences: [Sentence], position: Size) -> List
       },
       spots: copies.map(it => Spot {
         label: it.key.label(),
-        target: :sentence(sentences[it.through[0]].example),
+        destination: :row(:sentence(sentences[it.through[0]].example)),
       }),
       tag: "same as other",
       paths: copies.flat_map(it => it.through.map(at => sentences[at].path())),
@@ -142,7 +142,7 @@ fn unreachable(message: Message, dead: DeadBranch) -> Finding {
     title: "Unreachable: {trail}",
     detail: explain(message, dead)
       + if is_required { " ICU requires an other all the same." } else { "" },
-    spots: [Spot { label: trail, target: :dead(dead.id) }],
+    spots: [Spot { label: trail, destination: :row(:dead(dead.id)) }],
   }
 }
 
@@ -252,7 +252,7 @@ pub fn refused(english: Str, refusal: Refusal) -> Finding {
     place = scan.position(english, span.start)
     spots.push(Spot {
       label: "line {place.line}, column {place.column}",
-      target: :english_source(span.start),
+      destination: :english_source(span.start),
     })
   }
 

@@ -47,7 +47,8 @@ test "a missing form's spot leads to a sentence that lacks that form" (seed: u32
   found = reviewed(drafts.write(drafts.grow(seed)))
   for finding in found.findings {
     for at, key in finding.lacks {
-      :sentence(values) = finding.spots[at].target else panic("a missing form has a sentence")
+      :row(:sentence(values)) =
+        finding.spots[at].destination else panic("a missing form has a sentence")
       expect reading.follow(found.message, values).steps.any(step => {
         step.choice == finding.choice and step.route.wanted == key and step.route.is_missing()
       })
@@ -131,7 +132,7 @@ test "each choice's numbers below zero are the plain model's, and the first is t
     expect runs.flat_map(run => run) == expected
     expect runs.all(run => not expected.has(run[0] - 1))
 
-    :sentence(values) = finding.spots[0].target else panic("a number has a sentence")
+    :row(:sentence(values)) = finding.spots[0].destination else panic("a number has a sentence")
     expect values[fork.variable] == :number(expected[0])
     expect plain.say(draft, values).turns.any(turn => turn.fork == fork.position)
   }

@@ -1,6 +1,7 @@
 // Ways for a test to get what the page knows about a message.
 import ./findings { findings_for }
 import ./parser { parse }
+import ./reading { Piece }
 import ./review { Review, review }
 import ./unfolding
 
@@ -20,4 +21,17 @@ pub fn titles_beside(arabic: Str, english: Str) -> List<Text> {
   message = parse(arabic).beside(parse(english, language: :english))
   findings_for(message, unfolding.unfold(message), [], [])
     .map(it => "{it.severity.name}: {it.title}")
+}
+
+// A sentence as the plain model writes it, with ∅ for a gap.
+pub fn as_text(pieces: [Piece]) -> Text {
+  pieces
+    .map(piece => match piece {
+      :text(text) => text
+      :number(_, shown) => "{shown}"
+      :slot(name) => "\{{name}}"
+      :stray_sign => "#"
+      :gap => "∅"
+    })
+    .join("")
 }

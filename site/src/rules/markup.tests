@@ -1,10 +1,11 @@
+import ./helpers { as_text }
 import ./parser { parse }
-import ./reading { Reading, Values, follow }
+import ./reading { Values, follow }
 
 fn tags_in(source: Str) -> List<Text> {
   runs_of(follow(parse(source), Values()).pieces)
     .filter(run => run.is_tag)
-    .map(run => Reading { pieces: run.pieces }.text())
+    .map(run => as_text(run.pieces))
 }
 
 test "each kind of tag is found" {
@@ -38,9 +39,9 @@ table piece_for(scrap: Scrap) -> Piece {
 test "the runs hold the whole sentence, and each tag has both of its ends" (scraps: List<Scrap>) {
   pieces = scraps.map(piece_for)
   runs = runs_of(pieces)
-  expect Reading { pieces: runs.flat_map(run => run.pieces) }.text() == Reading { pieces }.text()
+  expect as_text(runs.flat_map(run => run.pieces)) == as_text(pieces)
   for run in runs {
-    text = Reading { pieces: run.pieces }.text()
+    text = as_text(run.pieces)
     expect not run.is_tag or (text.starts_with("<") and text.ends_with(">"))
   }
 }

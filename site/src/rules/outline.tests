@@ -1,5 +1,5 @@
 import ./drafts { Arm, Draft, Fork }
-import ./helpers { reviewed }
+import ./helpers { as_text, reviewed }
 import ./plain_tree
 
 fn ids_in(source: Str) -> List<Text> { outline_of(reviewed(source)).rows.keys().sorted() }
@@ -83,7 +83,7 @@ fn expect_plain_tree(draft: [Draft]) {
   lines = plain_tree.lines(draft).sorted_by(line => line.trail)
   expect rows.map(row => trail_of(outline, row)) == lines.map(line => line.trail)
   for at, row in rows {
-    expect row.wording.map(pieces => Reading { pieces }.text()) == lines[at].sentence
+    expect row.wording.map(as_text) == lines[at].sentence
     expect lines[at].is_described_by(row.reach)
   }
 }

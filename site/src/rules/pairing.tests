@@ -1,4 +1,5 @@
 import ./drafts
+import ./helpers { as_text }
 import ./parser { parse }
 import ./plain
 import ./unfolding { path_of, unfold }
@@ -9,7 +10,7 @@ fn pairings_of(arabic: Str, english: Str) -> List<Pairing> {
 }
 
 fn english_by_row(arabic: Str, english: Str) -> List<Text> {
-  pairings_of(arabic, english).map(it => "{path_of(it.arabic.steps)} {it.english.text()}")
+  pairings_of(arabic, english).map(it => "{path_of(it.arabic.steps)} {as_text(it.english.pieces)}")
 }
 
 test "an English exact branch is found under its row, however large its number" {
@@ -24,7 +25,7 @@ test "an English fallback shares the sentence of its other" {
 }
 
 test "a count that only the English chooses on is given to the Arabic too" {
-  expect pairings_of(`{n} ع`, `{n, plural, one {} other {}}`).map(it => it.arabic.text())
+  expect pairings_of(`{n} ع`, `{n, plural, one {} other {}}`).map(it => as_text(it.arabic.pieces))
     == ["0 ع", "1 ع"]
 }
 
@@ -39,7 +40,7 @@ test "each row has the English that trying every value finds, for the first valu
   for trial in expected {
     pairing = found.first_where(it => it.example == trial.values) else panic("one is left out")
     expect path_of(pairing.arabic.steps) == trial.row
-    expect (pairing.arabic.text(), pairing.english.text())
+    expect (as_text(pairing.arabic.pieces), as_text(pairing.english.pieces))
       == (trial.arabic.text, trial.english.text)
   }
 }

@@ -256,15 +256,3 @@ pub fn Reading.shows(self, name: Str) -> Bool {
 
 // A sentence with a gap has a worse fault, and what it would have shown is unknown.
 pub fn Reading.lacks(self, name: Str) -> Bool { not @shows(name) and not @has_gap() }
-
-pub fn Reading.text(self) -> Text {
-  @pieces
-    .map(piece => match piece {
-      :text(text) => text
-      :number(_, shown) => "{shown}"
-      :slot(name) => "\{{name}}"
-      :stray_sign => "#"
-      :gap => "∅"
-    })
-    .join("")
-}

@@ -1,3 +1,4 @@
+import ./helpers { as_text }
 import ./parser { parse }
 import ./plain
 
@@ -5,7 +6,7 @@ fn format(source: Str, count: Int, gender: Value = :unlisted) -> Text {
   var values = Values()
   values["n"] = :number(count)
   values["g"] = gender
-  follow(parse(source), values).text()
+  as_text(follow(parse(source), values).pieces)
 }
 
 test "nested and neighboring choices make one sentence" {
@@ -29,7 +30,7 @@ test "a # inside a select is printed as it is" {
 
 fn in_english(source: Str, counts: [Int]) -> List<Text> {
   message = parse(source, language: :english)
-  counts.map(count => follow(message, plain.values_of(count, 0)).text())
+  counts.map(count => as_text(follow(message, plain.values_of(count, 0)).pieces))
 }
 
 test "English has its own categories, after the offset, and an exact branch still wins" {

@@ -13,13 +13,13 @@ import ./message { BranchId, Message }
 import ./parser
 import ./placeholders { uneven_placeholders }
 import ./reading {
-  Step, Values, branches_agree, follow, have_same_branches, is_chosen_on, is_shown, is_whole_path,
-  paths_agree, takes_branches, value_of,
+  Step, Values, branches_agree, follow, have_same_branches, is_shown, is_whole_path, paths_agree,
+  takes_branches, value_of,
 }
 import ./tokens { Mistake }
 import ./unfolding {
-  TooTangled, Unfolding, are_possible, arrives, fits, has_limbs, is_complete, is_true, is_true_limb,
-  steps_in, unfold,
+  TooTangled, Unfolding, are_possible, arrives, fits, is_complete, is_true, is_true_limb, steps_in,
+  unfold,
 }
 
 pub type English = blank | refused(Refusal) | compared(Comparison)

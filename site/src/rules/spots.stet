@@ -4,11 +4,13 @@ import ./message { BranchId, Choice, Message }
 import ./reading { Values }
 import ./unfolding { Sentence, path_of }
 
-// Something to look at: the sentence that some values make, wording that none reach, or an offset
-// in the English's source.
-pub type Target = sentence(Values) | dead(BranchId) | english_source(Size)
+// Something in the tree to look at: the sentence that some values make, or wording that none reach.
+pub type Target = sentence(Values) | dead(BranchId)
 
-pub data Spot { label: Text, target: Target }
+// Where a click on a finding's place leads. A mistake in the English has an offset, and no row.
+pub type Destination = row(Target) | english_source(Size)
+
+pub data Spot { label: Text, destination: Destination }
 
 // Points at the highest branches below which every sentence is one of the odd ones. A branch that
 // the tree repeats is pointed at once. A sentence is shown by its own example, unless `examples`
@@ -25,7 +27,7 @@ pub fn spots_for(
     steps = sentences[at].reading.steps
     example = examples.get(at) else sentences[at].example
     if steps.is_empty() {
-      return [Spot { label: "the sentence", target: :sentence(example) }]
+      return [Spot { label: "the sentence", destination: :row(:sentence(example)) }]
     }
 
     var depth: Size = 1
@@ -34,7 +36,7 @@ pub fn spots_for(
     if spots.has((choice, key)) { continue }
     spots[(choice, key)] = Spot {
       label: trail_to(message, choice, key),
-      target: :sentence(example),
+      destination: :row(:sentence(example)),
     }
   }
 

@@ -4,7 +4,7 @@ import ./choosing { Key, Route, Rule, Value }
 import ./message { Message }
 import ./reading {
   Reading, Step, Values, follow, is_path, is_whole_path, paths_agree, shows_its_own, takes_all,
-  value_of, waiting,
+  value_of,
 }
 import ./representatives { is_below_offset, is_possible, representatives_of, stand_for }
 

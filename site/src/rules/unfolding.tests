@@ -1,10 +1,12 @@
 import ./drafts
 import ./fixtures { select_with }
+import ./helpers { as_text }
 import ./parser { parse }
 import ./plain
 
 fn sentences_of(source: Str) -> List<Text> {
-  unfold(parse(source)).sentences.map(sentence => "{sentence.path()} {sentence.reading.text()}")
+  unfold(parse(source)).sentences
+    .map(sentence => "{sentence.path()} {as_text(sentence.reading.pieces)}")
 }
 
 test "a category that falls back has a sentence of its own" {
@@ -45,7 +47,7 @@ test "a message that's too tangled is refused" {
 test "each sentence is what a plain formatter makes of its example" (seed: u32) {
   draft = drafts.grow(seed)
   for sentence in unfold(parse(drafts.write(draft))).sentences {
-    expect sentence.reading.text() == plain.say(draft, sentence.example).text
+    expect as_text(sentence.reading.pieces) == plain.say(draft, sentence.example).text
   }
 }
 
@@ -53,7 +55,7 @@ test "the tree has just the sentences that trying every value makes" (seed: u32)
   draft = drafts.grow(seed)
   ways = plain.trials(draft).group_by(trial => trial.saying.turns.map(turn => turn.wanted))
   sentences = unfold(parse(drafts.write(draft))).sentences
-  expect sentences.map(sentence => "{sentence.path()} {sentence.reading.text()}").sorted()
+  expect sentences.map(sentence => "{sentence.path()} {as_text(sentence.reading.pieces)}").sorted()
     == ways.keys().map(keys => "/{keys.join("/")} {ways[keys][0].saying.text}").sorted()
 }
 
@@ -64,7 +66,7 @@ test "each number has just one sentence in the tree" (seed: u32, large: u32) {
   for count in [0, 1, 2, 3, 5, 12, 101, 103, 203, 411, 511, 1002, Int(large)] {
     values = plain.values_of(count, Int(large) % 200)
     reading = follow(message, values)
-    expect reading.text() == plain.say(draft, values).text
+    expect as_text(reading.pieces) == plain.say(draft, values).text
     expect paths.count(path => path == path_of(reading.steps)) == 1
   }
 }

@@ -4,7 +4,7 @@ import ../editing
 import ../rules/choosing { Key }
 import ../rules/findings { Finding, Severity, listed }
 import ../rules/rewriting
-import ../rules/spots { Target }
+import ../rules/spots { Spot }
 import ../session
 import ./editor
 import ./sharing
@@ -19,14 +19,6 @@ fn tally(findings: [Finding]) -> Text {
 fn fill_in(choice: Size, keys: [Key]) {
   :reviewed(review) = session.outcome else return
   editing.rewrite(rewriting.add_branches(review.message, choice, keys))
-}
-
-fn go_to(target: Target) {
-  if target is :english_source(offset) {
-    await editor.put_caret_at(:english, offset)
-  } else {
-    session.visit(target)
-  }
 }
 
 pub view Report(findings: [Finding]) {
@@ -64,7 +56,7 @@ view FindingItem(finding: Finding) {
       <p>{finding.detail}</p>
       <div class="spots">
         for i, spot in finding.spots[..min(spots_shown, finding.spots.size)] key i {
-          <button class="small spot" on.click={await go_to(spot.target)}>{spot.label}</button>
+          <SpotButton spot={spot}/>
         }
         if finding.spots.size > spots_shown {
           <span class="muted">"and {finding.spots.size - spots_shown} more"</span>
@@ -82,6 +74,18 @@ view FindingItem(finding: Finding) {
       </div>
     </div>
   </li>
+}
+
+view SpotButton(spot: Spot) {
+  <button
+    class="small spot"
+    on.click={match spot.destination {
+      :row(target) => session.visit(target)
+      :english_source(offset) => await editor.put_caret_at(:english, offset)
+    }}
+  >
+    {spot.label}
+  </button>
 }
 
 view SeverityIcon(severity: Severity) {

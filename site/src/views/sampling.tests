@@ -1,5 +1,7 @@
 import test_tabs { BrowserTab, css, open_tab }
-import ../browsing { clear, english_field, open_both, open_with, paste_over, pick, sentence, sources_in }
+import ../browsing {
+  clear, english_field, open_both, open_with, paste_over, pick, sentence, sources_in,
+}
 import ../rules/drafts
 import ../rules/fixtures { files, files_in_folder, near_limit, near_limit_in_english }
 import ../rules/plain

@@ -1,7 +1,9 @@
 import random
 import test_tabs { css }
 import ../browsing { open_both, open_with, selected_sentence, sentence }
-import ../rules/fixtures { dozen, files, guests, guests_in_english, nested, place, place_in_english, sent_in_english }
+import ../rules/fixtures {
+  dozen, files, guests, guests_in_english, nested, place, place_in_english, sent_in_english,
+}
 
 with test_tabs
 
