@@ -1,5 +1,5 @@
 import test_tabs { css, open_tab }
-import ./browsing { open_both, open_with }
+import ./browsing { english_field, open_both, open_with, paste_over, sentence }
 import ./rules/fixtures { countless, files_in_folder, near_limit, near_limit_in_english }
 
 with test_tabs
@@ -72,4 +72,57 @@ test "a message near the limit is compared whole with its English, and a loss le
     == ["هو 11 كتاب 0 كتاب 0 كتاب 0 كتاب", "11 0 0 0", `{plan} 0 0 0`]
   row = tab.bounding_box(css("[aria-current=true]"))
   expect 0.0 <= row.y and row.y + row.height < 901.0
+}
+
+test "README.md's worked example gives just what it shows" {
+  set_time_limit(120s)
+  message = `
+    {count, plural,
+      =0 {لم يرسل {name} أي ملف}
+      zero {لا ملفات}
+      one {أرسل {name} ملفًا واحدًا}
+      two {أرسل {name} ملفين}
+      many {أرسل # ملفًا}
+      other {أرسل {name} # ملف}
+    }
+    `
+  tab = open_tab("/")
+  paste_over(tab, "Message source", message)
+  expect tab.texts(css("#tree-title")) == ["6 sentences"]
+  expect tab.texts(css(".line :is(.key, .reach, .tag, .wording)")) == [
+    "=0", "0", `لم يرسل {name} أي ملف`,
+    "zero", "unreachable", "لا ملفات",
+    "one", "1", `أرسل {name} ملفًا واحدًا`,
+    "two", "2", `أرسل {name} ملفين`,
+    "few → other", "3–10, 103–110, …", `أرسل {name} 3 ملف`,
+    "many", "11–99, 111–199, …", `no {name}`, "أرسل 11 ملفًا",
+    "other", "100–102, 200–202, …", `أرسل {name} 100 ملف`,
+  ]
+
+  report = css("#report-title, .finding h3")
+  note = `{count} isn't shown in 3 of 6 sentences`
+  expect tab.texts(report) == [
+    "3 things to fix",
+    "Missing few in count",
+    "Unreachable: zero",
+    `{name} vanishes from 1 of 6 sentences`,
+    note,
+  ]
+
+  expect tab.texts(css(".reasons li > span:last-child"))
+    == ["count: 103 ends in 03, so it's few. There's no few branch, so it falls back to other."]
+  tab.click("111: many")
+  expect sentence(tab) == "أرسل 111 ملفًا"
+
+  tab.click("Add few")
+  expect tab.texts(report)[1] == "Same as other: few in count"
+  mended = tab.value("Message source")
+    .replace(`few {أرسل {name} # ملف}`, `few {أرسل {name} # ملفات}`)
+    .replace(`zero {لا ملفات}`, "")
+    .replace(`many {أرسل #`, `many {أرسل {name} #`)
+  paste_over(tab, "Message source", mended)
+  expect tab.texts(report) == ["Nothing to fix", note]
+
+  tab.paste(english_field, `{name} sent {count, plural, one {# file} other {# files}} to {folder}`)
+  expect tab.texts(report) == ["1 thing to fix", `{folder} is lost from 6 of 6 sentences`, note]
 }
