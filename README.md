@@ -86,7 +86,7 @@ Three things are only tested, for all of those rules. The first is reading the m
 
 Everything else is only tested too. That includes the other placeholder findings, markup tags, the number field, Tidy, Add, Undo, links and what's kept.
 
-- **Generated messages are compared with a plain model,** which shares no logic with the page and tries each number below 620. They have up to two counts and two selects, with ordinals, offsets, odd keys and several placeholders, and some have English. The comparison covers their sentences, rows, numbers, cells, findings and sample fields.
+- **Generated messages are compared with a plain model,** which shares no logic with the page and tries each number below 620. They have up to two counts and two selects, with ordinals, offsets, odd keys and several placeholders, and some have English. The comparison covers their sentences, rows, numbers, cells, dead branches, missing feminines, counts below zero, dropped plurals, copies, placeholder findings and sample fields.
 - **Page tests read back what's shown,** including the example above. They check that a sample changes no finding, tag or source, and measure its direction and fit. They try Undo with random doings in both editors, and keeping with random doings in two tabs.
 - **The scripts in site/test open the built site in Chromium.** They check that undoing only gives a field a text that it had, that links work from any folder, that a refused clipboard is reported, and that the caret lands on the drawn text however lines wrap. They also check the stripes and dashes of fallbacks, each key's color, a sample's tint, and that selected text has a contrast of 4.5 to 1 in light and dark mode. They don't judge whether an eye can tell the colors apart.
 
@@ -133,7 +133,7 @@ These add to the proved rules above.
 ### The English
 
 - **It has its own categories,** after the offset. In a plural, 1 and -1 are one. In a selectordinal, last digits 1, 2 and 3 are one, two and few, except for the endings 11, 12 and 13. Its own forms get no findings, and it always has Western digits.
-- **It's refused for whatever the Arabic would be,** which includes the size of the tree that it would make alone. It's also refused if a choice has no `other`, if one message counts a variable that the other selects on, or if the Arabic's tree would pass its limits or hold over 5,000 English sentences. That's one thing to fix. While the English is blank or refused, the Arabic is reviewed alone, and the English has no effect on samples.
+- **It's refused for whatever the Arabic would be,** which includes the size of the tree that it would make alone. It's also refused if a choice has no `other`, if one message counts a variable that the other selects on, or if the Arabic's tree would pass its limits or hold over 5,000 English sentences. That's one thing to fix. While the English is blank or refused, the Arabic is reviewed alone, and the English has no effect on samples or their fields.
 - **A word that it lists counts as listed in the Arabic,** so an English `male` asks for `female` too.
 - **A row has an English sentence for each set of English branches that its values reach,** with its own example first. Values that fall back to `other` share its sentence. A click tries one. Of five or more, all but three fold away, except the one that's being tried.
 - **Orders, Guests and Book basket** are the examples that come with English.
@@ -150,7 +150,7 @@ These add to the proved rules above.
 
 - **Tidy puts each branch on a line of its own.** Tidy and Add change only the Arabic. Long lines wrap on the screen, which doesn't change the text.
 - **The English is kept, linked and undone together with its Arabic.**
-- **A reload keeps each tab's own message, and a new visit starts with the last that you wrote in this browser.** Looking at an example replaces neither, and a link's message is kept only for a reload. A change to either counts as writing, even Tidy.
+- **A reload keeps each tab's own message, and a new visit starts with the last that you wrote in this browser.** Looking at an example doesn't replace your message, and a link replaces it only in that tab. Once you change an example or a link's message, even by Tidy, you've written it.
 - **Undo goes back 100 steps,** until the tab is reloaded or closed, and each brings back both editors as they stood just before. Every paste is a step of its own, even one that changes nothing, and so is deleting a selection that's the whole text. So are Add, Tidy, an example and a link. The typing in between is one step, until it moves to the other editor, replaces the whole text or erases more than a letter at once.
 - **Ctrl+Z is the Undo button, and Ctrl+Shift+Z or Ctrl+Y is Redo,** on an Arabic keyboard too, and ⌘ serves for Ctrl with Z. The browser's menu takes the same steps, when the browser offers them. In a field of Try it they change neither editor, and only take back the typing in Try it. A number goes back no further than what it was when you began to type there.
 
